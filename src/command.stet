@@ -1,0 +1,43 @@
+// What a client can type.
+import unicode
+import ./refusal { refuse }
+
+const max_name_length = 20
+
+pub type Command = help | quit | host(name: Text)
+
+pub const help_text: Str = """
+  Getting together
+    host NAME          open a table; the host supplies the page and watches
+  At any time
+    help, quit
+  """
+
+// Returns none for a blank line.
+pub fn parse(line: [u8]) -> Command? {
+  text = line.utf8() else fail refuse("That line isn't UTF-8.")
+  match text.lower_ascii().words().list() {
+    [] => none
+    ["help"] => :help
+    ["quit"] => :quit
+    ["host", _] => :host(parse_name(text))
+    else => fail refuse("That isn't a command. Type `help` for the list.")
+  }
+}
+
+// A name is a command's last word. Everyone sees it, so it mustn't be able to pass for a message.
+fn parse_name(text: Str) -> Text {
+  name = unicode.nfc(text.words().last() else panic("a command has a word"))
+  is_plain = name.chars.all(c => unicode.is_letter(c) or unicode.is_digit(c))
+  if not is_plain or name.char_count() > max_name_length {
+    fail refuse("A name is up to {max_name_length} letters or digits.")
+  }
+
+  name
+}
+
+expect parse("  HOST  Zoë ") == :host("Zoë")
+expect parse(" ") is none
+expect parse("host <ann>") fails
+expect parse("host {"a".repeat(21)}") fails
+expect parse([255]) fails

@@ -1,0 +1,102 @@
+// The state that all connections share: the tables, and what each client has yet to be sent. A
+// change runs on a draft, so if it fails or panics, the state stays as it was.
+import shared_state { SharedState, Table, Tx, Visitor }
+import tasks
+import ./command { Command }
+import ./refusal { refuse }
+import ./room { ClientId, Message, Room }
+
+const max_rooms = 1000
+const max_outbox_size = 512 << 10  // A client that falls further behind is disconnected.
+const code_letters: Str = "abcdefghjkmnpqrstuvwxyz"  // without i, l and o, which pass for digits
+const code_length = 8
+const output_added = tasks.Notify.new()
+
+// If `is_last` is set, the connection ends once `text` is sent.
+pub data Outbox { text: Text = "", is_last: Bool = false }
+
+type Client { outbox: Outbox = Outbox {}, room_code: Text? = none }
+
+pub shared port Shared = SharedState<Hub>
+
+pub type Hub {
+  clients: Table<ClientId, Client> = Table(),
+  rooms: Table<Text, Room> = Table(),
+  clients_seen: Int = 0,
+}
+
+fn Hub.visit_tables(edit self, edit visitor: Visitor) {
+  @clients.visit(edit visitor)
+  @rooms.visit(edit visitor)
+}
+
+pub fn new() -> SharedState<Hub> { shared_state.new(Hub {}, Hub.visit_tables) }
+
+// Wakes a client's task when there's something to send.
+pub fn output_signal(client: ClientId) -> tasks.Notify { output_added.derive(Int(client)) }
+
+pub fn Hub.connect(edit self) -> ClientId {
+  @clients_seen += 1
+  client = ClientId(@clients_seen)
+  @clients.put(client, Client {})
+  client
+}
+
+pub fn Hub.disconnect(edit self, client: ClientId) {
+  if @clients.get(client)?.room_code is some(code) { @rooms.remove(code) }
+  @clients.remove(client)
+}
+
+pub fn Hub.is_at_table(self, client: ClientId) -> Bool { @clients.at(client).room_code is not none }
+
+pub fn Hub.has_output(self, client: ClientId) -> Bool { @clients.at(client).outbox != Outbox {} }
+
+pub fn Hub.take_output(edit self, client: ClientId) -> Outbox {
+  edit outbox = @clients.at_to_edit(client).outbox
+  Outbox { text: replace(edit outbox.text, ""), is_last: outbox.is_last }
+}
+
+pub fn Hub.tell(edit self, edit tx: Tx, client: ClientId, text: Str) {
+  edit outbox = @clients.at_to_edit(client).outbox
+  if outbox.is_last { return }
+  outbox.is_last = outbox.text.size + text.size > max_outbox_size
+  outbox.text.add(if outbox.is_last { "! You fell too far behind.\n" } else { "{text}\n" })
+  tx.wake_all(output_signal(client))
+}
+
+// Ends a client's connection, after a last message.
+fn Hub.dismiss(edit self, edit tx: Tx, client: ClientId, text: Str) {
+  @tell(edit tx, client, text)
+  @clients.at_to_edit(client).outbox.is_last = true
+}
+
+fn Hub.deliver(edit self, edit tx: Tx, mail: [Message]) {
+  for message in mail { @tell(edit tx, message.to, message.text) }
+}
+
+pub fn Hub.run(edit self, edit tx: Tx, client: ClientId, request: Command) {
+  var mail = List<Message>()
+  match request {
+    :help => @tell(edit tx, client, command.help_text)
+    :quit => @dismiss(edit tx, client, "Goodbye.")
+    :host(name) => @open_room(client, name, edit mail)
+  }
+
+  @deliver(edit tx, mail)
+}
+
+fn Hub.open_room(edit self, client: ClientId, name: Str, edit mail: List<Message>) {
+  if @is_at_table(client) { fail refuse("You are already at a table.") }
+  if @rooms.size() >= max_rooms { fail refuse("There's no room for another table. Try later.") }
+
+  var code = random_code()
+  while @rooms.has(code) { code = random_code() }
+  @rooms.put(code, room.open(code, client, name, edit mail))
+  @clients.at_to_edit(client).room_code = code
+}
+
+fn random_code() -> Text {
+  var code = ""
+  for _ in 0..code_length { code.push(code_letters[Random.below(code_letters.size)]) }
+  code
+}

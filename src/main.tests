@@ -1,0 +1,62 @@
+// These tests run the real main on a simulated network and clock.
+import server/scenarios { checkpoint, send_sigterm, wait, write_bytes }
+
+fn with_server(scenario: fn()) {
+  scenarios.run(main, settings: ["--listen", "127.0.0.1:8090"], scenario)
+}
+
+// Sends a line on the named connection, which stays open, and returns all that has arrived since
+// the last call.
+fn send(who: Str, line: Str) -> Text { write_bytes(who, "{line}\n", 1s).bytes().utf8_lossy() }
+
+fn receive(who: Str) -> Text { write_bytes(who, "", 1s).bytes().utf8_lossy() }
+
+// Returns the word that follows `label`, without its punctuation.
+fn word_after(text: Str, label: Str) -> Text {
+  rest = text.cut_text(label).1 else panic("no `{label}` in: {text}")
+  (rest.words().first() else panic("nothing after `{label}`")).trim_chars(ascii_set(".,`"))
+}
+
+// Returns the table's code.
+fn open_table(host: Str) -> Text { word_after(send(host, "host {host}"), "hosting table ") }
+
+test "each host gets a table of their own, and only one" with scenarios {
+  with_server(() => {
+    expect receive("hal").starts_with("Strips of a Letter.")
+    expect open_table("hal") != open_table("hope")
+    expect send("hal", "host hal") == "! You are already at a table.\n"
+  })
+}
+
+test "a mistake is explained, and the connection stays open until `quit`" with scenarios {
+  with_server(() => {
+    _ = receive("ann")
+    expect send("ann", "dance") == "! That isn't a command. Type `help` for the list.\n"
+    expect send("ann", "x".repeat(5000)) == "! A line can have at most 4096 bytes.\n"
+    expect send("ann", "help\r").contains("host NAME")
+
+    reply = write_bytes("ann", "quit\nhelp\n", 1s)
+    expect reply.bytes() == "Goodbye.\n"
+    expect reply.is_closed()
+  })
+}
+
+test "only a silent client who isn't at a table is dropped" with scenarios {
+  with_server(() => {
+    _ = open_table("hal")
+    _ = receive("ann")
+    wait(11m)
+    expect receive("ann") == "! You were silent for too long.\n"
+    expect send("hal", "quit") == "Goodbye.\n"
+  })
+}
+
+test "a shutdown tells the clients, and doesn't wait for them" with scenarios {
+  with_server(() => {
+    _ = open_table("hal")
+    since = checkpoint()
+    send_sigterm()
+    expect receive("hal") == "! The server is shutting down.\n"
+    expect since.exit_codes() == [0]
+  })
+}

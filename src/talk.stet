@@ -1,0 +1,76 @@
+// Handles one connection: it passes each line to the hub, and sends what the hub has for it.
+import net
+import shared_state
+import tasks
+import server/listener
+import ./command
+import ./hub { Shared }
+import ./refusal { Refusal, refuse }
+import ./room { ClientId }
+
+const max_line_size = 4096
+const welcome: Str = "Strips of a Letter. Type `host NAME` or `help`.\n"
+
+pub const options: listener.Options = listener.Options {
+  idle_timeout: 10m,
+  shutdown_timeout: 4s,
+  files_per_connection: 0,
+  memory_per_connection: 128 << 10,
+  limits: tasks.Limits { cpu: :per_slice(10s), memory: 16 << 20 },
+}
+
+// However a connection ends, even in a panic, its Session is dropped, and that runs the cleanup.
+unique type Session { client: ClientId } cleanup disconnect(client)
+
+fn disconnect(client: ClientId) {
+  shared_state.change(Shared, (state, _) => state.disconnect(client))
+}
+
+pub fn handle_connection(edit connection: listener.Connection) {
+  session = Session { client: shared_state.change(Shared, (state, _) => state.connect()) }
+  connection.send(welcome)
+  loop {
+    client = session.client
+    outbox = shared_state.change(Shared, (state, _) => state.take_output(client))
+    connection.send(outbox.text)
+    if outbox.is_last { return }
+
+    // Someone at a table may only listen for a long time. TCP keepalive drops a dead connection.
+    if shared_state.read(Shared, state => state.is_at_table(client)) {
+      connection.idle_timeout = forever
+    }
+
+    connection.mark_idle()
+    handle_input(edit connection, client) catch Refusal(refused) {
+      shared_state.change(Shared, (state, tx) => state.tell(edit tx, client, "! {refused.reason}"))
+    }
+  }
+}
+
+// Carries out the next line, or returns sooner if there's something to send.
+fn handle_input(edit connection: listener.Connection, client: ClientId) {
+  line = next_line(edit connection, client) else return
+  request = command.parse(line) else return
+  shared_state.change(Shared, (state, tx) => state.run(edit tx, client, request))
+}
+
+fn next_line(edit connection: listener.Connection, client: ClientId) -> List<u8>? {
+  connection.read_line_or(
+    max_line_size,
+    hub.output_signal(client),
+    () => shared_state.read(Shared, state => state.has_output(client)),
+  ) catch :too_long {
+    connection.skip_line()
+    fail refuse("A line can have at most {max_line_size} bytes.")
+  }
+}
+
+// The listener calls this whenever a connection ends, unless handle_connection returned normally.
+pub fn send_goodbye(socket: net.Conn, reason: listener.EndReason) {
+  match reason {
+    :full => _ = Net.write(socket, "! The server is full. Try later.\n")
+    :draining => _ = Net.write(socket, "! The server is shutting down.\n")
+    :idle => _ = Net.write(socket, "! You were silent for too long.\n")
+    :too_long | :stopped(_) | :closed | :aborted => {}
+  }
+}
