@@ -4,12 +4,22 @@ import ./refusal { refuse }
 
 const max_name_length = 20
 
-pub type Command = help | quit | host(name: Text)
+pub type Command =
+  | help
+  | quit
+  | host(name: Text)
+  | join(code: Text, name: Text)
+  | at_table(TableCommand)
+
+pub type TableCommand = who | say(Text)
 
 pub const help_text: Str = """
   Getting together
     host NAME          open a table; the host supplies the page and watches
+    join CODE NAME     sit down at a table as one of its 3 to 6 players
   At any time
+    say TEXT           talk to the table
+    who                list who is here
     help, quit
   """
 
@@ -21,6 +31,9 @@ pub fn parse(line: [u8]) -> Command? {
     ["help"] => :help
     ["quit"] => :quit
     ["host", _] => :host(parse_name(text))
+    ["join", code, _] => :join(code, parse_name(text))
+    ["who"] => :at_table(:who)
+    ["say", _, ..] => :at_table(:say(parse_speech(text)))
     else => fail refuse("That isn't a command. Type `help` for the list.")
   }
 }
@@ -36,6 +49,16 @@ fn parse_name(text: Str) -> Text {
   name
 }
 
+// With a control character, such as CR, speech could pass for someone else's.
+fn parse_speech(text: Str) -> Text {
+  speech = text.trim()["say".size..].trim()
+  if speech.chars.any(c => c.is_unsafe_to_print()) { fail refuse("You can only say plain text.") }
+  speech
+}
+
+expect parse("join ABC Ann") == :join("abc", "Ann")
+expect parse(" Say  Try  7! ") == :at_table(:say("Try  7!"))
+expect parse("say hi\r* ann has left.") fails
 expect parse("  HOST  Zoë ") == :host("Zoë")
 expect parse(" ") is none
 expect parse("host <ann>") fails

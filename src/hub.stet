@@ -42,8 +42,14 @@ pub fn Hub.connect(edit self) -> ClientId {
   client
 }
 
-pub fn Hub.disconnect(edit self, client: ClientId) {
-  if @clients.get(client)?.room_code is some(code) { @rooms.remove(code) }
+pub fn Hub.disconnect(edit self, edit tx: Tx, client: ClientId) {
+  if @clients.at(client).room_code is some(code) {
+    var mail = List<Message>()
+    @rooms.at_to_edit(code).leave(client, edit mail)
+    if @rooms.at(code).is_empty() { @rooms.remove(code) }
+    @deliver(edit tx, mail)
+  }
+
   @clients.remove(client)
 }
 
@@ -80,13 +86,32 @@ pub fn Hub.run(edit self, edit tx: Tx, client: ClientId, request: Command) {
     :help => @tell(edit tx, client, command.help_text)
     :quit => @dismiss(edit tx, client, "Goodbye.")
     :host(name) => @open_room(client, name, edit mail)
+    :join(code, name) => {
+      @check_not_at_table(client)
+
+      // Closing the connection makes guessing codes slow.
+      if not @rooms.has(code) {
+        return @dismiss(edit tx, client, "! No table has that code.")
+      }
+
+      @rooms.at_to_edit(code).join(client, name, edit mail)
+      @clients.at_to_edit(client).room_code = code
+    }
+    :at_table(action) => {
+      code = @clients.at(client).room_code else fail refuse("Host or join a table first.")
+      @rooms.at_to_edit(code).run(client, action, edit mail)
+    }
   }
 
   @deliver(edit tx, mail)
 }
 
-fn Hub.open_room(edit self, client: ClientId, name: Str, edit mail: List<Message>) {
+fn Hub.check_not_at_table(self, client: ClientId) {
   if @is_at_table(client) { fail refuse("You are already at a table.") }
+}
+
+fn Hub.open_room(edit self, client: ClientId, name: Str, edit mail: List<Message>) {
+  @check_not_at_table(client)
   if @rooms.size() >= max_rooms { fail refuse("There's no room for another table. Try later.") }
 
   var code = random_code()

@@ -1,5 +1,6 @@
 // These tests run the real main on a simulated network and clock.
-import server/scenarios { checkpoint, send_sigterm, wait, write_bytes }
+import tasks
+import server/scenarios { checkpoint, close, send_sigterm, wait, write_bytes }
 
 fn with_server(scenario: fn()) {
   scenarios.run(main, settings: ["--listen", "127.0.0.1:8090"], scenario)
@@ -58,5 +59,43 @@ test "a shutdown tells the clients, and doesn't wait for them" with scenarios {
     send_sigterm()
     expect receive("hal") == "! The server is shutting down.\n"
     expect since.exit_codes() == [0]
+  })
+}
+
+test "players join by the code, and only their own table hears them" with scenarios {
+  with_server(() => {
+    code = open_table("hal")
+    _ = open_table("hope")
+    expect send("ann", "say hello").ends_with("! Host or join a table first.\n")
+    expect send("ann", "join {code} ann") == "You are at table {code}. Host: hal. Players: ann.\n"
+    expect send("bob", "join {code} ANN").ends_with("! Someone at that table has that name.\n")
+    expect send("ann", "say hello") == "<ann> hello\n"
+    expect receive("hal") == "* ann joins.\n<ann> hello\n"
+    expect receive("hope") == "" and receive("bob") == ""
+
+    close("ann")
+    expect receive("hal") == "* ann has left.\n"
+    expect send("hal", "who") == "Host: hal. Players: none yet.\n"
+  })
+}
+
+test "an empty table is cleared away, and a wrong code closes the connection" with scenarios {
+  with_server(() => {
+    code = open_table("hal")
+    _ = send("hal", "quit")
+    close("hal")
+    _ = receive("ann")
+    reply = write_bytes("ann", "join {code} ann\n", 1s)
+    expect reply.bytes() == "! No table has that code.\n"
+    expect reply.is_closed()
+  })
+}
+
+test "of eight who join at once, six get a seat" with scenarios {
+  with_server(() => {
+    code = open_table("hal")
+    replies = simulate(only: [], () => tasks.map_index(8, i => send("p{i}", "join {code} p{i}")))
+    expect replies.count(reply => reply.contains("You are at table")) == 6
+    expect replies.count(reply => reply.contains("already has 6 players")) == 2
   })
 }

@@ -1,4 +1,9 @@
 // One table: who is at it, and what each of them is told.
+import unicode
+import ./command { TableCommand }
+import ./refusal { refuse }
+
+const max_players = 6
 
 // Stands for one connection, and is never used for another.
 pub type ClientId = distinct Int
@@ -8,9 +13,66 @@ pub data Message { to: ClientId, text: Text }
 
 type Member { name: Text, client: ClientId? }
 
-pub type Room { code: Text, host: Member }
+pub type Room { code: Text, host: Member, players: List<Member> = [] }
 
 pub fn open(code: Str, client: ClientId, name: Str, edit mail: List<Message>) -> Room {
-  mail.push(Message { to: client, text: "You are hosting table {code}." })
-  Room { code, host: Member { name, client } }
+  room = Room { code, host: Member { name, client } }
+  room.host.tell("You are hosting table {code}. Players type `join {code} NAME`.", edit mail)
+  room
+}
+
+fn Member.tell(self, text: Str, edit mail: List<Message>) {
+  if @client is some(to) { mail.push(Message { to, text }) }
+}
+
+fn Member.label(self) -> Text {
+  if @client is none { "{@name} (away)" } else { @name }
+}
+
+fn Room.members(self) -> List<Member> { [@host] + @players }
+
+// Returns a player's place in the order of turns, or none for the host.
+fn Room.seat_of(self, client: ClientId) -> Int? {
+  @players.find_where(player => player.client == client)
+}
+
+fn Room.member(self, client: ClientId) -> Member {
+  @members().first_where(member => member.client == client) else panic("the client is at the table")
+}
+
+pub fn Room.is_empty(self) -> Bool { @members().all(member => member.client is none) }
+
+fn Room.announce(self, text: Str, edit mail: List<Message>) {
+  for member in @members() { member.tell(text, edit mail) }
+}
+
+fn Room.roster(self) -> Text {
+  names = @players.map(player => player.label()).join(", ")
+  "Host: {@host.label()}. Players: {if @players.is_empty() { "none yet" } else { names }}."
+}
+
+pub fn Room.join(edit self, client: ClientId, name: Str, edit mail: List<Message>) {
+  if @players.size >= max_players { fail refuse("That table already has {max_players} players.") }
+  if @members().any(member => unicode.name_key(member.name) == unicode.name_key(name)) {
+    fail refuse("Someone at that table has that name.")
+  }
+
+  @announce("* {name} joins.", edit mail)
+  player = Member { name, client }
+  @players.push(player)
+  player.tell("You are at table {@code}. {@roster()}", edit mail)
+}
+
+pub fn Room.leave(edit self, client: ClientId, edit mail: List<Message>) {
+  name = @member(client).name
+  if @seat_of(client) is some(seat) { _ = @players.remove(seat) } else { @host.client = none }
+  @announce("* {name} has left.", edit mail)
+}
+
+pub fn Room.run(edit self, client: ClientId, request: TableCommand, edit mail: List<Message>) {
+  member = @member(client)
+  match request {
+    :who => member.tell(@roster(), edit mail)
+    :say(text) => @announce("<{member.name}> {text}", edit mail)
+  }
 }

@@ -9,7 +9,7 @@ import ./refusal { Refusal, refuse }
 import ./room { ClientId }
 
 const max_line_size = 4096
-const welcome: Str = "Strips of a Letter. Type `host NAME` or `help`.\n"
+const welcome: Str = "Strips of a Letter. Type `host NAME`, `join CODE NAME` or `help`.\n"
 
 pub const options: listener.Options = listener.Options {
   idle_timeout: 10m,
@@ -23,7 +23,7 @@ pub const options: listener.Options = listener.Options {
 unique type Session { client: ClientId } cleanup disconnect(client)
 
 fn disconnect(client: ClientId) {
-  shared_state.change(Shared, (state, _) => state.disconnect(client))
+  shared_state.change(Shared, (state, tx) => state.disconnect(edit tx, client))
 }
 
 pub fn handle_connection(edit connection: listener.Connection) {
