@@ -1,5 +1,6 @@
 // What a client can type.
 import unicode
+import ./page { Page }
 import ./refusal { refuse }
 
 const max_name_length = 20
@@ -9,14 +10,16 @@ pub type Command =
   | quit
   | host(name: Text)
   | join(code: Text, name: Text)
+  | begin_page
   | at_table(TableCommand)
 
-pub type TableCommand = who | say(Text)
+pub type TableCommand = who | say(Text) | supply(Page)
 
 pub const help_text: Str = """
   Getting together
     host NAME          open a table; the host supplies the page and watches
     join CODE NAME     sit down at a table as one of its 3 to 6 players
+    page               (host) send the page, and then a line with just a dot
   At any time
     say TEXT           talk to the table
     who                list who is here
@@ -32,6 +35,7 @@ pub fn parse(line: [u8]) -> Command? {
     ["quit"] => :quit
     ["host", _] => :host(parse_name(text))
     ["join", code, _] => :join(code, parse_name(text))
+    ["page"] => :begin_page
     ["who"] => :at_table(:who)
     ["say", _, ..] => :at_table(:say(parse_speech(text)))
     else => fail refuse("That isn't a command. Type `help` for the list.")

@@ -99,3 +99,23 @@ test "of eight who join at once, six get a seat" with scenarios {
     expect replies.count(reply => reply.contains("already has 6 players")) == 2
   })
 }
+
+test "only the host supplies the page, and nobody is shown it" with scenarios {
+  with_server(() => {
+    code = open_table("hal")
+    _ = send("ann", "join {code} ann")
+    expect send("ann", "page\nsay hello\n.").ends_with("! Only the host can do that.\n")
+    _ = send("hal", "page\nsay the secret\n. \nquit\n.")
+    expect receive("ann") == "* hal has supplied a page (3 rows, 14 wide).\n"
+  })
+}
+
+test "the rest of a faulty page isn't taken for commands" with scenarios {
+  with_server(() => {
+    _ = open_table("hal")
+    _ = send("hal", "page")
+    expect send("hal", "{"x".repeat(5000)}\nsay the secret") == ""
+    expect send("hal", ".") == "! A line can have at most 4096 bytes.\n"
+    expect send("hal", "say hello") == "<hal> hello\n"
+  })
+}

@@ -1,6 +1,7 @@
 // One table: who is at it, and what each of them is told.
 import unicode
 import ./command { TableCommand }
+import ./page { Page }
 import ./refusal { refuse }
 
 const max_players = 6
@@ -13,11 +14,12 @@ pub data Message { to: ClientId, text: Text }
 
 type Member { name: Text, client: ClientId? }
 
-pub type Room { code: Text, host: Member, players: List<Member> = [] }
+pub type Room { code: Text, host: Member, players: List<Member> = [], page: Frozen<Page>? = none }
 
 pub fn open(code: Str, client: ClientId, name: Str, edit mail: List<Message>) -> Room {
   room = Room { code, host: Member { name, client } }
   room.host.tell("You are hosting table {code}. Players type `join {code} NAME`.", edit mail)
+  room.host.tell("Type `page` to supply the text.", edit mail)
   room
 }
 
@@ -74,5 +76,17 @@ pub fn Room.run(edit self, client: ClientId, request: TableCommand, edit mail: L
   match request {
     :who => member.tell(@roster(), edit mail)
     :say(text) => @announce("<{member.name}> {text}", edit mail)
+    :supply(supplied) => @supply(client, supplied, edit mail)
   }
+}
+
+fn Room.check_is_host(self, client: ClientId) {
+  if @host.client != client { fail refuse("Only the host can do that.") }
+}
+
+fn Room.supply(edit self, client: ClientId, supplied: Page, edit mail: List<Message>) {
+  @check_is_host(client)
+  @page = Frozen.of(supplied)
+  size = "{supplied.rows.size.with_noun("row", "rows")}, {supplied.columns} wide"
+  @announce("* {@host.name} has supplied a page ({size}).", edit mail)
 }

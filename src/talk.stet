@@ -3,8 +3,9 @@ import net
 import shared_state
 import tasks
 import server/listener
-import ./command
+import ./command { Command }
 import ./hub { Shared }
+import ./page { Draft }
 import ./refusal { Refusal, refuse }
 import ./room { ClientId }
 
@@ -29,6 +30,7 @@ fn disconnect(client: ClientId) {
 pub fn handle_connection(edit connection: listener.Connection) {
   session = Session { client: shared_state.change(Shared, (state, _) => state.connect()) }
   connection.send(welcome)
+  var draft: Draft? = none  // Between `page` and its dot, lines are text and not commands.
   loop {
     client = session.client
     outbox = shared_state.change(Shared, (state, _) => state.take_output(client))
@@ -41,17 +43,34 @@ pub fn handle_connection(edit connection: listener.Connection) {
     }
 
     connection.mark_idle()
-    handle_input(edit connection, client) catch Refusal(refused) {
+    handle_input(edit connection, client, edit draft) catch Refusal(refused) {
       shared_state.change(Shared, (state, tx) => state.tell(edit tx, client, "! {refused.reason}"))
     }
   }
 }
 
 // Carries out the next line, or returns sooner if there's something to send.
-fn handle_input(edit connection: listener.Connection, client: ClientId) {
-  line = next_line(edit connection, client) else return
-  request = command.parse(line) else return
+fn handle_input(edit connection: listener.Connection, client: ClientId, edit draft: Draft?) {
+  line = next_line(edit connection, client) catch Refusal(refused) {
+    edit arriving = draft else fail refused
+    return arriving.spoil(refused.reason)
+  }
+
+  request = interpret(line else return, edit draft) else return
   shared_state.change(Shared, (state, tx) => state.run(edit tx, client, request))
+}
+
+// Returns the command that this line completes, if any.
+fn interpret(line: [u8], edit draft: Draft?) -> Command? {
+  if line == "." and draft.take() is some(whole) { return :at_table(:supply(whole.finish())) }
+  if edit draft is some(arriving) {
+    arriving.add(line)
+    return none
+  }
+
+  request = try command.parse(line)
+  if request is :begin_page { draft = Draft() }
+  request
 }
 
 fn next_line(edit connection: listener.Connection, client: ClientId) -> List<u8>? {

@@ -1,0 +1,84 @@
+// The host's text, laid out as a grid of characters.
+import unicode
+import ./refusal { refuse }
+
+pub const max_columns = 80
+const max_rows = 100
+const max_page_size = 32 << 10
+const tab_width = 8
+
+// One character as a reader sees it, so a letter is never cut from its accent.
+pub type Cell = Text
+
+pub type Page { pub readonly rows: List<List<Cell>>, pub readonly columns: Int }
+  where 1 <= columns <= max_columns and every row in rows { row.size <= columns }
+
+// A page that's still arriving. Its first fault is kept for the end, since the lines after a
+// refusal would otherwise be taken for commands.
+pub type Draft { rows: List<List<Cell>> = [], size: Int = 0, fault: Text? = none }
+
+pub fn Draft.new() -> Draft { Draft {} }
+
+pub fn Draft.spoil(edit self, fault: Str) {
+  if @fault is none { @fault = fault }
+}
+
+pub fn Draft.add(edit self, line: [u8]) {
+  if @fault is not none { return }
+  @size += line.size + 1
+  if @size > max_page_size {
+    return @spoil("A page can have at most {max_page_size} bytes.")
+  }
+
+  text = line.utf8() else return @spoil("The page isn't UTF-8.")
+  cells = cells_of(text) else return @spoil("The page has a control or invisible character.")
+  @rows.append(fold(cells))
+}
+
+pub fn Draft.finish(self) -> Page {
+  if @fault is some(fault) { fail refuse(fault) }
+  top = @rows.find_where(row => not row.is_empty()) else fail refuse("The page is blank.")
+  bottom = @rows.find_last_where(row => not row.is_empty()) else panic("the top row has text")
+  rows = copy @rows[top..bottom + 1]
+  if rows.size > max_rows { fail refuse("A page can have at most {max_rows} rows.") }
+  Page { rows, columns: rows.map(row => row.size).max() else panic("there's a top row") }
+}
+
+// Accents and spaces get one spelling each, so that strips that look identical are identical.
+// Returns none if a character can't be seen, or could take over a player's terminal.
+fn cells_of(line: Str) -> List<Cell>? {
+  var cells = List<Cell>()
+  for character in unicode.graphemes(unicode.nfc(line)) {
+    if character == "\t" {
+      cells.grow_by(tab_width - cells.size % tab_width, " ")
+    } else if character.chars.all(c => unicode.category(c) is :space_separator) {
+      cells.push(" ")
+    } else if character.chars.any(c => c.is_unsafe_to_print())
+        or unicode.display_width(character) == 0 {
+      return none
+    } else {
+      cells.push(character)
+    }
+  }
+
+  cells
+}
+
+// Breaks a long line into rows, at spaces where it has any.
+fn fold(line: [Cell]) -> List<List<Cell>> {
+  var rows = List<List<Cell>>(), rest = without_trailing_spaces(line)
+  while rest.size > max_columns {
+    space = rest[..max_columns + 1].find_last_where(cell => cell == " ")
+    end = if space is some(at) { at + 1 } else { max_columns }
+    rows.push(copy without_trailing_spaces(rest[..end]))
+    rest = rest[end..]
+  }
+
+  rows.push(copy rest)
+  rows
+}
+
+fn without_trailing_spaces(cells: [Cell]) -> [Cell] {
+  last = cells.find_last_where(cell => cell != " ") else return cells[..0]
+  cells[..last + 1]
+}

@@ -1,0 +1,51 @@
+import ./refusal { Refusal }
+import ./samples { page_of }
+
+fn rows_of(text: Str) -> List<Text> { page_of(text).rows.map(row => row.join("")) }
+
+test "a page keeps its layout, without the blank space around its end" {
+  expect rows_of("\n  Dear Mara,  \n\nab\tc\n \n") == ["  Dear Mara,", "", "ab      c"]
+  expect page_of("ab\nabcd").columns == 4
+}
+
+test "a character is what a reader sees, in one spelling" {
+  expect page_of("e\u{301}👩‍🔬字").rows == [["é", "👩‍🔬", "字"]]
+  expect page_of("a\u{a0}b") == page_of("a b")
+}
+
+test "a long line is folded" {
+  expect rows_of("{"a".repeat(80)} b") == ["a".repeat(80), "b"]
+  expect rows_of("{"a".repeat(78)} bc d") == ["a".repeat(78), "bc d"]
+  expect rows_of("a".repeat(161)) == ["a".repeat(80), "a".repeat(80), "a"]
+}
+
+test "laying out a page loses nothing but spaces" (words: List<(u8, u8)>) {
+  var text = "start"
+  for (length, gap) in words {
+    if text.size < 2000 {
+      text.add("{" ".repeat(gap % 5)}{"{length % 10}".repeat(length)}")
+    }
+  }
+
+  expect rows_of(text).join("").replace(" ", "") == text.replace(" ", "")
+}
+
+test "a page that can't be played is refused" {
+  expect page_of(" \n") fails Refusal { reason: "The page is blank." }
+  for bad in ["a\u{1b}[2J", "a\rb", "a\u{202e}b", "a\u{200b}b"] {
+    expect page_of(bad) fails Refusal { reason: "The page has a control or invisible character." }
+  }
+
+  expect page_of("a\n".repeat(100)).rows.size == 100
+  expect page_of("a\n".repeat(101)) fails Refusal { reason: "A page can have at most 100 rows." }
+  expect page_of("\n".repeat(40_000)) fails Refusal {
+    reason: "A page can have at most 32768 bytes.",
+  }
+}
+
+test "any bytes make a page or are refused" (lines: List<List<u8>>) {
+  var draft = Draft()
+  for line in lines { draft.add(line) }
+  made = draft.finish() catch _ { return }
+  expect 1 <= made.rows.size <= 100
+}
