@@ -13,14 +13,17 @@ pub type Command =
   | begin_page
   | at_table(TableCommand)
 
-pub type TableCommand = who | say(Text) | supply(Page)
+pub type TableCommand = who | say(Text) | supply(Page) | start | look(strips: List<Int>)
 
 pub const help_text: Str = """
   Getting together
     host NAME          open a table; the host supplies the page and watches
     join CODE NAME     sit down at a table as one of its 3 to 6 players
     page               (host) send the page, and then a line with just a dot
+    start              (host) shred the page and deal the strips
   At any time
+    look               see all the strips, as far as you may
+    look C F A         see how those strips would read in that order
     say TEXT           talk to the table
     who                list who is here
     help, quit
@@ -29,17 +32,26 @@ pub const help_text: Str = """
 // Returns none for a blank line.
 pub fn parse(line: [u8]) -> Command? {
   text = line.utf8() else fail refuse("That line isn't UTF-8.")
-  match text.lower_ascii().words().list() {
+  lowered = text.lower_ascii()
+  words = lowered.words().list()
+  match words {
     [] => none
     ["help"] => :help
     ["quit"] => :quit
     ["host", _] => :host(parse_name(text))
     ["join", code, _] => :join(code, parse_name(text))
     ["page"] => :begin_page
+    ["start"] => :at_table(:start)
+    ["look", ..] => :at_table(:look(words[1..].map(word => parse_strip(word))))
     ["who"] => :at_table(:who)
     ["say", _, ..] => :at_table(:say(parse_speech(text)))
     else => fail refuse("That isn't a command. Type `help` for the list.")
   }
+}
+
+fn parse_strip(word: Str) -> Int {
+  if word.size != 1 or not word[0].is_letter() { fail refuse("A strip is a letter, such as C.") }
+  Int(word[0]) - Int('a')
 }
 
 // A name is a command's last word. Everyone sees it, so it mustn't be able to pass for a message.
@@ -60,6 +72,8 @@ fn parse_speech(text: Str) -> Text {
   speech
 }
 
+expect parse("look c A") == :at_table(:look([2, 0]))
+expect parse("look 3") fails
 expect parse("join ABC Ann") == :join("abc", "Ann")
 expect parse(" Say  Try  7! ") == :at_table(:say("Try  7!"))
 expect parse("say hi\r* ann has left.") fails

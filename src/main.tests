@@ -21,6 +21,33 @@ fn word_after(text: Str, label: Str) -> Text {
 // Returns the table's code.
 fn open_table(host: Str) -> Text { word_after(send(host, "host {host}"), "hosting table ") }
 
+// No character of this page is repeated, or is in any message, so it's plain who has seen what.
+// Three players get two strips each, which are one character wide.
+const secret_page: Str = "αβγδεζ\nηθικλμ"
+const players: List<Text> = ["ann", "bob", "cy"]
+
+fn secrets_in(text: Str) -> Text {
+  text.char_list().filter(c => c is 'α'..='ω').map(c => "{c}").join("")
+}
+
+// Seats the players at hal's table, and returns its code.
+fn gather() -> Text {
+  code = open_table("hal")
+  for name in players { _ = send(name, "join {code} {name}") }
+  code
+}
+
+// Drops what the table has been sent so far.
+fn catch_up() {
+  _ = receive("hal")
+  for name in players { _ = receive(name) }
+}
+
+fn start_match(text: Str) {
+  _ = send("hal", "page\n{text}\n.\nstart")
+  catch_up()
+}
+
 test "each host gets a table of their own, and only one" with scenarios {
   with_server(() => {
     expect receive("hal").starts_with("Strips of a Letter.")
@@ -117,5 +144,35 @@ test "the rest of a faulty page isn't taken for commands" with scenarios {
     expect send("hal", "{"x".repeat(5000)}\nsay the secret") == ""
     expect send("hal", ".") == "! A line can have at most 4096 bytes.\n"
     expect send("hal", "say hello") == "<hal> hello\n"
+  })
+}
+
+test "a match needs its host, three players and a page with a strip for each" with scenarios {
+  with_server(() => {
+    code = gather()
+    catch_up()
+    expect send("ann", "start") == "! Only the host can do that.\n"
+    expect send("ann", "look") == "! No match is on.\n"
+    expect send("hal", "start") == "! Supply a page first, with `page`.\n"
+    expect send("hal", "page\nab\n.\nstart").ends_with("too narrow for a strip each.\n")
+    _ = send("hal", "page\nabc\n.")
+    close("cy")
+    expect send("hal", "start").ends_with("! A match needs at least 3 players.\n")
+    _ = send("cy", "join {code} cy")
+    expect send("hal", "start").contains("* The page is shredded")
+    expect send("hal", "start") == "! That table is in the middle of a match.\n"
+    expect send("di", "join {code} di").ends_with("! That table is in the middle of a match.\n")
+  })
+}
+
+test "each character is shown to exactly one player, and none to the host" with scenarios {
+  with_server(() => {
+    _ = gather()
+    expect secrets_in(send("hal", "page\n{secret_page}\n.\nstart\nlook A B C D E F")) == ""
+    seen = players.map(name => secrets_in(receive(name)))
+    expect seen.join("").char_list().sorted() == secrets_in(secret_page).char_list()
+    expect secrets_in(send("ann", "look A B C D E F")) == seen[0]
+    expect send("ann", "look G") == "! There's no such strip.\n"
+    expect send("ann", "look A A") == "! A strip can't be in two places.\n"
   })
 }

@@ -1,9 +1,13 @@
 // One table: who is at it, and what each of them is told.
+import random
 import unicode
 import ./command { TableCommand }
+import ./draw
 import ./page { Page }
+import ./puzzle { Puzzle }
 import ./refusal { refuse }
 
+const min_players = 3
 const max_players = 6
 
 // Stands for one connection, and is never used for another.
@@ -14,7 +18,13 @@ pub data Message { to: ClientId, text: Text }
 
 type Member { name: Text, client: ClientId? }
 
-pub type Room { code: Text, host: Member, players: List<Member> = [], page: Frozen<Page>? = none }
+pub type Room {
+  code: Text,
+  host: Member,
+  players: List<Member> = [],
+  page: Frozen<Page>? = none,  // for the next match
+  puzzle: Puzzle? = none,      // while a match is on
+}
 
 pub fn open(code: Str, client: ClientId, name: Str, edit mail: List<Message>) -> Room {
   room = Room { code, host: Member { name, client } }
@@ -54,6 +64,7 @@ fn Room.roster(self) -> Text {
 }
 
 pub fn Room.join(edit self, client: ClientId, name: Str, edit mail: List<Message>) {
+  @check_between_matches()
   if @players.size >= max_players { fail refuse("That table already has {max_players} players.") }
   if @members().any(member => unicode.name_key(member.name) == unicode.name_key(name)) {
     fail refuse("Someone at that table has that name.")
@@ -67,7 +78,12 @@ pub fn Room.join(edit self, client: ClientId, name: Str, edit mail: List<Message
 
 pub fn Room.leave(edit self, client: ClientId, edit mail: List<Message>) {
   name = @member(client).name
-  if @seat_of(client) is some(seat) { _ = @players.remove(seat) } else { @host.client = none }
+  match @seat_of(client) {
+    none => @host.client = none
+    some(seat) if @puzzle is none => _ = @players.remove(seat)
+    some(seat) => @players[seat].client = none
+  }
+
   @announce("* {name} has left.", edit mail)
 }
 
@@ -77,6 +93,8 @@ pub fn Room.run(edit self, client: ClientId, request: TableCommand, edit mail: L
     :who => member.tell(@roster(), edit mail)
     :say(text) => @announce("<{member.name}> {text}", edit mail)
     :supply(supplied) => @supply(client, supplied, edit mail)
+    :start => @start(client, edit mail)
+    :look(strips) => member.tell(@look(@seat_of(client), strips), edit mail)
   }
 }
 
@@ -84,9 +102,40 @@ fn Room.check_is_host(self, client: ClientId) {
   if @host.client != client { fail refuse("Only the host can do that.") }
 }
 
+fn Room.check_between_matches(self) {
+  if @puzzle is not none { fail refuse("That table is in the middle of a match.") }
+}
+
 fn Room.supply(edit self, client: ClientId, supplied: Page, edit mail: List<Message>) {
   @check_is_host(client)
+  @check_between_matches()
   @page = Frozen.of(supplied)
   size = "{supplied.rows.size.with_noun("row", "rows")}, {supplied.columns} wide"
   @announce("* {@host.name} has supplied a page ({size}).", edit mail)
+}
+
+fn Room.start(edit self, client: ClientId, edit mail: List<Message>) {
+  @check_is_host(client)
+  @check_between_matches()
+  sheet = @page.take() else fail refuse("Supply a page first, with `page`.")
+  if @players.size < min_players { fail refuse("A match needs at least {min_players} players.") }
+  if sheet.columns < @players.size { fail refuse("The page is too narrow for a strip each.") }
+
+  var rng = random.new(Random.bytes(8).load_le64(0))
+  @puzzle = puzzle.deal(sheet.value, @players.size, edit rng)
+  @announce("* The page is shredded and dealt. Tape it back together! `help` says how.", edit mail)
+  @host.tell(@look(none, []), edit mail)
+  for seat, player in @players { player.tell(@look(seat, []), edit mail) }
+}
+
+// Draws the given strips edge to edge, or if there are none, the whole board.
+fn Room.look(self, viewer: Int?, strips: [Int]) -> Text {
+  current = @puzzle else fail refuse("No match is on.")
+  if strips.is_empty() {
+    return draw.board(current, viewer, @players.map(player => player.name))
+  }
+
+  if not strips.all(strip => current.has_strip(strip)) { fail refuse("There's no such strip.") }
+  if Set.of(strips).size < strips.size { fail refuse("A strip can't be in two places.") }
+  draw.edge_to_edge(current, viewer, strips)
 }

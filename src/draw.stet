@@ -1,0 +1,94 @@
+// Draws strips as text, as one viewer may see them.
+import unicode
+import ./puzzle { Puzzle }
+
+const screen_width = 80
+const margin = 4  // for the rows' numbers
+const hidden: Str = "░"
+
+// Strips that are drawn edge to edge. All of its lines are equally wide.
+type Block { heading: Text, rows: List<Text> }
+
+// Players know strips by letters, so that they aren't mixed up with rows.
+pub fn letter(strip: Int) -> Text {
+  require 0 <= strip < 26
+
+  "{Char(u8(Int('A') + strip))}"
+}
+
+pub fn letters(strips: [Int]) -> Text { strips.map(strip => letter(strip)).join(" ") }
+
+pub fn row_text(puzzle: Puzzle, viewer: Int?, strip: Int, row: Int) -> Text {
+  cells = puzzle.row_seen_by(viewer, strip, row) else return hidden.repeat(puzzle.width)
+  cells.join("")
+}
+
+// Frames rows of text. Characters can be wider than a column, so the rows are padded to match.
+fn framed(heading: Str, rows: [Text]) -> Block {
+  width = rows.map(row => unicode.display_width(row)).max() else panic("a page has a row")
+  Block {
+    heading: " {unicode.pad_end(heading, width)} ",
+    rows: rows.map(row => "|{unicode.pad_end(row, width)}|"),
+  }
+}
+
+fn block_of(puzzle: Puzzle, viewer: Int?, strips: [Int]) -> Block {
+  rows = List.filled_by(
+    puzzle.row_count,
+    row => strips.map(strip => row_text(puzzle, viewer, strip, row)).join(""),
+  )
+  framed(strips.map(strip => letter(strip).pad_end(puzzle.width)).join(""), rows)
+}
+
+// Draws blocks next to each other, with numbered rows.
+fn band(blocks: [Block]) -> Text {
+  var lines: List<Text> = [" ".repeat(margin) + blocks.map(block => block.heading).join(" ")]
+  for row in 0..blocks[0].rows.size {
+    number = "{row + 1} ".pad_start(margin)
+    lines.push(number + blocks.map(block => block.rows[row]).join(" "))
+  }
+
+  lines.map(line => copy line.trim_end()).join("\n")
+}
+
+// Draws a title, and under it as many bands as it takes for the blocks to fit the screen.
+fn section(title: Str, blocks: [Block]) -> List<Text> {
+  if blocks.is_empty() { return [] }
+  var parts: List<Text> = [title], first = 0, used = margin
+  for at, block in blocks {
+    width = unicode.display_width(block.heading)
+    if at > first and used + width > screen_width {
+      parts.push(band(blocks[first..at]))
+      first = at
+      used = margin
+    }
+
+    used += width + 1
+  }
+
+  parts.push(band(blocks[first..]))
+  parts
+}
+
+// Lays strips edge to edge, to see how they'd read.
+pub fn edge_to_edge(puzzle: Puzzle, viewer: Int?, strips: [Int]) -> Text {
+  band([block_of(puzzle, viewer, strips)])
+}
+
+// Draws every strip. `names` are the players', by seat.
+pub fn board(puzzle: Puzzle, viewer: Int?, names: [Text]) -> Text {
+  strips = List.filled_by(puzzle.strip_count(), strip => strip)
+  var own = List<Block>(), others = List<Block>(), hands = List<Text>()
+  for strip in strips {
+    block = block_of(puzzle, viewer, [strip])
+    if viewer == puzzle.holder(strip) { own.push(block) } else { others.push(block) }
+  }
+
+  for seat, name in names {
+    hand = strips.filter(strip => puzzle.holder(strip) == seat)
+    if viewer != seat { hands.push("{name}: {letters(hand)}") }
+  }
+
+  parts = section("Held by {hands.join(", ")}", others) + section("Your strips", own)
+  parts.join("\n")
+}

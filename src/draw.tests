@@ -1,0 +1,33 @@
+import random
+import ./samples { page_of }
+
+const names: List<Text> = ["ann", "bob", "cy"]
+
+fn dealt(text: Str) -> Puzzle {
+  var rng = random.new(1)
+  puzzle.deal(page_of(text), 3, edit rng)
+}
+
+test "the board shows a player's own strips, and of the others only what was read" {
+  var strips = dealt("abcdef\nABCDEF")
+  strips.read_out(1, 2, 1)
+  expect board(strips, 0, names) == """
+    Held by bob: C D, cy: E F
+         C   D   E   F
+      1 |░| |░| |░| |░|
+      2 |B| |░| |░| |░|
+    Your strips
+         A   B
+      1 |a| |d|
+      2 |A| |D|
+    """
+}
+
+test "the widest page's strips fit the screen" {
+  lines = board(dealt("x".repeat(80)), none, names).lines().map(line => unicode.display_width(line))
+  expect lines.all(width => width <= 80)
+}
+
+test "wide characters don't bend the frame" {
+  expect band([framed("A", ["字b", "cd"])]) == "     A\n  1 |字b|\n  2 |cd |"
+}
