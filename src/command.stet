@@ -1,5 +1,6 @@
 // What a client can type.
 import unicode
+import ./game { Move }
 import ./page { Page }
 import ./refusal { refuse }
 
@@ -13,7 +14,14 @@ pub type Command =
   | begin_page
   | at_table(TableCommand)
 
-pub type TableCommand = who | say(Text) | supply(Page) | start | look(strips: List<Int>)
+pub type TableCommand =
+  | who
+  | say(Text)
+  | supply(Page)
+  | start
+  | look(strips: List<Int>)
+  | skip
+  | play(Move)
 
 pub const help_text: Str = """
   Getting together
@@ -21,6 +29,10 @@ pub const help_text: Str = """
     join CODE NAME     sit down at a table as one of its 3 to 6 players
     page               (host) send the page, and then a line with just a dot
     start              (host) shred the page and deal the strips
+    skip               (host) end the turn of a player who keeps everyone waiting
+  On your turn
+    read C 2           read out row 2 of your strip C
+    pass
   At any time
     look               see all the strips, as far as you may
     look C F A         see how those strips would read in that order
@@ -45,8 +57,22 @@ pub fn parse(line: [u8]) -> Command? {
     ["look", ..] => :at_table(:look(words[1..].map(word => parse_strip(word))))
     ["who"] => :at_table(:who)
     ["say", _, ..] => :at_table(:say(parse_speech(text)))
+    ["skip"] => :at_table(:skip)
+    else => :at_table(:play(parse_move(words)))
+  }
+}
+
+fn parse_move(words: [Str]) -> Move {
+  match words {
+    ["read", strip, row] => :read_out(parse_strip(strip), parse_row(row))
+    ["pass"] => :pass
     else => fail refuse("That isn't a command. Type `help` for the list.")
   }
+}
+
+fn parse_row(word: Str) -> Int {
+  if word.to_int() is some(number) and number >= 1 { return number - 1 }
+  fail refuse("A row is a number, from 1.")
 }
 
 fn parse_strip(word: Str) -> Int {
@@ -73,6 +99,8 @@ fn parse_speech(text: Str) -> Text {
 }
 
 expect parse("look c A") == :at_table(:look([2, 0]))
+expect parse("read C 1") == :at_table(:play(:read_out(2, 0)))
+expect parse("read C 0") fails
 expect parse("look 3") fails
 expect parse("join ABC Ann") == :join("abc", "Ann")
 expect parse(" Say  Try  7! ") == :at_table(:say("Try  7!"))

@@ -176,3 +176,21 @@ test "each character is shown to exactly one player, and none to the host" with 
     expect send("ann", "look A A") == "! A strip can't be in two places.\n"
   })
 }
+
+test "a row that's read out is heard by all, and stays on their boards" with scenarios {
+  with_server(() => {
+    _ = gather()
+    start_match(secret_page)
+    row = secrets_in(send("ann", "look A")).char_list()[1]
+    expect send("bob", "read C 1") == "! It isn't your turn.\n"
+    expect send("hal", "read A 1") == "! The host knows the page, and so only watches.\n"
+    expect send("ann", "read A 2") == "* ann reads A, row 2: |{row}|\n* It's bob's turn.\n"
+    expect receive("bob").starts_with("* ann reads A, row 2: |{row}|\n* Your turn")
+    expect secrets_in(send("bob", "look A B")) == "{row}"
+    _ = receive("hal")
+    expect secrets_in(send("hal", "look")) == "{row}"
+
+    expect send("cy", "skip").ends_with("! Only the host can do that.\n")
+    expect send("hal", "skip").ends_with("* bob passes.\n* It's cy's turn.\n")
+  })
+}

@@ -3,12 +3,15 @@ import random
 import unicode
 import ./command { TableCommand }
 import ./draw
+import ./game { Event, Game, Move }
+import ./narration
 import ./page { Page }
-import ./puzzle { Puzzle }
+import ./puzzle
 import ./refusal { refuse }
 
 const min_players = 3
 const max_players = 6
+const no_match: Str = "No match is on."
 
 // Stands for one connection, and is never used for another.
 pub type ClientId = distinct Int
@@ -23,7 +26,7 @@ pub type Room {
   host: Member,
   players: List<Member> = [],
   page: Frozen<Page>? = none,  // for the next match
-  puzzle: Puzzle? = none,      // while a match is on
+  game: Game? = none,          // while a match is on
 }
 
 pub fn open(code: Str, client: ClientId, name: Str, edit mail: List<Message>) -> Room {
@@ -58,6 +61,14 @@ fn Room.announce(self, text: Str, edit mail: List<Message>) {
   for member in @members() { member.tell(text, edit mail) }
 }
 
+// Tells each member their own version of something. The viewer is a seat, or none for the host.
+fn Room.tell_each(self, text_for: fn(Int?) -> Text, edit mail: List<Message>) {
+  @host.tell(text_for(none), edit mail)
+  for seat, player in @players { player.tell(text_for(seat), edit mail) }
+}
+
+fn Room.names(self) -> List<Text> { @players.map(player => player.name) }
+
 fn Room.roster(self) -> Text {
   names = @players.map(player => player.label()).join(", ")
   "Host: {@host.label()}. Players: {if @players.is_empty() { "none yet" } else { names }}."
@@ -80,7 +91,7 @@ pub fn Room.leave(edit self, client: ClientId, edit mail: List<Message>) {
   name = @member(client).name
   match @seat_of(client) {
     none => @host.client = none
-    some(seat) if @puzzle is none => _ = @players.remove(seat)
+    some(seat) if @game is none => _ = @players.remove(seat)
     some(seat) => @players[seat].client = none
   }
 
@@ -95,6 +106,8 @@ pub fn Room.run(edit self, client: ClientId, request: TableCommand, edit mail: L
     :supply(supplied) => @supply(client, supplied, edit mail)
     :start => @start(client, edit mail)
     :look(strips) => member.tell(@look(@seat_of(client), strips), edit mail)
+    :skip => @skip(client, edit mail)
+    :play(move) => @play(client, move, edit mail)
   }
 }
 
@@ -103,7 +116,7 @@ fn Room.check_is_host(self, client: ClientId) {
 }
 
 fn Room.check_between_matches(self) {
-  if @puzzle is not none { fail refuse("That table is in the middle of a match.") }
+  if @game is not none { fail refuse("That table is in the middle of a match.") }
 }
 
 fn Room.supply(edit self, client: ClientId, supplied: Page, edit mail: List<Message>) {
@@ -122,20 +135,42 @@ fn Room.start(edit self, client: ClientId, edit mail: List<Message>) {
   if sheet.columns < @players.size { fail refuse("The page is too narrow for a strip each.") }
 
   var rng = random.new(Random.bytes(8).load_le64(0))
-  @puzzle = puzzle.deal(sheet.value, @players.size, edit rng)
+  @game = Game(puzzle.deal(sheet.value, @players.size, edit rng))
   @announce("* The page is shredded and dealt. Tape it back together! `help` says how.", edit mail)
-  @host.tell(@look(none, []), edit mail)
-  for seat, player in @players { player.tell(@look(seat, []), edit mail) }
+  @tell_each(viewer => @board(viewer), edit mail)
+}
+
+fn Room.board(self, viewer: Int?) -> Text {
+  current = @game else panic("a match is on")
+  "{draw.board(current.puzzle, viewer, @names())}\n{narration.prompt(current, @names(), viewer)}"
 }
 
 // Draws the given strips edge to edge, or if there are none, the whole board.
 fn Room.look(self, viewer: Int?, strips: [Int]) -> Text {
-  current = @puzzle else fail refuse("No match is on.")
-  if strips.is_empty() {
-    return draw.board(current, viewer, @players.map(player => player.name))
-  }
-
-  if not strips.all(strip => current.has_strip(strip)) { fail refuse("There's no such strip.") }
+  current = @game else fail refuse(no_match)
+  if strips.is_empty() { return @board(viewer) }
+  for strip in strips { current.check_has_strip(strip) }
   if Set.of(strips).size < strips.size { fail refuse("A strip can't be in two places.") }
-  draw.edge_to_edge(current, viewer, strips)
+  draw.edge_to_edge(current.puzzle, viewer, strips)
+}
+
+fn Room.skip(edit self, client: ClientId, edit mail: List<Message>) {
+  @check_is_host(client)
+  edit current = @game else fail refuse(no_match)
+  event = current.skip_turn()
+  @announce("* {@host.name} hurries the table along.", edit mail)
+  @report(event, edit mail)
+}
+
+fn Room.play(edit self, client: ClientId, move: Move, edit mail: List<Message>) {
+  seat = @seat_of(client) else fail refuse("The host knows the page, and so only watches.")
+  edit current = @game else fail refuse(no_match)
+  event = current.play(seat, move)
+  @report(event, edit mail)
+}
+
+fn Room.report(self, event: Event, edit mail: List<Message>) {
+  current = @game else panic("a match is on")
+  @announce(narration.describe(event, current, @names()), edit mail)
+  @tell_each(viewer => narration.prompt(current, @names(), viewer), edit mail)
 }
