@@ -32,7 +32,10 @@ pub const help_text: Str = """
     skip               (host) end the turn of a player who keeps everyone waiting
   On your turn
     read C 2           read out row 2 of your strip C
+    ask C 2            ask who can continue that row, once it's been read
     pass
+  In answer
+    offer F            answer a question, by reading that row of your strip F
   At any time
     look               see all the strips, as far as you may
     look C F A         see how those strips would read in that order
@@ -65,6 +68,8 @@ pub fn parse(line: [u8]) -> Command? {
 fn parse_move(words: [Str]) -> Move {
   match words {
     ["read", strip, row] => :read_out(parse_strip(strip), parse_row(row))
+    ["ask", strip, row] => :ask(parse_strip(strip), parse_row(row))
+    ["offer", strip] => :offer(parse_strip(strip))
     ["pass"] => :pass
     else => fail refuse("That isn't a command. Type `help` for the list.")
   }

@@ -194,3 +194,16 @@ test "a row that's read out is heard by all, and stays on their boards" with sce
     expect send("hal", "skip").ends_with("* bob passes.\n* It's cy's turn.\n")
   })
 }
+
+test "an answer is read out after the row that it continues" with scenarios {
+  with_server(() => {
+    _ = gather()
+    start_match(secret_page)
+    answer = secrets_in(send("cy", "look E")).char_list()[0]
+    row = secrets_in(send("ann", "read A 1"))
+    expect send("bob", "ask A 1").contains("* bob asks who can continue A, row 1: |{row}|")
+    _ = receive("ann")
+    _ = send("cy", "offer E")
+    expect receive("ann") == "* cy offers E, making A E, row 1: |{row}{answer}|\n"
+  })
+}

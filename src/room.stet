@@ -172,5 +172,6 @@ fn Room.play(edit self, client: ClientId, move: Move, edit mail: List<Message>) 
 fn Room.report(self, event: Event, edit mail: List<Message>) {
   current = @game else panic("a match is on")
   @announce(narration.describe(event, current, @names()), edit mail)
+  if narration.is_aside(event) { return }
   @tell_each(viewer => narration.prompt(current, @names(), viewer), edit mail)
 }
