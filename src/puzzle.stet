@@ -1,12 +1,15 @@
-// The strips of one match, and who may see what. No other module can reach their text or their
-// true order, except through `row_seen_by`.
+// The strips of one match: who may see what, and what's taped. No other module can reach their
+// text or their true order, except through `row_seen_by`.
 //
 // Strips are numbered in a shuffled order, and a strip's "place" is its position on the page.
 // Seats and rows count from 0.
 import random
 import ./page { Cell, Page }
 import ./shredder { Strip }
+import ./tiling
 
+// `places` is one way to finish the page, and not the only one. Identical strips trade places in
+// it whenever that lets a join be made.
 pub type Puzzle {
   original: Frozen<List<Strip>>,  // by place
   places: List<Int>,              // by strip
@@ -14,9 +17,19 @@ pub type Puzzle {
   pub readonly row_count: Int,
   pub readonly players: Int,
   pub readonly read_aloud: Set<(Int, Int)> = Set(),  // a strip and a row
+  pub readonly right_of: List<Int?>,                 // by strip, what's taped to its right edge
+  pub readonly tape: Int,                            // the lengths that are left
 }
   // Each part of the page is exactly one strip.
   claim is_arrangement(@places, @original.value.size)
+
+  // The page can still be restored without undoing any join.
+  claim keeps_joins(@places, @right_of)
+
+pub type Verdict =
+  | taped
+  | wrong
+  | dead_end  // It reads correctly, but with the joins so far, the page couldn't be finished.
 
 // True if `count` strips each have a different one of `count` places.
 spec fn is_arrangement(places: [Int], count: Int) -> Bool {
@@ -25,16 +38,29 @@ spec fn is_arrangement(places: [Int], count: Int) -> Bool {
   }
 }
 
+spec fn keeps_joins(places: [Int], right_of: [Int?]) -> Bool {
+  right_of.size == places.size and every left, neighbor in right_of {
+    if neighbor is some(right) {
+      0 <= right < places.size and places[right] == places[left] + 1
+    }
+  }
+}
+
+fn starting_tape(strip_count: Int) -> Int { 2 + strip_count / 6 }
+
 pub fn deal(sheet: Page, players: Int, edit rng: random.Rng) -> Puzzle {
   require 1 <= players <= sheet.columns
   claim result.original.value == shredder.cut(sheet, result.width)
-  claim result.read_aloud.is_empty()
+  claim result.read_aloud.is_empty() and every neighbor in result.right_of { neighbor is none }
 
   width = shredder.width_for(sheet.columns, players)
   strips = shredder.cut(sheet, width)
   var places = List.filled_by(strips.size, place => place)
   rng.shuffle(edit places)
-  Puzzle { original: Frozen.of(strips), places, width, row_count: sheet.rows.size, players }
+  right_of: List<Int?> = List.filled(strips.size, none)
+  tape = starting_tape(strips.size)
+  row_count = sheet.rows.size
+  Puzzle { original: Frozen.of(strips), places, width, row_count, players, right_of, tape }
 }
 
 pub fn Puzzle.strip_count(self) -> Int { @places.size }
@@ -50,12 +76,19 @@ pub fn Puzzle.holder(self, strip: Int) -> Int {
 
 fn Puzzle.text(self, strip: Int) -> read Strip { @original.value[@places[strip]] }
 
+pub fn Puzzle.is_taped(self, strip: Int) -> Bool {
+  claim result == (@right_of[strip] is not none or any neighbor in @right_of { neighbor == strip })
+
+  @right_of[strip] is not none or @right_of.has(strip)
+}
+
 // Returns none if the row is hidden from the viewer, which is a seat, or none for the host.
 pub fn Puzzle.row_seen_by(self, viewer: Int?, strip: Int, row: Int) -> List<Cell>? {
-  claim (result is not none) == (viewer == @holder(strip) or @read_aloud.has((strip, row)))
+  claim (result is not none)
+    == (viewer == @holder(strip) or @read_aloud.has((strip, row)) or @is_taped(strip))
   claim if result is some(cells) { cells == @original.value[@places[strip]][row] }
 
-  is_visible = viewer == @holder(strip) or @read_aloud.has((strip, row))
+  is_visible = viewer == @holder(strip) or @read_aloud.has((strip, row)) or @is_taped(strip)
   if is_visible { @text(strip)[row] } else { none }
 }
 
@@ -67,4 +100,107 @@ pub fn Puzzle.read_out(edit self, seat: Int, strip: Int, row: Int) {
   }
 
   @read_aloud.add((strip, row))
+}
+
+// Returns the runs of strips that are taped together, each from left to right. A loose strip is a
+// piece by itself. Their order comes from the strips' numbers, so it says nothing about the page.
+pub fn Puzzle.pieces(self) -> List<List<Int>> { pieces_of(@right_of) }
+
+fn pieces_of(right_of: [Int?]) -> List<List<Int>> {
+  var pieces = List<List<Int>>()
+  for first in 0..right_of.size {
+    if right_of.has(first) { continue }
+    var piece: List<Int> = [first]
+    while right_of[piece[piece.size - 1]] is some(next) { piece.push(next) }
+    pieces.push(piece)
+  }
+
+  pieces
+}
+
+// True if the page has these two texts next to each other anywhere.
+fn Puzzle.reads_correctly(self, left: Int, right: Int) -> Bool {
+  page = @original.value
+  for place in 1..page.size {
+    if page[place - 1] == @text(left) and page[place] == @text(right) { return true }
+  }
+
+  false
+}
+
+// Tries to tape `right` to the right edge of `left`.
+pub fn Puzzle.join(edit self, left: Int, right: Int) -> Verdict {
+  require @has_strip(left), @has_strip(right), @tape >= 1
+  require @right_of[left] is none, not @right_of.has(right)
+
+  // Only the text counts, and not which of two identical strips has it.
+  claim (result is not :wrong) == any place in 1..@original.value.size {
+    @original.value[place - 1] == (old self).text(left)
+      and @original.value[place] == (old self).text(right)
+  }
+
+  claim @tape == old @tape - if result is :wrong { 1 } else { 0 }
+
+  // No other join is made or undone, and no strip's text changes.
+  claim every strip, neighbor in @right_of {
+    if result is :taped and strip == left {
+      neighbor == right
+    } else {
+      neighbor == (old @right_of)[strip]
+    }
+  }
+
+  claim every strip in 0..@places.size { @text(strip) == (old self).text(strip) }
+  claim identical(self, Puzzle { ..old self, places: @places, right_of: @right_of, tape: @tape })
+
+  // Every join of the known way to finish the page is accepted.
+  claim if (old @places)[right] == (old @places)[left] + 1 { result is :taped }
+
+  if not @reads_correctly(left, right) {
+    @tape -= 1
+    return :wrong
+  }
+
+  var right_of = @right_of
+  right_of[left] = right
+  if @places[right] != @places[left] + 1 {
+    places = @rearranged(pieces_of(right_of)) else return :dead_end
+    if not @is_solution(places, right_of) { panic("the search returned a wrong arrangement") }
+    @places = places
+  }
+
+  @right_of = right_of
+  :taped
+}
+
+// Returns a place for each strip that keeps these pieces whole and reads as the page.
+fn Puzzle.rearranged(self, pieces: [List<Int>]) -> List<Int>? {
+  page = @original.value
+  kinds = page.map(text => page.find(text) else panic("the page has its own strips"))
+  shapes = pieces.map(piece => piece.map(strip => kinds[@places[strip]]))
+  order = try tiling.order_pieces(kinds, shapes)
+
+  var places = @places
+  for place, strip in order.flat_map(index => pieces[index]) { places[strip] = place }
+  places
+}
+
+// Checks the search's answer, so that the rules don't depend on the search being right.
+fn Puzzle.is_solution(self, places: [Int], right_of: [Int?]) -> Bool {
+  claim if result {
+    is_arrangement(places, @places.size) and keeps_joins(places, right_of)
+  }
+
+  claim if result {
+    every strip, place in places { @original.value[place] == @text(strip) }
+  }
+
+  if places.size != @places.size or right_of.size != @places.size { return false }
+  for strip, place in places {
+    if not 0 <= place < places.size or places[..strip].has(place) { return false }
+    if @original.value[place] != @text(strip) { return false }
+    if right_of[strip] is some(right) and places.get(right) != place + 1 { return false }
+  }
+
+  true
 }

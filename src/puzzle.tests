@@ -33,3 +33,76 @@ test "reading a row shows that row and no other" {
     expect puzzle.row_seen_by(viewer, 0, 2) is none
   }
 }
+
+// The pages below have one row of at most 12 characters, so each strip is one character.
+fn Puzzle.spell(self, strips: [Int]) -> Text {
+  strips.map(strip => @text(strip)[0].join("")).join("")
+}
+
+fn Puzzle.all_of(self, character: Str) -> List<Int> {
+  List.filled_by(@strip_count(), strip => strip).filter(strip => @spell([strip]) == character)
+}
+
+test "a correct join is free and shows both strips, and a wrong one costs tape and shows nothing" {
+  var puzzle = dealt("abc", 3, 1)
+  (a, b, c) = (puzzle.all_of("a")[0], puzzle.all_of("b")[0], puzzle.all_of("c")[0])
+  expect puzzle.join(b, a) == :wrong and puzzle.tape == 1
+  expect puzzle.row_seen_by(none, a, 0) is none
+  expect puzzle.join(a, b) == :taped and puzzle.tape == 1
+  expect puzzle.row_seen_by(none, a, 0) == ["a"] and puzzle.row_seen_by(none, b, 0) == ["b"]
+  expect puzzle.row_seen_by(none, c, 0) is none
+}
+
+test "either twin will do, and a dead end costs nothing" {
+  var puzzle = dealt("abcb", 3, 1)
+  (a, c, twins) = (puzzle.all_of("a")[0], puzzle.all_of("c")[0], puzzle.all_of("b"))
+  first = each(0, 1)
+  expect puzzle.join(a, twins[first]) == :taped
+  expect puzzle.join(twins[1 - first], c) == :dead_end
+  expect puzzle.join(twins[first], c) == :taped
+  expect puzzle.join(c, twins[1 - first]) == :taped
+  expect puzzle.tape == 2
+  expect puzzle.pieces().map(piece => puzzle.spell(piece)) == ["abcb"]
+}
+
+// The model: tries the pieces in every order.
+fn can_spell(text: Str, pieces: [Text]) -> Bool {
+  if pieces.is_empty() { return text.is_empty() }
+  for at, piece in pieces {
+    rest = text.strip_prefix(piece) else continue
+    if can_spell(rest, pieces[..at] + pieces[at + 1..]) { return true }
+  }
+
+  false
+}
+
+type Letter = a | b | c
+
+test "on pages full of twins, joins are judged as by trying every order" (
+  letters: [Letter; 8],
+  seed: Int,
+  picks: List<(u8, u8)>,
+) {
+  text = letters.map(each => each.name).join("")
+  var puzzle = dealt(text, 3, seed)
+  puzzle.tape = picks.size + 1
+  var model = List.filled_by(8, strip => List.filled(1, strip))
+  for (first, second) in picks {
+    (i, j) = (Int(first) % model.size, Int(second) % model.size)
+    if i == j { continue }
+    (left, right) = (model[i][model[i].size - 1], model[j][0])
+    joined = model.filter(piece => piece != model[i] and piece != model[j]) + [model[i] + model[j]]
+    expected: Verdict = if not text.contains(puzzle.spell([left, right])) {
+      :wrong
+    } else if can_spell(text, joined.map(piece => puzzle.spell(piece))) {
+      :taped
+    } else {
+      :dead_end
+    }
+
+    expect puzzle.join(left, right) == expected
+    if expected is :taped { model = joined }
+    expect puzzle.pieces() == model.sorted()
+    expect can_spell(text, model.map(piece => puzzle.spell(piece)))
+  }
+}
