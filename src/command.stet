@@ -33,9 +33,11 @@ pub const help_text: Str = """
   On your turn
     read C 2           read out row 2 of your strip C
     ask C 2            ask who can continue that row, once it's been read
+    tape C F           propose taping C to the left of F; a wrong join uses up tape
     pass
   In answer
     offer F            answer a question, by reading that row of your strip F
+    yes, no            vote on a proposal; it needs more than half of the players
   At any time
     look               see all the strips, as far as you may
     look C F A         see how those strips would read in that order
@@ -70,6 +72,9 @@ fn parse_move(words: [Str]) -> Move {
     ["read", strip, row] => :read_out(parse_strip(strip), parse_row(row))
     ["ask", strip, row] => :ask(parse_strip(strip), parse_row(row))
     ["offer", strip] => :offer(parse_strip(strip))
+    ["tape", left, right] => :propose(:tape(parse_strip(left), parse_strip(right)))
+    ["yes"] => :vote(true)
+    ["no"] => :vote(false)
     ["pass"] => :pass
     else => fail refuse("That isn't a command. Type `help` for the list.")
   }

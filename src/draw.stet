@@ -77,18 +77,22 @@ pub fn edge_to_edge(puzzle: Puzzle, viewer: Int?, strips: [Int]) -> Text {
 
 // Draws every strip. `names` are the players', by seat.
 pub fn board(puzzle: Puzzle, viewer: Int?, names: [Text]) -> Text {
-  strips = List.filled_by(puzzle.strip_count(), strip => strip)
+  pieces = puzzle.pieces()
+  taped = pieces.filter(piece => piece.size > 1).map(piece => block_of(puzzle, viewer, piece))
+  loose = pieces.filter(piece => piece.size == 1).map(piece => piece[0])
   var own = List<Block>(), others = List<Block>(), hands = List<Text>()
-  for strip in strips {
+  for strip in loose {
     block = block_of(puzzle, viewer, [strip])
     if viewer == puzzle.holder(strip) { own.push(block) } else { others.push(block) }
   }
 
   for seat, name in names {
-    hand = strips.filter(strip => puzzle.holder(strip) == seat)
-    if viewer != seat { hands.push("{name}: {letters(hand)}") }
+    hand = loose.filter(strip => puzzle.holder(strip) == seat)
+    if viewer != seat and not hand.is_empty() { hands.push("{name}: {letters(hand)}") }
   }
 
-  parts = section("Held by {hands.join(", ")}", others) + section("Your strips", own)
+  parts = section("Taped", taped)
+    + section("Held by {hands.join(", ")}", others)
+    + section("Your strips", own)
   parts.join("\n")
 }

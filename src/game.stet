@@ -1,19 +1,33 @@
 // The rules of a match: whose turn it is, and what each move does. Nothing here waits or speaks.
-import ./puzzle { Puzzle }
+import ./puzzle { Puzzle, Verdict }
 import ./refusal { refuse }
+
+const not_your_turn: Str = "It isn't your turn."
+
+// What the table votes on.
+pub type Motion = | tape(left: Int, right: Int)
 
 pub type Move =
   | read_out(strip: Int, row: Int)
   | ask(strip: Int, row: Int)
+  | propose(Motion)
   | pass
   | offer(strip: Int)
+  | vote(Bool)
 
 // What happened, for the table to be told.
 pub type Event =
   | was_read(seat: Int, strip: Int, row: Int)
   | asked(seat: Int, strip: Int, row: Int)
   | offered(seat: Int, strip: Int, follows: Int, row: Int)
+  | proposed(seat: Int, motion: Motion)
+  | voted(seat: Int, is_in_favor: Bool)
+  | voted_down
+  | judged(left: Int, right: Int, verdict: Verdict)
   | passed(seat: Int)
+
+// A proposal by the player whose turn it is. `votes` is by seat.
+pub data Ballot { motion: Motion, votes: List<Bool?> }
 
 // Who can continue this row? It stays open until the next is asked, so nobody has to wait for
 // answers. `spoken` has the seats that can't answer it: the asker's, and those that already have.
@@ -23,15 +37,29 @@ pub type Game {
   pub readonly puzzle: Puzzle,
   pub readonly turn: Int = 0,  // a seat
   pub readonly turns_taken: Int = 0,
+  pub readonly ballot: Ballot? = none,
+  pub readonly wrong_joins: List<(Int, Int)> = [],
   question: Question? = none,
 }
 
 pub fn Game.new(take dealt: Puzzle) -> Game { Game { puzzle: dealt } }
 
 pub fn Game.play(edit self, seat: Int, move: Move) -> Event {
-  // Nobody moves out of turn, except to answer.
-  claim if succeeds and move is not :offer(_) { seat == old @turn }
-  claim if move is :offer(_) { @turn == old @turn }
+  // Nobody moves out of turn, except to answer or to vote.
+  claim if move is :offer(_) | :vote(_) { @turn == old @turn } else { fails or seat == old @turn }
+
+  // No move tapes anything by itself, or casts anyone else's vote.
+  claim @puzzle.tape == (old @puzzle).tape and @puzzle.right_of == (old @puzzle).right_of
+  claim if @ballot is some(now) {
+    every voter, vote in now.votes {
+      vote is none
+        or (voter == seat and move == :vote(vote == true))
+        or (voter == seat and move == :propose(now.motion))
+        or (old @ballot is some(before)
+          and before.motion == now.motion
+          and before.votes.get(voter) == some(vote))
+    }
+  }
 
   // A row only becomes known when its holder chooses to read it.
   claim every strip: Int {
@@ -47,11 +75,17 @@ pub fn Game.play(edit self, seat: Int, move: Move) -> Event {
   match move {
     :read_out(strip, row) => @read_out(seat, strip, row)
     :ask(strip, row) => @ask(seat, strip, row)
+    :propose(motion) => @propose(seat, motion)
     :pass => {
-      @check_turn(seat)
+      if seat != @turn { fail refuse(not_your_turn) }
       @skip_turn()
     }
     :offer(strip) => @offer(seat, strip)
+    :vote(is_in_favor) => {
+      edit ballot = @ballot else fail refuse("There's nothing to vote on.")
+      ballot.votes[seat] = is_in_favor
+      :voted(seat, is_in_favor)
+    }
   }
 }
 
@@ -68,6 +102,7 @@ fn Game.ask(edit self, seat: Int, strip: Int, row: Int) -> Event {
   @check_turn(seat)
   @check_has_row(strip, row)
   if not @is_public(strip, row) { fail refuse("That row hasn't been read out yet.") }
+  @check_right_edge_is_free(strip)
   @question = Question { strip, row, spoken: Set.of([seat]) }
   @end_turn()
   :asked(seat, strip, row)
@@ -83,6 +118,89 @@ fn Game.offer(edit self, seat: Int, strip: Int) -> Event {
   :offered(seat, strip, question.strip, question.row)
 }
 
+fn Game.propose(edit self, seat: Int, motion: Motion) -> Event {
+  @check_turn(seat)
+  match motion {
+    :tape(left, right) => @check_can_touch(left, right)
+  }
+
+  var votes: List<Bool?> = List.filled(@puzzle.players, none)
+  votes[seat] = true
+  @ballot = Ballot { motion, votes }
+  :proposed(seat, motion)
+}
+
+// These refusals are free, so they mustn't depend on anything that's hidden.
+fn Game.check_can_touch(self, left: Int, right: Int) {
+  @check_has_strip(left)
+  @check_has_strip(right)
+  if @puzzle.tape == 0 { fail refuse("There's no tape left.") }
+  @check_right_edge_is_free(left)
+  if @puzzle.right_of.has(right) { fail refuse("That strip's left edge is already taped.") }
+  if @puzzle.pieces().any(piece => piece.has(left) and piece.has(right)) {
+    fail refuse("That would roll the page into a tube.")
+  }
+
+  if @wrong_joins.has((left, right)) { fail refuse("That join has been tried, and was wrong.") }
+}
+
+// Carries out or drops the proposal, if the votes so far decide it. `present` is by seat, and only
+// those who are present count.
+pub fn Game.count_votes(edit self, present: [Bool]) -> Event? {
+  require present.size == @puzzle.players
+
+  // The strips and the tape are only touched when more than half agree.
+  claim if not identical(@puzzle, old @puzzle) {
+    old @ballot is some(ballot)
+      and 2 * seats(present).count(seat => ballot.votes[seat] == true) > seats(present).size
+  }
+
+  // What's tried is what was proposed, and the table is told its real cost.
+  claim if result is some(:judged(left, right, verdict)) {
+    (old @ballot)?.motion == :tape(left, right)
+      and @puzzle.tape == (old @puzzle).tape - if verdict is :wrong { 1 } else { 0 }
+  } else {
+    @puzzle.tape == (old @puzzle).tape and @puzzle.right_of == (old @puzzle).right_of
+  }
+
+  claim @puzzle.read_aloud == (old @puzzle).read_aloud
+
+  ballot = try @ballot
+  voters = seats(present)
+  if 2 * voters.count(seat => ballot.votes[seat] == true) > voters.size {
+    return match ballot.motion {
+      :tape(left, right) => @try_join(left, right)
+    }
+  }
+
+  against = voters.count(seat => ballot.votes[seat] == false)
+  if against == 0 or 2 * against < voters.size { return none }
+  @end_turn()
+  :voted_down
+}
+
+fn seats(present: [Bool]) -> List<Int> {
+  List.filled_by(present.size, seat => seat).filter(seat => present[seat])
+}
+
+fn Game.try_join(edit self, left: Int, right: Int) -> Event {
+  verdict = @puzzle.join(left, right)
+  match verdict {
+    :taped => {
+      if @question?.strip == left { @question = none }
+      @end_turn()
+    }
+    :wrong => {
+      @wrong_joins.push((left, right))
+      @end_turn()
+    }
+    :dead_end => @ballot = none  // It reads correctly, so it doesn't even cost the turn.
+  }
+
+  :judged(left, right, verdict)
+}
+
+// Ends the turn, and withdraws any proposal.
 pub fn Game.skip_turn(edit self) -> Event {
   seat = @turn
   @end_turn()
@@ -90,12 +208,22 @@ pub fn Game.skip_turn(edit self) -> Event {
 }
 
 fn Game.end_turn(edit self) {
+  @ballot = none
   @turn = (@turn + 1) % @puzzle.players
   @turns_taken += 1
 }
 
 fn Game.check_turn(self, seat: Int) {
-  if seat != @turn { fail refuse("It isn't your turn.") }
+  if seat != @turn { fail refuse(not_your_turn) }
+  if @ballot is not none {
+    fail refuse("Your proposal is being voted on. `pass` withdraws it.")
+  }
+}
+
+fn Game.check_right_edge_is_free(self, strip: Int) {
+  if @puzzle.right_of[strip] is not none {
+    fail refuse("That strip's right edge is already taped.")
+  }
 }
 
 pub fn Game.check_has_strip(self, strip: Int) {

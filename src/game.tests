@@ -43,3 +43,69 @@ test "each other player may answer a question once, out of turn" {
   expect game.turn == 2
   expect game.puzzle.read_aloud == Set.of([(0, 1), (1, 1)])
 }
+
+fn Game.strip_with(self, character: Str) -> Int {
+  strips = List.filled_by(@puzzle.strip_count(), strip => strip)
+  strips.first_where(strip => @puzzle.row_seen_by(@puzzle.holder(strip), strip, 0) == [character])
+    else panic("no such strip")
+}
+
+fn Game.taping(self, left: Str, right: Str) -> Move {
+  :propose(:tape(@strip_with(left), @strip_with(right)))
+}
+
+// The player whose turn it is makes the proposal, and everyone agrees.
+fn Game.carry(edit self, proposal: Move) -> Event? {
+  _ = @play(@turn, proposal)
+  for seat in 0..@puzzle.players { _ = @play(seat, :vote(true)) }
+  @count_votes(List.filled(@puzzle.players, true))
+}
+
+test "a join is tried once more than half agree, and a tie drops it" {
+  var game = new_game(4)
+  everyone = [true; 4]
+  expect game.play(1, :vote(true)) fails Refusal { reason: "There's nothing to vote on." }
+  _ = game.play(0, game.taping("a", "b"))
+  expect game.play(0, :read_out(0, 0)) fails
+  for _ in 0..2 { _ = game.play(1, :vote(true)) }
+  _ = game.play(2, :vote(false))
+  expect game.count_votes(everyone) is none
+
+  is_in_favor = each(true, false)
+  _ = game.play(3, :vote(is_in_favor))
+  expect (game.count_votes(everyone) == :voted_down) == not is_in_favor
+  expect game.puzzle.is_taped(game.strip_with("a")) == is_in_favor
+  expect game.turn == 1 and game.ballot is none and game.puzzle.tape == 3
+}
+
+test "passing withdraws a proposal" {
+  var game = new_game()
+  _ = game.play(0, game.taping("a", "b"))
+  _ = game.play(0, :pass)
+  expect game.play(1, :vote(true)) fails Refusal { reason: "There's nothing to vote on." }
+}
+
+test "a join that anyone can see is impossible is refused for free" {
+  var game = new_game()
+  expect game.carry(game.taping("a", "b")) is some(:judged(_, _, :taped))
+  expect game.carry(game.taping("d", "c")) is some(:judged(_, _, :wrong))
+  (left, right, reason) = each(
+    ("a", "c", "That strip's right edge is already taped."),
+    ("c", "b", "That strip's left edge is already taped."),
+    ("b", "a", "That would roll the page into a tube."),
+    ("c", "c", "That would roll the page into a tube."),
+    ("d", "c", "That join has been tried, and was wrong."),
+  )
+  expect game.play(2, game.taping(left, right)) fails Refusal { reason: told } and told == reason
+  expect game.turn == 2 and game.puzzle.tape == 2
+}
+
+test "a dead end keeps the turn and the tape" {
+  var rng = random.new(1)
+  var game = Game(puzzle.deal(page_of("abcb"), 4, edit rng))
+  (a, b, c) = (game.strip_with("a"), game.strip_with("b"), game.strip_with("c"))
+  twin = 0 + 1 + 2 + 3 - a - b - c
+  _ = game.carry(:propose(:tape(a, b)))
+  expect game.carry(:propose(:tape(twin, c))) == :judged(twin, c, :dead_end)
+  expect game.turn == 1 and game.ballot is none and game.puzzle.tape == 2
+}

@@ -48,6 +48,13 @@ fn start_match(text: Str) {
   catch_up()
 }
 
+// Returns the letters of secret_page's strips, from left to right, by looking in each hand.
+fn true_order() -> List<Text> {
+  strips: List<Text> = ["A", "B", "C", "D", "E", "F"]
+  texts = List.filled_by(6, at => secrets_in(send(players[at / 2], "look {strips[at]}")))
+  texts.sorted().map(text => strips[texts.find(text) else panic("it's one of them")])
+}
+
 test "each host gets a table of their own, and only one" with scenarios {
   with_server(() => {
     expect receive("hal").starts_with("Strips of a Letter.")
@@ -205,5 +212,38 @@ test "an answer is read out after the row that it continues" with scenarios {
     _ = receive("ann")
     _ = send("cy", "offer E")
     expect receive("ann") == "* cy offers E, making A E, row 1: |{row}{answer}|\n"
+  })
+}
+
+test "a proposal shows nothing new, and nor does a wrong join, but a correct one is public"
+    with scenarios {
+  with_server(() => {
+    _ = gather()
+    start_match(secret_page)
+    order = true_order()
+    _ = send("ann", "tape {order[1]} {order[0]}")
+    expect receive("bob").ends_with("Type `yes` or `no`.\n")
+    expect send("bob", "yes").contains("* {order[1]} {order[0]} doesn't fit. Tape left: 2.\n")
+    _ = send("bob", "tape {order[0]} {order[1]}")
+    expect secrets_in(receive("hal")) == ""
+
+    _ = send("cy", "yes")
+    expect receive("hal").contains("fits!\n     {order[0]}{order[1]}\n  1 |αβ|\n  2 |ηθ|\n")
+    board = send("hal", "look")
+    expect secrets_in(board) == "αβηθ"
+    expect board.contains("Joins to go: 4. Tape left: 2. Didn't fit: {order[1]} {order[0]}.\n")
+  })
+}
+
+test "two votes at once use one length of tape" with scenarios {
+  with_server(() => {
+    _ = gather()
+    start_match(secret_page)
+    order = true_order()
+    _ = send("ann", "tape {order[1]} {order[0]}")
+    replies = simulate(only: [], () => tasks.map_index(2, i => send(players[i + 1], "yes")))
+    expect (replies.join("") + receive("bob") + receive("cy")).count("nothing to vote on") == 1
+    expect receive("hal").count("doesn't fit") == 1
+    expect send("hal", "look").contains("Tape left: 2.")
   })
 }

@@ -1,8 +1,8 @@
 // Puts a match's events into words. `names` are the players', by seat.
 import ./draw { letter }
-import ./game { Event, Game }
+import ./game { Event, Game, Motion }
 
-pub fn describe(event: Event, current: Game, names: [Text]) -> Text {
+pub fn describe(event: Event, current: Game, names: [Text], viewer: Int?) -> Text {
   match event {
     :was_read(seat, strip, row) => "* {names[seat]} reads {quote(current, [strip], row)}"
     :asked(seat, strip, row) => {
@@ -11,17 +11,65 @@ pub fn describe(event: Event, current: Game, names: [Text]) -> Text {
     :offered(seat, strip, follows, row) => {
       "* {names[seat]} offers {letter(strip)}, making {quote(current, [follows, strip], row)}"
     }
+    :proposed(seat, motion) => {
+      proposal = "* {names[seat]} proposes {wording(motion)}."
+      match motion {
+        :tape(left, right) => "{proposal}\n{pieces_with(current, viewer, [left, right])}"
+      }
+    }
+    :voted(seat, is_in_favor) => "* {names[seat]} votes {if is_in_favor { "yes" } else { "no" }}."
+    :voted_down => "* The proposal is voted down."
+    :judged(left, right, :taped) => {
+      "* {draw.letters([left, right])} fits!\n{pieces_with(current, viewer, [left])}"
+    }
+    :judged(left, right, :wrong) => {
+      "* {draw.letters([left, right])} doesn't fit. Tape left: {current.puzzle.tape}."
+    }
+    :judged(left, right, :dead_end) => {
+      "* {draw.letters([left, right])} reads correctly, but the page couldn't be finished that "
+        + "way: an identical strip goes there. No tape is used."
+    }
     :passed(seat) => "* {names[seat]} passes."
   }
 }
 
 // True if the match is waiting for the same thing after this event as before it.
-pub fn is_aside(event: Event) -> Bool { event is :offered(_, _, _, _) }
+pub fn is_aside(event: Event) -> Bool { event is :offered(_, _, _, _) | :voted(_, _) }
 
 // Says what the match is waiting for.
 pub fn prompt(current: Game, names: [Text], viewer: Int?) -> Text {
+  if current.ballot is some(ballot) {
+    if viewer is some(seat) and ballot.votes[seat] is none {
+      return "* Do you agree to {wording(ballot.motion)}? Type `yes` or `no`."
+    }
+
+    return "* The players are voting on {wording(ballot.motion)}."
+  }
+
   if viewer != current.turn { return "* It's {names[current.turn]}'s turn." }
-  "* Your turn: `read STRIP ROW`, `ask STRIP ROW` or `pass`."
+  "* Your turn: `read STRIP ROW`, `ask STRIP ROW`, `tape LEFT RIGHT` or `pass`."
+}
+
+pub fn progress(current: Game) -> Text {
+  to_go = current.puzzle.pieces().size - 1
+  counts = "Joins to go: {to_go}. Tape left: {current.puzzle.tape}."
+  if current.wrong_joins.is_empty() { return counts }
+  tried = current.wrong_joins.map(((left, right)) => draw.letters([left, right]))
+  "{counts} Didn't fit: {tried.join(", ")}."
+}
+
+fn wording(motion: Motion) -> Text {
+  match motion {
+    :tape(left, right) => "taping {letter(left)} to the left of {letter(right)}"
+  }
+}
+
+// Draws the strips edge to edge, each with whatever it's taped to.
+fn pieces_with(current: Game, viewer: Int?, strips: [Int]) -> Text {
+  pieces = current.puzzle.pieces()
+  shown =
+    strips.flat_map(strip => pieces.filter(piece => piece.has(strip)).flat_map(piece => piece))
+  draw.edge_to_edge(current.puzzle, viewer, shown)
 }
 
 // Everyone is told the same, so this only shows what's public.

@@ -142,7 +142,8 @@ fn Room.start(edit self, client: ClientId, edit mail: List<Message>) {
 
 fn Room.board(self, viewer: Int?) -> Text {
   current = @game else panic("a match is on")
-  "{draw.board(current.puzzle, viewer, @names())}\n{narration.prompt(current, @names(), viewer)}"
+  strips = draw.board(current.puzzle, viewer, @names())
+  "{strips}\n{narration.progress(current)}\n{narration.prompt(current, @names(), viewer)}"
 }
 
 // Draws the given strips edge to edge, or if there are none, the whole board.
@@ -169,9 +170,24 @@ fn Room.play(edit self, client: ClientId, move: Move, edit mail: List<Message>) 
   @report(event, edit mail)
 }
 
-fn Room.report(self, event: Event, edit mail: List<Message>) {
+// Tells the table about an event, and then about whatever follows from it.
+fn Room.report(edit self, event: Event, edit mail: List<Message>) {
+  present = @players.map(player => player.client is not none)
+  var next: Event? = event, needs_prompt = false
+  while next is some(latest) {
+    @narrate(latest, edit mail)
+    needs_prompt = needs_prompt or not narration.is_aside(latest)
+    edit current = @game else panic("a match is on")
+    next = current.count_votes(present)
+  }
+
   current = @game else panic("a match is on")
-  @announce(narration.describe(event, current, @names()), edit mail)
-  if narration.is_aside(event) { return }
-  @tell_each(viewer => narration.prompt(current, @names(), viewer), edit mail)
+  if needs_prompt {
+    @tell_each(viewer => narration.prompt(current, @names(), viewer), edit mail)
+  }
+}
+
+fn Room.narrate(self, event: Event, edit mail: List<Message>) {
+  current = @game else panic("a match is on")
+  @tell_each(viewer => narration.describe(event, current, @names(), viewer), edit mail)
 }
