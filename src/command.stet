@@ -34,6 +34,7 @@ pub const help_text: Str = """
     read C 2           read out row 2 of your strip C
     ask C 2            ask who can continue that row, once it's been read
     tape C F           propose taping C to the left of F; a wrong join uses up tape
+    resign             propose giving up, and seeing the original
     pass
   In answer
     offer F            answer a question, by reading that row of your strip F
@@ -73,6 +74,7 @@ fn parse_move(words: [Str]) -> Move {
     ["ask", strip, row] => :ask(parse_strip(strip), parse_row(row))
     ["offer", strip] => :offer(parse_strip(strip))
     ["tape", left, right] => :propose(:tape(parse_strip(left), parse_strip(right)))
+    ["resign"] => :propose(:resign)
     ["yes"] => :vote(true)
     ["no"] => :vote(false)
     ["pass"] => :pass

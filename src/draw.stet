@@ -25,7 +25,8 @@ pub fn row_text(puzzle: Puzzle, viewer: Int?, strip: Int, row: Int) -> Text {
 
 // Frames rows of text. Characters can be wider than a column, so the rows are padded to match.
 fn framed(heading: Str, rows: [Text]) -> Block {
-  width = rows.map(row => unicode.display_width(row)).max() else panic("a page has a row")
+  widest = rows.map(row => unicode.display_width(row)).max() else panic("a page has a row")
+  width = max(widest, heading.size)
   Block {
     heading: " {unicode.pad_end(heading, width)} ",
     rows: rows.map(row => "|{unicode.pad_end(row, width)}|"),
@@ -95,4 +96,18 @@ pub fn board(puzzle: Puzzle, viewer: Int?, names: [Text]) -> Text {
     + section("Held by {hands.join(", ")}", others)
     + section("Your strips", own)
   parts.join("\n")
+}
+
+// Draws the page as it was, and unless it was restored, the team's pieces beside it.
+pub fn outcome(puzzle: Puzzle) -> Text {
+  rows = puzzle.original_rows() else panic("the match is over")
+  pieces = puzzle.pieces().map(piece => block_of(puzzle, none, piece))
+  if pieces.size == 1 { return band(pieces) }
+
+  // Neighboring pieces share an edge, to save room.
+  attempt: List<Text> = List.filled_by(
+    rows.size,
+    row => pieces.map(piece => copy piece.rows[row][1..]).join("").trim_suffix("|"),
+  )
+  band([framed("Your attempt", attempt), framed("The original", rows)])
 }

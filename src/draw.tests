@@ -31,3 +31,15 @@ test "the widest page's strips fit the screen" {
 test "wide characters don't bend the frame" {
   expect band([framed("A", ["字b", "cd"])]) == "     A\n  1 |字b|\n  2 |cd |"
 }
+
+test "a team that gives up sees its pieces beside the original" {
+  var strips = dealt("abcdef\nABCDEF")
+  expect strips.original_rows() is none
+  expect strips.join(0, 2) == :taped
+  strips.give_up()
+  expect outcome(strips) == """
+         Your attempt   The original
+      1 |ab|d|f|c|e  | |abcdef      |
+      2 |AB|D|F|C|E  | |ABCDEF      |
+    """
+}

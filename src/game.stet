@@ -5,7 +5,7 @@ import ./refusal { refuse }
 const not_your_turn: Str = "It isn't your turn."
 
 // What the table votes on.
-pub type Motion = | tape(left: Int, right: Int)
+pub type Motion = tape(left: Int, right: Int) | resign
 
 pub type Move =
   | read_out(strip: Int, row: Int)
@@ -23,6 +23,7 @@ pub type Event =
   | proposed(seat: Int, motion: Motion)
   | voted(seat: Int, is_in_favor: Bool)
   | voted_down
+  | resigned
   | judged(left: Int, right: Int, verdict: Verdict)
   | passed(seat: Int)
 
@@ -45,10 +46,13 @@ pub type Game {
 pub fn Game.new(take dealt: Puzzle) -> Game { Game { puzzle: dealt } }
 
 pub fn Game.play(edit self, seat: Int, move: Move) -> Event {
+  require @puzzle.ending() is none
+
   // Nobody moves out of turn, except to answer or to vote.
   claim if move is :offer(_) | :vote(_) { @turn == old @turn } else { fails or seat == old @turn }
 
-  // No move tapes anything by itself, or casts anyone else's vote.
+  // No move tapes anything or ends the match by itself, or casts anyone else's vote.
+  claim @puzzle.is_given_up == (old @puzzle).is_given_up
   claim @puzzle.tape == (old @puzzle).tape and @puzzle.right_of == (old @puzzle).right_of
   claim if @ballot is some(now) {
     every voter, vote in now.votes {
@@ -122,6 +126,7 @@ fn Game.propose(edit self, seat: Int, motion: Motion) -> Event {
   @check_turn(seat)
   match motion {
     :tape(left, right) => @check_can_touch(left, right)
+    :resign => {}
   }
 
   var votes: List<Bool?> = List.filled(@puzzle.players, none)
@@ -134,7 +139,6 @@ fn Game.propose(edit self, seat: Int, motion: Motion) -> Event {
 fn Game.check_can_touch(self, left: Int, right: Int) {
   @check_has_strip(left)
   @check_has_strip(right)
-  if @puzzle.tape == 0 { fail refuse("There's no tape left.") }
   @check_right_edge_is_free(left)
   if @puzzle.right_of.has(right) { fail refuse("That strip's left edge is already taped.") }
   if @puzzle.pieces().any(piece => piece.has(left) and piece.has(right)) {
@@ -149,7 +153,7 @@ fn Game.check_can_touch(self, left: Int, right: Int) {
 pub fn Game.count_votes(edit self, present: [Bool]) -> Event? {
   require present.size == @puzzle.players
 
-  // The strips and the tape are only touched when more than half agree.
+  // The strips and the tape are only touched, or the match given up, when more than half agree.
   claim if not identical(@puzzle, old @puzzle) {
     old @ballot is some(ballot)
       and 2 * seats(present).count(seat => ballot.votes[seat] == true) > seats(present).size
@@ -170,6 +174,11 @@ pub fn Game.count_votes(edit self, present: [Bool]) -> Event? {
   if 2 * voters.count(seat => ballot.votes[seat] == true) > voters.size {
     return match ballot.motion {
       :tape(left, right) => @try_join(left, right)
+      :resign => {
+        @puzzle.give_up()
+        @end_turn()
+        :resigned
+      }
     }
   }
 

@@ -247,3 +247,47 @@ test "two votes at once use one length of tape" with scenarios {
     expect send("hal", "look").contains("Tape left: 2.")
   })
 }
+
+// Plays the turn with this number, on which a proposal is made and seconded.
+fn carry(turn: Int, proposal: Str) {
+  _ = send(players[turn % 3], proposal)
+  _ = send(players[(turn + 1) % 3], "yes")
+}
+
+test "the last join restores the page, and the table can play again" with scenarios {
+  with_server(() => {
+    _ = gather()
+    start_match(secret_page)
+    order = true_order()
+    for turn in 0..5 { carry(turn, "tape {order[turn]} {order[turn + 1]}") }
+    told = receive("cy") + receive("ann")
+    expect told.contains("* The page is restored, after 5 turns. Joins made: 5 of 5. Tape left: 3.")
+    expect told.contains("  1 |αβγδεζ|\n  2 |ηθικλμ|\n* To play again")
+    expect send("ann", "pass") == "! No match is on.\n"
+
+    start_match("Dear Mara")
+    expect send("ann", "look").contains("Joins to go: 8. Tape left: 3.\n* Your turn")
+  })
+}
+
+test "a match that's lost or given up ends with the attempt beside the original" with scenarios {
+  with_server(() => {
+    _ = gather()
+    start_match(secret_page)
+    order = true_order()
+    carry(0, "tape {order[0]} {order[1]}")
+    verdict = each("The tape has run out, after 4", "The team gives up, after 2")
+    if verdict.contains("tape") {
+      for turn in 1..4 { carry(turn, "tape {order[5]} {order[turn + 1]}") }
+    } else {
+      carry(1, "resign")
+    }
+
+    ending = receive("hal").cut_text(verdict).1 else panic("the match isn't over")
+    lines = ending.lines()
+    expect lines[0].contains("Joins made: 1 of 5.")
+    expect lines[1] == "     Your attempt   The original"
+    expect lines[2].contains("|αβ") and lines[2].ends_with("| |αβγδεζ      |")
+    expect secrets_in(lines[2]).char_count() == 12
+  })
+}

@@ -15,10 +15,15 @@ pub fn describe(event: Event, current: Game, names: [Text], viewer: Int?) -> Tex
       proposal = "* {names[seat]} proposes {wording(motion)}."
       match motion {
         :tape(left, right) => "{proposal}\n{pieces_with(current, viewer, [left, right])}"
+        :resign => proposal
       }
     }
     :voted(seat, is_in_favor) => "* {names[seat]} votes {if is_in_favor { "yes" } else { "no" }}."
     :voted_down => "* The proposal is voted down."
+    :resigned => "* The proposal is carried."
+    :judged(left, right, :taped) if current.puzzle.ending() is not none => {
+      "* {draw.letters([left, right])} fits!"
+    }
     :judged(left, right, :taped) => {
       "* {draw.letters([left, right])} fits!\n{pieces_with(current, viewer, [left])}"
     }
@@ -58,9 +63,25 @@ pub fn progress(current: Game) -> Text {
   "{counts} Didn't fit: {tried.join(", ")}."
 }
 
+// Returns none while the match goes on.
+pub fn finale(current: Game) -> Text? {
+  verdict = match try current.puzzle.ending() {
+    :restored => "The page is restored"
+    :out_of_tape => "The tape has run out"
+    :given_up => "The team gives up"
+  }
+
+  joins = current.puzzle.strip_count() - 1
+  made = current.puzzle.strip_count() - current.puzzle.pieces().size
+  turns = current.turns_taken.with_noun("turn", "turns")
+  score = "Joins made: {made} of {joins}. Tape left: {current.puzzle.tape}."
+  "* {verdict}, after {turns}. {score}\n{draw.outcome(current.puzzle)}"
+}
+
 fn wording(motion: Motion) -> Text {
   match motion {
     :tape(left, right) => "taping {letter(left)} to the left of {letter(right)}"
+    :resign => "giving up"
   }
 }
 

@@ -1,5 +1,5 @@
 // The strips of one match: who may see what, and what's taped. No other module can reach their
-// text or their true order, except through `row_seen_by`.
+// text or their true order, except through `row_seen_by` and `original_rows`.
 //
 // Strips are numbered in a shuffled order, and a strip's "place" is its position on the page.
 // Seats and rows count from 0.
@@ -19,6 +19,7 @@ pub type Puzzle {
   pub readonly read_aloud: Set<(Int, Int)> = Set(),  // a strip and a row
   pub readonly right_of: List<Int?>,                 // by strip, what's taped to its right edge
   pub readonly tape: Int,                            // the lengths that are left
+  pub readonly is_given_up: Bool = false,
 }
   // Each part of the page is exactly one strip.
   claim is_arrangement(@places, @original.value.size)
@@ -30,6 +31,8 @@ pub type Verdict =
   | taped
   | wrong
   | dead_end  // It reads correctly, but with the joins so far, the page couldn't be finished.
+
+pub type Ending = restored | out_of_tape | given_up
 
 // True if `count` strips each have a different one of `count` places.
 spec fn is_arrangement(places: [Int], count: Int) -> Bool {
@@ -82,13 +85,39 @@ pub fn Puzzle.is_taped(self, strip: Int) -> Bool {
   @right_of[strip] is not none or @right_of.has(strip)
 }
 
+// Returns none while the match goes on.
+pub fn Puzzle.ending(self) -> Ending? {
+  claim (result == :restored) == (@right_of.count(neighbor => neighbor is none) == 1)
+  claim (result is none) == (result != :restored and @tape != 0 and not @is_given_up)
+
+  if @right_of.count(neighbor => neighbor is none) == 1 { return :restored }
+  if @tape == 0 { :out_of_tape } else if @is_given_up { :given_up } else { none }
+}
+
+pub fn Puzzle.give_up(edit self) { @is_given_up = true }
+
+// Returns the page as it was before it was cut, or none while the match goes on.
+pub fn Puzzle.original_rows(self) -> List<Text>? {
+  claim (result is none) == (@ending() is none)
+
+  if @ending() is none { return none }
+  List.filled_by(@row_count, row => @original.value.map(strip => strip[row].join("")).join(""))
+}
+
 // Returns none if the row is hidden from the viewer, which is a seat, or none for the host.
 pub fn Puzzle.row_seen_by(self, viewer: Int?, strip: Int, row: Int) -> List<Cell>? {
-  claim (result is not none)
-    == (viewer == @holder(strip) or @read_aloud.has((strip, row)) or @is_taped(strip))
+  claim if viewer == @holder(strip) or @is_taped(strip) or @ending() is not none {
+    result is not none
+  } else {
+    (result is not none) == @read_aloud.has((strip, row))
+  }
+
   claim if result is some(cells) { cells == @original.value[@places[strip]][row] }
 
-  is_visible = viewer == @holder(strip) or @read_aloud.has((strip, row)) or @is_taped(strip)
+  is_visible = viewer == @holder(strip)
+    or @read_aloud.has((strip, row))
+    or @is_taped(strip)
+    or @ending() is not none
   if is_visible { @text(strip)[row] } else { none }
 }
 

@@ -182,6 +182,7 @@ fn Room.report(edit self, event: Event, edit mail: List<Message>) {
   }
 
   current = @game else panic("a match is on")
+  if narration.finale(current) is some(text) { return @end_match(text, edit mail) }
   if needs_prompt {
     @tell_each(viewer => narration.prompt(current, @names(), viewer), edit mail)
   }
@@ -190,4 +191,11 @@ fn Room.report(edit self, event: Event, edit mail: List<Message>) {
 fn Room.narrate(self, event: Event, edit mail: List<Message>) {
   current = @game else panic("a match is on")
   @tell_each(viewer => narration.describe(event, current, @names(), viewer), edit mail)
+}
+
+fn Room.end_match(edit self, finale: Str, edit mail: List<Message>) {
+  @announce(finale, edit mail)
+  @announce("* To play again, the host supplies another page.", edit mail)
+  @game = none
+  @players.retain(player => player.client is not none)
 }
