@@ -11,6 +11,7 @@ pub type Command =
   | quit
   | host(name: Text)
   | join(code: Text, name: Text)
+  | rejoin(code: Text, key: Text)
   | begin_page
   | at_table(TableCommand)
 
@@ -27,6 +28,7 @@ pub const help_text: Str = """
   Getting together
     host NAME          open a table; the host supplies the page and watches
     join CODE NAME     sit down at a table as one of its 3 to 6 players
+    rejoin CODE KEY    take back your place, after being cut off
     page               (host) send the page, and then a line with just a dot
     start              (host) shred the page and deal the strips
     skip               (host) end the turn of a player who keeps everyone waiting
@@ -58,6 +60,7 @@ pub fn parse(line: [u8]) -> Command? {
     ["quit"] => :quit
     ["host", _] => :host(parse_name(text))
     ["join", code, _] => :join(code, parse_name(text))
+    ["rejoin", code, key] => :rejoin(code, key)
     ["page"] => :begin_page
     ["start"] => :at_table(:start)
     ["look", ..] => :at_table(:look(words[1..].map(word => parse_strip(word))))

@@ -26,6 +26,7 @@ pub type Event =
   | resigned
   | judged(left: Int, right: Int, verdict: Verdict)
   | passed(seat: Int)
+  | was_away(seat: Int)
 
 // A proposal by the player whose turn it is. `votes` is by seat.
 pub data Ballot { motion: Motion, votes: List<Bool?> }
@@ -148,15 +149,38 @@ fn Game.check_can_touch(self, left: Int, right: Int) {
   if @wrong_joins.has((left, right)) { fail refuse("That join has been tried, and was wrong.") }
 }
 
-// Carries out or drops the proposal, if the votes so far decide it. `present` is by seat, and only
-// those who are present count.
-pub fn Game.count_votes(edit self, present: [Bool]) -> Event? {
+// Takes the next step that needs no player, if there is one. `present` is by seat.
+pub fn Game.advance(edit self, present: [Bool]) -> Event? {
+  require present.size == @puzzle.players
+
+  // The match never waits for the turn of a player who is away, while another is here.
+  claim if result is none and @puzzle.ending() is none and @ballot is none and present.has(true) {
+    present[@turn]
+  }
+
+  if @puzzle.ending() is not none or not present.has(true) { return none }
+  if @ballot is not none { return @count_votes(present) }
+  seat = @turn
+  if present[seat] { return none }
+  @turn = (seat + 1) % @puzzle.players
+  :was_away(seat)
+}
+
+// Carries out or drops the proposal, if the votes so far decide it. Only those present count.
+fn Game.count_votes(edit self, present: [Bool]) -> Event? {
   require present.size == @puzzle.players
 
   // The strips and the tape are only touched, or the match given up, when more than half agree.
   claim if not identical(@puzzle, old @puzzle) {
     old @ballot is some(ballot)
       and 2 * seats(present).count(seat => ballot.votes[seat] == true) > seats(present).size
+  }
+
+  // Once everyone who is here has voted, the proposal is decided.
+  claim if old @ballot is some(ballot)
+      and seats(present).size > 0
+      and seats(present).all(seat => ballot.votes[seat] is not none) {
+    result is not none
   }
 
   // What's tried is what was proposed, and the table is told its real cost.
@@ -182,8 +206,8 @@ pub fn Game.count_votes(edit self, present: [Bool]) -> Event? {
     }
   }
 
-  against = voters.count(seat => ballot.votes[seat] == false)
-  if against == 0 or 2 * against < voters.size { return none }
+  still_possible = voters.count(seat => ballot.votes[seat] != false)
+  if 2 * still_possible > voters.size { return none }
   @end_turn()
   :voted_down
 }

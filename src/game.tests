@@ -109,3 +109,15 @@ test "a dead end keeps the turn and the tape" {
   expect game.carry(:propose(:tape(twin, c))) == :judged(twin, c, :dead_end)
   expect game.turn == 1 and game.ballot is none and game.puzzle.tape == 2
 }
+
+test "a player who is away misses their turns, and their vote isn't waited for" {
+  var game = new_game(4)
+  _ = game.play(0, game.taping("a", "b"))
+  _ = game.play(3, :vote(true))
+  expect game.advance([true; 4]) is none
+  expect game.advance([false; 4]) is none
+  present = [true, false, true, true]
+  expect game.advance(present) is some(:judged(_, _, :taped))
+  expect game.advance(present) == :was_away(1)
+  expect game.advance(present) is none and game.turn == 2
+}

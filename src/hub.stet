@@ -1,5 +1,6 @@
 // The state that all connections share: the tables, and what each client has yet to be sent. A
 // change runs on a draft, so if it fails or panics, the state stays as it was.
+import clock
 import shared_state { SharedState, Table, Tx, Visitor }
 import tasks
 import ./command { Command }
@@ -8,6 +9,7 @@ import ./room { ClientId, Message, Room }
 
 const max_rooms = 1000
 const max_outbox_size = 512 << 10  // A client that falls further behind is disconnected.
+const abandoned_match_lifetime = 1h
 const code_letters: Str = "abcdefghjkmnpqrstuvwxyz"  // without i, l and o, which pass for digits
 const code_length = 8
 const output_added = tasks.Notify.new()
@@ -22,12 +24,14 @@ pub shared port Shared = SharedState<Hub>
 pub type Hub {
   clients: Table<ClientId, Client> = Table(),
   rooms: Table<Text, Room> = Table(),
+  abandoned_at: Table<Text, MonotonicTime> = Table(),  // the matches that everyone has left
   clients_seen: Int = 0,
 }
 
 fn Hub.visit_tables(edit self, edit visitor: Visitor) {
   @clients.visit(edit visitor)
   @rooms.visit(edit visitor)
+  @abandoned_at.visit(edit visitor)
 }
 
 pub fn new() -> SharedState<Hub> { shared_state.new(Hub {}, Hub.visit_tables) }
@@ -46,11 +50,34 @@ pub fn Hub.disconnect(edit self, edit tx: Tx, client: ClientId) {
   if @clients.at(client).room_code is some(code) {
     var mail = List<Message>()
     @rooms.at_to_edit(code).leave(client, edit mail)
-    if @rooms.at(code).is_empty() { @rooms.remove(code) }
+    if @rooms.at(code).is_empty() { @abandon(code) }
     @deliver(edit tx, mail)
   }
 
   @clients.remove(client)
+}
+
+// A match is kept for a while, since one bad router can cut off a whole team.
+fn Hub.abandon(edit self, code: Str) {
+  if @rooms.at(code).is_in_match() {
+    @abandoned_at.put(code, Clock.monotonic())
+  } else {
+    @rooms.remove(code)
+  }
+}
+
+fn Hub.clear_abandoned(edit self, for_at_least: Duration) {
+  now = Clock.monotonic()
+  for code in @abandoned_at.keys_where((_, since) => now - since >= for_at_least) {
+    @abandoned_at.remove(code)
+    @rooms.remove(code)
+  }
+}
+
+pub fn keep_clearing_abandoned() {
+  while tasks.sleep(1m) is :woke {
+    shared_state.change(Shared, (state, _) => state.clear_abandoned(abandoned_match_lifetime))
+  }
 }
 
 pub fn Hub.is_at_table(self, client: ClientId) -> Bool { @clients.at(client).room_code is not none }
@@ -98,6 +125,7 @@ pub fn Hub.run(edit self, edit tx: Tx, client: ClientId, request: Command) {
       @rooms.at_to_edit(code).join(client, name, edit mail)
       @clients.at_to_edit(client).room_code = code
     }
+    :rejoin(code, key) => @rejoin(edit tx, client, code, key, edit mail)
     :at_table(action) => {
       code = @clients.at(client).room_code else fail refuse("Host or join a table first.")
       @rooms.at_to_edit(code).run(client, action, edit mail)
@@ -113,6 +141,7 @@ fn Hub.check_not_at_table(self, client: ClientId) {
 
 fn Hub.open_room(edit self, client: ClientId, name: Str, edit mail: List<Message>) {
   @check_not_at_table(client)
+  if @rooms.size() >= max_rooms { @clear_abandoned(0s) }
   if @rooms.size() >= max_rooms { fail refuse("There's no room for another table. Try later.") }
 
   var code = random_code()
@@ -121,8 +150,30 @@ fn Hub.open_room(edit self, client: ClientId, name: Str, edit mail: List<Message
   @clients.at_to_edit(client).room_code = code
 }
 
+fn Hub.rejoin(
+  edit self,
+  edit tx: Tx,
+  client: ClientId,
+  code: Str,
+  key: Str,
+  edit mail: List<Message>,
+) {
+  @check_not_at_table(client)
+  if not (@rooms.has(code) and @rooms.at(code).has_key(key)) {
+    return @dismiss(edit tx, client, "! No place is being kept for that code and key.")
+  }
+
+  if @rooms.at_to_edit(code).rejoin(client, key, edit mail) is some(replaced) {
+    @clients.at_to_edit(replaced).room_code = none
+    @dismiss(edit tx, replaced, "! You have rejoined from somewhere else.")
+  }
+
+  @clients.at_to_edit(client).room_code = code
+  @abandoned_at.remove(code)
+}
+
 fn random_code() -> Text {
   var code = ""
-  for _ in 0..code_length { code.push(code_letters[Random.below(code_letters.size)]) }
+  for _ in 0..code_length { code.push(code_letters[clock.random_id(code_letters.size)]) }
   code
 }

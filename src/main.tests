@@ -101,7 +101,8 @@ test "players join by the code, and only their own table hears them" with scenar
     code = open_table("hal")
     _ = open_table("hope")
     expect send("ann", "say hello").ends_with("! Host or join a table first.\n")
-    expect send("ann", "join {code} ann") == "You are at table {code}. Host: hal. Players: ann.\n"
+    seated = send("ann", "join {code} ann")
+    expect seated.lines()[0] == "You are at table {code}. Host: hal. Players: ann."
     expect send("bob", "join {code} ANN").ends_with("! Someone at that table has that name.\n")
     expect send("ann", "say hello") == "<ann> hello\n"
     expect receive("hal") == "* ann joins.\n<ann> hello\n"
@@ -289,5 +290,68 @@ test "a match that's lost or given up ends with the attempt beside the original"
     expect lines[1] == "     Your attempt   The original"
     expect lines[2].contains("|αβ") and lines[2].ends_with("| |αβγδεζ      |")
     expect secrets_in(lines[2]).char_count() == 12
+  })
+}
+
+// Starts a match, and returns the line with which ann can come back to it.
+fn start_match_with_key() -> Text {
+  code = open_table("hal")
+  key = word_after(send("ann", "join {code} ann"), "rejoin {code} ")
+  for name in players[1..] { _ = send(name, "join {code} {name}") }
+  start_match(secret_page)
+  "rejoin {code} {key}"
+}
+
+test "a player who drops out is skipped, and comes back to the same strips" with scenarios {
+  with_server(() => {
+    rejoin = start_match_with_key()
+    hand = secrets_in(send("ann", "look"))
+    close("ann")
+    expect receive("cy")
+      == "* ann has left.\n* ann is away, and misses a turn.\n* It's bob's turn.\n"
+    expect send("cy", "who") == "Host: hal. Players: ann (away), bob, cy.\n"
+
+    guess = write_bytes("eve", "{rejoin[..rejoin.size - 1]}x\n", 1s)
+    expect guess.bytes().ends_with("! No place is being kept for that code and key.\n")
+    expect guess.is_closed()
+    expect secrets_in(send("ann", rejoin)) == hand
+    expect receive("cy") == "* ann is back.\n"
+  })
+}
+
+test "of several connections with one key, exactly one keeps the seat" with scenarios {
+  with_server(() => {
+    rejoin = start_match_with_key()
+    _ = simulate(only: [], () => tasks.map_index(2, i => send("ann{i}", rejoin)))
+    expect receive("ann") == "! You have rejoined from somewhere else.\n"
+    expect ["ann0", "ann1"].count(name => send(name, "look").contains("Your strips")) == 1
+    expect send("cy", "who").ends_with("Players: ann, bob, cy.\n")
+  })
+}
+
+test "the host can come back too" with scenarios {
+  with_server(() => {
+    opened = send("hal", "host hal")
+    code = word_after(opened, "hosting table ")
+    for name in players { _ = send(name, "join {code} {name}") }
+    close("hal")
+    _ = send("hal", "rejoin {code} {word_after(opened, "rejoin {code} ")}")
+    start_match(secret_page)
+    expect send("hal", "look").ends_with("* It's ann's turn.\n")
+  })
+}
+
+test "a match that everyone has left is kept for an hour" with scenarios {
+  with_server(() => {
+    rejoin = start_match_with_key()
+    for name in players { close(name) }
+    close("hal")
+    wait(59m)
+    expect send("ann", rejoin).contains("Your strips")
+    wait(2h)
+    expect send("ann", "look").contains("* Your turn")
+    close("ann")
+    wait(62m)
+    expect send("ann", rejoin).ends_with("! No place is being kept for that code and key.\n")
   })
 }

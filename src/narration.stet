@@ -35,6 +35,7 @@ pub fn describe(event: Event, current: Game, names: [Text], viewer: Int?) -> Tex
         + "way: an identical strip goes there. No tape is used."
     }
     :passed(seat) => "* {names[seat]} passes."
+    :was_away(seat) => "* {names[seat]} is away, and misses a turn."
   }
 }
 

@@ -1,5 +1,7 @@
 // One table: who is at it, and what each of them is told.
+import codec
 import random
+import sha256
 import unicode
 import ./command { TableCommand }
 import ./draw
@@ -19,7 +21,8 @@ pub type ClientId = distinct Int
 // Lines for one client, without the last line break.
 pub data Message { to: ClientId, text: Text }
 
-type Member { name: Text, client: ClientId? }
+// The key is a secret, with which the member can come back on another connection.
+type Member { name: Text, key: Text, client: ClientId? }
 
 pub type Room {
   code: Text,
@@ -30,10 +33,21 @@ pub type Room {
 }
 
 pub fn open(code: Str, client: ClientId, name: Str, edit mail: List<Message>) -> Room {
-  room = Room { code, host: Member { name, client } }
+  room = Room { code, host: Member(name, client) }
   room.host.tell("You are hosting table {code}. Players type `join {code} NAME`.", edit mail)
   room.host.tell("Type `page` to supply the text.", edit mail)
+  room.host.tell_key(code, edit mail)
   room
+}
+
+fn Member.new(name: Str, client: ClientId) -> Member {
+  Member { name, key: codec.hex(Random.bytes(16)), client }
+}
+
+fn Member.has_key(self, key: Str) -> Bool { sha256.constant_time_eq(@key, key) }
+
+fn Member.tell_key(self, code: Str, edit mail: List<Message>) {
+  @tell("If you're cut off, come back with `rejoin {code} {@key}`.", edit mail)
 }
 
 fn Member.tell(self, text: Str, edit mail: List<Message>) {
@@ -56,6 +70,8 @@ fn Room.member(self, client: ClientId) -> Member {
 }
 
 pub fn Room.is_empty(self) -> Bool { @members().all(member => member.client is none) }
+
+pub fn Room.is_in_match(self) -> Bool { @game is not none }
 
 fn Room.announce(self, text: Str, edit mail: List<Message>) {
   for member in @members() { member.tell(text, edit mail) }
@@ -82,20 +98,41 @@ pub fn Room.join(edit self, client: ClientId, name: Str, edit mail: List<Message
   }
 
   @announce("* {name} joins.", edit mail)
-  player = Member { name, client }
+  player = Member(name, client)
   @players.push(player)
   player.tell("You are at table {@code}. {@roster()}", edit mail)
+  player.tell_key(@code, edit mail)
 }
 
+pub fn Room.has_key(self, key: Str) -> Bool { @members().any(member => member.has_key(key)) }
+
+// Gives the key's place to a new connection. Returns the old one, if it hadn't ended yet.
+pub fn Room.rejoin(edit self, client: ClientId, key: Str, edit mail: List<Message>) -> ClientId? {
+  require @has_key(key)
+
+  seat = @players.find_where(player => player.has_key(key))
+  edit member = if seat is some(at) { @players[at] } else { @host }
+  replaced = replace(edit member.client, client)
+  @announce("* {@member(client).name} is back.", edit mail)
+  if @is_in_match() {
+    mail.push(Message { to: client, text: @board(seat) })
+    @report(none, edit mail)
+  }
+
+  replaced
+}
+
+// During a match, a player's seat and strips are kept for them.
 pub fn Room.leave(edit self, client: ClientId, edit mail: List<Message>) {
   name = @member(client).name
   match @seat_of(client) {
     none => @host.client = none
-    some(seat) if @game is none => _ = @players.remove(seat)
+    some(seat) if not @is_in_match() => _ = @players.remove(seat)
     some(seat) => @players[seat].client = none
   }
 
   @announce("* {name} has left.", edit mail)
+  if @is_in_match() { @report(none, edit mail) }
 }
 
 pub fn Room.run(edit self, client: ClientId, request: TableCommand, edit mail: List<Message>) {
@@ -116,7 +153,7 @@ fn Room.check_is_host(self, client: ClientId) {
 }
 
 fn Room.check_between_matches(self) {
-  if @game is not none { fail refuse("That table is in the middle of a match.") }
+  if @is_in_match() { fail refuse("That table is in the middle of a match.") }
 }
 
 fn Room.supply(edit self, client: ClientId, supplied: Page, edit mail: List<Message>) {
@@ -170,15 +207,13 @@ fn Room.play(edit self, client: ClientId, move: Move, edit mail: List<Message>) 
   @report(event, edit mail)
 }
 
-// Tells the table about an event, and then about whatever follows from it.
-fn Room.report(edit self, event: Event, edit mail: List<Message>) {
-  present = @players.map(player => player.client is not none)
-  var next: Event? = event, needs_prompt = false
+// Tells the table about a move, if there was one, and then moves the match on as far as it can go.
+fn Room.report(edit self, event: Event?, edit mail: List<Message>) {
+  var next = event else @advance(), needs_prompt = false
   while next is some(latest) {
     @narrate(latest, edit mail)
     needs_prompt = needs_prompt or not narration.is_aside(latest)
-    edit current = @game else panic("a match is on")
-    next = current.count_votes(present)
+    next = @advance()
   }
 
   current = @game else panic("a match is on")
@@ -186,6 +221,11 @@ fn Room.report(edit self, event: Event, edit mail: List<Message>) {
   if needs_prompt {
     @tell_each(viewer => narration.prompt(current, @names(), viewer), edit mail)
   }
+}
+
+fn Room.advance(edit self) -> Event? {
+  edit current = @game else panic("a match is on")
+  current.advance(@players.map(player => player.client is not none))
 }
 
 fn Room.narrate(self, event: Event, edit mail: List<Message>) {
