@@ -355,3 +355,28 @@ test "a match that everyone has left is kept for an hour" with scenarios {
     expect send("ann", rejoin).ends_with("! No place is being kept for that code and key.\n")
   })
 }
+
+test "a flood is slowed down, and none of it is lost" with scenarios {
+  with_server(() => {
+    _ = gather()
+    catch_up()
+    _ = write_bytes("ann", "say hi\n".repeat(300), 1s)
+    early = receive("bob").count("<ann> hi\n")
+    expect 100 <= early < 150
+    wait(20s)
+    expect early + receive("bob").count("<ann> hi\n") == 300
+  })
+}
+
+test "a player who stops reading is dropped, and doesn't hold up the rest" with scenarios {
+  with_server(() => {
+    code = open_table("hal")
+    _ = send("ann", "join {code} ann")
+    for _ in 0..200 {
+      expect send("hal", "say {"x".repeat(4000)}").contains("<hal> x")
+    }
+
+    wait(2m)
+    expect send("hal", "who").ends_with("Players: none yet.\n")
+  })
+}

@@ -1,7 +1,9 @@
 // Handles one connection: it passes each line to the hub, and sends what the hub has for it.
 import net
+import rate_limit { Bucket, BucketLimit }
 import shared_state
 import tasks
+import server/config
 import server/listener
 import ./command { Command }
 import ./hub { Shared }
@@ -10,6 +12,9 @@ import ./refusal { Refusal, refuse }
 import ./room { ClientId }
 
 const max_line_size = 4096
+
+// Nobody types this fast. It stops one client from flooding the others' outboxes.
+const pace: BucketLimit = BucketLimit { n: 10, per: 1s, burst: 100 }
 const welcome: Str = "Strips of a Letter. Type `host NAME`, `join CODE NAME` or `help`.\n"
 
 pub const options: listener.Options = listener.Options {
@@ -31,6 +36,7 @@ pub fn handle_connection(edit connection: listener.Connection) {
   session = Session { client: shared_state.change(Shared, (state, _) => state.connect()) }
   connection.send(welcome)
   var draft: Draft? = none  // Between `page` and its dot, lines are text and not commands.
+  var allowance = Bucket.full(pace, Clock.monotonic())
   loop {
     client = session.client
     outbox = shared_state.change(Shared, (state, _) => state.take_output(client))
@@ -43,21 +49,39 @@ pub fn handle_connection(edit connection: listener.Connection) {
     }
 
     connection.mark_idle()
-    handle_input(edit connection, client, edit draft) catch Refusal(refused) {
+    handle_input(edit connection, client, edit draft, edit allowance) catch Refusal(refused) {
       shared_state.change(Shared, (state, tx) => state.tell(edit tx, client, "! {refused.reason}"))
     }
   }
 }
 
 // Carries out the next line, or returns sooner if there's something to send.
-fn handle_input(edit connection: listener.Connection, client: ClientId, edit draft: Draft?) {
+fn handle_input(
+  edit connection: listener.Connection,
+  client: ClientId,
+  edit draft: Draft?,
+  edit allowance: Bucket,
+) {
   line = next_line(edit connection, client) catch Refusal(refused) {
     edit arriving = draft else fail refused
     return arriving.spoil(refused.reason)
   }
 
   request = interpret(line else return, edit draft) else return
+  wait_for_allowance(edit connection, edit allowance)
+  adds_data = request is :host(_) | :at_table(:supply(_) | :start)
+  if adds_data and not config.has_memory_for_growth() {
+    fail refuse("The server is short of memory. Try later.")
+  }
+
   shared_state.change(Shared, (state, tx) => state.run(edit tx, client, request))
+}
+
+fn wait_for_allowance(edit connection: listener.Connection, edit allowance: Bucket) {
+  while allowance.try_take(pace, Clock.monotonic()) is :wait(delay) {
+    connection.flush()
+    if tasks.sleep(delay) is not :woke { fail listener.EndReason.draining }
+  }
 }
 
 // Returns the command that this line completes, if any.
