@@ -3,7 +3,15 @@
 import exec
 import net
 import settings
+import tasks
 import unix
+import server/listener { Connection }
+
+// The largest page. Six players cut it into 20 strips.
+const rows = 100
+const strip_count = 20
+const players = 6
+const tables_at_once = 10
 
 fn main() {
   program = Env.get("PROGRAM") else panic("PROGRAM isn't set")
@@ -13,12 +21,67 @@ fn main() {
     else panic("the server didn't start")
   if Exec.stream(server, :output)?.next() is none { panic("the server didn't start") }
 
-  client = net.connect("127.0.0.1", port)
-  if not (client.next() else []).starts_with("Strips of a Letter.") { panic("no welcome") }
+  _ = tasks.map_index(tables_at_once, _ => play_match(port))
 
   // On Windows, :term is a kill.
   stopped = exec.stop(server, :term, 10s)
   if stopped is not :exited(0) and Process.system() is not :windows {
     panic("the server didn't stop cleanly")
   }
+}
+
+// Each strip's text has its place on the page, as in "ж07ж".
+fn page_row() -> Text {
+  List.filled_by(strip_count, place => "ж{place.zero_pad(2)}ж").join("")
+}
+
+// Skips lines up to the first that has `marker`, and returns what follows the marker there.
+fn read_after(edit client: Connection, marker: Str) -> Text {
+  loop {
+    line = client.read_line(4096).utf8_lossy()
+    if line.starts_with("!") { panic("the server refused: {line}") }
+    if line.cut_text(marker).1 is some(rest) { return rest }
+  }
+}
+
+fn play_match(port: net.Port) -> Bool {
+  var sockets = List<net.Conn>(), clients = List<Connection>()
+  for at in 0..=players {
+    sockets.push(net.connect("127.0.0.1", port))
+    clients.push(listener.wrap_outgoing(sockets[at].id(), 30s))
+  }
+
+  var host = clients.pop() else panic("there's one for the host")
+  host.send("host hal\n")
+  code = read_after(edit host, "hosting table ").cut('.').0
+  for seat, edit client in clients {
+    client.send("join {code} p{seat}\n")
+    _ = read_after(edit client, "You are at table")
+  }
+
+  host.send("page\n{"{page_row()}\n".repeat(rows)}.\nstart\n")
+  for edit client in clients { _ = read_after(edit client, "Joins to go") }
+
+  // The players pool what they can see.
+  var order: List<Text> = List.filled(strip_count, "")
+  for letter in "ABCDEFGHIJKLMNOPQRST".chars {
+    for edit client in clients {
+      client.send("look {letter}\n")
+      if read_after(edit client, "100 |").cut_text("ж").1 is some(rest) {
+        order[rest[..2].to_int() else panic("no place in {rest}")] = "{letter}"
+      }
+    }
+  }
+
+  for turn in 0..strip_count - 1 {
+    clients[turn % players].send("tape {order[turn]} {order[turn + 1]}\n")
+    for edit client in clients { _ = read_after(edit client, "proposes") }
+    for next in 1..=players / 2 { clients[(turn + next) % players].send("yes\n") }
+    for edit client in clients { _ = read_after(edit client, "fits!") }
+    _ = read_after(edit host, "fits!")
+  }
+
+  _ = read_after(edit host, "The page is restored")
+  if read_after(edit host, "100 ") != "|{page_row()}|" { panic("the wrong page was restored") }
+  true
 }

@@ -1,0 +1,82 @@
+import ./refusal { Refusal }
+import ./samples { page_of }
+
+// No character of this page is repeated, or is in any message, so it's plain who has been told
+// what. With up to six players it makes six strips, each one character wide.
+const secret_page: Str = "αβγδεζ\nηθικλμ"
+const strip_count = 6
+
+// The players are clients 0, 1 and so on, by seat.
+const host_client = ClientId(9)
+
+fn started(players: Int) -> Room {
+  var mail = List<Message>()
+  var room = open("code", host_client, "hal", edit mail)
+  for seat in 0..players { room.join(ClientId(seat), "p{seat}", edit mail) }
+  room.run(host_client, :supply(page_of(secret_page)), edit mail)
+  room.run(host_client, :start, edit mail)
+  room
+}
+
+// Some of these are out of range, and most come out of turn.
+fn random_command(edit rng: random.Rng) -> TableCommand {
+  strip = rng.below(strip_count + 1)
+  other = rng.below(strip_count)
+  row = rng.below(3)
+  match rng.below(40) {
+    0 => :skip
+    1 => :play(:propose(:resign))
+    2 => :play(:pass)
+    3..=4 => :look([])
+    5..=6 => :look([strip, other])
+    7..=14 => :play(:read_out(strip, row))
+    15..=20 => :play(:ask(strip, row))
+    21..=24 => :play(:offer(strip))
+    25..=30 => :play(:propose(:tape(strip, other)))
+    else => :play(:vote(rng.chance(0.6)))
+  }
+}
+
+fn secret_at(dealt: puzzle.Puzzle, strip: Int, row: Int) -> Text {
+  (dealt.row_seen_by(dealt.holder(strip), strip, row) else panic("it's their strip")).join("")
+}
+
+test "whatever anyone does, nobody is told a hidden row, and the match never stalls" (seed: Int) {
+  var rng = random.new(seed)
+  players = rng.between(3, 6)
+  var room = started(players), spoken = Set<(Int, Int)>(), asked_row = 0
+  dealt = (room.game else panic("it has started")).puzzle
+  for _ in 0..300 {
+    var mail = List<Message>()
+    seat = rng.below(players)
+    if room.players[seat].client is none {
+      _ = room.rejoin(ClientId(seat), copy room.players[seat].key, edit mail)
+    } else if rng.chance(0.05) {
+      room.leave(ClientId(seat), edit mail)
+    } else {
+      request = random_command(edit rng)
+      var draft = room  // As in the server, a refusal drops the draft.
+      client = if request is :skip { host_client } else { ClientId(seat) }
+      draft.run(client, request, edit mail) catch Refusal(_) { continue }
+      room = draft
+      if request is :play(:read_out(strip, row)) { spoken.add((strip, row)) }
+      if request is :play(:ask(_, row)) { asked_row = row }
+      if request is :play(:offer(strip)) { spoken.add((strip, asked_row)) }
+    }
+
+    current = room.game else return
+    for strip in 0..strip_count {
+      for row in 0..2 {
+        if current.puzzle.is_taped(strip) or spoken.has((strip, row)) { continue }
+        told = mail.filter(message => message.text.contains(secret_at(dealt, strip, row)))
+        expect told.all(message => message.to == ClientId(dealt.holder(strip)))
+      }
+    }
+
+    here = List.filled_by(players, at => at).filter(at => room.players[at].client is not none)
+    expect here.is_empty() or match current.ballot {
+      some(ballot) => here.any(at => ballot.votes[at] is none)
+      none => here.has(current.turn)
+    }
+  }
+}
