@@ -149,9 +149,17 @@ fn Game.check_can_touch(self, left: Int, right: Int) {
   if @wrong_joins.has((left, right)) { fail refuse("That join has been tried, and was wrong.") }
 }
 
+spec fn has_majority(ballot: Ballot?, present: [Bool]) -> Bool {
+  here = range_list(0, present.size).filter(seat => present[seat])
+  ballot is some(cast) and 2 * here.count(seat => cast.votes[seat] == true) > here.size
+}
+
 // Takes the next step that needs no player, if there is one. `present` is by seat.
 pub fn Game.advance(edit self, present: [Bool]) -> Event? {
   require present.size == @puzzle.players
+
+  // The strips and the tape are only touched, or the match given up, when more than half agree.
+  claim identical(@puzzle, old @puzzle) or has_majority(old @ballot, present)
 
   // The match never waits for the turn of a player who is away, while another is here.
   claim if result is none and @puzzle.ending() is none and @ballot is none and present.has(true) {
@@ -170,11 +178,7 @@ pub fn Game.advance(edit self, present: [Bool]) -> Event? {
 fn Game.count_votes(edit self, present: [Bool]) -> Event? {
   require present.size == @puzzle.players
 
-  // The strips and the tape are only touched, or the match given up, when more than half agree.
-  claim if not identical(@puzzle, old @puzzle) {
-    old @ballot is some(ballot)
-      and 2 * seats(present).count(seat => ballot.votes[seat] == true) > seats(present).size
-  }
+  claim identical(@puzzle, old @puzzle) or has_majority(old @ballot, present)
 
   // Once everyone who is here has voted, the proposal is decided.
   claim if old @ballot is some(ballot)
@@ -235,6 +239,8 @@ fn Game.try_join(edit self, left: Int, right: Int) -> Event {
 
 // Ends the turn, and withdraws any proposal.
 pub fn Game.skip_turn(edit self) -> Event {
+  claim identical(@puzzle, old @puzzle) and @ballot is none
+
   seat = @turn
   @end_turn()
   :passed(seat)

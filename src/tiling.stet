@@ -55,3 +55,20 @@ test "a page of twins doesn't make the search try every order" {
   pieces: List<List<Int>> = List.filled(19, [0]) + [[0, 0], [1, 0, 0]]
   expect order_pieces(page, pieces) is none
 }
+
+test "the pieces of 24 strips of two kinds can be put back" (strips: [(Bool, Bool); 24]) {
+  var page = List<Int>(), pieces = List<List<Int>>()
+  for (is_blank, is_taped) in strips {
+    kind = if is_blank { 0 } else { 1 }
+    page.push(kind)
+    if is_taped and not pieces.is_empty() {
+      pieces[pieces.size - 1].push(kind)
+    } else {
+      pieces.push([kind])
+    }
+  }
+
+  pieces.sort()
+  order = order_pieces(page, pieces) else panic("there is an order")
+  expect order.flat_map(index => pieces[index]) == page
+}
