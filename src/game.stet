@@ -221,6 +221,7 @@ fn seats(present: [Bool]) -> List<Int> {
 }
 
 fn Game.try_join(edit self, left: Int, right: Int) -> Event {
+  // allow(slow-guard): there are at most 24 strips.
   verdict = @puzzle.join(left, right)
   match verdict {
     :taped => {

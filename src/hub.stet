@@ -47,7 +47,8 @@ pub fn Hub.connect(edit self) -> ClientId {
 }
 
 pub fn Hub.disconnect(edit self, edit tx: Tx, client: ClientId) {
-  if @clients.at(client).room_code is some(code) {
+  // A cleanup that was interrupted runs again, so the client may be gone already.
+  if @clients.get(client)?.room_code is some(code) {
     var mail = List<Message>()
     @rooms.at_to_edit(code).leave(client, edit mail)
     if @rooms.at(code).is_empty() { @abandon(code) }
@@ -163,6 +164,7 @@ fn Hub.rejoin(
     return @dismiss(edit tx, client, "! No place is being kept for that code and key.")
   }
 
+  // allow(slow-guard): a table has at most seven keys.
   if @rooms.at_to_edit(code).rejoin(client, key, edit mail) is some(replaced) {
     @clients.at_to_edit(replaced).room_code = none
     @dismiss(edit tx, replaced, "! You have rejoined from somewhere else.")

@@ -203,6 +203,8 @@ fn Room.skip(edit self, client: ClientId, edit mail: List<Message>) {
 fn Room.play(edit self, client: ClientId, move: Move, edit mail: List<Message>) {
   seat = @seat_of(client) else fail refuse("The host knows the page, and so only watches.")
   edit current = @game else fail refuse(no_match)
+
+  // allow(slow-guard): there are at most 24 strips.
   event = current.play(seat, move)
   @report(event, edit mail)
 }
