@@ -13,3 +13,27 @@
 4. What we've taped stays taped, and never stops us from restoring the page.
 5. Nobody moves out of turn, and no tape is risked unless most of us agreed.
 6. A player who drops out doesn't hold up the rest, and can come back to the same strips.
+
+## Other rules
+**The page**
+- It has at most 100 rows and 32 KiB, and needs a column for each player. A line of over 80 characters is folded, at a space if it has one.
+- Tabs and other kinds of space become plain spaces, accents are composed, and trailing spaces and the blank lines above and below are dropped. A control or invisible character gets the page refused.
+- A character is what a reader sees as one, such as a letter with its accent, or an emoji. To put a lone dot on the page, follow it with a space.
+- Strips are one to four characters wide: the narrowest that makes at most four strips a player, or else four wide. Hands differ by at most one strip.
+
+**A match**
+- The team starts with two lengths of tape, and one more for every six strips. Correct joins use none. There's no limit on turns or time.
+- Turns go in the order of joining. A refused command doesn't use the turn.
+- Anyone may propose any two strips. A join is refused for free if an edge is already taped, if both strips are in one piece, or if it has already proved wrong.
+- Proposing counts as a yes, and a vote can be changed until the proposal is decided. A tie drops it. A dropped proposal uses the turn, and so does withdrawing it with `pass`.
+- A question is open until the next is asked, or its strip's right edge is taped. Each player but the asker may offer once.
+- `say` isn't censored, so keeping your strips out of it is a matter of honor.
+- After a match, the table stays together, and the host may supply another page.
+
+**Connections**
+- Nobody joins during a match. A player who leaves one keeps their seat until it ends, misses their turns, and isn't counted in votes. Their strips stay hidden, and can still be taped.
+- Between matches, a player who leaves loses their seat. The host's place is kept as long as the table is. Rejoining closes the earlier connection.
+- A table goes when everyone has left it, but one with a match on is kept for an hour, unless its space is needed. There are at most 1,000 tables.
+- A name is up to 20 letters or digits, and is unique at its table whatever its case. A line has at most 4,096 bytes.
+- A wrong code or key closes the connection. So does falling 512 KiB behind, or ten minutes' silence before sitting down at a table.
+- After a burst of 100 commands, a client is slowed to ten a second.
