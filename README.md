@@ -45,7 +45,7 @@ A correct join is shown to everyone, and a wrong one uses up a length of tape. T
 ## What's only tested
 - That each connection is drawn its own seat's view and no other. Random matches check every message for hidden rows.
 - That the search finds an order whenever there is one. It's compared with trying every order.
-- That a match doesn't wait for a player who has left, and that they can come back.
+- Which connection is which player, and who counts as connected. That a match doesn't wait for a player who has left, and that they can come back.
 - Laying out the host's text, even hands, drawing, the ending, commands, the limits, and clients that act at once.
 
 test/run.stet plays ten matches on the largest page against the built server.
