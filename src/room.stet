@@ -31,6 +31,15 @@ pub type Room {
   page: Frozen<Page>? = none,  // for the next match
   game: Game? = none,          // while a match is on
 }
+  claim @players.size <= 6
+
+  // Every hand belongs to a seat, and a match has at least three.
+  claim if @game is some(current) { 3 <= current.puzzle.players == @players.size }
+
+  // A seat is only kept empty during a match, so no strips are ever dealt to nobody.
+  claim if @game is none {
+    every player in @players { player.client is not none }
+  }
 
 pub fn open(code: Str, client: ClientId, name: Str, edit mail: List<Message>) -> Room {
   room = Room { code, host: Member(name, client) }
@@ -165,6 +174,13 @@ fn Room.supply(edit self, client: ClientId, supplied: Page, edit mail: List<Mess
 }
 
 fn Room.start(edit self, client: ClientId, edit mail: List<Message>) {
+  // Each match is shuffled by 64 random bits that were drawn for it.
+  claim before puzzle.deal(_, _, shuffler) {
+    last Random.bytes returned seed
+      and seed.size == 8
+      and identical(shuffler, random.new(seed.load_le64(0)))
+  }
+
   @check_is_host(client)
   @check_between_matches()
   sheet = @page.take() else fail refuse("Supply a page first, with `page`.")

@@ -80,3 +80,63 @@ test "whatever anyone does, nobody is told a hidden row, and the match never sta
     }
   }
 }
+
+// Runs a command, and returns the mail that it causes.
+fn Room.send(edit self, client: ClientId, request: TableCommand) -> List<Message> {
+  var mail = List<Message>()
+  @run(client, request, edit mail)
+  mail
+}
+
+fn Room.current(self) -> Game { @game else panic("a match is on") }
+
+fn Room.deal_again(edit self, text: Str) {
+  _ = @send(host_client, :supply(page_of(text)))
+  _ = @send(host_client, :start)
+}
+
+// Everyone who is here agrees to give up.
+fn Room.give_up(edit self) {
+  proposer = @players[@current().turn].client else panic("it's never an absent player's turn")
+  _ = @send(proposer, :play(:propose(:resign)))
+  for client in @players.filter_map(player => player.client) {
+    if @is_in_match() { _ = @send(client, :play(:vote(true))) }
+  }
+}
+
+test "no match gives away the order of another, at its own table or the next" {
+  var orders = Set<List<Text>>()
+  for _ in 0..4 {
+    var room = started(3)
+    for _ in 0..5 {
+      room.give_up()
+      room.deal_again("abcdefghijkl")
+      dealt = room.current().puzzle
+      orders.add(List.filled_by(12, strip => secret_at(dealt, strip, 0)))
+    }
+  }
+
+  expect orders.size == 20
+}
+
+test "a player who is still away when a match ends isn't dealt into the next" {
+  var room = started(4), mail = List<Message>()
+  key = copy room.players[1].key
+  room.leave(ClientId(1), edit mail)
+  expect room.has_key(key)
+  room.give_up()
+  expect room.roster() == "Host: hal. Players: p0, p2, p3." and not room.has_key(key)
+
+  _ = room.send(host_client, :supply(page_of(secret_page)))
+  dealt = room.send(host_client, :start)
+  for character in secret_page.replace("\n", "").chars {
+    expect dealt.count(message => message.text.contains("{character}")) == 1
+  }
+}
+
+test "a player who never came back doesn't count toward the next match's three" {
+  var room = started(3), mail = List<Message>()
+  room.leave(ClientId(0), edit mail)
+  room.give_up()
+  expect room.deal_again(secret_page) fails Refusal { reason: "A match needs at least 3 players." }
+}
