@@ -116,6 +116,7 @@ fn parse_speech(text: Str) -> Text {
 expect parse("look c A") == :at_table(:look([2, 0]))
 expect parse("read C 1") == :at_table(:play(:read_out(2, 0)))
 expect parse("read C 0") fails
+expect parse("No") == :at_table(:play(:vote(false)))
 expect parse("look 3") fails
 expect parse("join ABC Ann") == :join("abc", "Ann")
 expect parse(" Say  Try  7! ") == :at_table(:say("Try  7!"))

@@ -43,6 +43,10 @@ pub type Game {
   pub readonly wrong_joins: List<(Int, Int)> = [],
   question: Question? = none,
 }
+  claim if @ballot is some(cast) { cast.votes.size == @puzzle.players }
+
+  // Nobody is asked to give away a row to continue a strip that's already continued.
+  claim if @question is some(open) { @puzzle.right_of.get(open.strip) is some(none) }
 
 pub fn Game.new(take dealt: Puzzle) -> Game { Game { puzzle: dealt } }
 
@@ -149,9 +153,49 @@ fn Game.check_can_touch(self, left: Int, right: Int) {
   if @wrong_joins.has((left, right)) { fail refuse("That join has been tried, and was wrong.") }
 }
 
+spec fn seats_here(present: [Bool]) -> [Int] {
+  range_list(0, present.size).filter(seat => present[seat])
+}
+
 spec fn has_majority(ballot: Ballot?, present: [Bool]) -> Bool {
-  here = range_list(0, present.size).filter(seat => present[seat])
+  here = seats_here(present)
   ballot is some(cast) and 2 * here.count(seat => cast.votes[seat] == true) > here.size
+}
+
+// True if at least half of those who are here have voted no.
+spec fn is_blocked(ballot: Ballot?, present: [Bool]) -> Bool {
+  here = seats_here(present)
+  ballot is some(cast) and 2 * here.count(seat => cast.votes[seat] == false) >= here.size
+}
+
+// True if this is the event that the votes so far call for.
+spec fn follows_votes(event: Event?, ballot: Ballot, present: [Bool]) -> Bool {
+  if has_majority(ballot, present) {
+    match ballot.motion {
+      :tape(left, right) => event is some(:judged(a, b, _)) and a == left and b == right
+      :resign => event is some(:resigned)
+    }
+  } else if is_blocked(ballot, present) {
+    event is some(:voted_down)
+  } else {
+    event is none
+  }
+}
+
+// True if the event tells all that happened to the joins, the tape and giving up.
+spec fn accounts_for(event: Event?, before: Puzzle, after: Puzzle) -> Bool {
+  joins_agree = if event is some(:judged(left, right, :taped)) {
+    after.right_of.size == before.right_of.size and every strip, neighbor in after.right_of {
+      if strip == left { neighbor == right } else { neighbor == before.right_of[strip] }
+    }
+  } else {
+    after.right_of == before.right_of
+  }
+
+  cost = if event is some(:judged(_, _, :wrong)) { 1 } else { 0 }
+  joins_agree
+    and after.tape == before.tape - cost
+    and after.is_given_up == (before.is_given_up or event is some(:resigned))
 }
 
 // Takes the next step that needs no player, if there is one. `present` is by seat.
@@ -160,6 +204,23 @@ pub fn Game.advance(edit self, present: [Bool]) -> Event? {
 
   // The strips and the tape are only touched, or the match given up, when more than half agree.
   claim identical(@puzzle, old @puzzle) or has_majority(old @ballot, present)
+
+  // A proposal with a majority is always carried out, and what's done is what was voted for.
+  claim if old @ballot is some(ballot) and (old @puzzle).ending() is none and present.has(true) {
+    follows_votes(result, ballot, present)
+  }
+
+  // An undecided proposal keeps its votes, and a decided one is never counted again.
+  claim if result is none { identical(self, old self) } else { @ballot is none }
+
+  // The table is told what really happened, and no row is read out.
+  claim accounts_for(result, old @puzzle, @puzzle)
+  claim @puzzle.read_aloud == (old @puzzle).read_aloud
+
+  // We're only told that a join is wrong, and lose tape for it, if it doesn't read correctly.
+  claim if result is some(:judged(left, right, verdict)) {
+    (verdict is not :wrong) == (old @puzzle).is_on_page(left, right)
+  }
 
   // The match never waits for the turn of a player who is away, while another is here.
   claim if result is none and @puzzle.ending() is none and @ballot is none and present.has(true) {
@@ -179,6 +240,7 @@ fn Game.count_votes(edit self, present: [Bool]) -> Event? {
   require present.size == @puzzle.players
 
   claim identical(@puzzle, old @puzzle) or has_majority(old @ballot, present)
+  claim if old @ballot is some(ballot) { follows_votes(result, ballot, present) }
 
   // Once everyone who is here has voted, the proposal is decided.
   claim if old @ballot is some(ballot)
@@ -211,12 +273,15 @@ fn Game.count_votes(edit self, present: [Bool]) -> Event? {
   }
 
   still_possible = voters.count(seat => ballot.votes[seat] != false)
+  prove still_possible + voters.count(seat => ballot.votes[seat] == false) == voters.size
   if 2 * still_possible > voters.size { return none }
   @end_turn()
   :voted_down
 }
 
 fn seats(present: [Bool]) -> List<Int> {
+  claim result == seats_here(present)
+
   List.filled_by(present.size, seat => seat).filter(seat => present[seat])
 }
 

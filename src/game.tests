@@ -58,7 +58,7 @@ fn Game.taping(self, left: Str, right: Str) -> Move {
 fn Game.carry(edit self, proposal: Move) -> Event? {
   _ = @play(@turn, proposal)
   for seat in 0..@puzzle.players { _ = @play(seat, :vote(true)) }
-  @count_votes(List.filled(@puzzle.players, true))
+  @advance(List.filled(@puzzle.players, true))
 }
 
 test "a join is tried once more than half agree, and a tie drops it" {
@@ -69,11 +69,11 @@ test "a join is tried once more than half agree, and a tie drops it" {
   expect game.play(0, :read_out(0, 0)) fails
   for _ in 0..2 { _ = game.play(1, :vote(true)) }
   _ = game.play(2, :vote(false))
-  expect game.count_votes(everyone) is none
+  expect game.advance(everyone) is none
 
   is_in_favor = each(true, false)
   _ = game.play(3, :vote(is_in_favor))
-  expect (game.count_votes(everyone) == :voted_down) == not is_in_favor
+  expect (game.advance(everyone) == :voted_down) == not is_in_favor
   expect game.puzzle.is_taped(game.strip_with("a")) == is_in_favor
   expect game.turn == 1 and game.ballot is none and game.puzzle.tape == 3
 }
@@ -120,4 +120,23 @@ test "a player who is away misses their turns, and their vote isn't waited for" 
   expect game.advance(present) is some(:judged(_, _, :taped))
   expect game.advance(present) == :was_away(1)
   expect game.advance(present) is none and game.turn == 2
+}
+
+test "a question closes when its strip's right edge is taped, and not for any other join" {
+  var game = new_game()
+  (asked, answer) = (game.strip_with("b"), game.strip_with("e"))
+  while game.turn != game.puzzle.holder(asked) { _ = game.skip_turn() }
+  _ = game.play(game.turn, :read_out(asked, 1))
+  answerer = game.puzzle.holder(answer)
+  if game.turn == answerer { _ = game.skip_turn() }
+  _ = game.play(game.turn, :ask(asked, 1))
+
+  (left, right) = each(("b", "c"), ("a", "b"), ("c", "d"), ("b", "d"))
+  _ = game.carry(game.taping(left, right))
+  if (left, right) == ("b", "c") {
+    expect game.play(answerer, :offer(answer)) fails Refusal { reason: "No question is open." }
+    expect not game.is_public(answer, 1)
+  } else {
+    expect game.play(answerer, :offer(answer)) == :offered(answerer, answer, asked, 1)
+  }
 }

@@ -157,16 +157,20 @@ fn Puzzle.reads_correctly(self, left: Int, right: Int) -> Bool {
   false
 }
 
+// True if these two strips' texts are side by side somewhere on the page.
+pub spec fn Puzzle.is_on_page(self, left: Int, right: Int) -> Bool {
+  @has_strip(left) and @has_strip(right) and any place in 1..@original.value.size {
+    @original.value[place - 1] == @text(left) and @original.value[place] == @text(right)
+  }
+}
+
 // Tries to tape `right` to the right edge of `left`.
 pub fn Puzzle.join(edit self, left: Int, right: Int) -> Verdict {
   require @has_strip(left), @has_strip(right), @tape >= 1
   require @right_of[left] is none, not @right_of.has(right)
 
   // Only the text counts, and not which of two identical strips has it.
-  claim (result is not :wrong) == any place in 1..@original.value.size {
-    @original.value[place - 1] == (old self).text(left)
-      and @original.value[place] == (old self).text(right)
-  }
+  claim (result is not :wrong) == (old self).is_on_page(left, right)
 
   claim @tape == old @tape - if result is :wrong { 1 } else { 0 }
 
