@@ -81,6 +81,35 @@ pub fn Game.play(edit self, seat: Int, move: Move) -> Event {
     }
   }
 
+  claim if fails { identical(self, old self) }
+
+  // Anyone can vote on an open proposal, and that leaves the other votes as they were.
+  claim if move is :vote(is_in_favor) and old @ballot is some(before) {
+    succeeds and @ballot is some(now) and now.votes == before.votes.with_item_at(seat, is_in_favor)
+  }
+
+  // What's put to the vote is what was proposed.
+  claim if move is :propose(motion) and succeeds {
+    @ballot is some(now) and now.motion == motion and now.votes[seat] == true
+  }
+
+  // On their turn, a player can always pass, and unless they've made a proposal, read a hidden row.
+  claim if move is :pass and seat == old @turn { succeeds and @ballot is none }
+  claim if move is :read_out(strip, row)
+      and seat == old @turn
+      and old @ballot is none
+      and (old @puzzle).has_strip(strip)
+      and 0 <= row < @puzzle.row_count
+      and (old @puzzle).holder(strip) == seat
+      and not (old @puzzle).is_taped(strip) {
+    @puzzle.read_aloud.has((strip, row))
+  }
+
+  // Reading, asking and passing each hand the turn to the next seat.
+  claim if succeeds and move is :read_out(_, _) | :ask(_, _) | :pass {
+    @turn == (seat + 1) % @puzzle.players
+  }
+
   match move {
     :read_out(strip, row) => @read_out(seat, strip, row)
     :ask(strip, row) => @ask(seat, strip, row)
