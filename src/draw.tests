@@ -1,5 +1,5 @@
 import random
-import ./samples { page_of }
+import ./samples { page_of, ragged_text }
 
 const names: List<Text> = ["ann", "bob", "cy"]
 
@@ -42,4 +42,21 @@ test "a team that gives up sees its pieces beside the original" {
       1 |ab|d|f|c|e  | |abcdef      |
       2 |AB|D|F|C|E  | |ABCDEF      |
     """
+}
+
+test "the ending draws the host's text, and every strip once beside it" (seed: Int) {
+  var rng = random.new(seed)
+  text = ragged_text(rng.between(6, 80), edit rng)
+  players = rng.between(3, 6)
+  var strips = puzzle.deal(page_of(text), players, edit rng)
+  strips.give_up()
+  ending = outcome(strips)
+  lines = ending.lines()
+  expect lines.size == 4
+  for row, original in text.lines() {
+    attempt = List.filled_by(strips.strip_count(), strip => row_text(strips, none, strip, row))
+    expect lines[row + 1].replace(" ", "")
+      == "{row + 1}|{attempt.join("|")}||{original}|".replace(" ", "")
+    expect lines[row + 1].trim_suffix("|").trim_end().ends_with("| |{original}")
+  }
 }

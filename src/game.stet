@@ -48,6 +48,8 @@ pub type Game {
   // Nobody is asked to give away a row to continue a strip that's already continued.
   claim if @question is some(open) { @puzzle.right_of.get(open.strip) is some(none) }
 
+  claim every method { identical(@puzzle.sheet, (old @puzzle).sheet) }
+
 pub fn Game.new(take dealt: Puzzle) -> Game { Game { puzzle: dealt } }
 
 pub fn Game.play(edit self, seat: Int, move: Move) -> Event {

@@ -3,6 +3,8 @@
 //
 // Strips are numbered in a shuffled order, and a strip's "place" is its position on the page.
 // Seats and rows count from 0.
+part puzzle_proofs
+
 import random
 import ./page { Cell, Page }
 import ./shredder { Strip }
@@ -20,12 +22,22 @@ pub type Puzzle {
   pub readonly right_of: List<Int?>,                 // by strip, what's taped to its right edge
   pub readonly tape: Int,                            // the lengths that are left
   pub readonly is_given_up: Bool = false,
+  pub readonly sheet: ProofOnly<Page>,  // the page that was dealt
 }
+  claim is_cut_from(@original.value, @sheet, @width) and @row_count == @sheet.rows.size
+
   // Each part of the page is exactly one strip.
   claim is_arrangement(@places, @original.value.size)
 
   // The page can still be restored without undoing any join.
   claim keeps_joins(@places, @right_of)
+
+  // Nothing changes the page, or undoes a join.
+  claim every method {
+    identical(@sheet, old @sheet) and every strip, neighbor in old @right_of {
+      neighbor is none or @right_of.get(strip) == some(neighbor)
+    }
+  }
 
 pub type Verdict =
   | taped
@@ -33,6 +45,21 @@ pub type Verdict =
   | dead_end  // It reads correctly, but with the joins so far, the page couldn't be finished.
 
 pub type Ending = restored | out_of_tape | given_up
+
+// A row of the page, filled out with spaces to this many columns.
+spec fn padded_row(cells: [Cell], columns: Int) -> [Cell] {
+  range_list(0, columns).map(column => cells.get(column) else " ")
+}
+
+// True if the strips, laid side by side, show the whole page and then only spaces.
+spec fn is_cut_from(strips: [Strip], sheet: Page, width: Int) -> Bool {
+  width >= 1 and strips.size * width >= sheet.columns and every place, strip in strips {
+    strip.size == sheet.rows.size and every row, cells in strip {
+      cells.size == width
+        and every at, cell in cells { cell == (sheet.rows[row].get(place * width + at) else " ") }
+    }
+  }
+}
 
 // True if `count` strips each have a different one of `count` places.
 spec fn is_arrangement(places: [Int], count: Int) -> Bool {
@@ -53,6 +80,7 @@ fn starting_tape(strip_count: Int) -> Int { 2 + strip_count / 6 }
 
 pub fn deal(sheet: Page, players: Int, edit rng: random.Rng) -> Puzzle {
   require 1 <= players <= sheet.columns
+  claim identical(result.sheet, sheet)
   claim result.original.value == shredder.cut(sheet, result.width)
   claim result.read_aloud.is_empty() and every neighbor in result.right_of { neighbor is none }
 
@@ -63,7 +91,16 @@ pub fn deal(sheet: Page, players: Int, edit rng: random.Rng) -> Puzzle {
   right_of: List<Int?> = List.filled(strips.size, none)
   tape = starting_tape(strips.size)
   row_count = sheet.rows.size
-  Puzzle { original: Frozen.of(strips), places, width, row_count, players, right_of, tape }
+  Puzzle {
+    original: Frozen.of(strips),
+    places,
+    width,
+    row_count,
+    players,
+    right_of,
+    tape,
+    sheet: proof_only(sheet),
+  }
 }
 
 pub fn Puzzle.strip_count(self) -> Int { @places.size }
@@ -100,8 +137,22 @@ pub fn Puzzle.give_up(edit self) { @is_given_up = true }
 pub fn Puzzle.original_rows(self) -> List<Text>? {
   claim (result is none) == (@ending() is none)
 
+  // It's the page that was dealt, row for row, with only spaces added at the right.
+  claim if result is some(rows) {
+    columns = @strip_count() * @width
+    columns >= @sheet.columns
+      and rows.size == @sheet.rows.size
+      and every row, cells in @sheet.rows { rows[row] == padded_row(cells, columns).join("") }
+  }
+
   if @ending() is none { return none }
-  List.filled_by(@row_count, row => @original.value.map(strip => strip[row].join("")).join(""))
+  prove every row, cells in @sheet.rows {
+    @original.value.flat_map(strip => strip[row]) == padded_row(cells, @strip_count() * @width)
+  } by {
+    strips_make_row(@original.value, @width, row, cells)
+  }
+
+  List.filled_by(@row_count, row => @original.value.flat_map(strip => strip[row]).join(""))
 }
 
 // Returns none if the row is hidden from the viewer, which is a seat, or none for the host.

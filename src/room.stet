@@ -166,6 +166,9 @@ fn Room.check_between_matches(self) {
 }
 
 fn Room.supply(edit self, client: ClientId, supplied: Page, edit mail: List<Message>) {
+  claim succeeds == (@host.client == client and @game is none)
+  claim if succeeds { @page is some(kept) and identical(kept.value, supplied) }
+
   @check_is_host(client)
   @check_between_matches()
   @page = Frozen.of(supplied)
@@ -174,6 +177,13 @@ fn Room.supply(edit self, client: ClientId, supplied: Page, edit mail: List<Mess
 }
 
 fn Room.start(edit self, client: ClientId, edit mail: List<Message>) {
+  // What's dealt is the page that was last supplied.
+  claim if succeeds {
+    old @page is some(supplied)
+      and @game is some(current)
+      and identical(current.puzzle.sheet, supplied.value)
+  }
+
   // Each match is shuffled by 64 random bits that were drawn for it.
   claim before puzzle.deal(_, _, shuffler) {
     last Random.bytes returned seed

@@ -1,4 +1,5 @@
 // Pages that several modules' tests use.
+import random
 import ./page { Draft, Page }
 
 pub const letter: Str = """
@@ -11,4 +12,18 @@ pub fn page_of(text: Str) -> Page {
   var draft = Draft()
   for line in text.lines() { draft.add(line) }
   draft.finish()
+}
+
+// Three ragged rows, of characters that differ in width and in bytes. The frame's own is among
+// them.
+pub fn ragged_text(columns: Int, edit rng: random.Rng) -> Text {
+  characters: List<Text> = ["a", "b", " ", "é", "字", "👩‍🔬", "|"]
+  var lengths: List<Int> = [columns, rng.between(1, columns), rng.between(1, columns)], text = ""
+  rng.shuffle(edit lengths)
+  for length in lengths {
+    for _ in 1..length { text.add(characters[rng.below(characters.size)]) }
+    text.add(if rng.chance(0.5) { "|\n" } else { "z\n" })
+  }
+
+  text
 }
