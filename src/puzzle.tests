@@ -106,3 +106,60 @@ test "on pages full of twins, joins are judged as by trying every order" (
     expect can_spell(text, model.map(piece => puzzle.spell(piece)))
   }
 }
+
+// A model for pages that are too wide to try in every order. It lays each taped piece wherever it
+// reads correctly and there's room. The loose strips are what's left, so they fill the gaps.
+fn has_room_for(kinds: [Int], pieces: [List<Int>]) -> Bool {
+  var layouts = Set.of([0])  // Each has a bit for every place that's covered.
+  for piece in pieces.filter(piece => piece.size > 1) {
+    var longer = Set<Int>()
+    for start in 0..=kinds.size - piece.size {
+      if kinds[start..start + piece.size] != piece { continue }
+      covered = ((1 << piece.size) - 1) << start
+      for layout in layouts {
+        if (layout & covered) == 0 { longer.add(layout | covered) }
+      }
+    }
+
+    layouts = longer
+  }
+
+  not layouts.is_empty()
+}
+
+test "on the widest pages, twins and near twins are judged fairly until the page is restored" (
+  seed: Int,
+) {
+  var rng = random.new(seed)
+  (count, width, players) = each((24, 3, 6), (20, 4, 3), (16, 2, 4))
+
+  // The kinds of strip differ only in the last character of their last row.
+  variety = rng.between(2, 4)
+  kinds = List.filled_by(count, _ => rng.below(variety))
+  last_row = kinds.map(kind => "{"x".repeat(width - 1)}{kind}").join("")
+  var puzzle = dealt("{"y".repeat(count * width)}\n{last_row}", players, seed)
+  expect puzzle.strip_count() == count
+  kind_of = puzzle.places.map(place => kinds[place])
+
+  var model = List.filled_by(count, strip => List.filled(1, strip))
+  for _ in 0..2000 {
+    (i, j) = (rng.below(model.size), rng.below(model.size))
+    if i == j { continue }
+    (left, right) = (model[i][model[i].size - 1], model[j][0])
+    joined = model.filter(piece => piece != model[i] and piece != model[j]) + [model[i] + model[j]]
+    expected: Verdict = if not has_room_for(kinds, [[kind_of[left], kind_of[right]]]) {
+      :wrong
+    } else if has_room_for(kinds, joined.map(piece => piece.map(strip => kind_of[strip]))) {
+      :taped
+    } else {
+      :dead_end
+    }
+
+    puzzle.tape = 2
+    expect puzzle.join(left, right) == expected
+    if expected is :taped { model = joined }
+  }
+
+  expect puzzle.ending() == :restored
+  expect model[0].map(strip => puzzle.text(strip)[1].join("")).join("") == last_row
+}
