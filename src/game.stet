@@ -253,6 +253,12 @@ pub fn Game.advance(edit self, present: [Bool]) -> Event? {
     (verdict is not :wrong) == (old @puzzle).is_on_page(left, right)
   }
 
+  // A join that we agree on is made, if there's any way to finish the page with it.
+  claim if result is some(:judged(left, right, verdict))
+      and (old @puzzle).can_finish_with(left, right) {
+    verdict is :taped
+  }
+
   // The match never waits for the turn of a player who is away, while another is here.
   claim if result is none and @puzzle.ending() is none and @ballot is none and present.has(true) {
     present[@turn]

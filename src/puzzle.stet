@@ -186,12 +186,45 @@ pub fn Puzzle.read_out(edit self, seat: Int, strip: Int, row: Int) {
 // piece by itself. Their order comes from the strips' numbers, so it says nothing about the page.
 pub fn Puzzle.pieces(self) -> List<List<Int>> { pieces_of(@right_of) }
 
+// True if each of these strips is taped to the next, and nothing is taped to the left of the first.
+spec fn is_run(strips: [Int], right_of: [Int?]) -> Bool {
+  strips.size >= 1 and not right_of.has(strips[0]) and every at, strip in strips {
+    0 <= strip < right_of.size and (at + 1 == strips.size or right_of[strip] == strips[at + 1])
+  }
+}
+
+// True if these are whole runs, in the order of their first strips, and one starts at each free
+// left edge below `count`.
+spec fn are_pieces(pieces: [List<Int>], right_of: [Int?], count: Int) -> Bool {
+  (every piece in pieces {
+    is_run(piece, right_of) and piece[0] < count and right_of[piece[piece.size - 1]] is none
+  })
+    and (every b in 0..pieces.size {
+      every a in 0..b { pieces[a][0] < pieces[b][0] }
+    })
+    and every strip in 0..count {
+      right_of.has(strip) or any piece in pieces { piece[0] == strip }
+    }
+}
+
 fn pieces_of(right_of: [Int?]) -> List<List<Int>> {
+  claim are_pieces(result, right_of, right_of.size)
+
   var pieces = List<List<Int>>()
   for first in 0..right_of.size {
+    invariant are_pieces(pieces, right_of, first)
+
     if right_of.has(first) { continue }
     var piece: List<Int> = [first]
-    while right_of[piece[piece.size - 1]] is some(next) { piece.push(next) }
+    while right_of[piece[piece.size - 1]] is some(next) {
+      invariant piece.size >= 1 and piece[0] == first
+      invariant every at in 0..piece.size - 1 {
+        0 <= piece[at] < right_of.size and right_of[piece[at]] == piece[at + 1]
+      }
+
+      piece.push(next)
+    }
+
     pieces.push(piece)
   }
 
@@ -212,6 +245,20 @@ fn Puzzle.reads_correctly(self, left: Int, right: Int) -> Bool {
 pub spec fn Puzzle.is_on_page(self, left: Int, right: Int) -> Bool {
   @has_strip(left) and @has_strip(right) and any place in 1..@original.value.size {
     @original.value[place - 1] == @text(left) and @original.value[place] == @text(right)
+  }
+}
+
+// True if putting the strips in these places keeps these joins, and reads as the page.
+spec fn Puzzle.is_restored_by(self, places: [Int], right_of: [Int?]) -> Bool {
+  is_arrangement(places, @places.size)
+    and keeps_joins(places, right_of)
+    and every strip, place in places { @original.value[place] == @text(strip) }
+}
+
+// True if there's any way to finish the page that has these two strips side by side.
+pub spec fn Puzzle.can_finish_with(self, left: Int, right: Int) -> Bool {
+  @has_strip(left) and @has_strip(right) and any places: List<Int> {
+    @is_restored_by(places, @right_of) and places[right] == places[left] + 1
   }
 }
 
@@ -237,6 +284,9 @@ pub fn Puzzle.join(edit self, left: Int, right: Int) -> Verdict {
   claim every strip in 0..@places.size { @text(strip) == (old self).text(strip) }
   claim identical(self, Puzzle { ..old self, places: @places, right_of: @right_of, tape: @tape })
 
+  // Any strip that would do is taped, so a dead end really is one.
+  claim if (old self).can_finish_with(left, right) { result is :taped }
+
   // Every join of the known way to finish the page is accepted.
   claim if (old @places)[right] == (old @places)[left] + 1 { result is :taped }
 
@@ -247,8 +297,14 @@ pub fn Puzzle.join(edit self, left: Int, right: Int) -> Verdict {
 
   var right_of = @right_of
   right_of[left] = right
+  prove every places: List<Int> {
+    if @is_restored_by(places, @right_of) and places[right] == places[left] + 1 {
+      @is_restored_by(places, right_of)
+    }
+  }
+
   if @places[right] != @places[left] + 1 {
-    places = @rearranged(pieces_of(right_of)) else return :dead_end
+    places = @rearranged(right_of) else return :dead_end
     if not @is_solution(places, right_of) { panic("the search returned a wrong arrangement") }
     @places = places
   }
@@ -257,11 +313,32 @@ pub fn Puzzle.join(edit self, left: Int, right: Int) -> Verdict {
   :taped
 }
 
-// Returns a place for each strip that keeps these pieces whole and reads as the page.
-fn Puzzle.rearranged(self, pieces: [List<Int>]) -> List<Int>? {
+// Returns a place for each strip that keeps these joins and reads as the page.
+fn Puzzle.rearranged(self, right_of: [Int?]) -> List<Int>? {
+  claim if result is none {
+    every places: List<Int> { not @is_restored_by(places, right_of) }
+  }
+
   page = @original.value
+  pieces = pieces_of(right_of)
   kinds = page.map(text => page.find(text) else panic("the page has its own strips"))
   shapes = pieces.map(piece => piece.map(strip => kinds[@places[strip]]))
+  prove every a in 0..page.size {
+    every b in 0..page.size {
+      if page[a] == page[b] { kinds[a] == kinds[b] }
+    }
+  }
+
+  prove every solution: List<Int> {
+    if @is_restored_by(solution, right_of) {
+      tiling.can_finish(kinds, shapes, tiling.none_laid(shapes.size))
+    }
+  } by {
+    prove every strip, place in solution { kinds[place] == kinds[@places[strip]] }
+    prove laid_before(0, pieces, solution) == tiling.none_laid(shapes.size)
+    solution_orders_pieces(kinds, shapes, pieces, right_of, solution, 0)
+  }
+
   order = try tiling.order_pieces(kinds, shapes)
 
   var places = @places

@@ -16,3 +16,84 @@ proof fn strips_make_row(strips: [Strip], width: Int, row: Int, cells: [Cell]) {
     strips_make_row(strips[..strips.size - 1], width, row, cells)
   }
 }
+
+// By piece, whether it starts to the left of this place.
+spec fn laid_before(start: Int, pieces: [List<Int>], places: [Int]) -> [Bool] {
+  pieces.map(piece => piece.size > 0 and 0 <= piece[0] < places.size and places[piece[0]] < start)
+}
+
+proof fn run_has_consecutive_places(run: [Int], right_of: [Int?], places: [Int], count: Int) {
+  require is_run(run, right_of), keeps_joins(places, right_of), count <= run.size
+  decreases count
+  claim every at in 0..count { places[run[at]] == places[run[0]] + at }
+
+  if count > 1 {
+    run_has_consecutive_places(run, right_of, places, count - 1)
+    prove right_of[run[count - 2]] == run[count - 1]
+  }
+}
+
+// Any way to finish the page gives an order of the pieces, by reading them off from left to right.
+proof fn solution_orders_pieces(
+  kinds: [Int],
+  shapes: [List<Int>],
+  pieces: [List<Int>],
+  right_of: [Int?],
+  places: [Int],
+  start: Int,
+) {
+  require is_arrangement(places, kinds.size), keeps_joins(places, right_of)
+  require are_pieces(pieces, right_of, right_of.size), shapes.size == pieces.size
+  require every index, piece in pieces {
+    shapes[index].size == piece.size
+      and every at, strip in piece { shapes[index][at] == kinds[places[strip]] }
+  }
+
+  require 0 <= start <= kinds.size
+  require tiling.laid_width(shapes, laid_before(start, pieces, places)) == start
+  require every strip, place in places { place != start or not right_of.has(strip) }
+  decreases kinds.size - start
+  claim tiling.can_finish(kinds, shapes, laid_before(start, pieces, places))
+
+  is_laid = laid_before(start, pieces, places)
+  if start == kinds.size {
+    prove every laid in is_laid { laid }
+    return
+  }
+
+  pigeonhole_in_range(places, place => place, 0, kinds.size)
+  first = places.find(start) else -1
+  prove first >= 0 and not right_of.has(first)
+  next = pieces.find_where(piece => piece[0] == first) else -1
+  prove next >= 0
+  run = pieces[next]
+  end = start + run.size
+  run_has_consecutive_places(run, right_of, places, run.size)
+  prove places[run[run.size - 1]] == end - 1
+  prove end <= kinds.size
+  prove every at in 0..run.size { shapes[next][at] == kinds[start + at] } by {
+    prove places[run[at]] == start + at
+  }
+
+  prove tiling.reads_as(kinds, start, shapes[next])
+
+  // No other piece starts under this one.
+  prove every index, piece in pieces {
+    if start <= places[piece[0]] < end { index == next }
+  } by {
+    at = places[piece[0]] - start
+    prove places[run[at]] == places[piece[0]]
+    prove run[at] == piece[0]
+    prove if at > 0 { right_of[run[at - 1]] == piece[0] }
+    prove at == 0
+  }
+
+  prove laid_before(end, pieces, places) == is_laid.with_item_at(next, true)
+  prove every neighbor in right_of {
+    if neighbor is some(right) { places[right] != end }
+  }
+
+  tiling.laying_a_piece(shapes, is_laid, next)
+  solution_orders_pieces(kinds, shapes, pieces, right_of, places, end)
+  tiling.finishing_with(kinds, shapes, is_laid, next)
+}
