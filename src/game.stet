@@ -48,6 +48,8 @@ pub type Game {
   // Nobody is asked to give away a row to continue a strip that's already continued.
   claim if @question is some(open) { @puzzle.right_of.get(open.strip) is some(none) }
 
+  claim every (left, right) in @wrong_joins { not @puzzle.is_on_page(left, right) }
+
   claim every method { identical(@puzzle.sheet, (old @puzzle).sheet) }
 
 pub fn Game.new(take dealt: Puzzle) -> Game { Game { puzzle: dealt } }
@@ -93,6 +95,15 @@ pub fn Game.play(edit self, seat: Int, move: Move) -> Event {
   // What's put to the vote is what was proposed.
   claim if move is :propose(motion) and succeeds {
     @ballot is some(now) and now.motion == motion and now.votes[seat] == true
+  }
+
+  // Nothing that we've taped or tried stops us from proposing a join that would help to finish.
+  claim if move is :propose(:tape(left, right))
+      and seat == old @turn
+      and old @ballot is none
+      and (old @puzzle).can_finish_with(left, right)
+      and (old @puzzle).right_of[left] != right {
+    succeeds
   }
 
   // On their turn, a player can always pass, and unless they've made a proposal, read a hidden row.
@@ -173,6 +184,9 @@ fn Game.propose(edit self, seat: Int, motion: Motion) -> Event {
 
 // These refusals are free, so they mustn't depend on anything that's hidden.
 fn Game.check_can_touch(self, left: Int, right: Int) {
+  claim if @puzzle.can_finish_with(left, right) and @puzzle.right_of[left] != right { succeeds }
+
+  proof puzzle.good_join_is_open(@puzzle, left, right)
   @check_has_strip(left)
   @check_has_strip(right)
   @check_right_edge_is_free(left)

@@ -97,3 +97,34 @@ proof fn solution_orders_pieces(
   solution_orders_pieces(kinds, shapes, pieces, right_of, places, end)
   tiling.finishing_with(kinds, shapes, is_laid, next)
 }
+
+// A join with which the page can be finished is either made already, or has nothing against it.
+pub proof fn good_join_is_open(dealt: Puzzle, left: Int, right: Int) {
+  claim if dealt.can_finish_with(left, right) and dealt.right_of[left] != right {
+    dealt.is_on_page(left, right)
+      and dealt.right_of[left] is none
+      and not dealt.right_of.has(right)
+      and every piece in dealt.pieces() { not (piece.has(left) and piece.has(right)) }
+  }
+
+  if not dealt.can_finish_with(left, right) or dealt.right_of[left] == right { return }
+  prove dealt.is_on_page(left, right)
+  prove dealt.right_of[left] is none
+  prove not dealt.right_of.has(right)
+  prove every places: List<Int> {
+    if keeps_joins(places, dealt.right_of) and places[right] == places[left] + 1 {
+      every run: List<Int> {
+        not (is_run(run, dealt.right_of) and run.has(left) and run.has(right))
+      }
+    }
+  } by {
+    prove every run: List<Int> {
+      if is_run(run, dealt.right_of) and run.has(right) { not run.has(left) }
+    } by {
+      run_has_consecutive_places(run, dealt.right_of, places, run.size)
+      at = run.find(right) else 0
+      prove if at > 0 { dealt.right_of[run[at - 1]] == right }
+      prove run[0] == right
+    }
+  }
+}
