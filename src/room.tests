@@ -1,3 +1,4 @@
+import clock { FakeRandom }
 import ./refusal { Refusal }
 import ./samples { page_of }
 
@@ -9,12 +10,16 @@ const strip_count = 6
 // The players are clients 0, 1 and so on, by seat.
 const host_client = ClientId(9)
 
-fn started(players: Int) -> Room {
+fn gathered(players: Int) -> Room {
   var mail = List<Message>()
   var room = open("code", host_client, "hal", edit mail)
   for seat in 0..players { room.join(ClientId(seat), "p{seat}", edit mail) }
-  room.run(host_client, :supply(page_of(secret_page)), edit mail)
-  room.run(host_client, :start, edit mail)
+  room
+}
+
+fn started(players: Int) -> Room {
+  var room = gathered(players)
+  room.deal(secret_page)
   room
 }
 
@@ -90,7 +95,7 @@ fn Room.send(edit self, client: ClientId, request: TableCommand) -> List<Message
 
 fn Room.current(self) -> Game { @game else panic("a match is on") }
 
-fn Room.deal_again(edit self, text: Str) {
+fn Room.deal(edit self, text: Str) {
   _ = @send(host_client, :supply(page_of(text)))
   _ = @send(host_client, :start)
 }
@@ -110,7 +115,7 @@ test "no match gives away the order of another, at its own table or the next" {
     var room = started(3)
     for _ in 0..5 {
       room.give_up()
-      room.deal_again("abcdefghijkl")
+      room.deal("abcdefghijkl")
       dealt = room.current().puzzle
       orders.add(List.filled_by(12, strip => secret_at(dealt, strip, 0)))
     }
@@ -138,5 +143,110 @@ test "a player who never came back doesn't count toward the next match's three" 
   var room = started(3), mail = List<Message>()
   room.leave(ClientId(0), edit mail)
   room.give_up()
-  expect room.deal_again(secret_page) fails Refusal { reason: "A match needs at least 3 players." }
+  expect room.deal(secret_page) fails Refusal { reason: "A match needs at least 3 players." }
+}
+
+// The rest plays one match in two worlds, which differ only in what's hidden from one viewer.
+type Step = send(ClientId, TableCommand) | leave(seat: Int) | rejoin(seat: Int)
+
+// `heard` has each message to the viewer, and everyone's refusals.
+type World { room: Room, viewer: ClientId, heard: List<Text> = [] }
+
+fn World.new(text: Str, shuffle: u64, players: Int, viewer: ClientId) -> World {
+  var world = World { room: gathered(players), viewer }
+  world.apply(:send(host_client, :supply(page_of(text))))
+  with Random = FakeRandom { seed: shuffle } { world.apply(:send(host_client, :start)) }
+  world
+}
+
+fn World.apply(edit self, step: Step) {
+  var draft = @room, mail = List<Message>()
+  match step {
+    :send(client, request) => draft.run(client, request, edit mail) catch Refusal(refused) {
+      return @heard.push("! {refused.reason}")
+    }
+    :leave(seat) => draft.leave(ClientId(seat), edit mail)
+    :rejoin(seat) => _ = draft.rejoin(ClientId(seat), @room.players[seat].key, edit mail)
+  }
+
+  @room = draft
+  for message in mail {
+    if message.to == @viewer { @heard.push(message.text) }
+  }
+}
+
+// Returns the strips of secret_page, from left to right.
+fn true_order(dealt: puzzle.Puzzle) -> List<Int> {
+  List.filled_by(strip_count, strip => strip).sorted_by(strip => secret_at(dealt, strip, 0))
+}
+
+// Favors the player whose turn it is, and correct joins, so that matches get somewhere.
+fn random_step(room: Room, edit rng: random.Rng) -> Step {
+  current = room.current()
+  seat = if rng.chance(0.3) { current.turn } else { rng.below(room.players.size) }
+  if room.players[seat].client is none { return :rejoin(seat) }
+  match rng.below(20) {
+    0 => :leave(seat)
+    1..=2 => :send(host_client, random_command(edit rng))
+    3 => {
+      (order, place) = (true_order(current.puzzle), rng.below(strip_count - 1))
+      :send(ClientId(seat), :play(:propose(:tape(order[place], order[place + 1]))))
+    }
+    else => :send(ClientId(seat), random_command(edit rng))
+  }
+}
+
+// Makes up a page and a shuffle that fit all that the viewer knows: the rows that they may see,
+// and which joins were right and wrong. Its hidden rows may be blank, wide or identical.
+fn disguise(known: Game, viewer: Int?, edit rng: random.Rng) -> (Text, u64) {
+  dealt = known.puzzle
+  stand_ins: List<Text> = [" ", "x", "字", "α", "η"]
+  loop {
+    shuffle = rng.next()
+    order =
+      true_order(World(secret_page, shuffle, dealt.players, host_client).room.current().puzzle)
+    keeps_joins = every place, strip in order {
+      dealt.right_of[strip] is none or dealt.right_of[strip] == order.get(place + 1)
+    }
+
+    if not keeps_joins { continue }
+
+    palette = rng.sample(stand_ins, rng.between(1, 3))
+    texts = List.filled_by(strip_count, strip => List.filled_by(2, row => {
+      dealt.row_seen_by(viewer, strip, row)?.join("") else palette[rng.below(palette.size)]
+    }))
+
+    is_still_wrong = known.wrong_joins.all(((left, right)) => every place in 1..strip_count {
+      texts[order[place - 1]] != texts[left] or texts[order[place]] != texts[right]
+    })
+
+    // The page's size is announced, so blanks mustn't make it smaller.
+    rows = List.filled_by(2, row => order.map(strip => texts[strip][row]).join(""))
+    is_same_size = rows.all(row => not row.is_blank()) and rows.any(row => not row.ends_with(" "))
+    if is_still_wrong and is_same_size { return (rows.join("\n"), shuffle) }
+  }
+}
+
+test "nothing that anyone is told depends on hidden rows, or on the strips' true order" (
+  seed: Int,
+) {
+  var rng = random.new(seed)
+  players = rng.between(3, 6)
+  viewer: Int? = if each(true, false) { none } else { rng.below(players) }
+  client = if viewer is some(seat) { ClientId(seat) } else { host_client }
+
+  var real = World(secret_page, rng.next(), players, client), steps = List<Step>()
+  for _ in 0..rng.below(200) {
+    step = random_step(real.room, edit rng)
+    var next = real
+    next.apply(step)
+    if not next.room.is_in_match() { break }  // The ending shows everything.
+    real = next
+    steps.push(step)
+  }
+
+  (text, shuffle) = disguise(real.room.current(), viewer, edit rng)
+  var other = World(text, shuffle, players, client)
+  for step in steps { other.apply(step) }
+  expect other.heard == real.heard
 }
