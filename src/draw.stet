@@ -1,4 +1,6 @@
 // Draws strips as text, as one viewer may see them.
+part draw_proofs
+
 import unicode
 import ./puzzle { Puzzle }
 
@@ -9,6 +11,9 @@ const hidden: Str = "░"
 // Strips that are drawn edge to edge. All of its lines are equally wide.
 type Block { heading: Text, rows: List<Text> }
 
+// A loose strip or a run of taped ones, as it's drawn. `holder` has its first strip.
+type Piece { strips: List<Int>, holder: Int, block: Block }
+
 // Players know strips by letters, so that they aren't mixed up with rows.
 pub fn letter(strip: Int) -> Text {
   require 0 <= strip < 26
@@ -18,7 +23,7 @@ pub fn letter(strip: Int) -> Text {
 
 pub fn letters(strips: [Int]) -> Text { strips.map(strip => letter(strip)).join(" ") }
 
-pub fn row_text(puzzle: Puzzle, viewer: Int?, strip: Int, row: Int) -> Text {
+fn row_text(puzzle: Puzzle, viewer: Int?, strip: Int, row: Int) -> Text {
   cells = puzzle.row_seen_by(viewer, strip, row) else return hidden.repeat(puzzle.width)
   cells.join("")
 }
@@ -33,12 +38,18 @@ fn framed(heading: Str, rows: [Text]) -> Block {
   }
 }
 
+// One row of some strips, edge to edge.
+pub fn row_across(puzzle: Puzzle, viewer: Int?, strips: [Int], row: Int) -> Text {
+  strips.map(strip => row_text(puzzle, viewer, strip, row)).join("")
+}
+
+fn heading_of(strips: [Int], width: Int) -> Text {
+  strips.map(strip => letter(strip).pad_end(width)).join("")
+}
+
 fn block_of(puzzle: Puzzle, viewer: Int?, strips: [Int]) -> Block {
-  rows = List.filled_by(
-    puzzle.row_count,
-    row => strips.map(strip => row_text(puzzle, viewer, strip, row)).join(""),
-  )
-  framed(strips.map(strip => letter(strip).pad_end(puzzle.width)).join(""), rows)
+  rows = List.filled_by(puzzle.row_count, row => row_across(puzzle, viewer, strips, row))
+  framed(heading_of(strips, puzzle.width), rows)
 }
 
 // Draws blocks next to each other, with numbered rows.
@@ -76,19 +87,37 @@ pub fn edge_to_edge(puzzle: Puzzle, viewer: Int?, strips: [Int]) -> Text {
   band([block_of(puzzle, viewer, strips)])
 }
 
+fn piece_of(puzzle: Puzzle, viewer: Int?, strips: [Int]) -> Piece {
+  Piece { strips, holder: puzzle.holder(strips[0]), block: block_of(puzzle, viewer, strips) }
+}
+
 // Draws every strip. `names` are the players', by seat.
 pub fn board(puzzle: Puzzle, viewer: Int?, names: [Text]) -> Text {
-  pieces = puzzle.pieces()
-  taped = pieces.filter(piece => piece.size > 1).map(piece => block_of(puzzle, viewer, piece))
-  loose = pieces.filter(piece => piece.size == 1).map(piece => piece[0])
-  var own = List<Block>(), others = List<Block>(), hands = List<Text>()
-  for strip in loose {
-    block = block_of(puzzle, viewer, [strip])
-    if viewer == puzzle.holder(strip) { own.push(block) } else { others.push(block) }
+  lay_out(puzzle.pieces().map(strips => piece_of(puzzle, viewer, strips)), viewer, names)
+}
+
+// This isn't given the puzzle, so no width or order here can depend on what's hidden.
+fn lay_out(pieces: [Piece], viewer: Int?, names: [Text]) -> Text {
+  var taped = List<Block>(), own = List<Block>(), others = List<Block>(), hands = List<Text>()
+  for piece in pieces {
+    edit blocks = if piece.strips.size > 1 {
+      taped
+    } else if viewer == piece.holder {
+      own
+    } else {
+      others
+    }
+
+    blocks.push(piece.block)
   }
 
   for seat, name in names {
-    hand = loose.filter(strip => puzzle.holder(strip) == seat)
+    hand = pieces.filter_map(piece => if piece.holder == seat and piece.strips is [strip] {
+      strip
+    } else {
+      none
+    })
+
     if viewer != seat and not hand.is_empty() { hands.push("{name}: {letters(hand)}") }
   }
 

@@ -1,6 +1,8 @@
 // The rules of a match: whose turn it is, and what each move does. Nothing here waits or speaks.
+part game_proofs
+
 import ./puzzle { Puzzle, Verdict }
-import ./refusal { refuse }
+import ./refusal { Refusal, refuse }
 
 const not_your_turn: Str = "It isn't your turn."
 
@@ -52,6 +54,15 @@ pub type Game {
 
   claim every method { identical(@puzzle.sheet, (old @puzzle).sheet) }
 
+// True if the two differ only in what's hidden from this viewer.
+pub spec fn Game.looks_like(self, other: Game, viewer: Int?) -> Bool {
+  @puzzle.looks_like(other.puzzle, viewer)
+    and (@turn, @turns_taken) == (other.turn, other.turns_taken)
+    and @ballot == other.ballot
+    and @wrong_joins == other.wrong_joins
+    and identical(@question, other.question)
+}
+
 pub fn Game.new(take dealt: Puzzle) -> Game { Game { puzzle: dealt } }
 
 pub fn Game.play(edit self, seat: Int, move: Move) -> Event {
@@ -83,6 +94,15 @@ pub fn Game.play(edit self, seat: Int, move: Move) -> Event {
             or (move == :offer(strip) and (old @question)?.row == row))
       }
     }
+  }
+
+  // The table is told of each row that becomes known.
+  claim @puzzle.differs_only_in_reading(old @puzzle)
+  claim every known in @puzzle.read_aloud {
+    (old @puzzle).read_aloud.has(known)
+      or (succeeds
+        and result is :was_read(_, strip, row) | :offered(_, strip, _, row)
+        and known == (strip, row))
   }
 
   claim if fails { identical(self, old self) }

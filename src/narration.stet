@@ -1,4 +1,6 @@
 // Puts a match's events into words. `names` are the players', by seat.
+part narration_proofs
+
 import ./draw { letter }
 import ./game { Event, Game, Motion }
 
@@ -88,14 +90,15 @@ fn wording(motion: Motion) -> Text {
 
 // Draws the strips edge to edge, each with whatever it's taped to.
 fn pieces_with(current: Game, viewer: Int?, strips: [Int]) -> Text {
-  pieces = current.puzzle.pieces()
-  shown =
-    strips.flat_map(strip => pieces.filter(piece => piece.has(strip)).flat_map(piece => piece))
-  draw.edge_to_edge(current.puzzle, viewer, shown)
+  draw.edge_to_edge(current.puzzle, viewer, with_neighbors(strips, current.puzzle.pieces()))
+}
+
+fn with_neighbors(strips: [Int], pieces: [List<Int>]) -> List<Int> {
+  strips.flat_map(strip => pieces.filter(piece => piece.has(strip)).flat_map(piece => piece))
 }
 
 // Everyone is told the same, so this only shows what's public.
 fn quote(current: Game, strips: [Int], row: Int) -> Text {
-  text = strips.map(strip => draw.row_text(current.puzzle, none, strip, row)).join("")
+  text = draw.row_across(current.puzzle, none, strips, row)
   "{draw.letters(strips)}, row {row + 1}: |{text}|"
 }

@@ -25,6 +25,7 @@ pub type Puzzle {
   pub readonly sheet: ProofOnly<Page>,  // the page that was dealt
 }
   claim is_cut_from(@original.value, @sheet, @width) and @row_count == @sheet.rows.size
+  claim @players >= 1
 
   // Each part of the page is exactly one strip.
   claim is_arrangement(@places, @original.value.size)
@@ -107,9 +108,12 @@ pub fn Puzzle.strip_count(self) -> Int { @places.size }
 
 pub fn Puzzle.has_strip(self, strip: Int) -> Bool { 0 <= strip < @places.size }
 
+spec fn Puzzle.dealt_to(self, strip: Int) -> Int { strip * @players / max(@places.size, 1) }
+
 pub fn Puzzle.holder(self, strip: Int) -> Int {
   require @has_strip(strip), @players >= 1
   claim 0 <= result < @players
+  claim result == @dealt_to(strip)
 
   strip * @players / @places.size
 }
@@ -170,6 +174,35 @@ pub fn Puzzle.row_seen_by(self, viewer: Int?, strip: Int, row: Int) -> List<Cell
     or @is_taped(strip)
     or @ending() is not none
   if is_visible { @text(strip)[row] } else { none }
+}
+
+pub spec fn Puzzle.has_same_row(self, other: Puzzle, strip: Int, row: Int) -> Bool {
+  0 <= strip < min(@places.size, other.places.size)
+    and 0 <= row < min(@row_count, other.row_count)
+    and @text(strip)[row] == other.text(strip)[row]
+}
+
+// True if the match is on, and the two differ only in the strips' true order, and in rows that
+// are neither the viewer's, nor taped, nor read out.
+pub spec fn Puzzle.looks_like(self, other: Puzzle, viewer: Int?) -> Bool {
+  @ending() is none
+    and @places.size == other.places.size
+    and (@width, @row_count, @players) == (other.width, other.row_count, other.players)
+    and identical(@read_aloud, other.read_aloud)
+    and @right_of == other.right_of
+    and (@tape, @is_given_up) == (other.tape, other.is_given_up)
+    and every strip in 0..@places.size {
+      every row in 0..@row_count {
+        is_own = viewer is some(seat) and seat == @dealt_to(strip)
+        if is_own or @is_taped(strip) or @read_aloud.has((strip, row)) {
+          @has_same_row(other, strip, row)
+        }
+      }
+    }
+}
+
+pub spec fn Puzzle.differs_only_in_reading(self, other: Puzzle) -> Bool {
+  identical(self, Puzzle { ..other, read_aloud: @read_aloud })
 }
 
 pub fn Puzzle.read_out(edit self, seat: Int, strip: Int, row: Int) {

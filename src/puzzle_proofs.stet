@@ -128,3 +128,24 @@ pub proof fn good_join_is_open(dealt: Puzzle, left: Int, right: Int) {
     }
   }
 }
+
+// Two puzzles still look alike after reading out rows in which they agree.
+pub proof fn reading_keeps_likeness(
+  one_before: Puzzle,
+  other_before: Puzzle,
+  one: Puzzle,
+  other: Puzzle,
+  viewer: Int?,
+) {
+  require one_before.looks_like(other_before, viewer), identical(one.read_aloud, other.read_aloud)
+  require one.differs_only_in_reading(one_before), other.differs_only_in_reading(other_before)
+  require every strip in 0..one.strip_count() {
+    every row in 0..one.row_count {
+      if one.read_aloud.has((strip, row)) and not one_before.read_aloud.has((strip, row)) {
+        one.has_same_row(other, strip, row)
+      }
+    }
+  }
+
+  claim one.looks_like(other, viewer)
+}

@@ -1,4 +1,6 @@
 // One table: who is at it, and what each of them is told.
+part room_proofs
+
 import codec
 import random
 import sha256

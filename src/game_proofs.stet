@@ -1,0 +1,51 @@
+// Proves that hidden rows and the strips' true order make no difference to the course of a match,
+// other than by a join's verdict. Nothing calls this code.
+part of game
+
+type Outcome = accepted(Event) | refused(Refusal)
+
+fn outcome_of(edit current: Game, seat: Int, move: Move) -> Outcome {
+  :accepted(current.play(seat, move) catch refused { return :refused(refused) })
+}
+
+// Anyone's move has the same event or the same refusal in two matches that look alike. They still
+// look alike afterward, unless it read out a row in which they differ.
+pub fn move_tells_nothing(
+  edit one: Game,
+  edit other: Game,
+  viewer: Int?,
+  seat: Int,
+  move: Move,
+) -> ProofOnly<Bool> fails nothing {
+  proved require one.looks_like(other, viewer)
+  claim result
+
+  spec one_before = one.puzzle
+  spec other_before = other.puzzle
+  first = outcome_of(edit one, seat, move)
+  second = outcome_of(edit other, seat, move)
+  prove first == second by { cases move }
+  prove (one.turn, one.turns_taken) == (other.turn, other.turns_taken) by { cases move }
+  prove one.ballot == other.ballot by { cases move }
+  prove identical(one.question, other.question) by { cases move }
+  prove identical(one.puzzle.read_aloud, other.puzzle.read_aloud) by { cases move }
+  spec read_a_difference = first is :accepted(:was_read(_, strip, row) | :offered(_, strip, _, row))
+    and not one.puzzle.has_same_row(other.puzzle, strip, row)
+  prove if not read_a_difference { one.puzzle.looks_like(other.puzzle, viewer) } by {
+    puzzle.reading_keeps_likeness(one_before, other_before, one.puzzle, other.puzzle, viewer)
+  }
+
+  proof_only(first == second and (read_a_difference or one.looks_like(other, viewer)))
+}
+
+// Votes are counted alike too. Only the verdict on a join that was agreed can differ.
+pub fn step_tells_only_verdict(edit one: Game, edit other: Game, present: [Bool]) -> Bool
+    fails nothing {
+  proved require one.looks_like(other, none)
+  claim result
+
+  match (one.advance(present), other.advance(present)) {
+    (some(:judged(a, b, _)), some(:judged(c, d, _))) => (a, b) == (c, d)
+    (first, second) => first == second
+  }
+}
