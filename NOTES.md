@@ -33,7 +33,7 @@
 **Connections**
 - Nobody joins during a match. A player who leaves one keeps their seat until it ends, misses their turns, and isn't counted in votes. Their strips stay hidden, and can still be taped.
 - Between matches, a player who leaves loses their seat. The host's place is kept as long as the table is. Rejoining closes the earlier connection.
-- A table goes when everyone has left it, but one with a match on is kept for an hour, unless its space is needed. There are at most 1,000 tables.
+- A table goes when everyone has left it, but one with a match on is kept for an hour, unless its space is needed. There are at most 1,000 tables, and when all are taken, a new one replaces the match that was abandoned longest ago.
 - A name is up to 20 letters or digits, and is unique at its table whatever its case. A line has at most 4,096 bytes.
 - A wrong code or key closes the connection. So does falling 512 KiB behind, or ten minutes' silence before sitting down at a table.
 - After a burst of 100 commands, a client is slowed to ten a second.

@@ -67,17 +67,27 @@ fn Hub.abandon(edit self, code: Str) {
   }
 }
 
-fn Hub.clear_abandoned(edit self, for_at_least: Duration) {
+fn Hub.clear_expired(edit self) {
   now = Clock.monotonic()
-  for code in @abandoned_at.keys_where((_, since) => now - since >= for_at_least) {
-    @abandoned_at.remove(code)
-    @rooms.remove(code)
+  for code in @abandoned_at.keys_where((_, since) => now - since >= abandoned_match_lifetime) {
+    @clear(code)
   }
+}
+
+// One new table needs only one space, and the other teams may still come back.
+fn Hub.clear_oldest_abandoned(edit self) {
+  codes = @abandoned_at.keys()
+  if codes.min_by(code => @abandoned_at.at(code)) is some(oldest) { @clear(oldest) }
+}
+
+fn Hub.clear(edit self, code: Str) {
+  @abandoned_at.remove(code)
+  @rooms.remove(code)
 }
 
 pub fn keep_clearing_abandoned() {
   while tasks.sleep(1m) is :woke {
-    shared_state.change(Shared, (state, _) => state.clear_abandoned(abandoned_match_lifetime))
+    shared_state.change(Shared, (state, _) => state.clear_expired())
   }
 }
 
@@ -142,7 +152,7 @@ fn Hub.check_not_at_table(self, client: ClientId) {
 
 fn Hub.open_room(edit self, client: ClientId, name: Str, edit mail: List<Message>) {
   @check_not_at_table(client)
-  if @rooms.size() >= max_rooms { @clear_abandoned(0s) }
+  if @rooms.size() >= max_rooms { @clear_oldest_abandoned() }
   if @rooms.size() >= max_rooms { fail refuse("There's no room for another table. Try later.") }
 
   var code = random_code()

@@ -1,4 +1,6 @@
+import tasks
 import ./refusal { Refusal }
+import ./samples { letter, page_of }
 
 test "a full server refuses another table, until one is free" {
   var hub = Hub {}, tx = Tx.for_test()
@@ -8,4 +10,52 @@ test "a full server refuses another table, until one is free" {
   for _ in 0..2 { hub.disconnect(edit tx, ClientId(1)) }  // Its cleanup may run twice.
   hub.run(edit tx, late, :host("hope"))
   expect hub.is_at_table(late)
+}
+
+// Runs a command, and returns all that its sender has been told since the last.
+fn Hub.send(edit self, client: ClientId, request: Command) -> Text {
+  var tx = Tx.for_test()
+  @run(edit tx, client, request)
+  @take_output(client).text
+}
+
+// Starts a match, which the host and this many of its three players then leave. Returns the command
+// with which the host can come back.
+fn Hub.start_and_leave(edit self, leavers: Int) -> Command {
+  clients = List.filled_by(4, _ => @connect())
+  told = @send(clients[0], :host("hal"))
+  [.., code, key] = told.words().list() else panic("the host is given a key")
+  for at in 1..4 { _ = @send(clients[at], :join(code, "p{at}")) }
+  _ = @send(clients[0], :at_table(:supply(page_of(letter))))
+  _ = @send(clients[0], :at_table(:start))
+
+  var tx = Tx.for_test()
+  for client in clients[..leavers + 1] { @disconnect(edit tx, client) }
+  _ = tasks.sleep(1s)
+  :rejoin(code, key.trim_suffix("`."))
+}
+
+test "a full server clears only the match that was abandoned longest ago, and none that's in use" {
+  var hub = Hub {}, tx = Tx.for_test()
+  in_use = hub.start_and_leave(2)
+  resumed = hub.start_and_leave(3)
+  left_twice = hub.start_and_leave(3)
+  oldest = hub.start_and_leave(3)
+  newer = hub.start_and_leave(3)
+  _ = hub.send(hub.connect(), resumed)
+  visitor = hub.connect()
+  _ = hub.send(visitor, left_twice)
+  hub.disconnect(edit tx, visitor)
+  for _ in 5..1000 { _ = hub.send(hub.connect(), :host("hal")) }
+  expect hub.rooms.size() == 1000
+
+  expect hub.send(hub.connect(), :host("hope")).starts_with("You are hosting")
+  expect hub.send(hub.connect(), oldest) == "! No place is being kept for that code and key.\n"
+  for kept in [in_use, resumed, left_twice, newer] {
+    expect hub.send(hub.connect(), kept).contains("Joins to go")
+  }
+
+  expect hub.send(hub.connect(), :host("hugh")) fails Refusal {
+    reason: "There's no room for another table. Try later.",
+  }
 }
