@@ -263,6 +263,10 @@ spec fn accounts_for(event: Event?, before: Puzzle, after: Puzzle) -> Bool {
     and after.is_given_up == (before.is_given_up or event is some(:resigned))
 }
 
+pub spec fn Game.is_waiting_for(self, seat: Int) -> Bool {
+  if @ballot is some(cast) { cast.votes.get(seat) is some(none) } else { seat == @turn }
+}
+
 // Takes the next step that needs no player, if there is one. `present` is by seat.
 pub fn Game.advance(edit self, present: [Bool]) -> Event? {
   require present.size == @puzzle.players
@@ -293,9 +297,9 @@ pub fn Game.advance(edit self, present: [Bool]) -> Event? {
     verdict is :taped
   }
 
-  // The match never waits for the turn of a player who is away, while another is here.
-  claim if result is none and @puzzle.ending() is none and @ballot is none and present.has(true) {
-    present[@turn]
+  // While anyone is here, the match only stops for the turn or the vote of someone who is.
+  claim if result is none and @puzzle.ending() is none and present.has(true) {
+    any seat in 0..present.size { present[seat] and @is_waiting_for(seat) }
   }
 
   if @puzzle.ending() is not none or not present.has(true) { return none }

@@ -84,6 +84,15 @@ pub fn Room.is_empty(self) -> Bool { @members().all(member => member.client is n
 
 pub fn Room.is_in_match(self) -> Bool { @game is not none }
 
+// True if a player is here, but the match can't go on without one who isn't.
+spec fn Room.is_held_up(self) -> Bool {
+  current = @game else return false
+  if current.puzzle.ending() is not none { return false }
+  (any player in @players { player.client is not none }) and not any seat, player in @players {
+    player.client is not none and current.is_waiting_for(seat)
+  }
+}
+
 fn Room.announce(self, text: Str, edit mail: List<Message>) {
   for member in @members() { member.tell(text, edit mail) }
 }
@@ -120,6 +129,7 @@ pub fn Room.has_key(self, key: Str) -> Bool { @members().any(member => member.ha
 // Gives the key's place to a new connection. Returns the old one, if it hadn't ended yet.
 pub fn Room.rejoin(edit self, client: ClientId, key: Str, edit mail: List<Message>) -> ClientId? {
   require @has_key(key)
+  claim not @is_held_up()
 
   seat = @players.find_where(player => player.has_key(key))
   edit member = if seat is some(at) { @players[at] } else { @host }
@@ -135,6 +145,8 @@ pub fn Room.rejoin(edit self, client: ClientId, key: Str, edit mail: List<Messag
 
 // During a match, a player's seat and strips are kept for them.
 pub fn Room.leave(edit self, client: ClientId, edit mail: List<Message>) {
+  claim not @is_held_up()
+
   name = @member(client).name
   match @seat_of(client) {
     none => @host.client = none
@@ -147,6 +159,13 @@ pub fn Room.leave(edit self, client: ClientId, edit mail: List<Message>) {
 }
 
 pub fn Room.run(edit self, client: ClientId, request: TableCommand, edit mail: List<Message>) {
+  // A move is only made as it was sent, and from the sender's own seat.
+  claim before Game.play(_, seat, move) {
+    request == :play(move) and (old @players).get(seat) is some(player) and player.client == client
+  }
+
+  claim if succeeds and not (old self).is_held_up() { not @is_held_up() }
+
   member = @member(client)
   match request {
     :who => member.tell(@roster(), edit mail)
@@ -239,8 +258,13 @@ fn Room.play(edit self, client: ClientId, move: Move, edit mail: List<Message>) 
 
 // Tells the table about a move, if there was one, and then moves the match on as far as it can go.
 fn Room.report(edit self, event: Event?, edit mail: List<Message>) {
+  claim not @is_held_up()
+  claim if @game is some(going) { going.puzzle.ending() is none }
+
   var next = event else @advance(), needs_prompt = false
   while next is some(latest) {
+    invariant next is not none or not @is_held_up()
+
     @narrate(latest, edit mail)
     needs_prompt = needs_prompt or not narration.is_aside(latest)
     next = @advance()
@@ -254,6 +278,14 @@ fn Room.report(edit self, event: Event?, edit mail: List<Message>) {
 }
 
 fn Room.advance(edit self) -> Event? {
+  // The votes that count are those of the connected players.
+  claim before Game.advance(_, present) {
+    present.size == (old @players).size
+      and every seat, player in old @players { present[seat] == (player.client is not none) }
+  }
+
+  claim result is not none or not @is_held_up()
+
   edit current = @game else panic("a match is on")
   current.advance(@players.map(player => player.client is not none))
 }
