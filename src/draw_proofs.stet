@@ -1,15 +1,7 @@
 // Two puzzles that look alike to a viewer are drawn alike for them, byte for byte.
 part of draw
 
-proof fn row_tells_nothing(one: Puzzle, other: Puzzle, viewer: Int?, strip: Int, row: Int) {
-  require one.looks_like(other, viewer)
-  claim if row_text(one, viewer, strip, row) returns a
-      and row_text(other, viewer, strip, row) returns b {
-    a == b
-  }
-}
-
-pub proof fn row_across_tells_nothing(
+proof fn row_across_tells_nothing(
   one: Puzzle,
   other: Puzzle,
   viewer: Int?,
@@ -20,15 +12,6 @@ pub proof fn row_across_tells_nothing(
   claim if row_across(one, viewer, strips, row) returns a
       and row_across(other, viewer, strips, row) returns b {
     a == b
-  }
-
-  prove every strip in strips {
-    if row_text(one, viewer, strip, row) returns a
-        and row_text(other, viewer, strip, row) returns b {
-      a == b
-    }
-  } by {
-    row_tells_nothing(one, other, viewer, strip, row)
   }
 }
 

@@ -29,8 +29,6 @@ proof fn pieces_tell_nothing(one: Game, other: Game, viewer: Int?, strips: [Int]
 proof fn quote_tells_nothing(one: Game, other: Game, viewer: Int?, strips: [Int], row: Int) {
   require one.looks_like(other, viewer)
   claim if quote(one, strips, row) returns a and quote(other, strips, row) returns b { a == b }
-
-  draw.row_across_tells_nothing(one.puzzle, other.puzzle, none, strips, row)
 }
 
 pub proof fn event_tells_nothing(

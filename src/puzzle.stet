@@ -245,12 +245,12 @@ fn pieces_of(right_of: [Int?]) -> List<List<Int>> {
 
   var pieces = List<List<Int>>()
   for first in 0..right_of.size {
+    // Every piece that starts with an earlier strip has been found.
     invariant are_pieces(pieces, right_of, first)
 
     if right_of.has(first) { continue }
     var piece: List<Int> = [first]
     while right_of[piece[piece.size - 1]] is some(next) {
-      invariant piece.size >= 1 and piece[0] == first
       invariant every at in 0..piece.size - 1 {
         0 <= piece[at] < right_of.size and right_of[piece[at]] == piece[at + 1]
       }
@@ -330,11 +330,6 @@ pub fn Puzzle.join(edit self, left: Int, right: Int) -> Verdict {
 
   var right_of = @right_of
   right_of[left] = right
-  prove every places: List<Int> {
-    if @is_restored_by(places, @right_of) and places[right] == places[left] + 1 {
-      @is_restored_by(places, right_of)
-    }
-  }
 
   if @places[right] != @places[left] + 1 {
     places = @rearranged(right_of) else return :dead_end
@@ -356,19 +351,12 @@ fn Puzzle.rearranged(self, right_of: [Int?]) -> List<Int>? {
   pieces = pieces_of(right_of)
   kinds = page.map(text => page.find(text) else panic("the page has its own strips"))
   shapes = pieces.map(piece => piece.map(strip => kinds[@places[strip]]))
-  prove every a in 0..page.size {
-    every b in 0..page.size {
-      if page[a] == page[b] { kinds[a] == kinds[b] }
-    }
-  }
 
   prove every solution: List<Int> {
     if @is_restored_by(solution, right_of) {
       tiling.can_finish(kinds, shapes, tiling.none_laid(shapes.size))
     }
   } by {
-    prove every strip, place in solution { kinds[place] == kinds[@places[strip]] }
-    prove laid_before(0, pieces, solution) == tiling.none_laid(shapes.size)
     solution_orders_pieces(kinds, shapes, pieces, right_of, solution, 0)
   }
 

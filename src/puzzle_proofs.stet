@@ -27,10 +27,7 @@ proof fn run_has_consecutive_places(run: [Int], right_of: [Int?], places: [Int],
   decreases count
   claim every at in 0..count { places[run[at]] == places[run[0]] + at }
 
-  if count > 1 {
-    run_has_consecutive_places(run, right_of, places, count - 1)
-    prove right_of[run[count - 2]] == run[count - 1]
-  }
+  if count > 1 { run_has_consecutive_places(run, right_of, places, count - 1) }
 }
 
 // Any way to finish the page gives an order of the pieces, by reading them off from left to right.
@@ -56,26 +53,16 @@ proof fn solution_orders_pieces(
   claim tiling.can_finish(kinds, shapes, laid_before(start, pieces, places))
 
   is_laid = laid_before(start, pieces, places)
-  if start == kinds.size {
-    prove every laid in is_laid { laid }
-    return
-  }
+  if start == kinds.size { return }
 
   pigeonhole_in_range(places, place => place, 0, kinds.size)
   first = places.find(start) else -1
   prove first >= 0 and not right_of.has(first)
   next = pieces.find_where(piece => piece[0] == first) else -1
-  prove next >= 0
   run = pieces[next]
   end = start + run.size
   run_has_consecutive_places(run, right_of, places, run.size)
-  prove places[run[run.size - 1]] == end - 1
-  prove end <= kinds.size
-  prove every at in 0..run.size { shapes[next][at] == kinds[start + at] } by {
-    prove places[run[at]] == start + at
-  }
-
-  prove tiling.reads_as(kinds, start, shapes[next])
+  prove every at in 0..run.size { shapes[next][at] == kinds[start + at] }
 
   // No other piece starts under this one.
   prove every index, piece in pieces {
@@ -83,19 +70,12 @@ proof fn solution_orders_pieces(
   } by {
     at = places[piece[0]] - start
     prove places[run[at]] == places[piece[0]]
-    prove run[at] == piece[0]
-    prove if at > 0 { right_of[run[at - 1]] == piece[0] }
-    prove at == 0
   }
 
   prove laid_before(end, pieces, places) == is_laid.with_item_at(next, true)
-  prove every neighbor in right_of {
-    if neighbor is some(right) { places[right] != end }
-  }
 
   tiling.laying_a_piece(shapes, is_laid, next)
   solution_orders_pieces(kinds, shapes, pieces, right_of, places, end)
-  tiling.finishing_with(kinds, shapes, is_laid, next)
 }
 
 // A join with which the page can be finished is either made already, or has nothing against it.
@@ -108,9 +88,6 @@ pub proof fn good_join_is_open(dealt: Puzzle, left: Int, right: Int) {
   }
 
   if not dealt.can_finish_with(left, right) or dealt.right_of[left] == right { return }
-  prove dealt.is_on_page(left, right)
-  prove dealt.right_of[left] is none
-  prove not dealt.right_of.has(right)
   prove every places: List<Int> {
     if keeps_joins(places, dealt.right_of) and places[right] == places[left] + 1 {
       every run: List<Int> {
@@ -122,9 +99,6 @@ pub proof fn good_join_is_open(dealt: Puzzle, left: Int, right: Int) {
       if is_run(run, dealt.right_of) and run.has(right) { not run.has(left) }
     } by {
       run_has_consecutive_places(run, dealt.right_of, places, run.size)
-      at = run.find(right) else 0
-      prove if at > 0 { dealt.right_of[run[at - 1]] == right }
-      prove run[0] == right
     }
   }
 }

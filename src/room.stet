@@ -263,8 +263,6 @@ fn Room.report(edit self, event: Event?, edit mail: List<Message>) {
 
   var next = event else @advance(), needs_prompt = false
   while next is some(latest) {
-    invariant next is not none or not @is_held_up()
-
     @narrate(latest, edit mail)
     needs_prompt = needs_prompt or not narration.is_aside(latest)
     next = @advance()

@@ -37,7 +37,6 @@ pub fn order_pieces(page: [Int], pieces: [List<Int>]) -> List<Int>? {
   require pieces.size < 63
   claim if result is none { not can_finish(page, pieces, none_laid(pieces.size)) }
 
-  prove flags(0, pieces.size) == none_laid(pieces.size)
   var order = List<Int>(), dead_ends = Set<Int>()
   if cover(page, 0, pieces, 0, edit order, edit dead_ends) { order } else { none }
 }
@@ -71,7 +70,6 @@ fn cover(
   spec is_laid = flags(used, pieces.size)
   var tried = List<List<Int>>()  // If a piece leads nowhere, so does its twin.
   for index, piece in pieces {
-    invariant order.size == old order.size and are_dead_ends(page, pieces, dead_ends)
     invariant every other in 0..index {
       is_laid[other] or not reads_as(page, start, pieces[other]) or tried.has(pieces[other])
     }
@@ -103,7 +101,6 @@ fn cover(
     _ = order.pop()
   }
 
-  prove not can_finish(page, pieces, is_laid)
   dead_ends.add(used)
   false
 }

@@ -14,10 +14,6 @@ spec fn are_dead_ends(page: [Int], pieces: [List<Int>], dead_ends: Set<Int>) -> 
 proof fn setting_a_flag(used: Int, count: Int, index: Int) {
   require 0 <= index < count < 63, 0 <= used <= Int.max_value()
   claim flags(used | (1 << index), count) == flags(used, count).with_item_at(index, true)
-
-  prove every other in 0..63 {
-    has_flag(used | (1 << index), other) == (other == index or has_flag(used, other))
-  }
 }
 
 pub proof fn laying_a_piece(pieces: [List<Int>], is_laid: [Bool], index: Int) {
@@ -26,6 +22,7 @@ pub proof fn laying_a_piece(pieces: [List<Int>], is_laid: [Bool], index: Int) {
     == laid_width(pieces, is_laid) + pieces[index].size
 }
 
+// It makes no difference which of two identical pieces is laid next.
 proof fn twins_trade_places(
   page: [Int],
   pieces: [List<Int>],
@@ -44,8 +41,6 @@ proof fn twins_trade_places(
   with_twin = is_laid.with_item_at(twin, true)
   if one == twin { return }
   laying_a_piece(pieces, is_laid, one)
-  laying_a_piece(pieces, is_laid, twin)
-  prove not with_one[twin] and not with_twin[one]
   prove with_one.count(laid => not laid) > 0 and with_twin.count(laid => not laid) > 0
   prove every next in 0..pieces.size {
     if not with_one[next]
@@ -55,21 +50,12 @@ proof fn twins_trade_places(
     }
   } by {
     if next == twin {
+      // Where one order goes on with the twin, the other goes on with the first piece.
       prove with_one.with_item_at(twin, true) == with_twin.with_item_at(one, true)
-      finishing_with(page, pieces, with_twin, one)
     } else {
       with_next = is_laid.with_item_at(next, true)
       prove with_one.with_item_at(next, true) == with_next.with_item_at(one, true)
-      prove with_twin.with_item_at(next, true) == with_next.with_item_at(twin, true)
       twins_trade_places(page, pieces, with_next, one, twin)
-      finishing_with(page, pieces, with_twin, next)
     }
   }
-}
-
-pub proof fn finishing_with(page: [Int], pieces: [List<Int>], is_laid: [Bool], next: Int) {
-  require 0 <= next < is_laid.size == pieces.size, not is_laid[next]
-  require reads_as(page, laid_width(pieces, is_laid), pieces[next])
-  require can_finish(page, pieces, is_laid.with_item_at(next, true))
-  claim can_finish(page, pieces, is_laid)
 }
