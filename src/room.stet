@@ -35,6 +35,9 @@ pub type Room {
 }
   claim @players.size <= 6
 
+  // The page is left alone between being supplied and being dealt.
+  claim every method except [run, supply, start] { identical(@page, old @page) }
+
   // Every hand belongs to a seat, and a match has at least three.
   claim if @game is some(current) { 3 <= current.puzzle.players == @players.size }
 
@@ -162,6 +165,12 @@ pub fn Room.run(edit self, client: ClientId, request: TableCommand, edit mail: L
   // A move is only made as it was sent, and from the sender's own seat.
   claim before Game.play(_, seat, move) {
     request == :play(move) and (old @players).get(seat) is some(player) and player.client == client
+  }
+
+  claim if request is :supply(supplied) {
+    fails or (@page is some(kept) and identical(kept.value, supplied))
+  } else {
+    request is :start or identical(@page, old @page)
   }
 
   claim if succeeds and not (old self).is_held_up() { not @is_held_up() }
