@@ -19,9 +19,11 @@
 - It has at most 100 rows and 32 KiB, and needs a column for each player. A line of over 80 characters is folded, at a space if it has one.
 - Tabs and other kinds of space become plain spaces, accents are composed, and trailing spaces and the blank lines above and below are dropped. A control or invisible character gets the page refused.
 - A character is what a reader sees as one, such as a letter with its accent, or an emoji. To put a lone dot on the page, follow it with a space.
+- The table is told the page's width and its number of rows.
 - Strips are one to four characters wide: the narrowest that makes at most four strips a player, or else four wide. Hands differ by at most one strip.
 
 **A match**
+- Each match is shuffled afresh, so one says nothing about the order of the next.
 - The team starts with two lengths of tape, and one more for every six strips. Correct joins use none. There's no limit on turns or time.
 - Turns go in the order of joining. A refused command doesn't use the turn.
 - Anyone may propose any two strips. A join is refused for free if an edge is already taped, if both strips are in one piece, or if it has already proved wrong.

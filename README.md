@@ -36,19 +36,39 @@ Each player types `join CODE NAME`, and then the host types `start`. Strips have
 A correct join is shown to everyone, and a wrong one uses up a length of tape. The match ends with the restored page, or with your pieces beside the original, which takes a window about twice as wide as the page. Aim for few turns. NOTES.md has the finer rules and the limits.
 
 ## What's proved
-- Cutting puts every character of the laid-out page on exactly one strip, and adds only spaces. Each strip has one holder.
-- A join costs one length of tape if its two texts are nowhere side by side on the page, and otherwise none. So it doesn't matter which of two identical strips is used.
-- No join is undone, and there's always an order of the strips that reads as the page and keeps every join. A join from that order is always accepted. When identical strips call for a new order, a search finds it, and its answer is checked on every call.
-- Until the match is over, the puzzle gives a row of an untaped strip to others only if it's been read out, and only its holder's `read` or `offer` does that.
-- A player can only offer or vote out of turn, and can't cast another's vote. Nothing is taped, no tape is used and the match isn't given up, unless more than half of the connected players voted for it.
+The proofs are about calls that return. They don't rule out a panic, which drops the command and ends its sender's connection.
+
+**The page**
+- Cutting puts every character of the laid-out page on exactly one strip, and adds only spaces. Each strip has one holder, and a match is only dealt to three to six players who are all connected.
+- What's dealt is the page that the host last supplied. The original that's given at the end is that page, row for row, with only spaces added at the right. Laying out the host's text, and drawing the ending, are only tested.
+- The shuffler is seeded with 64 new random bits for each match. That the orders then differ is only tested.
+
+**Joins**
+- A join costs one length of tape if its two texts are nowhere side by side on the page, and otherwise none.
+- If there's any way to finish the page with a new join, it can be proposed, and it's taped once it's agreed. So no identical strip that would do is called a dead end.
+- No join is undone, and there's always an order of the strips that reads as the page and keeps every join. When identical strips call for a new order, a search finds it. It's proved not to give up while there is one, but the order that it returns is checked at run time, on every call.
+
+**Turns and votes**
+- A move is made from its sender's own seat. A player can only offer or vote out of turn, and can't cast another's vote. A refused move changes nothing.
+- Any player can vote on an open proposal. On their turn they can pass, or if no proposal is open, read a hidden row of their own.
+- Nothing is taped, no tape is used and the match isn't given up, unless more than half of the connected players voted for exactly that. When votes are counted, a proposal with that majority is carried out, one that half have voted against is dropped, and any other stays open.
+- No question stays open once its strip's right edge is taped.
+- While any player is connected, the match only waits for the turn or the vote of one who is.
+
+**Secrecy, until the match is over**
+- The puzzle gives a row of an untaped strip to others only if it's been read out, and only its holder's `read` or `offer` does that.
+- Take two matches that differ only in the strips' true order and in rows that are hidden from you. Your board, your prompts, the answer to your `look` and the wording of each event are the same in both, byte for byte. Any move has the same event or the same refusal, and votes have the same outcome, except for the verdict on an agreed join.
+- That stops at the text. Sending each connection its own seat's version, and nothing more, is only tested. Nothing checks how long a reply takes.
 
 ## What's only tested
-- That each connection is drawn its own seat's view and no other. Random matches check every message for hidden rows.
-- That the search finds an order whenever there is one. It's compared with trying every order.
-- Which connection is which player, and who counts as connected. That a match doesn't wait for a player who has left, and that they can come back.
-- Laying out the host's text, even hands, drawing, the ending, commands, the limits, and clients that act at once.
+- That each connection is sent its own seat's view and no other. Random matches check every message for hidden rows. Others are played twice, with different hidden rows and another shuffle, and one viewer's messages have to be identical.
+- That the search's order passes its check. Joins are compared with slower models, on pages of up to 24 strips that are identical or differ in one character.
+- Which connection is which player, noticing that one has closed, and coming back by key.
+- That an abandoned match is kept for an hour, and that a full server clears only the oldest.
+- That a typed move reaches the rules at all, and that a fair `ask`, `offer` or `resign` is accepted.
+- Even hands, drawing, commands, the limits, and clients that act at once.
 
-test/run.stet plays ten matches on the largest page against the built server.
+Two scripts run the built server. test/run.stet plays ten matches on the largest page. test/memory.stet fills its memory, and checks that it refuses new tables, pages and matches, keeps a match going, and recovers.
 
 ## The code
-In src/, page and shredder make the strips, puzzle and tiling judge joins, and game has the turns and votes. draw and narration word what happens. room is one table, hub is all of them, and talk is one connection.
+In src/, page and shredder make the strips, puzzle and tiling judge joins, and game has the turns and votes. draw and narration word what happens. room is one table, hub is all of them, and talk is one connection. Claims are on the types and functions that they describe. The files named *_proofs.stet have the lemmas, and the proofs of secrecy.
