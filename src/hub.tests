@@ -1,3 +1,4 @@
+import sim
 import tasks
 import ./refusal { Refusal }
 import ./samples { letter, page_of }
@@ -57,5 +58,34 @@ test "a full server clears only the match that was abandoned longest ago, and no
 
   expect hub.send(hub.connect(), :host("hugh")) fails Refusal {
     reason: "There's no room for another table. Try later.",
+  }
+}
+
+// Near its memory limit, the runtime panics in any change that removes nothing. A test has no such
+// limit, so this clock, which each sweep reads, panics in its place until `recovers_at`.
+shared type PanickingClock { recovers_at: MonotonicTime }
+
+PanickingClock is Clock {
+  forward now, monotonic_micros
+
+  fn monotonic(self) -> MonotonicTime {
+    if Clock.monotonic() < @recovers_at { panic("the shared state can't grow") }
+    Clock.monotonic()
+  }
+}
+
+test "a sweep that's stopped for lack of memory doesn't end the server, and is tried again" {
+  var hub = Hub {}
+  _ = hub.start_and_leave(3)
+  sim.allow_panics(3)
+  with Shared = shared_state.new(hub, Hub.visit_tables) {
+    _ = tasks.within(62m, () => {
+      with Clock = PanickingClock { recovers_at: Clock.monotonic() + 200s } {
+        keep_clearing_abandoned()
+      }
+    })
+
+    expect sim.panic_count() == 3
+    expect shared_state.read(Shared, state => state.rooms.is_empty())
   }
 }
