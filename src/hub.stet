@@ -87,7 +87,12 @@ fn Hub.clear(edit self, code: Str) {
 
 pub fn keep_clearing_abandoned() {
   while tasks.sleep(1m) is :woke {
-    shared_state.change(Shared, (state, _) => state.clear_expired())
+    // A change panics when memory is nearly full, and outside a connection that ends the server.
+    tasks.isolated(
+      () => shared_state.change(Shared, (state, _) => state.clear_expired())
+    ) catch tasks.StopReport(why) {
+      Log.line("abandoned matches weren't cleared: {why}")
+    }
   }
 }
 
