@@ -380,3 +380,13 @@ test "a player who stops reading is dropped, and doesn't hold up the rest" with 
     expect send("hal", "who").ends_with("Players: none yet.\n")
   })
 }
+
+test "a player who is partway through an overlong line is still told what happens" with scenarios {
+  with_server(() => {
+    _ = gather()
+    start_match(secret_page)
+    _ = write_bytes("bob", "x".repeat(5000), 1s)
+    _ = send("ann", "pass")
+    expect receive("bob").contains("* Your turn")
+  })
+}
