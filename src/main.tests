@@ -390,3 +390,30 @@ test "a player who is partway through an overlong line is still told what happen
     expect receive("bob").contains("* Your turn")
   })
 }
+
+test "whatever a player has half sent, they hear the table, and a rejoin closes that connection"
+    with scenarios {
+  with_server(() => {
+    rejoin = start_match_with_key()
+    before = each("", "page\n", "page\n{"x".repeat(5000)}\n")
+    _ = write_bytes("ann", before + "x".repeat(each(1, 4096, 4097, 4098, 40_000)), 1s)
+    _ = send("bob", "say hello")
+    expect receive("ann").ends_with("<bob> hello\n")
+
+    _ = send("ann2", rejoin)
+    last = write_bytes("ann", "", 1s)
+    expect last.bytes() == "! You have rejoined from somewhere else.\n" and last.is_closed()
+  })
+}
+
+test "no part of an overlong line is taken for a command, however it arrives" with scenarios {
+  with_server(() => {
+    _ = gather()
+    catch_up()
+    _ = write_bytes("ann", " ".repeat(each(4096, 4097, 4098, 40_000)), 1s)
+    _ = send("bob", "say hello")
+    _ = write_bytes("ann", "say the ", 1s)
+    expect send("ann", "tail\nsay next").ends_with("at most 4096 bytes.\n<ann> next\n")
+    expect receive("cy") == "<bob> hello\n<ann> next\n"
+  })
+}
