@@ -32,11 +32,16 @@ fn disconnect(client: ClientId) {
   shared_state.change(Shared, (state, tx) => state.disconnect(edit tx, client))
 }
 
+// What a client is in the middle of sending.
+type Unfinished {
+  draft: Draft? = none,  // Between `page` and its dot, lines are text and not commands.
+  is_line_too_long: Bool = false,
+}
+
 pub fn handle_connection(edit connection: listener.Connection) {
   session = Session { client: shared_state.change(Shared, (state, _) => state.connect()) }
   connection.send(welcome)
-  var draft: Draft? = none  // Between `page` and its dot, lines are text and not commands.
-  var allowance = Bucket.full(pace, Clock.monotonic())
+  var unfinished = Unfinished {}, allowance = Bucket.full(pace, Clock.monotonic())
   loop {
     client = session.client
     outbox = shared_state.change(Shared, (state, _) => state.take_output(client))
@@ -49,7 +54,7 @@ pub fn handle_connection(edit connection: listener.Connection) {
     }
 
     connection.mark_idle()
-    handle_input(edit connection, client, edit draft, edit allowance) catch Refusal(refused) {
+    handle_input(edit connection, client, edit unfinished, edit allowance) catch Refusal(refused) {
       shared_state.change(Shared, (state, tx) => state.tell(edit tx, client, "! {refused.reason}"))
     }
   }
@@ -59,15 +64,19 @@ pub fn handle_connection(edit connection: listener.Connection) {
 fn handle_input(
   edit connection: listener.Connection,
   client: ClientId,
-  edit draft: Draft?,
+  edit unfinished: Unfinished,
   edit allowance: Bucket,
 ) {
-  line = next_line(edit connection, client) catch Refusal(refused) {
-    edit arriving = draft else fail refused
+  line = next_line(
+    edit connection,
+    client,
+    edit unfinished.is_line_too_long,
+  ) catch Refusal(refused) {
+    edit arriving = unfinished.draft else fail refused
     return arriving.spoil(refused.reason)
   }
 
-  request = interpret(line else return, edit draft) else return
+  request = interpret(line else return, edit unfinished.draft) else return
   wait_for_allowance(edit connection, edit allowance)
   adds_data = request is :host(_) | :at_table(:supply(_) | :start)
   if adds_data and not config.has_memory_for_growth() {
@@ -97,15 +106,27 @@ fn interpret(line: [u8], edit draft: Draft?) -> Command? {
   request
 }
 
-fn next_line(edit connection: listener.Connection, client: ClientId) -> List<u8>? {
-  connection.read_line_or(
+fn next_line(
+  edit connection: listener.Connection,
+  client: ClientId,
+  edit is_too_long: Bool,
+) -> List<u8>? {
+  line = connection.read_line_or(
     max_line_size,
     hub.output_signal(client),
     () => shared_state.read(Shared, state => state.has_output(client)),
   ) catch :too_long {
-    connection.skip_line()
+    // This isn't `skip_line`, which would send the client nothing until the line ended.
+    connection.skip(max_line_size)
+    is_too_long = true
+    return none
+  }
+
+  if line is not none and replace(edit is_too_long, false) {
     fail refuse("A line can have at most {max_line_size} bytes.")
   }
+
+  line
 }
 
 // The listener calls this whenever a connection ends, unless handle_connection returned normally.
