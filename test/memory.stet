@@ -1,5 +1,6 @@
-// Fills the built server's memory with pages, which a simulation can't do. It has to refuse more,
-// keep the match that's on, and recover. The program's path is in PROGRAM, and a free port in PORT.
+// Fills the built server's memory with pages and unread chat, which a simulation can't do. It has
+// to refuse more, keep the match that's on, and recover. The program's path is in PROGRAM, and a
+// free port in PORT.
 import exec
 import net
 import settings
@@ -11,6 +12,7 @@ const refusal: Str = "! The server is short of memory. Try later."
 // In 64 MB, the server has room for 256 connections, and about 110 of the largest page.
 const max_hosts = 160
 const spare_tables = 15
+const deaf_tables = 4
 
 type Client { socket: net.Conn, connection: Connection }
 
@@ -50,6 +52,8 @@ fn main() {
 
   var playing = gather(port), tables = List.filled_by(spare_tables, _ => gather(port))
   _ = playing[0].demand("start", "Joins to go")
+  var deaf = List.filled_by(deaf_tables, _ => DeafTable(port))
+  deaf[0].flood(port)
   var hosts = fill_memory(port)
 
   // The server's measure of its memory wavers by about three pages, so the first refusal doesn't
@@ -60,7 +64,11 @@ fn main() {
     if refused == spare_tables { panic("the server keeps growing when memory is short") }
   }
 
+  for edit flooded in deaf[1..] { flooded.flood(port) }
   _ = playing[1].demand("read A 1", "reads A, row 1")
+
+  // Leaving has to work too, even with a long backlog at the table, or the table would never go.
+  for edit flooded in deaf { flooded.leave(port) }
   hosts.clear()
 
   // The page that was refused didn't replace the small one before it.
@@ -112,4 +120,47 @@ fn demand_soon(edit client: Client, command: Str, marker: Str) {
   }
 
   panic("memory is still short after the hosts left")
+}
+
+// A table of six players who read nothing. `rejoin` is the host's.
+type DeafTable { code: Text, rejoin: Text, clients: List<Client> }
+
+fn DeafTable.new(port: net.Port) -> DeafTable {
+  var clients = List.filled_by(7, _ => Client(port))
+  rejoin = copy clients[0].demand("host hal", "come back with `").cut('`').0
+  [_, code, _] = rejoin.words().list() else panic("not a command: {rejoin}")
+  for at in 1..7 {
+    _ = clients[at].demand("join {code} p{at}", "You are at table")
+  }
+
+  DeafTable { code, rejoin, clients }
+}
+
+// The host says 5 MB, which is more than sockets hold, unless that's refused for memory. It comes
+// back on a new connection for each burst, so as not to be slowed down.
+fn DeafTable.flood(edit self, port: net.Port) {
+  for _ in 0..14 {
+    var host = Client(port)
+    if host.attempt(@rejoin, "is back") is none { return }
+    @clients[0] = host
+    for _ in 0..90 {
+      if @clients[0].attempt("say {"x".repeat(4000)}", "<hal>") is none { return }
+    }
+  }
+}
+
+// Everyone leaves, the host first, and then the table has to be gone.
+fn DeafTable.leave(edit self, port: net.Port) {
+  _ = @clients.remove(0)
+  _ = tasks.sleep(100ms)
+  @clients.clear()
+  for _ in 0..100 {
+    var visitor = Client(port)
+    _ = visitor.connection.read_line(4096)  // the welcome
+    visitor.connection.send("join {@code} eve\n")
+    if visitor.connection.read_line(4096) == "! No table has that code." { return }
+    _ = tasks.sleep(100ms)
+  }
+
+  panic("a table outlived everyone who was at it")
 }
