@@ -1,4 +1,5 @@
 // These tests run the real main on a simulated network and clock.
+import runtime
 import tasks
 import server/scenarios { checkpoint, close, send_sigterm, wait, write_bytes }
 
@@ -415,5 +416,36 @@ test "no part of an overlong line is taken for a command, however it arrives" wi
     _ = write_bytes("ann", "say the ", 1s)
     expect send("ann", "tail\nsay next").ends_with("at most 4096 bytes.\n<ann> next\n")
     expect receive("cy") == "<bob> hello\n<ann> next\n"
+  })
+}
+
+test "while memory is short, nothing that anyone sends adds to a backlog" with scenarios {
+  with_server(() => {
+    code = open_table("hal")
+    key = word_after(send("ann", "join {code} ann"), "rejoin {code} ")
+    for name in players[1..] { _ = send(name, "join {code} {name}") }
+    is_in_match = each(true, false)
+    if is_in_match { start_match(secret_page) }
+    for _ in 0..25 {
+      _ = send("hal", "say {"x".repeat(4000)}")
+      for name in ["ann", "cy"] { _ = receive(name) }
+    }
+
+    for name in ["di", "ann2"] { _ = receive(name) }
+    runtime.simulate_memory_shortage(true)
+    (who, line) = each(
+      ("cy", "say hello"),
+      ("ann", "pass"),
+      ("ann", "tape A B"),
+      ("hal", "skip"),
+      ("di", "join {code} di"),
+      ("ann2", "rejoin {code} {key}"),
+    )
+    _ = send(who, line)
+    expect receive("bob").ends_with("xxx\n")
+
+    // Once bob has caught up, the table goes on, though memory is still short.
+    expect send("bob", "say hello") == "<bob> hello\n"
+    if is_in_match { expect send("ann", "pass").contains("* ann passes.") }
   })
 }
