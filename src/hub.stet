@@ -9,6 +9,7 @@ import ./room { ClientId, Message, Room }
 
 const max_rooms = 1000
 const max_outbox_size = 512 << 10  // A client that falls further behind is disconnected.
+const small_backlog = 8 << 10      // Someone who keeps reading is hardly ever further behind.
 const abandoned_match_lifetime = 1h
 const code_letters: Str = "abcdefghjkmnpqrstuvwxyz"  // without i, l and o, which pass for digits
 const code_length = 8
@@ -121,6 +122,21 @@ fn Hub.dismiss(edit self, edit tx: Tx, client: ClientId, text: Str) {
 
 fn Hub.deliver(edit self, edit tx: Tx, mail: [Message]) {
   for message in mail { @tell(edit tx, message.to, message.text) }
+}
+
+// True if the command could leave more in memory than a few lines.
+pub fn Hub.would_grow(self, client: ClientId, request: Command) -> Bool {
+  match request {
+    :help | :quit | :begin_page => false
+    :host(_) | :at_table(:supply(_) | :start) => true
+    :join(code, _) | :rejoin(code, _) => @has_backlog(code)
+    :at_table(_) => @clients.at(client).room_code is some(code) and @has_backlog(code)
+  }
+}
+
+fn Hub.has_backlog(self, code: Str) -> Bool {
+  @rooms.get(code) is some(found)
+    and found.clients().any(client => @clients.at(client).outbox.text.size > small_backlog)
 }
 
 pub fn Hub.run(edit self, edit tx: Tx, client: ClientId, request: Command) {

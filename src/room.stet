@@ -83,6 +83,8 @@ fn Room.member(self, client: ClientId) -> Member {
   @members().first_where(member => member.client == client) else panic("the client is at the table")
 }
 
+pub fn Room.clients(self) -> List<ClientId> { @members().filter_map(member => member.client) }
+
 pub fn Room.is_empty(self) -> Bool { @members().all(member => member.client is none) }
 
 pub fn Room.is_in_match(self) -> Bool { @game is not none }

@@ -78,8 +78,8 @@ fn handle_input(
 
   request = interpret(line else return, edit unfinished.draft) else return
   wait_for_allowance(edit connection, edit allowance)
-  adds_data = request is :host(_) | :at_table(:supply(_) | :start)
-  if adds_data and not config.has_memory_for_growth() {
+  if not config.has_memory_for_growth()
+      and shared_state.read(Shared, state => state.would_grow(client, request)) {
     fail refuse("The server is short of memory. Try later.")
   }
 
