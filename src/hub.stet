@@ -10,13 +10,28 @@ import ./room { ClientId, Message, Room }
 const max_rooms = 1000
 const max_outbox_size = 512 << 10  // A client that falls further behind is disconnected.
 const small_backlog = 8 << 10      // Someone who keeps reading is hardly ever further behind.
+const chunk_size = 4 << 10
 const abandoned_match_lifetime = 1h
 const code_letters: Str = "abcdefghjkmnpqrstuvwxyz"  // without i, l and o, which pass for digits
 const code_length = 8
 const output_added = tasks.Notify.new()
 
 // If `is_last` is set, the connection ends once `text` is sent.
-pub data Outbox { text: Text = "", is_last: Bool = false }
+pub data Output { text: Text, is_last: Bool }
+
+// A change copies each client that it edits, but shares their frozen chunks. So however far behind
+// the others are, it takes little memory to tell them that someone has left.
+type Outbox { chunks: List<Frozen<Text>> = [], is_last: Bool = false }
+
+fn Outbox.size(self) -> Int { @chunks.sum(chunk => chunk.value.size) }
+
+fn Outbox.add(edit self, text: Str) {
+  if edit @chunks.last() is some(chunk) and chunk.value.size < chunk_size {
+    chunk.edit_value(unsent => unsent.add(text))
+  } else {
+    @chunks.push(Frozen.of(copy text))
+  }
+}
 
 type Client { outbox: Outbox = Outbox {}, room_code: Text? = none }
 
@@ -99,18 +114,23 @@ pub fn keep_clearing_abandoned() {
 
 pub fn Hub.is_at_table(self, client: ClientId) -> Bool { @clients.at(client).room_code is not none }
 
-pub fn Hub.has_output(self, client: ClientId) -> Bool { @clients.at(client).outbox != Outbox {} }
+pub fn Hub.has_output(self, client: ClientId) -> Bool {
+  outbox = @clients.at(client).outbox
+  outbox.is_last or not outbox.chunks.is_empty()
+}
 
-pub fn Hub.take_output(edit self, client: ClientId) -> Outbox {
+pub fn Hub.take_output(edit self, client: ClientId) -> Output {
   edit outbox = @clients.at_to_edit(client).outbox
-  Outbox { text: replace(edit outbox.text, ""), is_last: outbox.is_last }
+  var text = ""
+  for chunk in replace(edit outbox.chunks, []) { text.add(chunk.value) }
+  Output { text, is_last: outbox.is_last }
 }
 
 pub fn Hub.tell(edit self, edit tx: Tx, client: ClientId, text: Str) {
   edit outbox = @clients.at_to_edit(client).outbox
   if outbox.is_last { return }
-  outbox.is_last = outbox.text.size + text.size > max_outbox_size
-  outbox.text.add(if outbox.is_last { "! You fell too far behind.\n" } else { "{text}\n" })
+  outbox.is_last = outbox.size() + text.size > max_outbox_size
+  outbox.add(if outbox.is_last { "! You fell too far behind.\n" } else { "{text}\n" })
   tx.wake_all(output_signal(client))
 }
 
@@ -136,7 +156,7 @@ pub fn Hub.would_grow(self, client: ClientId, request: Command) -> Bool {
 
 fn Hub.has_backlog(self, code: Str) -> Bool {
   @rooms.get(code) is some(found)
-    and found.clients().any(client => @clients.at(client).outbox.text.size > small_backlog)
+    and found.clients().any(client => @clients.at(client).outbox.size() > small_backlog)
 }
 
 pub fn Hub.run(edit self, edit tx: Tx, client: ClientId, request: Command) {

@@ -89,3 +89,20 @@ test "a sweep that's stopped for lack of memory doesn't end the server, and is t
     expect shared_state.read(Shared, state => state.rooms.is_empty())
   }
 }
+
+test "a client is sent all that it's told, in order, until it falls 512 KiB behind" (
+  sizes: List<u16>,
+) {
+  var hub = Hub {}, tx = Tx.for_test(), expected = ""
+  client = hub.connect()
+  for at, size in sizes + List.filled(9, 65_535) {
+    line = "{at % 10}".repeat(size)
+    hub.tell(edit tx, client, line)
+    if expected.size + line.size > 512 << 10 { break }
+    expected.add("{line}\n")
+  }
+
+  hub.tell(edit tx, client, "one more")
+  expect hub.take_output(client)
+    == Output { text: "{expected}! You fell too far behind.\n", is_last: true }
+}

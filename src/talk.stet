@@ -44,9 +44,9 @@ pub fn handle_connection(edit connection: listener.Connection) {
   var unfinished = Unfinished {}, allowance = Bucket.full(pace, Clock.monotonic())
   loop {
     client = session.client
-    outbox = shared_state.change(Shared, (state, _) => state.take_output(client))
-    connection.send(outbox.text)
-    if outbox.is_last { return }
+    output = shared_state.change(Shared, (state, _) => state.take_output(client))
+    connection.send(output.text)
+    if output.is_last { return }
 
     // Someone at a table may only listen for a long time. TCP keepalive drops a dead connection.
     if shared_state.read(Shared, state => state.is_at_table(client)) {
