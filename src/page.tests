@@ -1,5 +1,7 @@
+import tasks
 import ./refusal { Refusal }
 import ./samples { page_of }
+import ./talk
 
 fn rows_of(text: Str) -> List<Text> { page_of(text).rows.map(row => row.join("")) }
 
@@ -49,3 +51,13 @@ test "any bytes make a page or are refused" (lines: List<List<u8>>) {
   made = draft.finish() catch _ { return }
   expect 1 <= made.rows.size <= 100
 }
+
+// Begins a page with this line over and over, in no more memory than a connection is reckoned at.
+fn begin_page_of(line: Str) {
+  tasks.isolated(limits: tasks.Limits { memory: talk.options.memory_per_connection }, () => {
+    var draft = Draft()
+    for _ in 0..40_000 / (line.size + 1) { draft.add(line) }
+  })
+}
+
+test "an unfinished page of tabs takes little memory" { begin_page_of("x\t".repeat(10)) }
