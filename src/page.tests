@@ -61,3 +61,8 @@ fn begin_page_of(line: Str) {
 }
 
 test "an unfinished page of tabs takes little memory" { begin_page_of("x\t".repeat(10)) }
+
+test "an unfinished page takes little memory, whatever its lines are made of" {
+  unit = each("", " ", "\t", "x", "x ", "ж", "e\u{301}", "👩‍🔬")
+  begin_page_of(unit.repeat(each(1, 80, 350)))
+}
