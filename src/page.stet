@@ -13,9 +13,10 @@ pub type Cell = Text
 pub type Page { pub readonly rows: List<List<Cell>>, pub readonly columns: Int }
   where 1 <= columns <= max_columns and every row in rows { row.size <= columns }
 
-// A page that's still arriving. Its first fault is kept for the end, since the lines after a
-// refusal would otherwise be taken for commands.
-pub type Draft { rows: List<List<Cell>> = [], size: Int = 0, fault: Text? = none }
+// A page that's still arriving. It's kept as text, which is far smaller than its cells. A fault is
+// kept for the end, since the lines after a refusal would otherwise be taken for commands.
+pub type Draft { text: Text = "", fault: Text? = none }
+  claim @text.size <= max_page_size
 
 pub fn Draft.new() -> Draft { Draft {} }
 
@@ -25,23 +26,37 @@ pub fn Draft.spoil(edit self, fault: Str) {
 
 pub fn Draft.add(edit self, line: [u8]) {
   if @fault is not none { return }
-  @size += line.size + 1
-  if @size > max_page_size {
+  text = line.utf8() else return @spoil("The page isn't UTF-8.")
+  if @text.size + text.size + 1 > max_page_size {
     return @spoil("A page can have at most {max_page_size} bytes.")
   }
 
-  text = line.utf8() else return @spoil("The page isn't UTF-8.")
-  cells = cells_of(text) else return @spoil("The page has a control or invisible character.")
-  @rows.append(fold(cells))
+  @text.add(text)
+  @text.push('\n')
 }
 
 pub fn Draft.finish(self) -> Page {
   if @fault is some(fault) { fail refuse(fault) }
-  top = @rows.find_where(row => not row.is_empty()) else fail refuse("The page is blank.")
-  bottom = @rows.find_last_where(row => not row.is_empty()) else panic("the top row has text")
-  rows = copy @rows[top..bottom + 1]
-  if rows.size > max_rows { fail refuse("A page can have at most {max_rows} rows.") }
-  Page { rows, columns: rows.map(row => row.size).max() else panic("there's a top row") }
+  var rows = List<List<Cell>>(), blank_rows = 0  // Those only count once there's text below them.
+  for line in @text.split('\n') {
+    cells = cells_of(line) else fail refuse("The page has a control or invisible character.")
+    for row in fold(cells) {
+      if row.is_empty() {
+        if not rows.is_empty() { blank_rows += 1 }
+        continue
+      }
+
+      if rows.size + blank_rows >= max_rows {
+        fail refuse("A page can have at most {max_rows} rows.")
+      }
+
+      rows.grow_by(replace(edit blank_rows, 0), [])
+      rows.push(row)
+    }
+  }
+
+  columns = rows.map(row => row.size).max() else fail refuse("The page is blank.")
+  Page { rows, columns }
 }
 
 // Accents and spaces get one spelling each, so that strips that look identical are identical.

@@ -40,6 +40,8 @@ test "a page that can't be played is refused" {
 
   expect page_of("a\n".repeat(100)).rows.size == 100
   expect page_of("a\n".repeat(101)) fails Refusal { reason: "A page can have at most 100 rows." }
+  expect page_of("{"\n".repeat(200)}a{"\n".repeat(99)}b{"\n".repeat(200)}").rows.size == 100
+  expect page_of("a{"\n".repeat(100)}b") fails Refusal { .. }
   expect page_of("\n".repeat(40_000)) fails Refusal {
     reason: "A page can have at most 32768 bytes.",
   }
