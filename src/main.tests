@@ -449,3 +449,14 @@ test "while memory is short, nothing that anyone sends adds to a backlog" with s
     if is_in_match { expect send("ann", "pass").contains("* ann passes.") }
   })
 }
+
+test "a page with very wide characters doesn't get its players cut off" with scenarios {
+  with_server(() => {
+    _ = gather()
+
+    // However many of these Korean consonants are in a row, they count as one character.
+    wide = List.filled_by(8, row => " ".repeat(4 * row) + "\u{1100}".repeat(1300))
+    _ = send("hal", "page\n{wide.join("\n")}\n{"x\n".repeat(92)}.\nstart")
+    for name in players { expect not receive(name).contains("too far behind") }
+  })
+}
