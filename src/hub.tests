@@ -106,3 +106,43 @@ test "a client is sent all that it's told, in order, until it falls 512 KiB behi
   expect hub.take_output(client)
     == Output { text: "{expected}! You fell too far behind.\n", is_last: true }
 }
+
+// A page of 100 rows in which every column has a character this long, as far as its size allows.
+fn page_with(character: Str) -> Text {
+  var rows: List<Text> = List.filled(100, "x"), size = 200
+  for column in 0..80 {
+    row = " ".repeat(column) + character
+    size += row.size
+    if size <= 32 << 10 { rows[column] = row }
+  }
+
+  rows.join("\n")
+}
+
+test "whatever page is accepted, those who keep reading see the match through to its end" {
+  // Each of these grows into one long character.
+  (first, more) =
+    each(("\u{1100}", "\u{1100}"), ("क", "\u{094d}क"), ("क", "\u{093e}"), ("e", "\u{301}"))
+  length = each(0, 3, 7, 15, 60, 600)
+  sheet = page_of(page_with(first + more.repeat(length))) catch Refusal(_) {
+    expect length > 3
+    return
+  }
+
+  var hub = Hub {}, tx = Tx.for_test()
+  clients = List.filled_by(4, _ => hub.connect())
+  [.., code, _] = hub.send(clients[0], :host("hal")).words().list() else panic("there's a code")
+  for at in 1..4 { _ = hub.send(clients[at], :join(code, "p{at}")) }
+  steps: List<(Int, command.TableCommand)> = [
+    (0, :supply(sheet)),
+    (0, :start),
+    (1, :play(:propose(:resign))),
+    (2, :play(:vote(true))),
+  ]
+  for (sender, request) in steps {
+    hub.run(edit tx, clients[sender], :at_table(request))
+    for client in clients { expect not hub.take_output(client).is_last }
+  }
+
+  expect not hub.rooms.at(code).is_in_match()
+}
