@@ -7,6 +7,9 @@ const max_rows = 100
 const max_page_size = 32 << 10
 const tab_width = 8
 
+// Every row is drawn as wide as the widest. Real characters, even Indian conjuncts, are narrower.
+const max_cell_width = 8
+
 // One character as a reader sees it, so a letter is never cut from its accent.
 pub type Cell = Text
 
@@ -39,8 +42,7 @@ pub fn Draft.finish(self) -> Page {
   if @fault is some(fault) { fail refuse(fault) }
   var rows = List<List<Cell>>(), blank_rows = 0  // Those only count once there's text below them.
   for line in @text.split('\n') {
-    cells = cells_of(line) else fail refuse("The page has a control or invisible character.")
-    for row in fold(cells) {
+    for row in fold(cells_of(line)) {
       if row.is_empty() {
         if not rows.is_empty() { blank_rows += 1 }
         continue
@@ -60,8 +62,8 @@ pub fn Draft.finish(self) -> Page {
 }
 
 // Accents and spaces get one spelling each, so that strips that look identical are identical.
-// Returns none if a character can't be seen, or could take over a player's terminal.
-fn cells_of(line: Str) -> List<Cell>? {
+// Refuses a character that can't be seen, or could take over a player's terminal.
+fn cells_of(line: Str) -> List<Cell> {
   var cells = List<Cell>()
   for character in unicode.graphemes(unicode.nfc(line)) {
     if character == "\t" {
@@ -70,7 +72,9 @@ fn cells_of(line: Str) -> List<Cell>? {
       cells.push(" ")
     } else if character.chars.any(c => c.is_unsafe_to_print())
         or unicode.display_width(character) == 0 {
-      return none
+      fail refuse("The page has a control or invisible character.")
+    } else if unicode.display_width(character) > max_cell_width {
+      fail refuse("A character can be at most {max_cell_width} columns wide.")
     } else {
       cells.push(character)
     }
