@@ -68,3 +68,9 @@ test "an unfinished page takes little memory, whatever its lines are made of" {
   unit = each("", " ", "\t", "x", "x ", "ж", "e\u{301}", "👩‍🔬")
   begin_page_of(unit.repeat(each(1, 80, 350)))
 }
+
+test "a letter with an invisible character after it isn't taken for a different letter" {
+  expect page_of("aba\u{200d}c") fails Refusal {
+    reason: "The page has a control or invisible character.",
+  }
+}
