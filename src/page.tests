@@ -1,6 +1,6 @@
 import tasks
 import ./refusal { Refusal }
-import ./samples { page_of }
+import ./samples { invisible_characters, page_of }
 import ./talk
 
 fn rows_of(text: Str) -> List<Text> { page_of(text).rows.map(row => row.join("")) }
@@ -73,4 +73,32 @@ test "a letter with an invisible character after it isn't taken for a different 
   expect page_of("aba\u{200d}c") fails Refusal {
     reason: "The page has a control or invisible character.",
   }
+}
+
+test "no invisible character makes ordinary text differ from text that looks the same" {
+  for invisible in invisible_characters() {
+    for before in ["", " ", "\t", "a", "é", "7", ".", "—", "α", "ж"] {
+      expect page_of("{before}{invisible}x") fails Refusal { .. }
+    }
+  }
+}
+
+test "a blank or an emoji has one spelling" {
+  expect page_of("a\u{2800}b") == page_of("a b")
+  expect page_of("⭐\u{fe0f}") == page_of("⭐")
+}
+
+test "an invisible character that shapes an emoji or a letter is kept" {
+  text = each(
+    "❤\u{fe0f}",
+    "✔\u{fe0e}",
+    "‼\u{fe0f}",
+    "1\u{fe0f}\u{20e3}",
+    "🏳\u{fe0f}\u{200d}🌈",
+    "🏴\u{e0067}\u{e0062}\u{e0073}\u{e0063}\u{e0074}\u{e007f}",
+    "\u{645}\u{6cc}\u{200c}\u{631}\u{648}\u{645}",  // Persian
+    "क\u{94d}\u{200d}ष",
+    "葛\u{e0100}",
+  )
+  expect rows_of(text) == [text]
 }

@@ -1,5 +1,6 @@
 // Pages that several modules' tests use.
 import random
+import unicode
 import ./page { Draft, Page }
 
 pub const letter: Str = """
@@ -26,4 +27,14 @@ pub fn ragged_text(columns: Int, edit rng: random.Rng) -> Text {
   }
 
   text
+}
+
+// Returns each character that Unicode says is invisible.
+pub fn invisible_characters() -> List<Char> {
+  var found = List<Char>()
+  for code in 0..0xf_0000 {
+    if Char.of(u32(code)) is some(c) and unicode.is_default_ignorable(c) { found.push(c) }
+  }
+
+  found
 }
