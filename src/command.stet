@@ -99,6 +99,7 @@ fn parse_strip(word: Str) -> Int {
 fn parse_name(text: Str) -> Text {
   name = unicode.nfc(text.words().last() else panic("a command has a word"))
   is_plain = name.chars.all(c => unicode.is_letter(c) or unicode.is_digit(c))
+    and not name.chars.any(c => unicode.is_default_ignorable(c))  // A few letters are invisible.
   if not is_plain or name.char_count() > max_name_length {
     fail refuse("A name is up to {max_name_length} letters or digits.")
   }

@@ -6,6 +6,9 @@ pub const max_columns = 80
 const max_rows = 100
 const max_page_size = 32 << 10
 const tab_width = 8
+const braille_blank = '\u{2800}'
+const emoji_ranges: List<Int> = unicode.property_ranges("Emoji") else panic("it's a property")
+const emoji_selector: Str = "\u{fe0f}"
 
 // Every row is drawn as wide as the widest. Real characters, even Indian conjuncts, are narrower.
 const max_cell_width = 8
@@ -68,19 +71,47 @@ fn cells_of(line: Str) -> List<Cell> {
   for character in unicode.graphemes(unicode.nfc(line)) {
     if character == "\t" {
       cells.grow_by(tab_width - cells.size % tab_width, " ")
-    } else if character.chars.all(c => unicode.category(c) is :space_separator) {
+    } else if character.chars.all(c => is_blank(c)) {
       cells.push(" ")
-    } else if character.chars.any(c => c.is_unsafe_to_print())
-        or unicode.display_width(character) == 0 {
+    } else if character.chars.any(c => c.is_unsafe_to_print()) or has_invisible_part(character) {
       fail refuse("The page has a control or invisible character.")
     } else if unicode.display_width(character) > max_cell_width {
       fail refuse("A character can be at most {max_cell_width} columns wide.")
     } else {
-      cells.push(character)
+      cells.push(without_needless_selector(character))
     }
   }
 
   cells
+}
+
+fn is_blank(c: Char) -> Bool {
+  unicode.category(c) is :space_separator or c == braille_blank
+}
+
+// Joiners and selectors are invisible themselves, so they're only allowed where they may change
+// how a character looks: in an emoji, or in a script such as Persian or Devanagari.
+fn has_invisible_part(character: Str) -> Bool {
+  if unicode.display_width(character) == 0 { return true }
+  if not character.chars.any(c => unicode.is_default_ignorable(c)) { return false }
+  base = character.chars.first() else panic("a character isn't empty")
+  if unicode.is_default_ignorable(base) { return true }
+  if unicode.is_letter(base) and unicode.script(base) is not :common {
+    return unicode.script(base) is :latin | :greek | :cyrillic
+  }
+
+  is_keycap = character.contains("\u{20e3}")
+  not (is_keycap or (is_emoji(base) and Int(base) > 127))
+}
+
+fn is_emoji(c: Char) -> Bool {
+  emoji_ranges.chunks(2).any(range => range[0] <= Int(c) <= range[1])
+}
+
+// Some keyboards add a selector to an emoji that looks the same without it.
+fn without_needless_selector(character: Str) -> Str {
+  bare = character.trim_suffix(emoji_selector)
+  if bare.char_count() == 1 and unicode.display_width(bare) == 2 { bare } else { character }
 }
 
 // Breaks a long line into rows, at spaces where it has any.

@@ -94,6 +94,7 @@ test "an invisible character that shapes an emoji or a letter is kept" {
     "✔\u{fe0e}",
     "‼\u{fe0f}",
     "1\u{fe0f}\u{20e3}",
+    "👩\u{200d}⚕\u{fe0f}",
     "🏳\u{fe0f}\u{200d}🌈",
     "🏴\u{e0067}\u{e0062}\u{e0073}\u{e0063}\u{e0074}\u{e007f}",
     "\u{645}\u{6cc}\u{200c}\u{631}\u{648}\u{645}",  // Persian

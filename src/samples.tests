@@ -11,7 +11,7 @@ pub const letter: Str = """
 
 pub fn page_of(text: Str) -> Page {
   var draft = Draft()
-  for line in text.lines() { draft.add(line) }
+  for line in text.split('\n') { draft.add(line) }
   draft.finish()
 }
 
