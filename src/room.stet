@@ -41,6 +41,14 @@ pub type Room {
   // Every hand belongs to a seat, and a match has at least three.
   claim if @game is some(current) { 3 <= current.puzzle.players == @players.size }
 
+  // No seat changes hands during a match, so whoever comes back has the same strips.
+  claim every method {
+    if old @game is not none and @game is not none {
+      @players.size == (old @players).size
+        and every seat, player in @players { player.key == (old @players)[seat].key }
+    }
+  }
+
   // A seat is only kept empty during a match, so no strips are ever dealt to nobody.
   claim if @game is none {
     every player in @players { player.client is not none }
@@ -58,7 +66,11 @@ fn Member.new(name: Str, client: ClientId) -> Member {
   Member { name, key: codec.hex(Random.bytes(16)), client }
 }
 
-fn Member.has_key(self, key: Str) -> Bool { sha256.constant_time_eq(@key, key) }
+fn Member.has_key(self, key: Str) -> Bool {
+  claim result == (@key == key)
+
+  sha256.constant_time_eq(@key, key)
+}
 
 fn Member.tell_key(self, code: Str, edit mail: List<Message>) {
   @tell("If you're cut off, come back with `rejoin {code} {@key}`.", edit mail)
@@ -135,6 +147,15 @@ pub fn Room.has_key(self, key: Str) -> Bool { @members().any(member => member.ha
 pub fn Room.rejoin(edit self, client: ClientId, key: Str, edit mail: List<Message>) -> ClientId? {
   require @has_key(key)
   claim not @is_held_up()
+  claim Game.skip_turn never called
+
+  // It takes a seat's own key to get that seat, or to be shown its strips.
+  claim every player in @players { (old @players).has(player) or player.key == key }
+  claim before Room.board(_, viewer) {
+    if viewer is some(seat) {
+      (old @players).get(seat) is some(player) and player.key == key
+    }
+  }
 
   seat = @players.find_where(player => player.has_key(key))
   edit member = if seat is some(at) { @players[at] } else { @host }
@@ -151,6 +172,12 @@ pub fn Room.rejoin(edit self, client: ClientId, key: Str, edit mail: List<Messag
 // During a match, a player's seat and strips are kept for them.
 pub fn Room.leave(edit self, client: ClientId, edit mail: List<Message>) {
   claim not @is_held_up()
+  claim Game.skip_turn never called
+
+  // Everyone else who is here stays.
+  claim every player in old @players {
+    player.client is none or player.client == client or @players.has(player)
+  }
 
   name = @member(client).name
   match @seat_of(client) {
@@ -167,6 +194,18 @@ pub fn Room.run(edit self, client: ClientId, request: TableCommand, edit mail: L
   // A move is only made as it was sent, and from the sender's own seat.
   claim before Game.play(_, seat, move) {
     request == :play(move) and (old @players).get(seat) is some(player) and player.client == client
+  }
+
+  // Only the host can end someone else's turn.
+  claim before Game.skip_turn(_) {
+    request == :play(:pass) or (request is :skip and (old @host).client == client)
+  }
+
+  // `look` is only answered from the sender's own seat.
+  claim before Room.look(_, viewer, _) {
+    if viewer is some(seat) {
+      (old @players).get(seat) is some(player) and player.client == client
+    }
   }
 
   claim if request is :supply(supplied) {
@@ -271,6 +310,10 @@ fn Room.play(edit self, client: ClientId, move: Move, edit mail: List<Message>) 
 fn Room.report(edit self, event: Event?, edit mail: List<Message>) {
   claim not @is_held_up()
   claim if @game is some(going) { going.puzzle.ending() is none }
+
+  // It seats nobody, and unseats nobody who is here.
+  claim every player in @players { (old @players).has(player) }
+  claim every player in old @players { player.client is none or @players.has(player) }
 
   var next = event else @advance(), needs_prompt = false
   while next is some(latest) {
