@@ -1,3 +1,4 @@
+import random
 import sim
 import tasks
 import ./refusal { Refusal }
@@ -145,4 +146,54 @@ test "whatever page is accepted, those who keep reading see the match through to
   }
 
   expect not hub.rooms.at(code).is_in_match()
+}
+
+// `places` has the code and the key of each place that has been given out.
+fn random_request(places: [(Text, Text)], edit rng: random.Rng) -> Command {
+  (code, key) = rng.choice(places.last_items(6)) else return :host("hal")
+  match rng.below(24) {
+    0 => :host("hal")
+    1..=6 => :join(code, "p{rng.below(20)}")
+    7..=9 => :rejoin(code, key)
+    10..=12 => :at_table(:supply(page_of("abab")))
+    13..=15 => :at_table(:start)
+    16 => :at_table(:play(:propose(:resign)))
+    17..=19 => :at_table(:play(:propose(:tape(rng.below(4), rng.below(4)))))
+    else => :at_table(:play(:vote(rng.chance(0.7))))
+  }
+}
+
+test "however people come and go, each has one place at most, and nothing is left behind" (
+  seed: Int,
+) {
+  var rng = random.new(seed), hub = Hub {}, tx = Tx.for_test(), places = List<(Text, Text)>()
+  var clients = List.filled_by(7, _ => hub.connect())
+  for _ in 0..300 {
+    at = rng.below(clients.size)
+    if hub.take_output(clients[at]).is_last or rng.chance(0.05) {
+      hub.disconnect(edit tx, clients[at])
+      clients[at] = hub.connect()
+    } else {
+      var draft = copy hub  // As in the server, a refusal drops the draft.
+      told = draft.send(clients[at], random_request(places, edit rng)) catch Refusal(_) { continue }
+      hub = draft
+      if told.cut_text("`rejoin ").1?.trim_suffix("`.\n").words().list() is some([code, key]) {
+        expect key.size == 32 and places.all(place => place.1 != key)
+        places.push((code, key))
+      }
+    }
+
+    for client in clients {
+      expect hub.rooms.keys_where((_, table) => table.clients().has(client))
+        == if hub.clients.at(client).room_code is some(code) { [code] } else { [] }
+    }
+
+    expect not hub.rooms.any((code, table) => table.is_empty() != hub.abandoned_at.has(code))
+  }
+
+  for client in clients { hub.disconnect(edit tx, client) }
+  _ = tasks.sleep(1h)
+  hub.clear_expired()
+  expect hub.clients.is_empty() and hub.rooms.is_empty() and hub.abandoned_at.is_empty()
+  expect not places.is_empty()
 }
