@@ -197,3 +197,13 @@ test "however people come and go, each has one place at most, and nothing is lef
   expect hub.clients.is_empty() and hub.rooms.is_empty() and hub.abandoned_at.is_empty()
   expect not places.is_empty()
 }
+
+test "a connection only ever holds a little of its backlog" (sizes: List<u8>) {
+  var hub = Hub {}, tx = Tx.for_test()
+  client = hub.connect()
+  for size in sizes + List.filled(100, 255) {
+    hub.tell(edit tx, client, "x".repeat(16 * Int(size)))
+  }
+
+  for _ in 0..50 { expect 0 < hub.take_output(client).text.size <= 16 << 10 }
+}
