@@ -16,8 +16,9 @@ const code_letters: Str = "abcdefghjkmnpqrstuvwxyz"  // without i, l and o, whic
 const code_length = 8
 const output_added = tasks.Notify.new()
 
-// If `is_last` is set, the connection ends once `text` is sent.
-pub data Output { text: Text, is_last: Bool }
+// What a connection does once it has sent `text`.
+pub type Next = more | listen | close
+pub data Output { text: Text, next: Next }
 
 // A change copies each client that it edits, but shares their frozen chunks. So however far behind
 // the others are, it takes little memory to tell them that someone has left.
@@ -119,11 +120,12 @@ pub fn Hub.has_output(self, client: ClientId) -> Bool {
   outbox.is_last or not outbox.chunks.is_empty()
 }
 
+// Takes one chunk, so that a backlog stays here, where it's counted, and not in a waiting task.
 pub fn Hub.take_output(edit self, client: ClientId) -> Output {
   edit outbox = @clients.at_to_edit(client).outbox
-  var text = ""
-  for chunk in replace(edit outbox.chunks, []) { text.add(chunk.value) }
-  Output { text, is_last: outbox.is_last }
+  text = if outbox.chunks.is_empty() { "" } else { outbox.chunks.remove(0).into_owned() }
+  if not outbox.chunks.is_empty() { return Output { text, next: :more } }
+  Output { text, next: if outbox.is_last { :close } else { :listen } }
 }
 
 pub fn Hub.tell(edit self, edit tx: Tx, client: ClientId, text: Str) {

@@ -14,11 +14,21 @@ test "a full server refuses another table, until one is free" {
   expect hub.is_at_table(late)
 }
 
+// Takes all that's waiting for a client.
+fn Hub.take_all(edit self, client: ClientId) -> Output {
+  var text = ""
+  loop {
+    output = @take_output(client)
+    text.add(output.text)
+    if output.next is not :more { return Output { text, next: output.next } }
+  }
+}
+
 // Runs a command, and returns all that its sender has been told since the last.
 fn Hub.send(edit self, client: ClientId, request: Command) -> Text {
   var tx = Tx.for_test()
   @run(edit tx, client, request)
-  @take_output(client).text
+  @take_all(client).text
 }
 
 // Starts a match, which the host and this many of its three players then leave. Returns the command
@@ -104,8 +114,8 @@ test "a client is sent all that it's told, in order, until it falls 512 KiB behi
   }
 
   hub.tell(edit tx, client, "one more")
-  expect hub.take_output(client)
-    == Output { text: "{expected}! You fell too far behind.\n", is_last: true }
+  expect hub.take_all(client)
+    == Output { text: "{expected}! You fell too far behind.\n", next: :close }
 }
 
 // A page of 100 rows in which every column has a character this long, as far as its size allows.
@@ -142,7 +152,7 @@ test "whatever page is accepted, those who keep reading see the match through to
   ]
   for (sender, request) in steps {
     hub.run(edit tx, clients[sender], :at_table(request))
-    for client in clients { expect not hub.take_output(client).is_last }
+    for client in clients { expect hub.take_all(client).next is :listen }
   }
 
   expect not hub.rooms.at(code).is_in_match()
@@ -170,7 +180,7 @@ test "however people come and go, each has one place at most, and nothing is lef
   var clients = List.filled_by(7, _ => hub.connect())
   for _ in 0..300 {
     at = rng.below(clients.size)
-    if hub.take_output(clients[at]).is_last or rng.chance(0.05) {
+    if hub.take_all(clients[at]).next is :close or rng.chance(0.05) {
       hub.disconnect(edit tx, clients[at])
       clients[at] = hub.connect()
     } else {

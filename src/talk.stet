@@ -46,7 +46,11 @@ pub fn handle_connection(edit connection: listener.Connection) {
     client = session.client
     output = shared_state.change(Shared, (state, _) => state.take_output(client))
     connection.send(output.text)
-    if output.is_last { return }
+    match output.next {
+      :more => continue
+      :close => return
+      :listen => {}
+    }
 
     // Someone at a table may only listen for a long time. TCP keepalive drops a dead connection.
     if shared_state.read(Shared, state => state.is_at_table(client)) {
