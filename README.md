@@ -44,31 +44,34 @@ The proofs are about calls that return. They don't rule out a panic, which drops
 - The shuffler is seeded with 64 new random bits for each match. That the orders then differ is only tested.
 
 **Joins**
-- A join costs one length of tape if its two texts are nowhere side by side on the page, and otherwise none.
+- A join costs one length of tape if its two texts are nowhere side by side on the page, and otherwise none. Texts are compared byte for byte, and keeping invisible differences out of them is only tested.
 - If there's any way to finish the page with a new join, it can be proposed, and it's taped once it's agreed. So no identical strip that would do is called a dead end.
 - No join is undone, and there's always an order of the strips that reads as the page and keeps every join. When identical strips call for a new order, a search finds it. It's proved not to give up while there is one, but the order that it returns is checked at run time, on every call.
 
 **Turns and votes**
-- A move is made from its sender's own seat. A player can only offer or vote out of turn, and can't cast another's vote. A refused move changes nothing.
+- A move is made from its sender's own seat. A player can only offer or vote out of turn, and can't cast another's vote. Only the host can `skip`. A refused move changes nothing.
 - Any player can vote on an open proposal. On their turn they can pass, or if no proposal is open, read a hidden row of their own.
-- Nothing is taped, no tape is used and the match isn't given up, unless more than half of the connected players voted for exactly that. When votes are counted, a proposal with that majority is carried out, one that half have voted against is dropped, and any other stays open.
+- Nothing is taped, no tape is used and the match isn't given up, unless more than half of the connected players voted yes while exactly that was proposed. Nothing shows that a voter had seen the proposal yet (NOTES.md). When votes are counted, a proposal with that majority is carried out, one that half have voted against is dropped, and any other stays open.
 - No question stays open once its strip's right edge is taped.
 - While any player is connected, the match only waits for the turn or the vote of one who is.
+- A seat keeps its key for the whole match. A rejoin changes no seat but that key's, and a player who leaves unseats nobody else who is connected.
 
 **Secrecy, until the match is over**
 - The puzzle gives a row of an untaped strip to others only if it's been read out, and only its holder's `read` or `offer` does that.
 - Take two matches that differ only in the strips' true order and in rows that are hidden from you. Your board, your prompts, the answer to your `look` and the wording of each event are the same in both, byte for byte. Any move has the same event or the same refusal, and votes have the same outcome, except for the verdict on an agreed join.
+- `look` and a rejoin never draw the board as another seat sees it.
 - That stops at the text. Sending each connection its own seat's version, and nothing more, is only tested. Nothing checks how long a reply takes.
 
 ## What's only tested
 - That each connection is sent its own seat's view and no other. Random matches check every message for hidden rows. Others are played twice, with different hidden rows and another shuffle, and one viewer's messages have to be identical.
 - That the search's order passes its check. Joins are compared with slower models, on pages of up to 24 strips that are identical or differ in one character.
-- Which connection is which player, noticing that one has closed, and coming back by key.
-- That an abandoned match is kept for an hour, and that a full server clears only the oldest.
+- Which connection is which player, noticing that one has closed, and that a key does bring you back. A test has people come and go at random.
+- That a page that's accepted can be drawn within a connection's limits, and that a half-sent line or page neither stalls its connection nor takes much memory.
+- That an abandoned match is kept for an hour, that a full server clears only the oldest, and that a panic while clearing them doesn't end the server.
 - That a typed move reaches the rules at all, and that a fair `ask`, `offer` or `resign` is accepted.
 - Even hands, drawing, commands, the limits, and clients that act at once.
 
-Two scripts run the built server. test/run.stet plays ten matches on the largest page. test/memory.stet fills its memory, and checks that it refuses new tables, pages and matches, keeps a match going, and recovers.
+Two scripts run the built server. test/run.stet plays ten matches on the largest page. test/memory.stet fills its memory with pages and unread chat, and checks that it refuses new tables, pages and matches, keeps a match going, clears the tables that are left, and recovers.
 
 ## The code
 In src/, page and shredder make the strips, puzzle and tiling judge joins, and game has the turns and votes. draw and narration word what happens. room is one table, hub is all of them, and talk is one connection. Claims are on the types and functions that they describe. The files named *_proofs.stet have the lemmas, and the proofs of secrecy.

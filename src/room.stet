@@ -41,7 +41,7 @@ pub type Room {
   // Every hand belongs to a seat, and a match has at least three.
   claim if @game is some(current) { 3 <= current.puzzle.players == @players.size }
 
-  // No seat changes hands during a match, so whoever comes back has the same strips.
+  // Each seat keeps its key during a match, so whoever comes back has the same strips.
   claim every method {
     if old @game is not none and @game is not none {
       @players.size == (old @players).size
@@ -196,7 +196,7 @@ pub fn Room.run(edit self, client: ClientId, request: TableCommand, edit mail: L
     request == :play(move) and (old @players).get(seat) is some(player) and player.client == client
   }
 
-  // Only the host can end someone else's turn.
+  // Only the host can skip someone else's turn.
   claim before Game.skip_turn(_) {
     request == :play(:pass) or (request is :skip and (old @host).client == client)
   }
