@@ -54,7 +54,7 @@ The proofs are about calls that return. They don't rule out a panic, which drops
 - Nothing is taped, no tape is used and the match isn't given up, unless more than half of the connected players voted yes while exactly that was proposed. Nothing shows that a voter had seen the proposal yet (NOTES.md). When votes are counted, a proposal with that majority is carried out, one that half have voted against is dropped, and any other stays open.
 - No question stays open once its strip's right edge is taped.
 - While any player is connected, the match only waits for the turn or the vote of one who is.
-- A seat keeps its key for the whole match. A rejoin changes no seat but that key's, and a player who leaves unseats nobody else who is connected.
+- A seat keeps its key for the whole match. A rejoin can only take the seat whose key was given, and a player who leaves unseats nobody else who is connected.
 
 **Secrecy, until the match is over**
 - The puzzle gives a row of an untaped strip to others only if it's been read out, and only its holder's `read` or `offer` does that.
