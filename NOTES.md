@@ -1,13 +1,8 @@
 # Notes
 
 ## Open questions about the spec
-- **Does the host play?** Here, no: the host knows the page, so three to six others play.
 - **What does "must agree" ask for?** Here, more than half of the connected players have to vote for a join. So if the others are cut off during a vote, the proposer's lone yes carries it, even over their noes, and even if it's to give up. We could keep counting an absent player's vote, or ask for two yeses at least, which would leave a lone player stuck.
 - **Should a vote or an offer name what it answers?** Here it doesn't, so it counts for whatever is open when it arrives. A slow `yes` to a join that's just been decided can carry the next player's `resign`, and a slow `offer` can read out the next question's row. `yes A F` and `offer F 2` would prevent that, with more to type.
-- **Who answers "who can continue it"?** Here, the players do, and never the server. An answer reads that row of the offered strip aloud.
-- **What if a join reads correctly, but would make the page impossible to finish?** It takes identical strips. On the page A B C B, once A is taped to one B, taping the *other* B to C reads correctly and is a dead end. Here that join isn't made, and costs neither tape nor the turn. The server could swap the two Bs and make it.
-- **Are look-alikes identical?** Here, no. Latin a and Cyrillic а differ, and so do two emoji, or two letters of a script such as Persian, that differ only by a joiner. Mixing up such strips can cost tape.
-- **Will strangers be able to reach the server?** It has no quota of tables for each address, since a school may share one. So one machine can take all 1,000 tables for as long as it stays connected. On a small server it can also fill memory with abandoned matches, about 120 of the largest in 64 MB, and then nobody can start one for an hour. Clearing those early would let it wipe out the match of a team that's cut off.
 
 ## Rules that must always hold
 1. Every character of the page is on exactly one strip, and every strip is in exactly one hand.
@@ -22,15 +17,19 @@
 - It has at most 100 rows and 32 KiB, and needs a column for each player. A line of over 80 characters is folded, at a space if it has one.
 - Tabs and other kinds of space become plain spaces, accents are composed, and trailing spaces and the blank lines above and below are dropped. A control or invisible character gets the page refused, unless it's part of an emoji, or of a letter that isn't Latin, Greek or Cyrillic.
 - A character is what a reader sees as one, such as a letter with its accent, or an emoji. One that's over eight columns wide gets the page refused. To put a lone dot on the page, follow it with a space.
+- Look-alikes differ, such as Latin a and Cyrillic а, or two emoji or Persian letters that differ only by a joiner. Mixing up such strips can cost tape.
 - The table is told the page's width and its number of rows.
 - Strips are one to four characters wide: the narrowest that makes at most four strips a player, or else four wide. Hands differ by at most one strip.
 
 **A match**
+- The host knows the page, and so only watches. Three to six others play.
 - Each match is shuffled afresh, so one says nothing about the order of the next.
 - The team starts with two lengths of tape, and one more for every six strips. Correct joins use none. There's no limit on turns or time.
 - Turns go in the order of joining. A refused command doesn't use the turn.
 - Anyone may propose any two strips. A join is refused for free if an edge is already taped, if both strips are in one piece, or if it has already proved wrong.
+- A join that reads correctly, but would make the page impossible to finish, is a dead end. It isn't made, and costs neither tape nor the turn. On the page A B C B, once A is taped to one B, taping the *other* B to C is one.
 - Proposing counts as a yes, and a vote can be changed until the proposal is decided. A tie drops it. A dropped proposal uses the turn, and so does withdrawing it with `pass`.
+- Players answer questions, and the server never does.
 - A question is open until the next is asked, or its strip's right edge is taped. Each player but the asker may offer once.
 - `say` isn't censored, so keeping your strips out of it is a matter of honor.
 - After a match, the table stays together, and the host may supply another page.
@@ -39,6 +38,7 @@
 - Nobody joins during a match. A player who leaves one keeps their seat until it ends, misses their turns, and isn't counted in votes. Their strips stay hidden, and can still be taped.
 - Between matches, a player who leaves loses their seat. The host's place is kept as long as the table is. Rejoining closes the earlier connection.
 - A table goes when everyone has left it, but one with a match on is kept for an hour, even if memory is short. There are at most 1,000 tables, and when all are taken, a new one replaces the match that was abandoned longest ago.
+- There's no quota of tables. One machine can take them all, or fill a small server's memory with abandoned matches (about 120 of the largest in 64 MB), so that nobody can start one for an hour.
 - A name is up to 20 visible letters or digits, and is unique at its table whatever its case. A line has at most 4,096 bytes.
 - A wrong code or key closes the connection. So does falling 512 KiB behind, or ten minutes' silence before sitting down at a table.
 - While memory is short, new tables, pages and matches are refused. So is joining, rejoining or doing anything at a table where someone is over 8 KiB behind, until they catch up or are dropped.

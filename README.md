@@ -8,6 +8,8 @@ A cooperative word puzzle for a host and three to six players, served over TCP. 
 
 Everyone connects with a line-by-line client in a UTF-8 terminal, such as `nc 127.0.0.1 9000`. Matches are kept in memory, and nothing is encrypted.
 
+The server is meant for people who trust each other. It has no quota of tables, so anyone who can reach it can take them all.
+
 ## Playing
 The host types this, and is given the table's code:
 
