@@ -460,3 +460,36 @@ test "a page with very wide characters doesn't get its players cut off" with sce
     for name in players { expect not receive(name).contains("too far behind") }
   })
 }
+
+const team: List<Text> = ["ann", "bo", "cy", "di", "ed", "flo"]
+
+// Starts a match of twelve strips for this many of the team. Returns the lines with which they can
+// come back, by seat.
+fn start_team(size: Int) -> List<Text> {
+  code = open_table("hal")
+  keys = team[..size].map(name => word_after(send(name, "join {code} {name}"), "rejoin {code} "))
+  _ = send("hal", "page\nabcdefghijkl\nmnopqrstuvwx\n.\nstart")
+  for name in team[..size] { _ = receive(name) }
+  keys.map(key => "rejoin {code} {key}")
+}
+
+// Sends a line, and returns the answer without what had arrived before.
+fn answer_to(who: Str, line: Str) -> Text {
+  _ = receive(who)
+  send(who, line)
+}
+
+// The last line of the host's board, or the refusal if the match is over.
+fn waiting_for() -> Text {
+  answer_to("hal", "look").lines().last() else panic("there's an answer")
+}
+
+test "a yes to a join that's been withdrawn doesn't give up the match" with scenarios {
+  with_server(() => {
+    _ = start_team(3)
+    _ = send("ann", "tape A B\npass")
+    _ = send("bo", "resign")
+    _ = send("cy", each("yes", "yes A B"))
+    expect waiting_for().starts_with("* The players are voting on giving up")
+  })
+}
