@@ -93,6 +93,12 @@ fn Room.send(edit self, client: ClientId, request: TableCommand) -> List<Message
   mail
 }
 
+// Runs a line as the server would, and returns the mail that it causes.
+fn Room.enter(edit self, client: ClientId, line: Str) -> List<Message> {
+  some(:at_table(request)) = command.parse(line) else panic("not for a table: {line}")
+  @send(client, request)
+}
+
 fn Room.current(self) -> Game { @game else panic("a match is on") }
 
 fn Room.deal(edit self, text: Str) {
@@ -144,6 +150,36 @@ test "a player who never came back doesn't count toward the next match's three" 
   room.leave(ClientId(0), edit mail)
   room.give_up()
   expect room.deal(secret_page) fails Refusal { reason: "A match needs at least 3 players." }
+}
+
+// Every way to follow `start` with up to three of these words.
+fn lines_from(start: Str, words: [Text]) -> List<Text> {
+  var lines: List<Text> = [start], longest = lines
+  for _ in 0..3 {
+    longest = longest.flat_map(line => words.map(word => "{line} {word}"))
+    lines.extend(longest)
+  }
+
+  lines
+}
+
+test "a vote counts just if it names the open proposal, or else is told how to" {
+  var room = started(6)
+  (proposal, name) = each(("tape A B", "A B"), ("tape B A", "B A"), ("resign", "resign"))
+  _ = room.enter(ClientId(0), proposal)
+  vote = each("yes", "no", "YES")
+  for line in lines_from(vote, ["a", "A", "b", "B", "C", "Z", "1", "tape", "resign", "Resign"]) {
+    is_meant = line.equals_no_case_ascii("{vote} {name}")
+    var draft = copy room
+    mail = draft.enter(ClientId(1), line) catch Refusal(refused) {
+      expect not is_meant
+      expect refused.reason.contains("`yes {name}` or `no {name}`")
+      continue
+    }
+
+    expect is_meant
+    expect mail[0].text == "* p1 votes {vote.lower_ascii()}."
+  }
 }
 
 // The rest plays one match in two worlds, which differ only in what's hidden from one viewer.
