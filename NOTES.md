@@ -2,7 +2,8 @@
 
 ## Open questions about the spec
 - **What does "must agree" ask for?** Here, more than half of the connected players have to vote for a join. So if the others are cut off during a vote, the proposer's lone yes carries it, even over their noes, and even if it's to give up. We could keep counting an absent player's vote, or ask for two yeses at least, which would leave a lone player stuck.
-- **Should a vote or an offer name what it answers?** Here it doesn't, so it counts for whatever is open when it arrives. A slow `yes` to a join that's just been decided can carry the next player's `resign`, and a slow `offer` can read out the next question's row. `yes A F` and `offer F 2` would prevent that, with more to type.
+- **Should an offer name its row?** Here it doesn't, so a slow `offer` can read out the next question's row.
+- **Is a proposal that's made again the same proposal?** Here, a vote can't tell them apart. If one `resign` is dropped and the next player proposes `resign`, a slow `yes resign` counts for the second. Earlier votes don't carry over.
 
 ## Rules that must always hold
 1. Every character of the page is on exactly one strip, and every strip is in exactly one hand.
@@ -28,6 +29,7 @@
 - Turns go in the order of joining. A refused command doesn't use the turn.
 - Anyone may propose any two strips. A join is refused for free if an edge is already taped, if both strips are in one piece, or if it has already proved wrong.
 - A join that reads correctly, but would make the page impossible to finish, is a dead end. It isn't made, and costs neither tape nor the turn. On the page A B C B, once A is taped to one B, taping the *other* B to C is one.
+- A vote that names anything but the open proposal is refused, and so is a bare `yes` or `no`. The prompt and these refusals give the lines to type.
 - Proposing counts as a yes, and a vote can be changed until the proposal is decided. A tie drops it. A dropped proposal uses the turn, and so does withdrawing it with `pass`.
 - Players answer questions, and the server never does.
 - A question is open until the next is asked, or its strip's right edge is taped. Each player but the asker may offer once.

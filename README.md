@@ -29,7 +29,8 @@ Each player types `join CODE NAME`, and then the host types `start`. Strips have
 | | `tape A F` | propose taping A to the left of F |
 | | `resign`, `pass` | propose giving up, or do nothing |
 | In answer | `offer F` | read out the same row of your strip F |
-| | `yes`, `no` | vote on a proposal |
+| | `yes A F`, `no A F` | vote on that join |
+| | `yes resign`, `no resign` | vote on giving up |
 | At any time | `look`, `look A F` | see the board, or how some strips would read together |
 | | `say TEXT`, `who`, `help`, `quit` | |
 | As the host | `skip` | end a turn that's keeping everyone waiting |
@@ -53,7 +54,7 @@ The proofs are about calls that return. They don't rule out a panic, which drops
 **Turns and votes**
 - A move is made from its sender's own seat. A player can only offer or vote out of turn, and can't cast another's vote. Only the host can `skip`. A refused move changes nothing.
 - Any player can vote on an open proposal. On their turn they can pass, or if no proposal is open, read a hidden row of their own.
-- Nothing is taped, no tape is used and the match isn't given up, unless more than half of the connected players voted yes while exactly that was proposed. Nothing shows that a voter had seen the proposal yet (NOTES.md). When votes are counted, a proposal with that majority is carried out, one that half have voted against is dropped, and any other stays open.
+- Nothing is taped, no tape is used and the match isn't given up, unless more than half of the connected players voted yes, naming exactly that, while it was proposed. When votes are counted, a proposal with that majority is carried out, one that half have voted against is dropped, and any other stays open.
 - No question stays open once its strip's right edge is taped.
 - While any player is connected, the match only waits for the turn or the vote of one who is.
 - A seat keeps its key for the whole match. A rejoin can only take the seat whose key was given, and a player who leaves unseats nobody else who is connected.

@@ -1,6 +1,6 @@
 // What a client can type.
 import unicode
-import ./game { Move }
+import ./game { Motion, Move }
 import ./page { Page }
 import ./refusal { refuse }
 
@@ -40,7 +40,8 @@ pub const help_text: Str = """
     pass
   In answer
     offer F            answer a question, by reading that row of your strip F
-    yes, no            vote on a proposal; it needs more than half of the players
+    yes C F, no C F    vote on that join; it needs more than half of the players
+    yes resign         vote to give up, or `no resign` to play on
   At any time
     look               see all the strips, as far as you may
     look C F A         see how those strips would read in that order
@@ -78,10 +79,18 @@ fn parse_move(words: [Str]) -> Move {
     ["offer", strip] => :offer(parse_strip(strip))
     ["tape", left, right] => :propose(:tape(parse_strip(left), parse_strip(right)))
     ["resign"] => :propose(:resign)
-    ["yes"] => :vote(true)
-    ["no"] => :vote(false)
+    ["yes", ..] => :vote(true, motion_named(words[1..]))
+    ["no", ..] => :vote(false, motion_named(words[1..]))
     ["pass"] => :pass
     else => fail refuse("That isn't a command. Type `help` for the list.")
+  }
+}
+
+fn motion_named(words: [Str]) -> Motion? {
+  match words {
+    ["resign"] => :resign
+    [left, right] => :tape(try strip_named(left), try strip_named(right))
+    else => none
   }
 }
 
@@ -91,8 +100,11 @@ fn parse_row(word: Str) -> Int {
 }
 
 fn parse_strip(word: Str) -> Int {
-  if word.size != 1 or not word[0].is_letter() { fail refuse("A strip is a letter, such as C.") }
-  Int(word[0]) - Int('a')
+  strip_named(word) else fail refuse("A strip is a letter, such as C.")
+}
+
+fn strip_named(word: Str) -> Int? {
+  if word.size == 1 and word[0].is_letter() { Int(word[0]) - Int('a') } else { none }
 }
 
 // A name is a command's last word. Everyone sees it, so it mustn't be able to pass for a message.
@@ -117,7 +129,8 @@ fn parse_speech(text: Str) -> Text {
 expect parse("look c A") == :at_table(:look([2, 0]))
 expect parse("read C 1") == :at_table(:play(:read_out(2, 0)))
 expect parse("read C 0") fails
-expect parse("No") == :at_table(:play(:vote(false)))
+expect parse("No") == :at_table(:play(:vote(false, none)))
+expect parse("yes c A") == :at_table(:play(:vote(true, :tape(2, 0))))
 expect parse("look 3") fails
 expect parse("join ABC Ann") == :join("abc", "Ann")
 expect parse(" Say  Try  7! ") == :at_table(:say("Try  7!"))

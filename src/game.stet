@@ -1,6 +1,7 @@
 // The rules of a match: whose turn it is, and what each move does. Nothing here waits or speaks.
 part game_proofs
 
+import ./draw
 import ./puzzle { Puzzle, Verdict }
 import ./refusal { Refusal, refuse }
 
@@ -9,13 +10,25 @@ const not_your_turn: Str = "It isn't your turn."
 // What the table votes on.
 pub type Motion = tape(left: Int, right: Int) | resign
 
+// The lines that vote for it and against it.
+pub fn Motion.vote_lines(self) -> Text {
+  name = match self {
+    :tape(left, right) => draw.letters([left, right])
+    :resign => "resign"
+  }
+
+  "`yes {name}` or `no {name}`"
+}
+
+// A vote names its proposal, since another may be open by the time that it arrives. One that names
+// none is still a move, so that its refusal can say what to type.
 pub type Move =
   | read_out(strip: Int, row: Int)
   | ask(strip: Int, row: Int)
   | propose(Motion)
   | pass
   | offer(strip: Int)
-  | vote(Bool)
+  | vote(is_in_favor: Bool, motion: Motion?)
 
 // What happened, for the table to be told.
 pub type Event =
@@ -69,15 +82,20 @@ pub fn Game.play(edit self, seat: Int, move: Move) -> Event {
   require @puzzle.ending() is none
 
   // Nobody moves out of turn, except to answer or to vote.
-  claim if move is :offer(_) | :vote(_) { @turn == old @turn } else { fails or seat == old @turn }
+  claim if move is :offer(_) | :vote(_, _) {
+    @turn == old @turn
+  } else {
+    fails or seat == old @turn
+  }
 
-  // No move tapes anything or ends the match by itself, or casts anyone else's vote.
+  // No move tapes anything or ends the match by itself, or casts anyone else's vote. A vote
+  // is only ever counted for the proposal that it named.
   claim @puzzle.is_given_up == (old @puzzle).is_given_up
   claim @puzzle.tape == (old @puzzle).tape and @puzzle.right_of == (old @puzzle).right_of
   claim if @ballot is some(now) {
     every voter, vote in now.votes {
       vote is none
-        or (voter == seat and move == :vote(vote == true))
+        or (voter == seat and move == :vote(vote == true, now.motion))
         or (voter == seat and move == :propose(now.motion))
         or (old @ballot is some(before)
           and before.motion == now.motion
@@ -108,8 +126,15 @@ pub fn Game.play(edit self, seat: Int, move: Move) -> Event {
   claim if fails { identical(self, old self) }
 
   // Anyone can vote on an open proposal, and that leaves the other votes as they were.
-  claim if move is :vote(is_in_favor) and old @ballot is some(before) {
+  claim if move is :vote(is_in_favor, named)
+      and old @ballot is some(before)
+      and named == before.motion {
     succeeds and @ballot is some(now) and now.votes == before.votes.with_item_at(seat, is_in_favor)
+  }
+
+  // Any other vote is refused.
+  claim if move is :vote(_, named) and succeeds {
+    old @ballot is some(before) and named == before.motion
   }
 
   // What's put to the vote is what was proposed.
@@ -152,11 +177,7 @@ pub fn Game.play(edit self, seat: Int, move: Move) -> Event {
       @skip_turn()
     }
     :offer(strip) => @offer(seat, strip)
-    :vote(is_in_favor) => {
-      edit ballot = @ballot else fail refuse("There's nothing to vote on.")
-      ballot.votes[seat] = is_in_favor
-      :voted(seat, is_in_favor)
-    }
+    :vote(is_in_favor, motion) => @vote(seat, is_in_favor, motion)
   }
 }
 
@@ -200,6 +221,16 @@ fn Game.propose(edit self, seat: Int, motion: Motion) -> Event {
   votes[seat] = true
   @ballot = Ballot { motion, votes }
   :proposed(seat, motion)
+}
+
+fn Game.vote(edit self, seat: Int, is_in_favor: Bool, motion: Motion?) -> Event {
+  edit ballot = @ballot else fail refuse("There's nothing to vote on.")
+  if motion != ballot.motion {
+    fail refuse("A vote has to name the open proposal. Type {ballot.motion.vote_lines()}.")
+  }
+
+  ballot.votes[seat] = is_in_favor
+  :voted(seat, is_in_favor)
 }
 
 // These refusals are free, so they mustn't depend on anything that's hidden.

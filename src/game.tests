@@ -54,25 +54,28 @@ fn Game.taping(self, left: Str, right: Str) -> Move {
   :propose(:tape(@strip_with(left), @strip_with(right)))
 }
 
+// A vote that names the open proposal.
+fn Game.voting(self, is_in_favor: Bool) -> Move { :vote(is_in_favor, @ballot?.motion) }
+
 // The player whose turn it is makes the proposal, and everyone agrees.
 fn Game.carry(edit self, proposal: Move) -> Event? {
   _ = @play(@turn, proposal)
-  for seat in 0..@puzzle.players { _ = @play(seat, :vote(true)) }
+  for seat in 0..@puzzle.players { _ = @play(seat, @voting(true)) }
   @advance(List.filled(@puzzle.players, true))
 }
 
 test "a join is tried once more than half agree, and a tie drops it" {
   var game = new_game(4)
   everyone = [true; 4]
-  expect game.play(1, :vote(true)) fails Refusal { reason: "There's nothing to vote on." }
+  expect game.play(1, :vote(true, :resign)) fails Refusal { reason: "There's nothing to vote on." }
   _ = game.play(0, game.taping("a", "b"))
   expect game.play(0, :read_out(0, 0)) fails
-  for _ in 0..2 { _ = game.play(1, :vote(true)) }
-  _ = game.play(2, :vote(false))
+  for _ in 0..2 { _ = game.play(1, game.voting(true)) }
+  _ = game.play(2, game.voting(false))
   expect game.advance(everyone) is none
 
   is_in_favor = each(true, false)
-  _ = game.play(3, :vote(is_in_favor))
+  _ = game.play(3, game.voting(is_in_favor))
   expect (game.advance(everyone) == :voted_down) == not is_in_favor
   expect game.puzzle.is_taped(game.strip_with("a")) == is_in_favor
   expect game.turn == 1 and game.ballot is none and game.puzzle.tape == 3
@@ -81,8 +84,9 @@ test "a join is tried once more than half agree, and a tie drops it" {
 test "passing withdraws a proposal" {
   var game = new_game()
   _ = game.play(0, game.taping("a", "b"))
+  late = game.voting(true)
   _ = game.play(0, :pass)
-  expect game.play(1, :vote(true)) fails Refusal { reason: "There's nothing to vote on." }
+  expect game.play(1, late) fails Refusal { reason: "There's nothing to vote on." }
 }
 
 test "a join that anyone can see is impossible is refused for free" {
@@ -113,7 +117,7 @@ test "a dead end keeps the turn and the tape" {
 test "a player who is away misses their turns, and their vote isn't waited for" {
   var game = new_game(4)
   _ = game.play(0, game.taping("a", "b"))
-  _ = game.play(3, :vote(true))
+  _ = game.play(3, game.voting(true))
   expect game.advance([true; 4]) is none
   expect game.advance([false; 4]) is none
   present = [true, false, true, true]

@@ -1,6 +1,7 @@
 import random
 import sim
 import tasks
+import ./game { Motion }
 import ./refusal { Refusal }
 import ./samples { letter, page_of }
 
@@ -148,7 +149,7 @@ test "whatever page is accepted, those who keep reading see the match through to
     (0, :supply(sheet)),
     (0, :start),
     (1, :play(:propose(:resign))),
-    (2, :play(:vote(true))),
+    (2, :play(:vote(true, :resign))),
   ]
   for (sender, request) in steps {
     hub.run(edit tx, clients[sender], :at_table(request))
@@ -158,8 +159,9 @@ test "whatever page is accepted, those who keep reading see the match through to
   expect not hub.rooms.at(code).is_in_match()
 }
 
-// `places` has the code and the key of each place that has been given out.
-fn random_request(places: [(Text, Text)], edit rng: random.Rng) -> Command {
+// `places` has the code and the key of each place that has been given out, and `proposed` is the
+// last proposal at any table.
+fn random_request(places: [(Text, Text)], proposed: Motion?, edit rng: random.Rng) -> Command {
   (code, key) = rng.choice(places.last_items(6)) else return :host("hal")
   match rng.below(24) {
     0 => :host("hal")
@@ -169,7 +171,7 @@ fn random_request(places: [(Text, Text)], edit rng: random.Rng) -> Command {
     13..=15 => :at_table(:start)
     16 => :at_table(:play(:propose(:resign)))
     17..=19 => :at_table(:play(:propose(:tape(rng.below(4), rng.below(4)))))
-    else => :at_table(:play(:vote(rng.chance(0.7))))
+    else => :at_table(:play(:vote(rng.chance(0.7), proposed)))
   }
 }
 
@@ -177,7 +179,7 @@ test "however people come and go, each has one place at most, and nothing is lef
   seed: Int,
 ) {
   var rng = random.new(seed), hub = Hub {}, tx = Tx.for_test(), places = List<(Text, Text)>()
-  var clients = List.filled_by(7, _ => hub.connect())
+  var clients = List.filled_by(7, _ => hub.connect()), proposed: Motion? = none
   for _ in 0..300 {
     at = rng.below(clients.size)
     if hub.take_all(clients[at]).next is :close or rng.chance(0.05) {
@@ -185,8 +187,10 @@ test "however people come and go, each has one place at most, and nothing is lef
       clients[at] = hub.connect()
     } else {
       var draft = copy hub  // As in the server, a refusal drops the draft.
-      told = draft.send(clients[at], random_request(places, edit rng)) catch Refusal(_) { continue }
+      request = random_request(places, proposed, edit rng)
+      told = draft.send(clients[at], request) catch Refusal(_) { continue }
       hub = draft
+      if request is :at_table(:play(:propose(motion))) { proposed = motion }
       if told.cut_text("`rejoin ").1?.trim_suffix("`.\n").words().list() is some([code, key]) {
         expect key.size == 32 and places.all(place => place.1 != key)
         places.push((code, key))

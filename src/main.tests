@@ -223,13 +223,15 @@ test "a proposal shows nothing new, and nor does a wrong join, but a correct one
     _ = gather()
     start_match(secret_page)
     order = true_order()
-    _ = send("ann", "tape {order[1]} {order[0]}")
-    expect receive("bob").ends_with("Type `yes` or `no`.\n")
-    expect send("bob", "yes").contains("* {order[1]} {order[0]} doesn't fit. Tape left: 2.\n")
+    wrong = "{order[1]} {order[0]}"
+    _ = send("ann", "tape {wrong}")
+    expect receive("bob").ends_with("Type `yes {wrong}` or `no {wrong}`.\n")
+    expect send("bob", "yes {wrong}")
+      .contains("* {order[1]} {order[0]} doesn't fit. Tape left: 2.\n")
     _ = send("bob", "tape {order[0]} {order[1]}")
     expect secrets_in(receive("hal")) == ""
 
-    _ = send("cy", "yes")
+    _ = send("cy", "yes {order[0]} {order[1]}")
     expect receive("hal").contains("fits!\n     {order[0]}{order[1]}\n  1 |αβ|\n  2 |ηθ|\n")
     board = send("hal", "look")
     expect secrets_in(board) == "αβηθ"
@@ -242,8 +244,9 @@ test "two votes at once use one length of tape" with scenarios {
     _ = gather()
     start_match(secret_page)
     order = true_order()
-    _ = send("ann", "tape {order[1]} {order[0]}")
-    replies = simulate(only: [], () => tasks.map_index(2, i => send(players[i + 1], "yes")))
+    wrong = "{order[1]} {order[0]}"
+    _ = send("ann", "tape {wrong}")
+    replies = simulate(only: [], () => tasks.map_index(2, i => send(players[i + 1], "yes {wrong}")))
     expect (replies.join("") + receive("bob") + receive("cy")).count("nothing to vote on") == 1
     expect receive("hal").count("doesn't fit") == 1
     expect send("hal", "look").contains("Tape left: 2.")
@@ -253,7 +256,7 @@ test "two votes at once use one length of tape" with scenarios {
 // Plays the turn with this number, on which a proposal is made and seconded.
 fn carry(turn: Int, proposal: Str) {
   _ = send(players[turn % 3], proposal)
-  _ = send(players[(turn + 1) % 3], "yes")
+  _ = send(players[(turn + 1) % 3], "yes {proposal.trim_prefix("tape ")}")
 }
 
 test "the last join restores the page, and the table can play again" with scenarios {
@@ -491,5 +494,38 @@ test "a yes to a join that's been withdrawn doesn't give up the match" with scen
     _ = send("bo", "resign")
     _ = send("cy", each("yes", "yes A B"))
     expect waiting_for().starts_with("* The players are voting on giving up")
+  })
+}
+
+test "a slow yes is refused, and told how to vote on the next proposal" with scenarios {
+  with_server(() => {
+    _ = start_team(3)
+    _ = send("ann", "tape A B")
+    expect send("bo", "yes a b").contains("* bo votes yes.\n* A B ")
+    expect send("bo", "resign").ends_with("with `yes resign` or `no resign`.\n")
+    for slow in ["yes A B", "yes"] {
+      expect answer_to("cy", slow)
+        == "! A vote has to name the open proposal. Type `yes resign` or `no resign`.\n"
+    }
+
+    expect send("cy", "look").ends_with("giving up? Type `yes resign` or `no resign`.\n")
+    expect send("cy", "yes resign").contains("* The team gives up")
+  })
+}
+
+test "nobody else hears of a vote that names something else" with scenarios {
+  with_server(() => {
+    _ = start_team(3)
+    _ = send("ann", "tape A E")
+    for name in ["hal", "cy"] { _ = receive(name) }
+    for line in ["yes E A", "no resign", "no"] {
+      expect answer_to("bo", line)
+        == "! A vote has to name the open proposal. Type `yes A E` or `no A E`.\n"
+    }
+
+    for name in ["hal", "ann", "cy"] { expect receive(name) == "" }
+    _ = send("bo", "no A E")
+    expect send("cy", "no A E").contains("* The proposal is voted down.")
+    expect answer_to("hal", "look").ends_with("Tape left: 4.\n* It's bo's turn.\n")
   })
 }

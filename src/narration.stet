@@ -47,11 +47,12 @@ pub fn is_aside(event: Event) -> Bool { event is :offered(_, _, _, _) | :voted(_
 // Says what the match is waiting for.
 pub fn prompt(current: Game, names: [Text], viewer: Int?) -> Text {
   if current.ballot is some(ballot) {
+    lines = ballot.motion.vote_lines()
     if viewer is some(seat) and ballot.votes[seat] is none {
-      return "* Do you agree to {wording(ballot.motion)}? Type `yes` or `no`."
+      return "* Do you agree to {wording(ballot.motion)}? Type {lines}."
     }
 
-    return "* The players are voting on {wording(ballot.motion)}."
+    return "* The players are voting on {wording(ballot.motion)}, with {lines}."
   }
 
   if viewer != current.turn { return "* It's {names[current.turn]}'s turn." }

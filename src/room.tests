@@ -23,8 +23,8 @@ fn started(players: Int) -> Room {
   room
 }
 
-// Some of these are out of range, and most come out of turn.
-fn random_command(edit rng: random.Rng) -> TableCommand {
+// Some of these are out of range, most come out of turn, and a few votes are for something else.
+fn random_command(current: Game, edit rng: random.Rng) -> TableCommand {
   strip = rng.below(strip_count + 1)
   other = rng.below(strip_count)
   row = rng.below(3)
@@ -38,7 +38,8 @@ fn random_command(edit rng: random.Rng) -> TableCommand {
     15..=20 => :play(:ask(strip, row))
     21..=24 => :play(:offer(strip))
     25..=30 => :play(:propose(:tape(strip, other)))
-    else => :play(:vote(rng.chance(0.6)))
+    31 => :play(:vote(true, :tape(strip, other)))
+    else => :play(:vote(rng.chance(0.6), current.ballot?.motion))
   }
 }
 
@@ -59,7 +60,7 @@ test "whatever anyone does, nobody is told a hidden row, and the match never sta
     } else if rng.chance(0.05) {
       room.leave(ClientId(seat), edit mail)
     } else {
-      request = random_command(edit rng)
+      request = random_command(room.current(), edit rng)
       var draft = room  // As in the server, a refusal drops the draft.
       client = if request is :skip { host_client } else { ClientId(seat) }
       draft.run(client, request, edit mail) catch Refusal(_) { continue }
@@ -111,7 +112,7 @@ fn Room.give_up(edit self) {
   proposer = @players[@current().turn].client else panic("it's never an absent player's turn")
   _ = @send(proposer, :play(:propose(:resign)))
   for client in @players.filter_map(player => player.client) {
-    if @is_in_match() { _ = @send(client, :play(:vote(true))) }
+    if @is_in_match() { _ = @send(client, :play(:vote(true, :resign))) }
   }
 }
 
@@ -223,12 +224,12 @@ fn random_step(room: Room, edit rng: random.Rng) -> Step {
   if room.players[seat].client is none { return :rejoin(seat) }
   match rng.below(20) {
     0 => :leave(seat)
-    1..=2 => :send(host_client, random_command(edit rng))
+    1..=2 => :send(host_client, random_command(current, edit rng))
     3 => {
       (order, place) = (true_order(current.puzzle), rng.below(strip_count - 1))
       :send(ClientId(seat), :play(:propose(:tape(order[place], order[place + 1]))))
     }
-    else => :send(ClientId(seat), random_command(edit rng))
+    else => :send(ClientId(seat), random_command(current, edit rng))
   }
 }
 

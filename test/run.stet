@@ -74,9 +74,10 @@ fn play_match(port: net.Port) -> Bool {
   }
 
   for turn in 0..strip_count - 1 {
-    clients[turn % players].send("tape {order[turn]} {order[turn + 1]}\n")
+    pair = "{order[turn]} {order[turn + 1]}"
+    clients[turn % players].send("tape {pair}\n")
     for edit client in clients { _ = read_after(edit client, "proposes") }
-    for next in 1..=players / 2 { clients[(turn + next) % players].send("yes\n") }
+    for next in 1..=players / 2 { clients[(turn + next) % players].send("yes {pair}\n") }
     for edit client in clients { _ = read_after(edit client, "fits!") }
     _ = read_after(edit host, "fits!")
   }
