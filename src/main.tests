@@ -529,3 +529,13 @@ test "nobody else hears of a vote that names something else" with scenarios {
     expect answer_to("hal", "look").ends_with("Tape left: 4.\n* It's bo's turn.\n")
   })
 }
+
+test "a match isn't given up because all but the proposer are cut off" with scenarios {
+  with_server(() => {
+    _ = start_team(6)
+    _ = send("ann", "resign")
+    for name in ["bo", "cy"] { _ = send(name, "no resign") }
+    for name in team[1..] { close(name) }
+    expect waiting_for() == "* It's ann's turn."
+  })
+}
