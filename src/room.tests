@@ -183,6 +183,61 @@ test "a vote counts just if it names the open proposal, or else is told how to" 
   }
 }
 
+// A plain count of one proposal's votes, by seat, to compare the table with.
+type Tally { here: Set<Int>, voters: Set<Int>, votes: Map<Int, Bool> }
+type Standing = open | carried | dropped
+
+fn Tally.standing(self) -> Standing {
+  yeses = @votes.count((_, is_in_favor) => is_in_favor)
+  yet_to_vote = @here.count(seat => not @votes.has(seat))
+  if 2 * yeses > @voters.size { return :carried }
+  if 2 * (yeses + yet_to_vote) <= @voters.size { :dropped } else { :open }
+}
+
+// What has come of a match's first proposal. One that's carried tapes, costs tape or ends the
+// match.
+fn Room.standing(self) -> Standing {
+  current = @game else return :carried
+  if current.puzzle.is_taped(0) or not current.wrong_joins.is_empty() { return :carried }
+  expect current.turns_taken == if current.ballot is none { 1 } else { 0 }
+  if current.ballot is none { :dropped } else { :open }
+}
+
+test "a proposal is decided by its voters' votes, and never carried by their coming or going" (
+  seed: Int,
+) {
+  (proposal, name) = each(("tape A B", "A B"), ("resign", "resign"))
+  var rng = random.new(seed), mail = List<Message>()
+  for players in 3..=6 {
+    var room = started(players), here = Set.of([0])
+    for seat in 1..players {
+      if rng.chance(0.3) { room.leave(ClientId(seat), edit mail) } else { here.add(seat) }
+    }
+
+    _ = room.enter(ClientId(0), proposal)
+    var tally = Tally { here, voters: here, votes: Map.of_pairs([(0, true)]) }
+    loop {
+      expect room.standing() == tally.standing()
+      if tally.standing() is not :open { break }
+      seat = rng.below(players)
+      if not tally.here.has(seat) or rng.chance(0.1) {
+        _ = room.rejoin(ClientId(seat), copy room.players[seat].key, edit mail)
+        tally.here.add(seat)
+        tally.voters.add(seat)
+        expect room.standing() is not :carried
+      } else if rng.chance(0.5) {
+        room.leave(ClientId(seat), edit mail)
+        tally.here.swap_remove(seat)
+        expect room.standing() is not :carried
+      } else {
+        is_in_favor = rng.chance(0.6)
+        _ = room.enter(ClientId(seat), "{if is_in_favor { "yes" } else { "no" }} {name}")
+        tally.votes[seat] = is_in_favor
+      }
+    }
+  }
+}
+
 // The rest plays one match in two worlds, which differ only in what's hidden from one viewer.
 type Step = send(ClientId, TableCommand) | leave(seat: Int) | rejoin(seat: Int)
 
