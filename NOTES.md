@@ -1,7 +1,6 @@
 # Notes
 
 ## Open questions about the spec
-- **What does "must agree" ask for?** Here, more than half of the connected players have to vote for a join. So if the others are cut off during a vote, the proposer's lone yes carries it, even over their noes, and even if it's to give up. We could keep counting an absent player's vote, or ask for two yeses at least, which would leave a lone player stuck.
 - **Should an offer name its row?** Here it doesn't, so a slow `offer` can read out the next question's row.
 - **Is a proposal that's made again the same proposal?** Here, a vote can't tell them apart. If one `resign` is dropped and the next player proposes `resign`, a slow `yes resign` counts for the second. Earlier votes don't carry over.
 
@@ -10,7 +9,7 @@
 2. A join that reads correctly never costs us tape, whichever of two identical strips we use. A wrong one costs one length, and is never taped.
 3. Until my strip is taped or the match is over, the others see only the rows that I read aloud.
 4. What we've taped stays taped, and never stops us from restoring the page.
-5. Nobody moves out of turn, and no tape is risked unless most of us agreed.
+5. Nobody moves out of turn. No tape is risked, and no match is given up, unless more than half of a proposal's voters said yes to that very proposal. Nobody's leaving or coming back ever carries one.
 6. A player who drops out doesn't hold up the rest, and can come back to the same strips.
 
 ## Other rules
@@ -30,14 +29,16 @@
 - Anyone may propose any two strips. A join is refused for free if an edge is already taped, if both strips are in one piece, or if it has already proved wrong.
 - A join that reads correctly, but would make the page impossible to finish, is a dead end. It isn't made, and costs neither tape nor the turn. On the page A B C B, once A is taped to one B, taping the *other* B to C is one.
 - A vote that names anything but the open proposal is refused, and so is a bare `yes` or `no`. The prompt and these refusals give the lines to type.
-- Proposing counts as a yes, and a vote can be changed until the proposal is decided. A tie drops it. A dropped proposal uses the turn, and so does withdrawing it with `pass`.
+- A proposal's voters are the players who have been connected at any time since it was made, so a player who is left alone can still play on. A vote stays counted after its voter leaves.
+- A proposal is carried when more than half of its voters have said yes. It's dropped once its yeses and the connected players who have yet to vote come to half of its voters or fewer, so it's dropped if everyone leaves.
+- Proposing counts as a yes, and a vote can be changed until the proposal is decided. A dropped proposal uses the turn, and so does withdrawing it with `pass`.
 - Players answer questions, and the server never does.
 - A question is open until the next is asked, or its strip's right edge is taped. Each player but the asker may offer once.
 - `say` isn't censored, so keeping your strips out of it is a matter of honor.
 - After a match, the table stays together, and the host may supply another page.
 
 **Connections**
-- Nobody joins during a match. A player who leaves one keeps their seat until it ends, misses their turns, and isn't counted in votes. Their strips stay hidden, and can still be taped.
+- Nobody joins during a match. A player who leaves one keeps their seat until it ends, and misses their turns. Their strips stay hidden, and can still be taped.
 - Between matches, a player who leaves loses their seat. The host's place is kept as long as the table is. Rejoining closes the earlier connection.
 - A table goes when everyone has left it, but one with a match on is kept for an hour, even if memory is short. There are at most 1,000 tables, and when all are taken, a new one replaces the match that was abandoned longest ago.
 - There's no quota of tables. One machine can take them all, or fill a small server's memory with abandoned matches (about 120 of the largest in 64 MB), so that nobody can start one for an hour.

@@ -36,7 +36,7 @@ Each player types `join CODE NAME`, and then the host types `start`. Strips have
 | As the host | `skip` | end a turn that's keeping everyone waiting |
 | If you're cut off | `rejoin CODE KEY` | take your place again, with the key that you were given |
 
-A correct join is shown to everyone, and a wrong one uses up a length of tape. The match ends with the restored page, or with your pieces beside the original, which takes a window about twice as wide as the page. Aim for few turns. NOTES.md has the finer rules and the limits.
+A proposal needs a yes from more than half of its voters, who are the players that have been connected at any time since it was made. A correct join is shown to everyone, and a wrong one uses up a length of tape. The match ends with the restored page, or with your pieces beside the original, which takes a window about twice as wide as the page. Aim for few turns. NOTES.md has the finer rules and the limits.
 
 ## What's proved
 The proofs are about calls that return. They don't rule out a panic, which drops the command and ends its sender's connection.
@@ -54,7 +54,7 @@ The proofs are about calls that return. They don't rule out a panic, which drops
 **Turns and votes**
 - A move is made from its sender's own seat. A player can only offer or vote out of turn, and can't cast another's vote. Only the host can `skip`. A refused move changes nothing.
 - Any player can vote on an open proposal. On their turn they can pass, or if no proposal is open, read a hidden row of their own.
-- Nothing is taped, no tape is used and the match isn't given up, unless more than half of the connected players voted yes, naming exactly that, while it was proposed. When votes are counted, a proposal with that majority is carried out, one that half have voted against is dropped, and any other stays open.
+- Nothing is taped, no tape is used and the match isn't given up, unless more than half of the proposal's voters said yes, naming exactly that, while it was proposed. When votes are counted, a proposal with that majority is carried out, one that the connected players who have yet to vote couldn't bring to it is dropped, and any other stays open.
 - No question stays open once its strip's right edge is taped.
 - While any player is connected, the match only waits for the turn or the vote of one who is.
 - A seat keeps its key for the whole match. A rejoin can only take the seat whose key was given, and a player who leaves unseats nobody else who is connected.

@@ -40,7 +40,7 @@ pub const help_text: Str = """
     pass
   In answer
     offer F            answer a question, by reading that row of your strip F
-    yes C F, no C F    vote on that join; it needs more than half of the players
+    yes C F, no C F    vote on that join; it needs more than half of the voters
     yes resign         vote to give up, or `no resign` to play on
   At any time
     look               see all the strips, as far as you may

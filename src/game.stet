@@ -43,8 +43,11 @@ pub type Event =
   | passed(seat: Int)
   | was_away(seat: Int)
 
+// A proposal's voters are the players who have been here at any time since it was made.
+pub type Vote = not_a_voter | undecided | cast(is_in_favor: Bool)
+
 // A proposal by the player whose turn it is. `votes` is by seat.
-pub data Ballot { motion: Motion, votes: List<Bool?> }
+pub data Ballot { motion: Motion, votes: List<Vote> }
 
 // Who can continue this row? It stays open until the next is asked, so nobody has to wait for
 // answers. `spoken` has the seats that can't answer it: the asker's, and those that already have.
@@ -94,8 +97,8 @@ pub fn Game.play(edit self, seat: Int, move: Move) -> Event {
   claim @puzzle.tape == (old @puzzle).tape and @puzzle.right_of == (old @puzzle).right_of
   claim if @ballot is some(now) {
     every voter, vote in now.votes {
-      vote is none
-        or (voter == seat and move == :vote(vote == true, now.motion))
+      (vote is :not_a_voter and move is :propose(_))
+        or (voter == seat and vote is :cast(is_in_favor) and move == :vote(is_in_favor, now.motion))
         or (voter == seat and move == :propose(now.motion))
         or (old @ballot is some(before)
           and before.motion == now.motion
@@ -129,7 +132,9 @@ pub fn Game.play(edit self, seat: Int, move: Move) -> Event {
   claim if move is :vote(is_in_favor, named)
       and old @ballot is some(before)
       and named == before.motion {
-    succeeds and @ballot is some(now) and now.votes == before.votes.with_item_at(seat, is_in_favor)
+    succeeds
+      and @ballot is some(now)
+      and now.votes == before.votes.with_item_at(seat, :cast(is_in_favor))
   }
 
   // Any other vote is refused.
@@ -139,7 +144,7 @@ pub fn Game.play(edit self, seat: Int, move: Move) -> Event {
 
   // What's put to the vote is what was proposed.
   claim if move is :propose(motion) and succeeds {
-    @ballot is some(now) and now.motion == motion and now.votes[seat] == true
+    @ballot is some(now) and now.motion == motion and now.votes[seat] == :cast(true)
   }
 
   // Nothing that we've taped or tried stops us from proposing a join that would help to finish.
@@ -217,8 +222,9 @@ fn Game.propose(edit self, seat: Int, motion: Motion) -> Event {
     :resign => {}
   }
 
-  var votes: List<Bool?> = List.filled(@puzzle.players, none)
-  votes[seat] = true
+  // `advance` is told who is here, and makes them voters before it counts.
+  var votes = List.filled(@puzzle.players, Vote.not_a_voter)
+  votes[seat] = :cast(true)
   @ballot = Ballot { motion, votes }
   :proposed(seat, motion)
 }
@@ -229,7 +235,7 @@ fn Game.vote(edit self, seat: Int, is_in_favor: Bool, motion: Motion?) -> Event 
     fail refuse("A vote has to name the open proposal. Type {ballot.motion.vote_lines()}.")
   }
 
-  ballot.votes[seat] = is_in_favor
+  ballot.votes[seat] = :cast(is_in_favor)
   :voted(seat, is_in_favor)
 }
 
@@ -249,19 +255,23 @@ fn Game.check_can_touch(self, left: Int, right: Int) {
   if @wrong_joins.has((left, right)) { fail refuse("That join has been tried, and was wrong.") }
 }
 
-spec fn seats_here(present: [Bool]) -> [Int] {
-  range_list(0, present.size).filter(seat => present[seat])
+// Counts those who are here now, and those who have been since the proposal was made.
+spec fn voter_count(votes: [Vote], present: [Bool]) -> Int {
+  range_list(0, votes.size).count(seat => present.get(seat) == true or votes[seat] != :not_a_voter)
 }
 
 spec fn has_majority(ballot: Ballot?, present: [Bool]) -> Bool {
-  here = seats_here(present)
-  ballot is some(cast) and 2 * here.count(seat => cast.votes[seat] == true) > here.size
+  ballot is some(open)
+    and 2 * open.votes.count(vote => vote == :cast(true)) > voter_count(open.votes, present)
 }
 
-// True if at least half of those who are here have voted no.
-spec fn is_blocked(ballot: Ballot?, present: [Bool]) -> Bool {
-  here = seats_here(present)
-  ballot is some(cast) and 2 * here.count(seat => cast.votes[seat] == false) >= here.size
+// True if the yeses, and those who are here and have yet to vote, are half of the voters or fewer.
+spec fn is_blocked(ballot: Ballot, present: [Bool]) -> Bool {
+  votes = ballot.votes
+  yet_to_vote = range_list(0, votes.size)
+    .count(seat => { present.get(seat) == true and votes[seat] is not :cast(_) })
+
+  2 * (votes.count(vote => vote == :cast(true)) + yet_to_vote) <= voter_count(votes, present)
 }
 
 // True if this is the event that the votes so far call for.
@@ -295,7 +305,7 @@ spec fn accounts_for(event: Event?, before: Puzzle, after: Puzzle) -> Bool {
 }
 
 pub spec fn Game.is_waiting_for(self, seat: Int) -> Bool {
-  if @ballot is some(cast) { cast.votes.get(seat) is some(none) } else { seat == @turn }
+  if @ballot is some(open) { open.votes.get(seat) == :undecided } else { seat == @turn }
 }
 
 // Takes the next step that needs no player, if there is one. `present` is by seat.
@@ -306,12 +316,24 @@ pub fn Game.advance(edit self, present: [Bool]) -> Event? {
   claim identical(@puzzle, old @puzzle) or has_majority(old @ballot, present)
 
   // A proposal with a majority is always carried out, and what's done is what was voted for.
-  claim if old @ballot is some(ballot) and (old @puzzle).ending() is none and present.has(true) {
+  claim if old @ballot is some(ballot) and (old @puzzle).ending() is none {
     follows_votes(result, ballot, present)
   }
 
-  // An undecided proposal keeps its votes, and a decided one is never counted again.
-  claim if result is none { identical(self, old self) } else { @ballot is none }
+  // An undecided proposal keeps its votes and its voters, whoever has left, and gains as voters
+  // just those who are here. A decided one is never counted again.
+  claim if result is none {
+    identical(self, Game { ..old self, ballot: @ballot })
+      and @ballot?.motion == (old @ballot)?.motion
+  } else {
+    @ballot is none
+  }
+
+  claim if @ballot is some(now) and old @ballot is some(before) and @puzzle.ending() is none {
+    every seat, vote in before.votes {
+      now.votes[seat] == if vote is :not_a_voter and present[seat] { :undecided } else { vote }
+    }
+  }
 
   // The table is told what really happened, and no row is read out.
   claim accounts_for(result, old @puzzle, @puzzle)
@@ -333,15 +355,15 @@ pub fn Game.advance(edit self, present: [Bool]) -> Event? {
     any seat in 0..present.size { present[seat] and @is_waiting_for(seat) }
   }
 
-  if @puzzle.ending() is not none or not present.has(true) { return none }
+  if @puzzle.ending() is not none { return none }
   if @ballot is not none { return @count_votes(present) }
   seat = @turn
-  if present[seat] { return none }
+  if present[seat] or not present.has(true) { return none }
   @turn = (seat + 1) % @puzzle.players
   :was_away(seat)
 }
 
-// Carries out or drops the proposal, if the votes so far decide it. Only those present count.
+// Carries out or drops the proposal, if the votes so far decide it.
 fn Game.count_votes(edit self, present: [Bool]) -> Event? {
   require present.size == @puzzle.players
 
@@ -350,8 +372,7 @@ fn Game.count_votes(edit self, present: [Bool]) -> Event? {
 
   // Once everyone who is here has voted, the proposal is decided.
   claim if old @ballot is some(ballot)
-      and seats(present).size > 0
-      and seats(present).all(seat => ballot.votes[seat] is not none) {
+      and every seat, is_here in present { not is_here or ballot.votes[seat] is :cast(_) } {
     result is not none
   }
 
@@ -365,9 +386,18 @@ fn Game.count_votes(edit self, present: [Bool]) -> Event? {
 
   claim @puzzle.read_aloud == (old @puzzle).read_aloud
 
-  ballot = try @ballot
-  voters = seats(present)
-  if 2 * voters.count(seat => ballot.votes[seat] == true) > voters.size {
+  edit ballot = @ballot else return none
+  var yet_to_vote = 0
+  for seat, is_here in present {
+    if is_here and ballot.votes[seat] is not :cast(_) {
+      ballot.votes[seat] = :undecided
+      yet_to_vote += 1
+    }
+  }
+
+  voters = ballot.votes.count(vote => vote != :not_a_voter)
+  yeses = ballot.votes.count(vote => vote == :cast(true))
+  if 2 * yeses > voters {
     return match ballot.motion {
       :tape(left, right) => @try_join(left, right)
       :resign => {
@@ -378,17 +408,9 @@ fn Game.count_votes(edit self, present: [Bool]) -> Event? {
     }
   }
 
-  still_possible = voters.count(seat => ballot.votes[seat] != false)
-  prove still_possible + voters.count(seat => ballot.votes[seat] == false) == voters.size
-  if 2 * still_possible > voters.size { return none }
+  if 2 * (yeses + yet_to_vote) > voters { return none }
   @end_turn()
   :voted_down
-}
-
-fn seats(present: [Bool]) -> List<Int> {
-  claim result == seats_here(present)
-
-  List.filled_by(present.size, seat => seat).filter(seat => present[seat])
 }
 
 fn Game.try_join(edit self, left: Int, right: Int) -> Event {

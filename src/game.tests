@@ -118,12 +118,21 @@ test "a player who is away misses their turns, and their vote isn't waited for" 
   var game = new_game(4)
   _ = game.play(0, game.taping("a", "b"))
   _ = game.play(3, game.voting(true))
-  expect game.advance([true; 4]) is none
-  expect game.advance([false; 4]) is none
   present = [true, false, true, true]
   expect game.advance(present) is some(:judged(_, _, :taped))
+  expect game.advance([false; 4]) is none
   expect game.advance(present) == :was_away(1)
   expect game.advance(present) is none and game.turn == 2
+}
+
+test "a voter who leaves still counts, and a proposal that everyone leaves is dropped" {
+  var game = new_game(4)
+  _ = game.play(0, game.taping("a", "b"))
+  _ = game.play(3, game.voting(true))
+  expect game.advance([true; 4]) is none
+  expect game.advance([true, false, true, true]) is none
+  expect game.advance([false; 4]) == :voted_down
+  expect game.advance([false; 4]) is none and game.turn == 1 and game.turns_taken == 1
 }
 
 test "a question closes when its strip's right edge is taped, and not for any other join" {

@@ -539,3 +539,69 @@ test "a match isn't given up because all but the proposer are cut off" with scen
     expect waiting_for() == "* It's ann's turn."
   })
 }
+
+test "a proposal is dropped once too few who could carry it are left" with scenarios {
+  with_server(() => {
+    _ = start_team(6)
+    _ = send("ann", "resign")
+    for name in ["bo", "cy"] {
+      _ = send(name, "no resign")
+      close(name)
+    }
+
+    expect waiting_for().starts_with("* The players are voting")
+    close("di")
+    expect receive("hal").starts_with("* di has left.\n* The proposal is voted down.\n")
+    expect waiting_for() == "* It's ed's turn."
+  })
+}
+
+test "a yes stays counted after its voter leaves" with scenarios {
+  with_server(() => {
+    _ = start_team(5)
+    _ = send("ann", "resign")
+    _ = send("bo", "yes resign")
+    close("bo")
+    expect waiting_for().starts_with("* The players are voting")
+    expect send("cy", "yes resign").contains("* The team gives up")
+  })
+}
+
+test "players who are away only become voters by coming back" with scenarios {
+  with_server(() => {
+    rejoins = start_team(4)
+    for name in ["cy", "di"] { close(name) }
+    _ = send("ann", "resign")
+    are_back = each(true, false)
+    if are_back {
+      for seat in 2..4 {
+        expect send(team[seat], rejoins[seat]).contains("Type `yes resign`")
+      }
+    }
+
+    expect send("bo", "yes resign").contains("* The team gives up") == not are_back
+    if are_back {
+      expect send("cy", "yes resign").contains("* The team gives up")
+    }
+  })
+}
+
+test "a player who is left alone can still play on" with scenarios {
+  with_server(() => {
+    _ = start_team(3)
+    for name in ["bo", "cy"] { close(name) }
+    expect send("ann", "resign").contains("* The team gives up")
+  })
+}
+
+test "two yeses of six carry nothing, in whatever order the rest are cut off" with scenarios {
+  with_server(() => {
+    _ = start_team(6)
+    _ = send("ann", "resign")
+    _ = simulate(only: [], () => tasks.map_index(5, i => {
+      if i == 0 { _ = send("bo", "yes resign") } else { close(team[i + 1]) }
+    }))
+
+    expect waiting_for() == "* It's bo's turn."
+  })
+}

@@ -48,7 +48,7 @@ pub fn is_aside(event: Event) -> Bool { event is :offered(_, _, _, _) | :voted(_
 pub fn prompt(current: Game, names: [Text], viewer: Int?) -> Text {
   if current.ballot is some(ballot) {
     lines = ballot.motion.vote_lines()
-    if viewer is some(seat) and ballot.votes[seat] is none {
+    if viewer is some(seat) and ballot.votes[seat] is not :cast(_) {
       return "* Do you agree to {wording(ballot.motion)}? Type {lines}."
     }
 

@@ -330,7 +330,7 @@ fn Room.report(edit self, event: Event?, edit mail: List<Message>) {
 }
 
 fn Room.advance(edit self) -> Event? {
-  // The votes that count are those of the connected players.
+  // Those who count as being here are the connected players.
   claim before Game.advance(_, present) {
     present.size == (old @players).size
       and every seat, player in old @players { present[seat] == (player.client is not none) }

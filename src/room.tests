@@ -81,7 +81,7 @@ test "whatever anyone does, nobody is told a hidden row, and the match never sta
 
     here = List.filled_by(players, at => at).filter(at => room.players[at].client is not none)
     expect here.is_empty() or match current.ballot {
-      some(ballot) => here.any(at => ballot.votes[at] is none)
+      some(ballot) => here.any(at => ballot.votes[at] is :undecided)
       none => here.has(current.turn)
     }
   }
