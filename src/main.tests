@@ -605,3 +605,25 @@ test "two yeses of six carry nothing, in whatever order the rest are cut off" wi
     expect waiting_for() == "* It's bo's turn."
   })
 }
+
+// Row 1 of A is asked about, and then row 2 of E.
+fn ask_twice() {
+  for turn, line in ["read A 1", "read E 2", "ask A 1", "ask E 2"] {
+    expect not answer_to(team[turn % 3], line).starts_with("!")
+  }
+}
+
+// The rows of a strip, as this viewer sees them.
+fn rows_seen(who: Str, strip: Str) -> List<Text> {
+  rows = answer_to(who, "look {strip}").lines()
+  rows[1..].map(row => copy (row.split('|').get(1) else panic("not a row: {row}")))
+}
+
+test "a slow offer doesn't read out the next question's row" with scenarios {
+  with_server(() => {
+    _ = start_team(3)
+    ask_twice()
+    _ = send("cy", each("offer I", "offer I 1"))
+    expect rows_seen("hal", "I") == ["░", "░"]
+  })
+}
