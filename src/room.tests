@@ -183,6 +183,23 @@ test "a vote counts just if it names the open proposal, or else is told how to" 
   }
 }
 
+test "an offer reads out just the row that it names, and only if that's the one asked about" {
+  var room = started(3)
+  row = each(1, 2)
+  _ = room.enter(ClientId(0), "read A {row}")
+  _ = room.enter(ClientId(1), "ask A {row}")
+  named = each("", "-1", "0", "1", "2", "3", "x", "99999999999999999999")
+  if named != "{row}" {
+    expect room.enter(ClientId(2), "offer E {named}") fails Refusal { reason }
+      and reason.contains("`offer STRIP {row}`")
+    expect room.current().puzzle.read_aloud == Set.of([(0, row - 1)])
+  }
+
+  // A refusal doesn't use up the player's answer.
+  _ = room.enter(ClientId(2), "offer F {row}")
+  expect room.current().puzzle.read_aloud == Set.of([(0, row - 1), (5, row - 1)])
+}
+
 // A plain count of one proposal's votes, by seat, to compare the table with.
 type Tally { here: Set<Int>, voters: Set<Int>, votes: Map<Int, Bool> }
 type Standing = open | carried | dropped
