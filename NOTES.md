@@ -1,13 +1,13 @@
 # Notes
 
 ## Open questions about the spec
-- **Should an offer name its row?** Here it doesn't, so a slow `offer` can read out the next question's row.
 - **Is a proposal that's made again the same proposal?** Here, a vote can't tell them apart. If one `resign` is dropped and the next player proposes `resign`, a slow `yes resign` counts for the second. Earlier votes don't carry over.
+- **Should `skip` name the player?** Here it doesn't, so a slow `skip` ends the next player's turn, and withdraws their proposal. It can't cost tape or read out a row.
 
 ## Rules that must always hold
 1. Every character of the page is on exactly one strip, and every strip is in exactly one hand.
 2. A join that reads correctly never costs us tape, whichever of two identical strips we use. A wrong one costs one length, and is never taped.
-3. Until my strip is taped or the match is over, the others see only the rows that I read aloud.
+3. Until my strip is taped or the match is over, the others see only the rows that I read aloud. An offer only ever reads out the row that I named.
 4. What we've taped stays taped, and never stops us from restoring the page.
 5. Nobody moves out of turn. No tape is risked, and no match is given up, unless more than half of a proposal's voters said yes to that very proposal. Nobody's leaving or coming back ever carries one.
 6. A player who drops out doesn't hold up the rest, and can come back to the same strips.
@@ -34,6 +34,7 @@
 - Proposing counts as a yes, and a vote can be changed until the proposal is decided. A dropped proposal uses the turn, and so does withdrawing it with `pass`.
 - Players answer questions, and the server never does.
 - A question is open until the next is asked, or its strip's right edge is taped. Each player but the asker may offer once.
+- An offer that names no row, or another than the question's, is refused, and the player may still offer. The question and these refusals give the form to type.
 - `say` isn't censored, so keeping your strips out of it is a matter of honor.
 - After a match, the table stays together, and the host may supply another page.
 

@@ -28,7 +28,7 @@ Each player types `join CODE NAME`, and then the host types `start`. Strips have
 | | `ask A 2` | ask who can continue a row that's been read out or taped |
 | | `tape A F` | propose taping A to the left of F |
 | | `resign`, `pass` | propose giving up, or do nothing |
-| In answer | `offer F` | read out the same row of your strip F |
+| In answer | `offer F 2` | answer a question about row 2, by reading out that row of your strip F |
 | | `yes A F`, `no A F` | vote on that join |
 | | `yes resign`, `no resign` | vote on giving up |
 | At any time | `look`, `look A F` | see the board, or how some strips would read together |
@@ -60,7 +60,7 @@ The proofs are about calls that return. They don't rule out a panic, which drops
 - A seat keeps its key for the whole match. A rejoin can only take the seat whose key was given, and a player who leaves unseats nobody else who is connected.
 
 **Secrecy, until the match is over**
-- The puzzle gives a row of an untaped strip to others only if it's been read out, and only its holder's `read` or `offer` does that.
+- The puzzle gives a row of an untaped strip to others only if it's been read out, and only its holder's `read` or `offer` that names that row does that.
 - Take two matches that differ only in the strips' true order and in rows that are hidden from you. Your board, your prompts, the answer to your `look` and the wording of each event are the same in both, byte for byte. Any move has the same event or the same refusal, and votes have the same outcome, except for the verdict on an agreed join.
 - `look` and a rejoin never draw the board as another seat sees it.
 - That stops at the text. Sending each connection its own seat's version, and nothing more, is only tested. Nothing checks how long a reply takes.

@@ -39,7 +39,7 @@ pub const help_text: Str = """
     resign             propose giving up, and seeing the original
     pass
   In answer
-    offer F            answer a question, by reading that row of your strip F
+    offer F 2          answer a question about row 2, by reading that row of F
     yes C F, no C F    vote on that join; it needs more than half of the voters
     yes resign         vote to give up, or `no resign` to play on
   At any time
@@ -76,7 +76,8 @@ fn parse_move(words: [Str]) -> Move {
   match words {
     ["read", strip, row] => :read_out(parse_strip(strip), parse_row(row))
     ["ask", strip, row] => :ask(parse_strip(strip), parse_row(row))
-    ["offer", strip] => :offer(parse_strip(strip))
+    ["offer", strip] => :offer(parse_strip(strip), none)
+    ["offer", strip, row] => :offer(parse_strip(strip), row_named(row))
     ["tape", left, right] => :propose(:tape(parse_strip(left), parse_strip(right)))
     ["resign"] => :propose(:resign)
     ["yes", ..] => :vote(true, motion_named(words[1..]))
@@ -95,8 +96,11 @@ fn motion_named(words: [Str]) -> Motion? {
 }
 
 fn parse_row(word: Str) -> Int {
-  if word.to_int() is some(number) and number >= 1 { return number - 1 }
-  fail refuse("A row is a number, from 1.")
+  row_named(word) else fail refuse("A row is a number, from 1.")
+}
+
+fn row_named(word: Str) -> Int? {
+  if word.to_int() is some(number) and number >= 1 { number - 1 } else { none }
 }
 
 fn parse_strip(word: Str) -> Int {

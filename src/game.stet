@@ -20,14 +20,17 @@ pub fn Motion.vote_lines(self) -> Text {
   "`yes {name}` or `no {name}`"
 }
 
-// A vote names its proposal, since another may be open by the time that it arrives. One that names
-// none is still a move, so that its refusal can say what to type.
+// What to type in answer to a question about this row.
+pub fn offer_form(row: Int) -> Text { "`offer STRIP {row + 1}`" }
+
+// An offer names its row, and a vote its proposal, since another may be open by the time that it
+// arrives. One that names none is still a move, so that its refusal can say what to type.
 pub type Move =
   | read_out(strip: Int, row: Int)
   | ask(strip: Int, row: Int)
   | propose(Motion)
   | pass
-  | offer(strip: Int)
+  | offer(strip: Int, row: Int?)
   | vote(is_in_favor: Bool, motion: Motion?)
 
 // What happened, for the table to be told.
@@ -85,7 +88,7 @@ pub fn Game.play(edit self, seat: Int, move: Move) -> Event {
   require @puzzle.ending() is none
 
   // Nobody moves out of turn, except to answer or to vote.
-  claim if move is :offer(_) | :vote(_, _) {
+  claim if move is :offer(_, _) | :vote(_, _) {
     @turn == old @turn
   } else {
     fails or seat == old @turn
@@ -106,13 +109,13 @@ pub fn Game.play(edit self, seat: Int, move: Move) -> Event {
     }
   }
 
-  // A row only becomes known when its holder chooses to read it.
+  // A row only becomes known when its holder names it, to read it or to answer a question about it.
   claim every strip: Int {
     every row: Int {
       if @puzzle.read_aloud.has((strip, row)) and not (old @puzzle).read_aloud.has((strip, row)) {
         (old @puzzle).holder(strip) == seat
           and (move == :read_out(strip, row)
-            or (move == :offer(strip) and (old @question)?.row == row))
+            or (move == :offer(strip, row) and (old @question)?.row == row))
       }
     }
   }
@@ -181,7 +184,7 @@ pub fn Game.play(edit self, seat: Int, move: Move) -> Event {
       if seat != @turn { fail refuse(not_your_turn) }
       @skip_turn()
     }
-    :offer(strip) => @offer(seat, strip)
+    :offer(strip, row) => @offer(seat, strip, row)
     :vote(is_in_favor, motion) => @vote(seat, is_in_favor, motion)
   }
 }
@@ -205,8 +208,12 @@ fn Game.ask(edit self, seat: Int, strip: Int, row: Int) -> Event {
   :asked(seat, strip, row)
 }
 
-fn Game.offer(edit self, seat: Int, strip: Int) -> Event {
+fn Game.offer(edit self, seat: Int, strip: Int, row: Int?) -> Event {
   var question = @question else fail refuse("No question is open.")
+  if row != question.row {
+    fail refuse("An offer has to name the open question's row. Type {offer_form(question.row)}.")
+  }
+
   @check_has_strip(strip)
   if strip == question.strip { fail refuse("A strip can't continue itself.") }
   if not question.spoken.add(seat) { fail refuse("You've had your say on this question.") }

@@ -31,15 +31,21 @@ test "a player reads a new row of their own, and a mistake doesn't cost the turn
 test "each other player may answer a question once, out of turn" {
   var game = new_game()
   expect game.play(0, :ask(0, 1)) fails Refusal { reason: "That row hasn't been read out yet." }
-  expect game.play(1, :offer(2)) fails Refusal { reason: "No question is open." }
+  expect game.play(1, :offer(2, 1)) fails Refusal { reason: "No question is open." }
   _ = game.play(0, :read_out(0, 1))
   expect game.play(1, :ask(0, 1)) == :asked(1, 0, 1)
 
-  expect game.play(0, :offer(0)) fails Refusal { reason: "A strip can't continue itself." }
-  expect game.play(0, :offer(4)) fails Refusal { reason: "That isn't your strip." }
-  expect game.play(0, :offer(1)) == :offered(0, 1, 0, 1)
-  expect game.play(0, :offer(1)) fails Refusal { reason: "You've had your say on this question." }
-  expect game.play(1, :offer(2)) fails Refusal { reason: "You've had your say on this question." }
+  expect game.play(0, :offer(0, 1)) fails Refusal { reason: "A strip can't continue itself." }
+  expect game.play(0, :offer(4, 1)) fails Refusal { reason: "That isn't your strip." }
+  expect game.play(0, :offer(1, 1)) == :offered(0, 1, 0, 1)
+  expect game.play(0, :offer(1, 1)) fails Refusal {
+    reason: "You've had your say on this question.",
+  }
+
+  expect game.play(1, :offer(2, 1)) fails Refusal {
+    reason: "You've had your say on this question.",
+  }
+
   expect game.turn == 2
   expect game.puzzle.read_aloud == Set.of([(0, 1), (1, 1)])
 }
@@ -147,9 +153,9 @@ test "a question closes when its strip's right edge is taped, and not for any ot
   (left, right) = each(("b", "c"), ("a", "b"), ("c", "d"), ("b", "d"))
   _ = game.carry(game.taping(left, right))
   if (left, right) == ("b", "c") {
-    expect game.play(answerer, :offer(answer)) fails Refusal { reason: "No question is open." }
+    expect game.play(answerer, :offer(answer, 1)) fails Refusal { reason: "No question is open." }
     expect not game.is_public(answer, 1)
   } else {
-    expect game.play(answerer, :offer(answer)) == :offered(answerer, answer, asked, 1)
+    expect game.play(answerer, :offer(answer, 1)) == :offered(answerer, answer, asked, 1)
   }
 }

@@ -210,9 +210,10 @@ test "an answer is read out after the row that it continues" with scenarios {
     start_match(secret_page)
     answer = secrets_in(send("cy", "look E")).char_list()[0]
     row = secrets_in(send("ann", "read A 1"))
-    expect send("bob", "ask A 1").contains("* bob asks who can continue A, row 1: |{row}|")
+    expect send("bob", "ask A 1")
+      .contains("* bob asks who can continue A, row 1: |{row}|  (`offer STRIP 1`)\n")
     _ = receive("ann")
-    _ = send("cy", "offer E")
+    _ = send("cy", "offer E 1")
     expect receive("ann") == "* cy offers E, making A E, row 1: |{row}{answer}|\n"
   })
 }
@@ -623,7 +624,13 @@ test "a slow offer doesn't read out the next question's row" with scenarios {
   with_server(() => {
     _ = start_team(3)
     ask_twice()
-    _ = send("cy", each("offer I", "offer I 1"))
+    for slow in ["offer I 1", "offer I"] {
+      expect answer_to("cy", slow)
+        == "! An offer has to name the open question's row. Type `offer STRIP 2`.\n"
+    }
+
     expect rows_seen("hal", "I") == ["░", "░"]
+    expect send("cy", "offer I 2").starts_with("* cy offers I, making E I, row 2: ")
+    expect rows_seen("hal", "I") == ["░", rows_seen("cy", "I")[1]]
   })
 }

@@ -7,9 +7,7 @@ import ./game { Event, Game, Motion }
 pub fn describe(event: Event, current: Game, names: [Text], viewer: Int?) -> Text {
   match event {
     :was_read(seat, strip, row) => "* {names[seat]} reads {quote(current, [strip], row)}"
-    :asked(seat, strip, row) => {
-      "* {names[seat]} asks who can continue {quote(current, [strip], row)}  (`offer STRIP`)"
-    }
+    :asked(seat, strip, row) => "* {names[seat]} asks {question_about(current, strip, row)}"
     :offered(seat, strip, follows, row) => {
       "* {names[seat]} offers {letter(strip)}, making {quote(current, [follows, strip], row)}"
     }
@@ -87,6 +85,10 @@ fn wording(motion: Motion) -> Text {
     :tape(left, right) => "taping {letter(left)} to the left of {letter(right)}"
     :resign => "giving up"
   }
+}
+
+fn question_about(current: Game, strip: Int, row: Int) -> Text {
+  "who can continue {quote(current, [strip], row)}  ({game.offer_form(row)})"
 }
 
 // Draws the strips edge to edge, each with whatever it's taped to.

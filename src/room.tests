@@ -36,7 +36,7 @@ fn random_command(current: Game, edit rng: random.Rng) -> TableCommand {
     5..=6 => :look([strip, other])
     7..=14 => :play(:read_out(strip, row))
     15..=20 => :play(:ask(strip, row))
-    21..=24 => :play(:offer(strip))
+    21..=24 => :play(:offer(strip, row))
     25..=30 => :play(:propose(:tape(strip, other)))
     31 => :play(:vote(true, :tape(strip, other)))
     else => :play(:vote(rng.chance(0.6), current.ballot?.motion))
@@ -50,7 +50,7 @@ fn secret_at(dealt: puzzle.Puzzle, strip: Int, row: Int) -> Text {
 test "whatever anyone does, nobody is told a hidden row, and the match never stalls" (seed: Int) {
   var rng = random.new(seed)
   players = rng.between(3, 6)
-  var room = started(players), spoken = Set<(Int, Int)>(), asked_row = 0
+  var room = started(players), spoken = Set<(Int, Int)>()
   dealt = (room.game else panic("it has started")).puzzle
   for _ in 0..300 {
     var mail = List<Message>()
@@ -65,9 +65,9 @@ test "whatever anyone does, nobody is told a hidden row, and the match never sta
       client = if request is :skip { host_client } else { ClientId(seat) }
       draft.run(client, request, edit mail) catch Refusal(_) { continue }
       room = draft
-      if request is :play(:read_out(strip, row)) { spoken.add((strip, row)) }
-      if request is :play(:ask(_, row)) { asked_row = row }
-      if request is :play(:offer(strip)) { spoken.add((strip, asked_row)) }
+      if request is :play(:read_out(strip, row) | :offer(strip, some(row))) {
+        spoken.add((strip, row))
+      }
     }
 
     current = room.game else return
