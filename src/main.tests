@@ -634,3 +634,16 @@ test "a slow offer doesn't read out the next question's row" with scenarios {
     expect rows_seen("hal", "I") == ["░", rows_seen("cy", "I")[1]]
   })
 }
+
+test "a player who was cut off is told the open question, and so is anyone who looks"
+    with scenarios {
+  with_server(() => {
+    rejoins = start_team(3)
+    expect not answer_to("hal", "look").contains("continue")
+    ask_twice()
+    question = "who can continue E, row 2: |{rows_seen("bo", "E")[1]}|  (`offer STRIP 2`)\n"
+    close("cy")
+    expect send("cy", rejoins[2]).contains(question)
+    expect answer_to("hal", "look").contains(question)
+  })
+}
