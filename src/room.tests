@@ -359,3 +359,45 @@ test "nothing that anyone is told depends on hidden rows, or on the strips' true
   for step in steps { other.apply(step) }
   expect other.heard == real.heard
 }
+
+// Returns what the host and each player are told if they look, and if they rejoin.
+fn Room.reminders(self) -> List<Text> {
+  var told = List<Text>()
+  for member in @members() {
+    var room = copy self, mail = List<Message>()
+    client = ClientId(99)
+    _ = room.rejoin(client, member.key, edit mail)
+    told.push(mail.filter(message => message.to == client).map(message => message.text).join("\n"))
+    told.push(room.enter(client, "look")[0].text)
+  }
+
+  told
+}
+
+test "whatever has happened, a look or a rejoin repeats the open question, and no other" (
+  seed: Int,
+) {
+  var rng = random.new(seed)
+  var world = World(secret_page, rng.next(), rng.between(3, 6), host_client)
+  var asked: (Int, Int)? = none
+  for step_count in 1..=150 {
+    step = random_step(world.room, edit rng)
+    turns_taken = world.room.current().turns_taken
+    world.apply(step)
+    current = world.room.game else return
+    if step is :send(_, :play(:ask(strip, row))) and current.turns_taken > turns_taken {
+      asked = (strip, row)
+    }
+
+    if step_count % 15 != 0 { continue }
+    for told in world.room.reminders() {
+      if asked is some((strip, row)) and current.puzzle.right_of[strip] is none {
+        text = secret_at(current.puzzle, strip, row)
+        question = "{draw.letter(strip)}, row {row + 1}: |{text}|  (`offer STRIP {row + 1}`)"
+        expect told.contains("who can continue {question}") and told.count("offer") == 1
+      } else {
+        expect not ["question", "continue", "offer"].any(word => told.contains(word))
+      }
+    }
+  }
+}
