@@ -33,7 +33,7 @@
 - A proposal is carried when more than half of its voters have said yes. It's dropped once its yeses and the connected players who have yet to vote come to half of its voters or fewer, so it's dropped if everyone leaves.
 - Proposing counts as a yes, and a vote can be changed until the proposal is decided. A dropped proposal uses the turn, and so does withdrawing it with `pass`.
 - Players answer questions, and the server never does.
-- A question is open until the next is asked, or its strip's right edge is taped. Each player but the asker may offer once.
+- A question is open until the next is asked, or its strip's right edge is taped. Each player but the asker may offer once. A plain `look` and a rejoin repeat it, to anyone at the table.
 - An offer that names no row, or another than the question's, is refused, and the player may still offer. The question and these refusals give the form to type.
 - `say` isn't censored, so keeping your strips out of it is a matter of honor.
 - After a match, the table stays together, and the host may supply another page.

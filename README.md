@@ -31,7 +31,7 @@ Each player types `join CODE NAME`, and then the host types `start`. Strips have
 | In answer | `offer F 2` | answer a question about row 2, by reading out that row of your strip F |
 | | `yes A F`, `no A F` | vote on that join |
 | | `yes resign`, `no resign` | vote on giving up |
-| At any time | `look`, `look A F` | see the board, or how some strips would read together |
+| At any time | `look`, `look A F` | see the board and any open question, or how some strips would read together |
 | | `say TEXT`, `who`, `help`, `quit` | |
 | As the host | `skip` | end a turn that's keeping everyone waiting |
 | If you're cut off | `rejoin CODE KEY` | take your place again, with the key that you were given |

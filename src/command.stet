@@ -43,7 +43,7 @@ pub const help_text: Str = """
     yes C F, no C F    vote on that join; it needs more than half of the voters
     yes resign         vote to give up, or `no resign` to play on
   At any time
-    look               see all the strips, as far as you may
+    look               see all the strips, as far as you may, and any open question
     look C F A         see how those strips would read in that order
     say TEXT           talk to the table
     who                list who is here

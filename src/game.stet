@@ -54,7 +54,7 @@ pub data Ballot { motion: Motion, votes: List<Vote> }
 
 // Who can continue this row? It stays open until the next is asked, so nobody has to wait for
 // answers. `spoken` has the seats that can't answer it: the asker's, and those that already have.
-type Question { strip: Int, row: Int, spoken: Set<Int> }
+pub type Question { pub readonly strip: Int, pub readonly row: Int, spoken: Set<Int> }
 
 pub type Game {
   pub readonly puzzle: Puzzle,
@@ -62,7 +62,7 @@ pub type Game {
   pub readonly turns_taken: Int = 0,
   pub readonly ballot: Ballot? = none,
   pub readonly wrong_joins: List<(Int, Int)> = [],
-  question: Question? = none,
+  pub readonly question: Question? = none,
 }
   claim if @ballot is some(cast) { cast.votes.size == @puzzle.players }
 

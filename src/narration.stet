@@ -65,6 +65,12 @@ pub fn progress(current: Game) -> Text {
   "{counts} Didn't fit: {tried.join(", ")}."
 }
 
+// A line that repeats the open question, if there is one.
+pub fn reminder(current: Game) -> Text? {
+  open = try current.question
+  "* A question is open: {question_about(current, open.strip, open.row)}"
+}
+
 // Returns none while the match goes on.
 pub fn finale(current: Game) -> Text? {
   verdict = match try current.puzzle.ending() {

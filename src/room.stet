@@ -276,8 +276,9 @@ fn Room.start(edit self, client: ClientId, edit mail: List<Message>) {
 
 fn Room.board(self, viewer: Int?) -> Text {
   current = @game else panic("a match is on")
-  strips = draw.board(current.puzzle, viewer, @names())
-  "{strips}\n{narration.progress(current)}\n{narration.prompt(current, @names(), viewer)}"
+  var text = "{draw.board(current.puzzle, viewer, @names())}\n{narration.progress(current)}\n"
+  if narration.reminder(current) is some(line) { text.add("{line}\n") }
+  text + narration.prompt(current, @names(), viewer)
 }
 
 // Draws the given strips edge to edge, or if there are none, the whole board.
