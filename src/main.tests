@@ -647,3 +647,20 @@ test "a player who was cut off is told the open question, and so is anyone who l
     expect answer_to("hal", "look").contains(question)
   })
 }
+
+test "names with vowel marks can share a table, but not twice" with scenarios {
+  with_server(() => {
+    code = open_table("hal")
+    for at, name in ["राम", "தமிழ்", "น้ำ"] {
+      expect answer_to("p{at}", "join {code} {name}").starts_with("You are at table")
+    }
+
+    expect answer_to("di", "join {code} राम") == "! Someone at that table has that name.\n"
+    for name in ["\u{93e}म", "x{"\u{301}".repeat(5)}", "a\u{fe0f}"] {
+      expect send("di", "join {code} {name}").starts_with("! A name is up to 20 letters or digits")
+    }
+
+    expect answer_to("hal", "who") == "Host: hal. Players: राम, தமிழ், น้ำ.\n"
+    expect send("di", "host राम").starts_with("You are hosting")
+  })
+}
