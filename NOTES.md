@@ -43,7 +43,8 @@
 - Between matches, a player who leaves loses their seat. The host's place is kept as long as the table is. Rejoining closes the earlier connection.
 - A table goes when everyone has left it, but one with a match on is kept for an hour, even if memory is short. There are at most 1,000 tables, and when all are taken, a new one replaces the match that was abandoned longest ago.
 - There's no quota of tables. One machine can take them all, or fill a small server's memory with abandoned matches (about 120 of the largest in 64 MB), so that nobody can start one for an hour.
-- A name is up to 20 visible letters or digits, and is unique at its table whatever its case. A line has at most 4,096 bytes.
+- A name is up to 20 visible letters or digits, and is unique at its table whatever its case. Each letter may be followed by up to four vowel marks or accents, which are counted as they're typed, and not toward the 20. A mark can't begin a name or follow a digit, and one that encloses its letter is refused.
+- A line has at most 4,096 bytes.
 - A wrong code or key closes the connection. So does falling 512 KiB behind, or ten minutes' silence before sitting down at a table.
 - While memory is short, new tables, pages and matches are refused. So is joining, rejoining or doing anything at a table where someone is over 8 KiB behind, until they catch up or are dropped.
 - After a burst of 100 commands, a client is slowed to ten a second.

@@ -5,6 +5,7 @@ import ./page { Page }
 import ./refusal { refuse }
 
 const max_name_length = 20
+const max_marks = 4  // after each of a name's letters
 
 pub type Command =
   | help
@@ -113,15 +114,38 @@ fn strip_named(word: Str) -> Int? {
 
 // A name is a command's last word. Everyone sees it, so it mustn't be able to pass for a message.
 fn parse_name(text: Str) -> Text {
-  name = unicode.nfc(text.words().last() else panic("a command has a word"))
-  is_plain = name.chars.all(c => unicode.is_letter(c) or unicode.is_digit(c))
-    and not name.chars.any(c => unicode.is_default_ignorable(c))  // A few letters are invisible.
-  if not is_plain or name.char_count() > max_name_length {
-    fail refuse("A name is up to {max_name_length} letters or digits.")
+  typed = text.words().last() else panic("a command has a word")
+  name = unicode.nfc(typed)
+  if not is_plain(typed) or name.char_list().count(c => not is_mark(c)) > max_name_length {
+    fail refuse(
+      "A name is up to {max_name_length} letters or digits. "
+        + "A letter can have up to {max_marks} vowel marks or accents."
+    )
   }
 
   name
 }
+
+// True if it has only letters, digits and a few marks after each letter, all of them visible.
+fn is_plain(name: Str) -> Bool {
+  var marks_left = 0
+  for c in name.chars {
+    if unicode.is_default_ignorable(c) { return false }  // A few letters and marks are invisible.
+    if unicode.is_letter(c) {
+      marks_left = max_marks
+    } else if unicode.is_digit(c) {
+      marks_left = 0
+    } else if is_mark(c) and marks_left > 0 {
+      marks_left -= 1
+    } else {
+      return false
+    }
+  }
+
+  true
+}
+
+fn is_mark(c: Char) -> Bool { unicode.category(c) is :nonspacing_mark | :spacing_mark }
 
 // With a control character, such as CR, speech could pass for someone else's.
 fn parse_speech(text: Str) -> Text {
