@@ -394,16 +394,12 @@ fn Game.count_votes(edit self, present: [Bool]) -> Event? {
   claim @puzzle.read_aloud == (old @puzzle).read_aloud
 
   edit ballot = @ballot else return none
-  var yet_to_vote = 0
-  for seat, is_here in present {
-    if is_here and ballot.votes[seat] is not :cast(_) {
-      ballot.votes[seat] = :undecided
-      yet_to_vote += 1
-    }
-  }
-
+  ballot.add_voters(present)
   voters = ballot.votes.count(vote => vote != :not_a_voter)
   yeses = ballot.votes.count(vote => vote == :cast(true))
+  yet_to_vote = List
+    .filled_by(present.size, seat => seat)
+    .count(seat => present[seat] and ballot.votes[seat] == :undecided)
   if 2 * yeses > voters {
     return match ballot.motion {
       :tape(left, right) => @try_join(left, right)
@@ -418,6 +414,12 @@ fn Game.count_votes(edit self, present: [Bool]) -> Event? {
   if 2 * (yeses + yet_to_vote) > voters { return none }
   @end_turn()
   :voted_down
+}
+
+fn Ballot.add_voters(edit self, present: [Bool]) {
+  for seat, edit vote in @votes {
+    if present[seat] and vote is :not_a_voter { vote = :undecided }
+  }
 }
 
 fn Game.try_join(edit self, left: Int, right: Int) -> Event {

@@ -8,7 +8,12 @@ pub proof fn status_tells_nothing(one: Game, other: Game, viewer: Int?, names: [
   }
 
   claim if progress(one) returns a and progress(other) returns b { a == b }
+  claim if reminder(one) returns a and reminder(other) returns b { a == b }
   claim finale(one) is none
+
+  if one.question is some(open) {
+    quote_tells_nothing(one, other, viewer, [open.strip], open.row)
+  }
 }
 
 proof fn pieces_tell_nothing(one: Game, other: Game, viewer: Int?, strips: [Int]) {
