@@ -311,6 +311,9 @@ spec fn accounts_for(event: Event?, before: Puzzle, after: Puzzle) -> Bool {
     and after.is_given_up == (before.is_given_up or event is some(:resigned))
 }
 
+// True if the votes so far carry the proposal, with nobody new to count as a voter.
+pub spec fn Game.has_enough_yeses(self) -> Bool { has_majority(@ballot, []) }
+
 pub spec fn Game.is_waiting_for(self, seat: Int) -> Bool {
   if @ballot is some(open) { open.votes.get(seat) == :undecided } else { seat == @turn }
 }
@@ -321,6 +324,10 @@ pub fn Game.advance(edit self, present: [Bool]) -> Event? {
 
   // The strips and the tape are only touched, or the match given up, when more than half agree.
   claim identical(@puzzle, old @puzzle) or has_majority(old @ballot, present)
+
+  // Whoever is here or away, that never makes a majority out of votes that weren't one.
+  claim (old self).has_enough_yeses() or identical(@puzzle, old @puzzle)
+  claim @puzzle.ending() is not none or not @has_enough_yeses()
 
   // A proposal with a majority is always carried out, and what's done is what was voted for.
   claim if old @ballot is some(ballot) and (old @puzzle).ending() is none {

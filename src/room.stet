@@ -110,6 +110,25 @@ spec fn Room.is_held_up(self) -> Bool {
   }
 }
 
+// True if a match is on, and only more votes could change its joins or its tape, or end it.
+spec fn Room.needs_votes(self) -> Bool {
+  @game is some(current) and current.puzzle.ending() is none and not current.has_enough_yeses()
+}
+
+// True if every player who is here is a voter on any open proposal, and its yeses are too few.
+spec fn Room.is_counted(self) -> Bool {
+  current = @game else return true
+  ballot = current.ballot else return true
+  current.puzzle.ending() is not none
+    or (not current.has_enough_yeses() and every seat, player in @players {
+      player.client is none or ballot.votes.get(seat) != :not_a_voter
+    })
+}
+
+spec fn Room.has_same_puzzle(self, other: Room) -> Bool {
+  @game is some(ours) and other.game is some(theirs) and identical(ours.puzzle, theirs.puzzle)
+}
+
 fn Room.announce(self, text: Str, edit mail: List<Message>) {
   for member in @members() { member.tell(text, edit mail) }
 }
@@ -149,6 +168,10 @@ pub fn Room.rejoin(edit self, client: ClientId, key: Str, edit mail: List<Messag
   claim not @is_held_up()
   claim Game.skip_turn never called
 
+  // Coming back makes a player a voter, and never carries a proposal.
+  claim @is_counted()
+  claim if (old self).needs_votes() { @has_same_puzzle(old self) }
+
   // It takes a seat's own key to get that seat, or to be shown its strips.
   claim every player in @players { (old @players).has(player) or player.key == key }
   claim before Room.board(_, viewer) {
@@ -173,6 +196,10 @@ pub fn Room.rejoin(edit self, client: ClientId, key: Str, edit mail: List<Messag
 pub fn Room.leave(edit self, client: ClientId, edit mail: List<Message>) {
   claim not @is_held_up()
   claim Game.skip_turn never called
+
+  // Leaving never carries a proposal.
+  claim @is_counted()
+  claim if (old self).needs_votes() { @has_same_puzzle(old self) }
 
   // Everyone else who is here stays.
   claim every player in old @players {
@@ -215,6 +242,7 @@ pub fn Room.run(edit self, client: ClientId, request: TableCommand, edit mail: L
   }
 
   claim if succeeds and not (old self).is_held_up() { not @is_held_up() }
+  claim if succeeds and (old self).is_counted() { @is_counted() }
 
   member = @member(client)
   match request {
@@ -311,6 +339,8 @@ fn Room.play(edit self, client: ClientId, move: Move, edit mail: List<Message>) 
 fn Room.report(edit self, event: Event?, edit mail: List<Message>) {
   claim not @is_held_up()
   claim if @game is some(going) { going.puzzle.ending() is none }
+  claim @is_counted()
+  claim if (old self).needs_votes() { @has_same_puzzle(old self) }
 
   // It seats nobody, and unseats nobody who is here.
   claim every player in @players { (old @players).has(player) }
@@ -318,6 +348,9 @@ fn Room.report(edit self, event: Event?, edit mail: List<Message>) {
 
   var next = event else @advance(), needs_prompt = false
   while next is some(latest) {
+    invariant if (old self).needs_votes() { @needs_votes() and @has_same_puzzle(old self) }
+    invariant next is not none or @is_counted()
+
     @narrate(latest, edit mail)
     needs_prompt = needs_prompt or not narration.is_aside(latest)
     next = @advance()
@@ -338,6 +371,8 @@ fn Room.advance(edit self) -> Event? {
   }
 
   claim result is not none or not @is_held_up()
+  claim @is_counted()
+  claim if (old self).needs_votes() { @needs_votes() and @has_same_puzzle(old self) }
 
   edit current = @game else panic("a match is on")
   current.advance(@players.map(player => player.client is not none))
