@@ -1,7 +1,7 @@
 # Notes
 
 ## Open questions about the spec
-- **Is a proposal that's made again the same proposal?** Here, a vote can't tell them apart. If one `resign` is dropped and the next player proposes `resign`, a slow `yes resign` counts for the second. Earlier votes don't carry over.
+- **Is a proposal that's made again the same proposal?** Here, a vote can't tell them apart. If one `resign` is dropped and the next player proposes `resign`, a slow `yes resign` counts for the second. Earlier votes don't carry over. Likewise, a slow offer answers a newer question about the same row.
 - **Should `skip` name the player?** Here it doesn't, so a slow `skip` ends the next player's turn, and withdraws their proposal. It can't cost tape or read out a row.
 
 ## Rules that must always hold

@@ -53,15 +53,17 @@ The proofs are about calls that return. They don't rule out a panic, which drops
 
 **Turns and votes**
 - A move is made from its sender's own seat. A player can only offer or vote out of turn, and can't cast another's vote. Only the host can `skip`. A refused move changes nothing.
-- Any player can vote on an open proposal. On their turn they can pass, or if no proposal is open, read a hidden row of their own.
+- Any player can vote on an open proposal by naming it, and a vote that names anything else, or nothing, is refused. On their turn they can pass, or if no proposal is open, read a hidden row of their own.
 - Nothing is taped, no tape is used and the match isn't given up, unless more than half of the proposal's voters said yes, naming exactly that, while it was proposed. When votes are counted, a proposal with that majority is carried out, one that the connected players who have yet to vote couldn't bring to it is dropped, and any other stays open.
+- Everyone who is connected is a voter on the open proposal, and a count makes nobody else one. No count takes away a voter or a vote, whoever has left. Whole votes, with players coming and going, are also tested against a plain tally.
+- Nobody's leaving or coming back tapes anything, uses tape or ends the match.
 - No question stays open once its strip's right edge is taped.
 - While any player is connected, the match only waits for the turn or the vote of one who is.
 - A seat keeps its key for the whole match. A rejoin can only take the seat whose key was given, and a player who leaves unseats nobody else who is connected.
 
 **Secrecy, until the match is over**
 - The puzzle gives a row of an untaped strip to others only if it's been read out, and only its holder's `read` or `offer` that names that row does that.
-- Take two matches that differ only in the strips' true order and in rows that are hidden from you. Your board, your prompts, the answer to your `look` and the wording of each event are the same in both, byte for byte. Any move has the same event or the same refusal, and votes have the same outcome, except for the verdict on an agreed join.
+- Take two matches that differ only in the strips' true order and in rows that are hidden from you. Your board with its open question, your prompts, the answer to your `look` and the wording of each event are the same in both, byte for byte. Any move has the same event or the same refusal, and votes have the same outcome, except for the verdict on an agreed join.
 - `look` and a rejoin never draw the board as another seat sees it.
 - That stops at the text. Sending each connection its own seat's version, and nothing more, is only tested. Nothing checks how long a reply takes.
 
@@ -71,7 +73,9 @@ The proofs are about calls that return. They don't rule out a panic, which drops
 - Which connection is which player, noticing that one has closed, and that a key does bring you back. A test has people come and go at random.
 - That a page that's accepted can be drawn within a connection's limits, and that a half-sent line or page neither stalls its connection nor takes much memory.
 - That an abandoned match is kept for an hour, that a full server clears only the oldest, and that a panic while clearing them doesn't end the server.
-- That a typed move reaches the rules at all, and that a fair `ask`, `offer` or `resign` is accepted.
+- That a typed move reaches the rules at all, with the proposal or the row that it named, and that a fair `ask`, `offer` or `resign` is accepted.
+- That prompts and refusals give the right lines to type, and that `look` and a rejoin repeat the open question.
+- Which names are accepted. Every vowel mark, accent and invisible character is tried.
 - Even hands, drawing, commands, the limits, and clients that act at once.
 
 Two scripts run the built server. test/run.stet plays ten matches on the largest page. test/memory.stet fills its memory with pages and unread chat, and checks that it refuses new tables, pages and matches, keeps a match going, clears the tables that are left, and recovers.
