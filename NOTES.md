@@ -1,16 +1,18 @@
 # Notes
 
 ## Open questions about the spec
-- **Is a proposal that's made again the same proposal?** Here, a vote can't tell them apart. If one `resign` is dropped and the next player proposes `resign`, a slow `yes resign` counts for the second. Earlier votes don't carry over. Likewise, a slow offer answers a newer question about the same row.
-- **Should `skip` name the player?** Here it doesn't, so a slow `skip` ends the next player's turn, and withdraws their proposal. It can't cost tape or read out a row.
+- **Should a `submit` be refused if the layout has only just changed?** Here it isn't. If someone's `lay` arrives just before it, it proposes the new layout, and counts as the proposer's yes. Everyone is shown that layout, and the proposer can vote no or `pass` until it's decided.
 
 ## Rules that must always hold
 1. Every character of the page is on exactly one strip, and every strip is in exactly one hand.
 2. A join that reads correctly never costs us tape, whichever of two identical strips we use. A wrong one costs one length, and is never taped.
 3. Until my strip is taped or the match is over, the others see only the rows that I read aloud. An offer only ever reads out the row that I named.
 4. What we've taped stays taped, and never stops us from restoring the page.
-5. Nobody moves out of turn. No tape is risked, and no match is given up, unless more than half of a proposal's voters said yes to that very proposal. Nobody's leaving or coming back ever carries one.
+5. Nobody moves out of turn. No tape is risked, and no match is given up or handed in, unless more than half of a proposal's voters said yes to that very proposal. Nobody's leaving or coming back ever carries one.
 6. A player who drops out doesn't hold up the rest, and can come back to the same strips.
+7. The layout always has every strip exactly once, and never parts or reorders what's taped.
+8. What's handed in is exactly the layout that most voters agreed to. It restores the page just when it reads as the page, whichever identical strips it uses. Giving up or running out of tape never does.
+9. Until the match ends, the layout gives away nothing about a hidden row or the true order.
 
 ## Other rules
 **The page**
@@ -24,11 +26,13 @@
 **A match**
 - The host knows the page, and so only watches. Three to six others play.
 - Each match is shuffled afresh, so one says nothing about the order of the next.
-- The team starts with two lengths of tape, and one more for every six strips. Correct joins use none. There's no limit on turns or time.
+- The team starts with two lengths of tape, and one more for every six strips. Correct joins use none. There's no limit on time.
 - Turns go in the order of joining. A refused command doesn't use the turn.
 - Anyone may propose any two strips. A join is refused for free if an edge is already taped, if both strips are in one piece, or if it has already proved wrong.
 - A join that reads correctly, but would make the page impossible to finish, is a dead end. It isn't made, and costs neither tape nor the turn. On the page A B C B, once A is taped to one B, taping the *other* B to C is one.
 - A vote that names anything but the open proposal is refused, and so is a bare `yes` or `no`. The prompt and these refusals give the lines to type.
+- A `resign`, a join and a question have no number. So a slow vote counts for the same proposal made again, and a slow offer answers a newer question about the same row. Earlier votes don't carry over.
+- `skip` names nobody, so a slow one ends the next player's turn, and withdraws their proposal.
 - A proposal's voters are the players who have been connected at any time since it was made, so a player who is left alone can still play on. A vote stays counted after its voter leaves.
 - A proposal is carried when more than half of its voters have said yes. It's dropped once its yeses and the connected players who have yet to vote come to half of its voters or fewer, so it's dropped if everyone leaves.
 - Proposing counts as a yes, and a vote can be changed until the proposal is decided. A dropped proposal uses the turn, and so does withdrawing it with `pass`.
@@ -37,6 +41,22 @@
 - An offer that names no row, or another than the question's, is refused, and the player may still offer. The question and these refusals give the form to type.
 - `say` isn't censored, so keeping your strips out of it is a matter of honor.
 - After a match, the table stays together, and the host may supply another page.
+
+**The layout**
+- It starts in letter order. A plain `look` and a rejoin give its `Layout:` line, to anyone at the table.
+- `lay` leaves the first piece named where it is, and moves the others to follow it, in the order named. The rest keep their order. Naming any strip of a taped piece moves the whole piece.
+- `lay` costs nothing, and everyone is told who did it and the new order, even if that's the same as before.
+- `lay` is refused from the host, and while a `submit` is open. It's also refused if it names fewer than two strips, an unknown or repeated strip, or strips of one piece in the wrong order or with another piece's strip between them.
+- When a join is taped, its right piece moves to follow its left piece, and the new order isn't announced. A wrong join or a dead end moves nothing.
+- `submit` is a proposal like any other, and shows everyone the layout as they may see it. These are numbered from 1 in each match, and a vote has to name the number. A refused `submit` takes no number.
+- A `submit` that's carried uses the turn and no tape, and ends the match: "The page is restored" if the whole layout reads as the page, and otherwise "The attempt is handed in".
+- Every ending but a restored page shows the layout beside the original, counts its right pairs and names the wrong ones. Two neighbors are right if they read correctly as a join, so with identical strips, a wrong attempt can have no wrong pair. "Joins made" counts only what was taped.
+
+**The limit on turns**
+- `start 20` gives that match 20 turns, and a plain `start` has no limit. Anything but a whole number from 1 to 999, in plain digits, is refused.
+- Turns are counted as the ending counts them, so a missed turn or a dead end is free, and one that the host skips isn't.
+- The board, and everyone's prompt for a turn, give the turns left, which never go below 0.
+- At 0, `read`, `ask` and `tape` are refused, and the prompt says what can still be done. Turns still go round for `submit`, `resign` and `pass`, and the ending counts those too. Offers and `lay` still work.
 
 **Connections**
 - Nobody joins during a match. A player who leaves one keeps their seat until it ends, and misses their turns. Their strips stay hidden, and can still be taped.
