@@ -22,6 +22,7 @@ pub type TableCommand =
   | supply(Page)
   | start
   | look(strips: List<Int>)
+  | show_layout
   | skip
   | play(Move)
 
@@ -46,6 +47,7 @@ pub const help_text: Str = """
   At any time
     look               see all the strips, as far as you may, and any open question
     look C F A         see how those strips would read in that order
+    layout             see how the team's layout reads
     say TEXT           talk to the table
     who                list who is here
     help, quit
@@ -66,6 +68,7 @@ pub fn parse(line: [u8]) -> Command? {
     ["page"] => :begin_page
     ["start"] => :at_table(:start)
     ["look", ..] => :at_table(:look(words[1..].map(word => parse_strip(word))))
+    ["layout"] => :at_table(:show_layout)
     ["who"] => :at_table(:who)
     ["say", _, ..] => :at_table(:say(parse_speech(text)))
     ["skip"] => :at_table(:skip)

@@ -664,3 +664,58 @@ test "names with vowel marks can share a table, but not twice" with scenarios {
     expect send("di", "host राम").starts_with("You are hosting")
   })
 }
+
+// Ann holds A and B of this page, Bo C and D, and Cy E and F.
+const six_strips: Str = "abcdef\nghijkl"
+
+// `strips` has each strip's letter and its first row, and `rejoins` is by seat.
+type Trio { strips: List<(Text, Text)>, rejoins: List<Text> }
+
+// Starts a match for ann, bo and cy, on a page whose strips are one character wide.
+fn start_trio(text: Str = six_strips) -> Trio {
+  code = open_table("hal")
+  keys = team[..3].map(name => word_after(send(name, "join {code} {name}"), "rejoin {code} "))
+  _ = send("hal", "page\n{text}\n.\nstart")
+  count = text.lines()[0].size
+  strips = List.filled_by(count, strip => {
+    letter = "ABCDEF"[strip..strip + 1]
+    (copy letter, copy rows_seen(team[strip * 3 / count], letter)[0])
+  })
+
+  Trio { strips, rejoins: keys.map(key => "rejoin {code} {key}") }
+}
+
+// Returns the letters of the strips whose first rows spell this, as in "C A F".
+fn Trio.letters(self, spelling: Str) -> Text {
+  var letters = List<Text>()
+  for c in spelling.chars {
+    strip = @strips.first_where(((letter, row)) => row == "{c}" and not letters.has(letter))
+      else panic("no strip is left for {c}")
+    letters.push(strip.0)
+  }
+
+  letters.join(" ")
+}
+
+// The letters on the last `Layout:` line.
+fn layout_in(told: Str) -> Text {
+  told.lines().filter_map(line => line.strip_prefix("Layout: ")).last()
+    else panic("no layout in: {told}")
+}
+
+fn current_layout() -> Text { layout_in(answer_to("hal", "look")) }
+
+test "the layout starts in letter order, and `layout` draws it as `look` would" with scenarios {
+  with_server(() => {
+    _ = open_table("hope")
+    expect send("hope", "layout") == "! No match is on.\n"
+    trio = start_trio()
+    expect current_layout() == "A B C D E F"
+    _ = send("ann", "tape {trio.letters("ab")}")
+    _ = send("bo", "yes {trio.letters("ab")}")
+    expect current_layout().contains(trio.letters("ab"))
+    for name in ["hal", "ann", "bo", "cy"] {
+      expect answer_to(name, "layout") == answer_to(name, "look {current_layout()}")
+    }
+  })
+}

@@ -65,6 +65,8 @@ pub fn progress(current: Game) -> Text {
   "{counts} Didn't fit: {tried.join(", ")}."
 }
 
+pub fn layout_line(current: Game) -> Text { "Layout: {draw.letters(current.puzzle.layout)}" }
+
 // A line that repeats the open question, if there is one.
 pub fn reminder(current: Game) -> Text? {
   open = try current.question

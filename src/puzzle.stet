@@ -6,6 +6,7 @@
 part puzzle_proofs
 
 import random
+import ./layout
 import ./page { Cell, Page }
 import ./shredder { Strip }
 import ./tiling
@@ -19,8 +20,9 @@ pub type Puzzle {
   pub readonly row_count: Int,
   pub readonly players: Int,
   pub readonly read_aloud: Set<(Int, Int)> = Set(),  // a strip and a row
-  pub readonly right_of: List<Int?>,                 // by strip, what's taped to its right edge
-  pub readonly tape: Int,                            // the lengths that are left
+  pub readonly right_of: List<Int?>,  // by strip, what's taped to its right edge
+  pub readonly layout: List<Int>,  // the team's best attempt: the strips from left to right
+  pub readonly tape: Int,  // the lengths that are left
   pub readonly is_given_up: Bool = false,
   pub readonly sheet: ProofOnly<Page>,  // the page that was dealt
 }
@@ -99,6 +101,7 @@ pub fn deal(sheet: Page, players: Int, edit rng: random.Rng) -> Puzzle {
     row_count,
     players,
     right_of,
+    layout: List.filled_by(strips.size, strip => strip),
     tape,
     sheet: proof_only(sheet),
   }
@@ -190,6 +193,7 @@ pub spec fn Puzzle.looks_like(self, other: Puzzle, viewer: Int?) -> Bool {
     and (@width, @row_count, @players) == (other.width, other.row_count, other.players)
     and identical(@read_aloud, other.read_aloud)
     and @right_of == other.right_of
+    and @layout == other.layout
     and (@tape, @is_given_up) == (other.tape, other.is_given_up)
     and every strip in 0..@places.size {
       every row in 0..@row_count {
@@ -315,7 +319,13 @@ pub fn Puzzle.join(edit self, left: Int, right: Int) -> Verdict {
   }
 
   claim every strip in 0..@places.size { @text(strip) == (old self).text(strip) }
-  claim identical(self, Puzzle { ..old self, places: @places, right_of: @right_of, tape: @tape })
+  claim identical(self, Puzzle {
+    ..old self,
+    places: @places,
+    right_of: @right_of,
+    layout: @layout,
+    tape: @tape,
+  })
 
   // Any strip that would do is taped, so a dead end really is one.
   claim if (old self).can_finish_with(left, right) { result is :taped }
@@ -337,6 +347,7 @@ pub fn Puzzle.join(edit self, left: Int, right: Int) -> Verdict {
     @places = places
   }
 
+  @layout = layout.with_piece_after(@layout, @right_of, left, right)
   @right_of = right_of
   :taped
 }

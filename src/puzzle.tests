@@ -91,7 +91,9 @@ test "on pages full of twins, joins are judged as by trying every order" (
     (i, j) = (Int(first) % model.size, Int(second) % model.size)
     if i == j { continue }
     (left, right) = (model[i][model[i].size - 1], model[j][0])
-    joined = model.filter(piece => piece != model[i] and piece != model[j]) + [model[i] + model[j]]
+    joined = model
+      .filter(piece => piece != model[j])
+      .map(piece => if piece == model[i] { piece + model[j] } else { copy piece })
     expected: Verdict = if not text.contains(puzzle.spell([left, right])) {
       :wrong
     } else if can_spell(text, joined.map(piece => puzzle.spell(piece))) {
@@ -102,6 +104,7 @@ test "on pages full of twins, joins are judged as by trying every order" (
 
     expect puzzle.join(left, right) == expected
     if expected is :taped { model = joined }
+    expect puzzle.layout == model.flat_map(piece => piece)
     expect puzzle.pieces() == model.sorted()
     expect can_spell(text, model.map(piece => puzzle.spell(piece)))
   }

@@ -228,7 +228,7 @@ pub fn Room.run(edit self, client: ClientId, request: TableCommand, edit mail: L
     request == :play(:pass) or (request is :skip and (old @host).client == client)
   }
 
-  // `look` is only answered from the sender's own seat.
+  // `look` and `layout` are only answered from the sender's own seat.
   claim before Room.look(_, viewer, _) {
     if viewer is some(seat) {
       (old @players).get(seat) is some(player) and player.client == client
@@ -251,6 +251,10 @@ pub fn Room.run(edit self, client: ClientId, request: TableCommand, edit mail: L
     :supply(supplied) => @supply(client, supplied, edit mail)
     :start => @start(client, edit mail)
     :look(strips) => member.tell(@look(@seat_of(client), strips), edit mail)
+    :show_layout => {
+      current = @game else fail refuse(no_match)
+      member.tell(@look(@seat_of(client), current.puzzle.layout), edit mail)
+    }
     :skip => @skip(client, edit mail)
     :play(move) => @play(client, move, edit mail)
   }
@@ -304,7 +308,8 @@ fn Room.start(edit self, client: ClientId, edit mail: List<Message>) {
 
 fn Room.board(self, viewer: Int?) -> Text {
   current = @game else panic("a match is on")
-  var text = "{draw.board(current.puzzle, viewer, @names())}\n{narration.progress(current)}\n"
+  var text = "{draw.board(current.puzzle, viewer, @names())}\n"
+  text.add("{narration.layout_line(current)}\n{narration.progress(current)}\n")
   if narration.reminder(current) is some(line) { text.add("{line}\n") }
   text + narration.prompt(current, @names(), viewer)
 }

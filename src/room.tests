@@ -32,7 +32,8 @@ fn random_command(current: Game, edit rng: random.Rng) -> TableCommand {
     0 => :skip
     1 => :play(:propose(:resign))
     2 => :play(:pass)
-    3..=4 => :look([])
+    3 => :look([])
+    4 => :show_layout
     5..=6 => :look([strip, other])
     7..=14 => :play(:read_out(strip, row))
     15..=20 => :play(:ask(strip, row))
