@@ -47,6 +47,7 @@ pub const help_text: Str = """
   At any time
     look               see all the strips, as far as you may, and any open question
     look C F A         see how those strips would read in that order
+    lay C F A          in the team's layout, move F and A to follow C; it's free
     layout             see how the team's layout reads
     say TEXT           talk to the table
     who                list who is here
@@ -87,6 +88,7 @@ fn parse_move(words: [Str]) -> Move {
     ["yes", ..] => :vote(true, motion_named(words[1..]))
     ["no", ..] => :vote(false, motion_named(words[1..]))
     ["pass"] => :pass
+    ["lay", ..] => :lay(words[1..].map(word => parse_strip(word)))
     else => fail refuse("That isn't a command. Type `help` for the list.")
   }
 }

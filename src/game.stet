@@ -32,12 +32,14 @@ pub type Move =
   | pass
   | offer(strip: Int, row: Int?)
   | vote(is_in_favor: Bool, motion: Motion?)
+  | lay(strips: List<Int>)
 
 // What happened, for the table to be told.
 pub type Event =
   | was_read(seat: Int, strip: Int, row: Int)
   | asked(seat: Int, strip: Int, row: Int)
   | offered(seat: Int, strip: Int, follows: Int, row: Int)
+  | laid(seat: Int, strips: List<Int>)
   | proposed(seat: Int, motion: Motion)
   | voted(seat: Int, is_in_favor: Bool)
   | voted_down
@@ -87,8 +89,8 @@ pub fn Game.new(take dealt: Puzzle) -> Game { Game { puzzle: dealt } }
 pub fn Game.play(edit self, seat: Int, move: Move) -> Event {
   require @puzzle.ending() is none
 
-  // Nobody moves out of turn, except to answer or to vote.
-  claim if move is :offer(_, _) | :vote(_, _) {
+  // Nobody moves out of turn, except to answer, to vote or to lay out strips.
+  claim if move is :offer(_, _) | :vote(_, _) | :lay(_) {
     @turn == old @turn
   } else {
     fails or seat == old @turn
@@ -186,6 +188,7 @@ pub fn Game.play(edit self, seat: Int, move: Move) -> Event {
     }
     :offer(strip, row) => @offer(seat, strip, row)
     :vote(is_in_favor, motion) => @vote(seat, is_in_favor, motion)
+    :lay(strips) => @lay(seat, strips)
   }
 }
 
@@ -244,6 +247,13 @@ fn Game.vote(edit self, seat: Int, is_in_favor: Bool, motion: Motion?) -> Event 
 
   ballot.votes[seat] = :cast(is_in_favor)
   :voted(seat, is_in_favor)
+}
+
+fn Game.lay(edit self, seat: Int, strips: [Int]) -> Event {
+  if strips.size < 2 { fail refuse("Name at least two strips, as in `lay C F A`.") }
+  @check_can_line_up(strips)
+  @puzzle.lay(strips)
+  :laid(seat, strips)
 }
 
 // These refusals are free, so they mustn't depend on anything that's hidden.
@@ -475,7 +485,12 @@ fn Game.check_right_edge_is_free(self, strip: Int) {
   }
 }
 
-pub fn Game.check_has_strip(self, strip: Int) {
+pub fn Game.check_can_line_up(self, strips: [Int]) {
+  for strip in strips { @check_has_strip(strip) }
+  if Set.of(strips).size < strips.size { fail refuse("A strip can't be in two places.") }
+}
+
+fn Game.check_has_strip(self, strip: Int) {
   if not @puzzle.has_strip(strip) { fail refuse("There's no such strip.") }
 }
 

@@ -1,6 +1,7 @@
 // Moves pieces about in a layout, which is all of a match's strips in a line, from left to right.
 // `right_of` is by strip, and has what's taped to its right edge. Nothing here is given a strip's
 // text or its true place.
+import ./refusal { refuse }
 
 // The positions of one piece in a layout.
 type Span { start: Int, end: Int }
@@ -29,9 +30,28 @@ pub fn with_piece_after(order: [Int], right_of: [Int?], left: Int, right: Int) -
   }
 }
 
-test "a whole piece moves to follow another, from either side" {
-  right_of: List<Int?> = [1, none, none, 4, none, none]
-  expect with_piece_after([0, 1, 2, 3, 4, 5], right_of, 0, 4) == [0, 1, 3, 4, 2, 5]
-  expect with_piece_after([0, 1, 2, 3, 4, 5], right_of, 3, 1) == [2, 3, 4, 0, 1, 5]
-  expect with_piece_after([0, 1, 2, 3, 4, 5], right_of, 1, 2) == [0, 1, 2, 3, 4, 5]
+// Leaves the first piece that's named where it is, and moves the others to follow it, in the order
+// named.
+pub fn laid(order: [Int], right_of: [Int?], named: [Int]) -> List<Int> {
+  var moved = copy order
+  for at in 1..named.size {
+    (previous, strip) = (named[at - 1], named[at])
+    span = span_of(moved, right_of, strip)
+    piece = moved[span.start..span.end]
+    if piece.has(previous) {
+      if comes_before(piece, strip, previous) {
+        fail refuse("Strips that are taped together can't change their order.")
+      }
+    } else if named[..at].any(earlier => piece.has(earlier)) {
+      fail refuse("Nothing can go between strips that are taped together.")
+    } else {
+      moved = with_piece_after(moved, right_of, previous, strip)
+    }
+  }
+
+  moved
+}
+
+fn comes_before(piece: [Int], one: Int, other: Int) -> Bool {
+  piece.first_where(strip => strip == one or strip == other) == one
 }

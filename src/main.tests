@@ -719,3 +719,57 @@ test "the layout starts in letter order, and `layout` draws it as `look` would" 
     }
   })
 }
+
+test "any player can lay out strips, which costs nothing and shows no row" with scenarios {
+  with_server(() => {
+    trio = start_trio()
+    for name in ["hal", "ann", "bo"] { _ = receive(name) }
+    told = "* cy lays out D A F.\nLayout: B C D A F E\n"
+    expect send("cy", "lay d a f") == told
+    for name in ["hal", "ann", "bo"] { expect receive(name) == told }
+    expect waiting_for() == "* It's ann's turn."
+
+    expect send("hal", "layout") == "     BCDAFE\n  1 |░░░░░░|\n  2 |░░░░░░|\n"
+    (c, d) = (rows_seen("bo", "C"), rows_seen("bo", "D"))
+    expect send("bo", "layout") == "     BCDAFE\n  1 |░{c[0]}{d[0]}░░░|\n  2 |░{c[1]}{d[1]}░░░|\n"
+
+    for line in ["lay", "lay A"] {
+      expect send("ann", line) == "! Name at least two strips, as in `lay C F A`.\n"
+    }
+
+    expect send("ann", "lay A A") == "! A strip can't be in two places.\n"
+    expect send("ann", "lay A Z") == "! There's no such strip.\n"
+    expect send("hal", "lay A B") == "! The host knows the page, and so only watches.\n"
+
+    close("bo")
+    expect layout_in(send("bo", trio.rejoins[1])) == "B C D A F E"
+  })
+}
+
+test "a taped piece is laid out as a whole, and can't be parted or reordered" with scenarios {
+  with_server(() => {
+    trio = start_trio()
+    _ = send("ann", "lay {trio.letters("fedcba")}\ntape {trio.letters("ab")}")
+    _ = send("bo", "yes {trio.letters("ab")}")
+    expect current_layout() == trio.letters("fedcab")
+
+    expect answer_to("ann", "lay {trio.letters("ba")}")
+      == "! Strips that are taped together can't change their order.\n"
+    expect send("ann", "lay {trio.letters("afb")}")
+      == "! Nothing can go between strips that are taped together.\n"
+    expect layout_in(send("ann", "lay {trio.letters("fb")}")) == trio.letters("fabedc")
+    expect layout_in(send("ann", "lay {trio.letters("abc")}")) == trio.letters("fabced")
+  })
+}
+
+test "when players lay out strips at once, everyone hears the same orders" with scenarios {
+  with_server(() => {
+    _ = start_trio()
+    for name in ["hal", "ann", "bo", "cy"] { _ = receive(name) }
+    lines: List<Text> = ["lay B A", "lay D C", "lay F E"]
+    replies = simulate(only: [], () => tasks.map_index(3, i => send(team[i], lines[i])))
+    told = receive("hal")
+    expect told.count("lays out") == 3 and layout_in(told) == "B A D C F E"
+    for seat, reply in replies { expect reply + receive(team[seat]) == told }
+  })
+}

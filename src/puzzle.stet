@@ -219,6 +219,8 @@ pub fn Puzzle.read_out(edit self, seat: Int, strip: Int, row: Int) {
   @read_aloud.add((strip, row))
 }
 
+pub fn Puzzle.lay(edit self, named: [Int]) { @layout = layout.laid(@layout, @right_of, named) }
+
 // Returns the runs of strips that are taped together, each from left to right. A loose strip is a
 // piece by itself. Their order comes from the strips' numbers, so it says nothing about the page.
 pub fn Puzzle.pieces(self) -> List<List<Int>> { pieces_of(@right_of) }

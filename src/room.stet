@@ -318,8 +318,7 @@ fn Room.board(self, viewer: Int?) -> Text {
 fn Room.look(self, viewer: Int?, strips: [Int]) -> Text {
   current = @game else fail refuse(no_match)
   if strips.is_empty() { return @board(viewer) }
-  for strip in strips { current.check_has_strip(strip) }
-  if Set.of(strips).size < strips.size { fail refuse("A strip can't be in two places.") }
+  current.check_can_line_up(strips)
   draw.edge_to_edge(current.puzzle, viewer, strips)
 }
 

@@ -28,7 +28,7 @@ fn random_command(current: Game, edit rng: random.Rng) -> TableCommand {
   strip = rng.below(strip_count + 1)
   other = rng.below(strip_count)
   row = rng.below(3)
-  match rng.below(40) {
+  match rng.below(44) {
     0 => :skip
     1 => :play(:propose(:resign))
     2 => :play(:pass)
@@ -40,6 +40,7 @@ fn random_command(current: Game, edit rng: random.Rng) -> TableCommand {
     21..=24 => :play(:offer(strip, row))
     25..=30 => :play(:propose(:tape(strip, other)))
     31 => :play(:vote(true, :tape(strip, other)))
+    32..=35 => :play(:lay(rng.sample(current.puzzle.layout, rng.between(1, 3)) + [strip]))
     else => :play(:vote(rng.chance(0.6), current.ballot?.motion))
   }
 }
@@ -79,6 +80,10 @@ test "whatever anyone does, nobody is told a hidden row, and the match never sta
         expect told.all(message => message.to == ClientId(dealt.holder(strip)))
       }
     }
+
+    order = current.puzzle.layout
+    expect order.sorted() == List.filled_by(strip_count, strip => strip)
+    expect current.puzzle.pieces().all(piece => draw.letters(order).contains(draw.letters(piece)))
 
     here = List.filled_by(players, at => at).filter(at => room.players[at].client is not none)
     expect here.is_empty() or match current.ballot {
