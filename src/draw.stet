@@ -43,13 +43,16 @@ pub fn row_across(puzzle: Puzzle, viewer: Int?, strips: [Int], row: Int) -> Text
   strips.map(strip => row_text(puzzle, viewer, strip, row)).join("")
 }
 
+fn rows_across(puzzle: Puzzle, viewer: Int?, strips: [Int]) -> List<Text> {
+  List.filled_by(puzzle.row_count, row => row_across(puzzle, viewer, strips, row))
+}
+
 fn heading_of(strips: [Int], width: Int) -> Text {
   strips.map(strip => letter(strip).pad_end(width)).join("")
 }
 
 fn block_of(puzzle: Puzzle, viewer: Int?, strips: [Int]) -> Block {
-  rows = List.filled_by(puzzle.row_count, row => row_across(puzzle, viewer, strips, row))
-  framed(heading_of(strips, puzzle.width), rows)
+  framed(heading_of(strips, puzzle.width), rows_across(puzzle, viewer, strips))
 }
 
 // Draws blocks next to each other, with numbered rows.
@@ -127,16 +130,14 @@ fn lay_out(pieces: [Piece], viewer: Int?, names: [Text]) -> Text {
   parts.join("\n")
 }
 
-// Draws the page as it was, and unless it was restored, the team's pieces beside it.
+// Draws the layout, and unless it restored the page, the page as it was beside it.
 pub fn outcome(puzzle: Puzzle) -> Text {
   rows = puzzle.original_rows() else panic("the match is over")
-  pieces = puzzle.pieces().map(piece => block_of(puzzle, none, piece))
-  if pieces.size == 1 { return band(pieces) }
+  if puzzle.ending() == :restored { return edge_to_edge(puzzle, none, puzzle.layout) }
 
-  // Neighboring pieces share an edge, to save room.
-  attempt: List<Text> = List.filled_by(
-    rows.size,
-    row => pieces.map(piece => copy piece.rows[row][1..]).join("").trim_suffix("|"),
-  )
-  band([framed("Your attempt", attempt), framed("The original", rows)])
+  attempt = framed("Your attempt", rows_across(puzzle, none, puzzle.layout))
+  both = band([attempt, framed("The original", rows)])
+  (titles, some(body)) = both.cut('\n') else panic("a page has a row")
+  lettering = " ".repeat(margin + 1) + heading_of(puzzle.layout, puzzle.width)
+  "{titles}\n{lettering.trim_end()}\n{body}"
 }

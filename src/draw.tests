@@ -32,15 +32,16 @@ test "wide characters don't bend the frame" {
   expect band([framed("A", ["字b", "cd"])]) == "     A\n  1 |字b|\n  2 |cd |"
 }
 
-test "a team that gives up sees its pieces beside the original" {
+test "a team that gives up sees its layout beside the original" {
   var strips = dealt("abcdef\nABCDEF")
-  expect strips.original_rows() is none
+  expect strips.original_rows() is none and strips.wrong_pairs() is none
   expect strips.join(0, 2) == :taped
   strips.give_up()
   expect outcome(strips) == """
          Your attempt   The original
-      1 |ab|d|f|c|e  | |abcdef      |
-      2 |AB|D|F|C|E  | |ABCDEF      |
+         ACBDEF
+      1 |abdfce      | |abcdef      |
+      2 |ABDFCE      | |ABCDEF      |
     """
 }
 
@@ -49,14 +50,17 @@ test "the ending draws the host's text, and every strip once beside it" (seed: I
   text = ragged_text(rng.between(6, 80), edit rng)
   players = rng.between(3, 6)
   var strips = puzzle.deal(page_of(text), players, edit rng)
+  order = rng.sample(strips.layout, strips.strip_count())
+  strips.lay(order)
   strips.give_up()
   ending = outcome(strips)
   lines = ending.lines()
-  expect lines.size == 4
+  expect lines.size == 5
+  expect lines[1].replace(" ", "") == letters(order).replace(" ", "")
   for row, original in text.lines() {
-    attempt = List.filled_by(strips.strip_count(), strip => row_text(strips, none, strip, row))
-    expect lines[row + 1].replace(" ", "")
-      == "{row + 1}|{attempt.join("|")}||{original}|".replace(" ", "")
-    expect lines[row + 1].trim_suffix("|").trim_end().ends_with("| |{original}")
+    attempt = order.map(strip => row_text(strips, none, strip, row))
+    expect lines[row + 2].replace(" ", "")
+      == "{row + 1}|{attempt.join("")}||{original}|".replace(" ", "")
+    expect lines[row + 2].trim_suffix("|").trim_end().ends_with("| |{original}")
   }
 }

@@ -282,6 +282,7 @@ test "a match that's lost or given up ends with the attempt beside the original"
     start_match(secret_page)
     order = true_order()
     carry(0, "tape {order[0]} {order[1]}")
+    shown = current_layout()
     verdict = each("The tape has run out, after 4", "The team gives up, after 2")
     if verdict.contains("tape") {
       for turn in 1..4 { carry(turn, "tape {order[5]} {order[turn + 1]}") }
@@ -293,8 +294,9 @@ test "a match that's lost or given up ends with the attempt beside the original"
     lines = ending.lines()
     expect lines[0].contains("Joins made: 1 of 5.")
     expect lines[1] == "     Your attempt   The original"
-    expect lines[2].contains("|αβ") and lines[2].ends_with("| |αβγδεζ      |")
-    expect secrets_in(lines[2]).char_count() == 12
+    expect lines[2].trim() == shown.replace(" ", "")
+    expect lines[3].cut_text("| |").0.contains("αβ") and lines[3].ends_with("| |αβγδεζ      |")
+    expect secrets_in(lines[3]).char_count() == 12
   })
 }
 
@@ -771,5 +773,50 @@ test "when players lay out strips at once, everyone hears the same orders" with 
     told = receive("hal")
     expect told.count("lays out") == 3 and layout_in(told) == "B A D C F E"
     for seat, reply in replies { expect reply + receive(team[seat]) == told }
+  })
+}
+
+// What the host is told from a match's verdict on, without the line about playing again.
+fn ending_from(verdict: Str) -> Text {
+  told = receive("hal")
+  rest = told.cut_text("* {verdict}, ").1 else panic("no `{verdict}` in: {told}")
+  rest.cut_text("\n* To play again").0
+}
+
+test "a team that gives up is shown its layout, and which pairs are wrong" with scenarios {
+  with_server(() => {
+    trio = start_trio()
+    _ = send("bo", "lay {trio.letters("defabc")}")
+    _ = send("ann", "resign")
+    _ = send("bo", "yes resign")
+    expect ending_from("The team gives up") == """
+      after 1 turn. Joins made: 0 of 5. Tape left: 3.
+           Your attempt   The original
+           {trio.letters("defabc").replace(" ", "")}
+        1 |defabc      | |abcdef      |
+        2 |jklghi      | |ghijkl      |
+      Pairs right: 4 of 5. Wrong: {trio.letters("fa")}.
+      """
+  })
+}
+
+test "wrong joins move nothing, and running out of tape never restores the page" with scenarios {
+  with_server(() => {
+    trio = start_trio()
+    _ = send("ann", "lay {trio.letters("abcdef")}")
+    for turn, pair in ["ba", "cb", "dc"] {
+      expect current_layout() == trio.letters("abcdef")
+      _ = send(team[turn], "tape {trio.letters(pair)}")
+      _ = send(team[(turn + 1) % 3], "yes {trio.letters(pair)}")
+    }
+
+    expect ending_from("The tape has run out") == """
+      after 3 turns. Joins made: 0 of 5. Tape left: 0.
+           Your attempt   The original
+           {trio.letters("abcdef").replace(" ", "")}
+        1 |abcdef      | |abcdef      |
+        2 |ghijkl      | |ghijkl      |
+      Pairs right: 5 of 5.
+      """
   })
 }

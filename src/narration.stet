@@ -64,8 +64,11 @@ pub fn progress(current: Game) -> Text {
   to_go = current.puzzle.pieces().size - 1
   counts = "Joins to go: {to_go}. Tape left: {current.puzzle.tape}."
   if current.wrong_joins.is_empty() { return counts }
-  tried = current.wrong_joins.map(((left, right)) => draw.letters([left, right]))
-  "{counts} Didn't fit: {tried.join(", ")}."
+  "{counts} Didn't fit: {listed(current.wrong_joins)}."
+}
+
+fn listed(pairs: [(Int, Int)]) -> Text {
+  pairs.map(((left, right)) => draw.letters([left, right])).join(", ")
 }
 
 pub fn layout_line(current: Game) -> Text { "Layout: {draw.letters(current.puzzle.layout)}" }
@@ -78,7 +81,8 @@ pub fn reminder(current: Game) -> Text? {
 
 // Returns none while the match goes on.
 pub fn finale(current: Game) -> Text? {
-  verdict = match try current.puzzle.ending() {
+  ending = try current.puzzle.ending()
+  verdict = match ending {
     :restored => "The page is restored"
     :out_of_tape => "The tape has run out"
     :given_up => "The team gives up"
@@ -88,7 +92,15 @@ pub fn finale(current: Game) -> Text? {
   made = current.puzzle.strip_count() - current.puzzle.pieces().size
   turns = current.turns_taken.with_noun("turn", "turns")
   score = "Joins made: {made} of {joins}. Tape left: {current.puzzle.tape}."
-  "* {verdict}, after {turns}. {score}\n{draw.outcome(current.puzzle)}"
+  text = "* {verdict}, after {turns}. {score}\n{draw.outcome(current.puzzle)}"
+  if ending is :restored { text } else { "{text}\n{pair_count(current)}" }
+}
+
+fn pair_count(current: Game) -> Text {
+  wrong = current.puzzle.wrong_pairs() else panic("the match is over")
+  pairs = current.puzzle.strip_count() - 1
+  count = "Pairs right: {pairs - wrong.size} of {pairs}."
+  if wrong.is_empty() { count } else { "{count} Wrong: {listed(wrong)}." }
 }
 
 fn wording(motion: Motion) -> Text {

@@ -1,5 +1,5 @@
 // The strips of one match: who may see what, and what's taped. No other module can reach their
-// text or their true order, except through `row_seen_by` and `original_rows`.
+// text or their true order, except through `row_seen_by`, `original_rows` and `wrong_pairs`.
 //
 // Strips are numbered in a shuffled order, and a strip's "place" is its position on the page.
 // Seats and rows count from 0.
@@ -160,6 +160,14 @@ pub fn Puzzle.original_rows(self) -> List<Text>? {
   }
 
   List.filled_by(@row_count, row => @original.value.flat_map(strip => strip[row]).join(""))
+}
+
+// Returns the neighbors in the layout that don't read correctly, or none while the match goes on.
+pub fn Puzzle.wrong_pairs(self) -> List<(Int, Int)>? {
+  if @ending() is none { return none }
+  List
+    .filled_by(@layout.size - 1, at => (@layout[at], @layout[at + 1]))
+    .filter(((left, right)) => not @reads_correctly(left, right))
 }
 
 // Returns none if the row is hidden from the viewer, which is a seat, or none for the host.
