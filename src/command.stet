@@ -38,11 +38,13 @@ pub const help_text: Str = """
     read C 2           read out row 2 of your strip C
     ask C 2            ask who can continue that row, once it's been read
     tape C F           propose taping C to the left of F; a wrong join uses up tape
+    submit             propose handing in the layout, which ends the match
     resign             propose giving up, and seeing the original
     pass
   In answer
     offer F 2          answer a question about row 2, by reading that row of F
     yes C F, no C F    vote on that join; it needs more than half of the voters
+    yes submit 1       vote to hand in the first `submit`, or `no submit 1`
     yes resign         vote to give up, or `no resign` to play on
   At any time
     look               see all the strips, as far as you may, and any open question
@@ -85,6 +87,7 @@ fn parse_move(words: [Str]) -> Move {
     ["offer", strip, row] => :offer(parse_strip(strip), row_named(row))
     ["tape", left, right] => :propose(:tape(parse_strip(left), parse_strip(right)))
     ["resign"] => :propose(:resign)
+    ["submit"] => :propose(:submit)
     ["yes", ..] => :vote(true, motion_named(words[1..]))
     ["no", ..] => :vote(false, motion_named(words[1..]))
     ["pass"] => :pass
@@ -96,6 +99,7 @@ fn parse_move(words: [Str]) -> Move {
 fn motion_named(words: [Str]) -> Motion? {
   match words {
     ["resign"] => :resign
+    ["submit", number] => :submit(try number.to_int())
     [left, right] => :tape(try strip_named(left), try strip_named(right))
     else => none
   }

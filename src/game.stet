@@ -7,14 +7,25 @@ import ./refusal { Refusal, refuse }
 
 const not_your_turn: Str = "It isn't your turn."
 
-// What the table votes on.
-pub type Motion = tape(left: Int, right: Int) | resign
+pub type Proposal = tape(left: Int, right: Int) | resign | submit
+
+// A proposal as the table votes on it. Each `submit` may be of another layout, so it has a number.
+pub type Motion = tape(left: Int, right: Int) | resign | submit(number: Int)
+
+spec fn Motion.is_for(self, proposal: Proposal) -> Bool {
+  match proposal {
+    :tape(left, right) => self == :tape(left, right)
+    :resign => self is :resign
+    :submit => self is :submit(_)
+  }
+}
 
 // The lines that vote for it and against it.
 pub fn Motion.vote_lines(self) -> Text {
   name = match self {
     :tape(left, right) => draw.letters([left, right])
     :resign => "resign"
+    :submit(number) => "submit {number}"
   }
 
   "`yes {name}` or `no {name}`"
@@ -28,7 +39,7 @@ pub fn offer_form(row: Int) -> Text { "`offer STRIP {row + 1}`" }
 pub type Move =
   | read_out(strip: Int, row: Int)
   | ask(strip: Int, row: Int)
-  | propose(Motion)
+  | propose(Proposal)
   | pass
   | offer(strip: Int, row: Int?)
   | vote(is_in_favor: Bool, motion: Motion?)
@@ -44,6 +55,7 @@ pub type Event =
   | voted(seat: Int, is_in_favor: Bool)
   | voted_down
   | resigned
+  | handed_in
   | judged(left: Int, right: Int, verdict: Verdict)
   | passed(seat: Int)
   | was_away(seat: Int)
@@ -63,6 +75,7 @@ pub type Game {
   pub readonly turn: Int = 0,  // a seat
   pub readonly turns_taken: Int = 0,
   pub readonly ballot: Ballot? = none,
+  pub readonly submits: Int = 0,  // how many have been proposed
   pub readonly wrong_joins: List<(Int, Int)> = [],
   pub readonly question: Question? = none,
 }
@@ -78,7 +91,7 @@ pub type Game {
 // True if the two differ only in what's hidden from this viewer.
 pub spec fn Game.looks_like(self, other: Game, viewer: Int?) -> Bool {
   @puzzle.looks_like(other.puzzle, viewer)
-    and (@turn, @turns_taken) == (other.turn, other.turns_taken)
+    and (@turn, @turns_taken, @submits) == (other.turn, other.turns_taken, other.submits)
     and @ballot == other.ballot
     and @wrong_joins == other.wrong_joins
     and identical(@question, other.question)
@@ -98,13 +111,13 @@ pub fn Game.play(edit self, seat: Int, move: Move) -> Event {
 
   // No move tapes anything or ends the match by itself, or casts anyone else's vote. A vote
   // is only ever counted for the proposal that it named.
-  claim @puzzle.is_given_up == (old @puzzle).is_given_up
+  claim @puzzle.chosen_ending == (old @puzzle).chosen_ending
   claim @puzzle.tape == (old @puzzle).tape and @puzzle.right_of == (old @puzzle).right_of
   claim if @ballot is some(now) {
     every voter, vote in now.votes {
       (vote is :not_a_voter and move is :propose(_))
         or (voter == seat and vote is :cast(is_in_favor) and move == :vote(is_in_favor, now.motion))
-        or (voter == seat and move == :propose(now.motion))
+        or (voter == seat and move is :propose(proposal) and now.motion.is_for(proposal))
         or (old @ballot is some(before)
           and before.motion == now.motion
           and before.votes.get(voter) == some(vote))
@@ -148,8 +161,8 @@ pub fn Game.play(edit self, seat: Int, move: Move) -> Event {
   }
 
   // What's put to the vote is what was proposed.
-  claim if move is :propose(motion) and succeeds {
-    @ballot is some(now) and now.motion == motion and now.votes[seat] == :cast(true)
+  claim if move is :propose(proposal) and succeeds {
+    @ballot is some(now) and now.motion.is_for(proposal) and now.votes[seat] == :cast(true)
   }
 
   // Nothing that we've taped or tried stops us from proposing a join that would help to finish.
@@ -181,7 +194,7 @@ pub fn Game.play(edit self, seat: Int, move: Move) -> Event {
   match move {
     :read_out(strip, row) => @read_out(seat, strip, row)
     :ask(strip, row) => @ask(seat, strip, row)
-    :propose(motion) => @propose(seat, motion)
+    :propose(proposal) => @propose(seat, proposal)
     :pass => {
       if seat != @turn { fail refuse(not_your_turn) }
       @skip_turn()
@@ -225,11 +238,18 @@ fn Game.offer(edit self, seat: Int, strip: Int, row: Int?) -> Event {
   :offered(seat, strip, question.strip, question.row)
 }
 
-fn Game.propose(edit self, seat: Int, motion: Motion) -> Event {
+fn Game.propose(edit self, seat: Int, proposal: Proposal) -> Event {
   @check_turn(seat)
-  match motion {
-    :tape(left, right) => @check_can_touch(left, right)
-    :resign => {}
+  motion: Motion = match proposal {
+    :tape(left, right) => {
+      @check_can_touch(left, right)
+      :tape(left, right)
+    }
+    :resign => :resign
+    :submit => {
+      @submits += 1
+      :submit(@submits)
+    }
   }
 
   // `advance` is told who is here, and makes them voters before it counts.
@@ -250,6 +270,10 @@ fn Game.vote(edit self, seat: Int, is_in_favor: Bool, motion: Motion?) -> Event 
 }
 
 fn Game.lay(edit self, seat: Int, strips: [Int]) -> Event {
+  if @ballot?.motion is some(:submit(_)) {
+    fail refuse("The layout can't change while the team votes on handing it in.")
+  }
+
   if strips.size < 2 { fail refuse("Name at least two strips, as in `lay C F A`.") }
   @check_can_line_up(strips)
   @puzzle.lay(strips)
@@ -297,6 +321,7 @@ spec fn follows_votes(event: Event?, ballot: Ballot, present: [Bool]) -> Bool {
     match ballot.motion {
       :tape(left, right) => event is some(:judged(a, b, _)) and a == left and b == right
       :resign => event is some(:resigned)
+      :submit(_) => event is some(:handed_in)
     }
   } else if is_blocked(ballot, present) {
     event is some(:voted_down)
@@ -305,7 +330,7 @@ spec fn follows_votes(event: Event?, ballot: Ballot, present: [Bool]) -> Bool {
   }
 }
 
-// True if the event tells all that happened to the joins, the tape and giving up.
+// True if the event tells all that happened to the joins and the tape, and any choice to stop.
 spec fn accounts_for(event: Event?, before: Puzzle, after: Puzzle) -> Bool {
   joins_agree = if event is some(:judged(left, right, :taped)) {
     after.right_of.size == before.right_of.size and every strip, neighbor in after.right_of {
@@ -316,9 +341,13 @@ spec fn accounts_for(event: Event?, before: Puzzle, after: Puzzle) -> Bool {
   }
 
   cost = if event is some(:judged(_, _, :wrong)) { 1 } else { 0 }
-  joins_agree
-    and after.tape == before.tape - cost
-    and after.is_given_up == (before.is_given_up or event is some(:resigned))
+  endings_agree = match event {
+    some(:resigned) => after.chosen_ending is some(:given_up)
+    some(:handed_in) => after.chosen_ending is some(:restored | :handed_in)
+    else => after.chosen_ending == before.chosen_ending
+  }
+
+  joins_agree and after.tape == before.tape - cost and endings_agree
 }
 
 // True if the votes so far carry the proposal, with nobody new to count as a voter.
@@ -424,6 +453,11 @@ fn Game.count_votes(edit self, present: [Bool]) -> Event? {
         @puzzle.give_up()
         @end_turn()
         :resigned
+      }
+      :submit(_) => {
+        @puzzle.hand_in()
+        @end_turn()
+        :handed_in
       }
     }
   }

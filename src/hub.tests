@@ -148,8 +148,10 @@ test "whatever page is accepted, those who keep reading see the match through to
   steps: List<(Int, command.TableCommand)> = [
     (0, :supply(sheet)),
     (0, :start),
-    (1, :play(:propose(:resign))),
-    (2, :play(:vote(true, :resign))),
+    (1, :play(:propose(:submit))),
+    (1, :play(:pass)),
+    (2, :play(:propose(:resign))),
+    (3, :play(:vote(true, :resign))),
   ]
   for (sender, request) in steps {
     hub.run(edit tx, clients[sender], :at_table(request))
@@ -157,6 +159,13 @@ test "whatever page is accepted, those who keep reading see the match through to
   }
 
   expect not hub.rooms.at(code).is_in_match()
+}
+
+// The proposal that a prompt says how to vote on.
+fn motion_in(told: Str) -> Motion? {
+  name = (try told.cut_text("`yes ").1).cut('`').0
+  some(:at_table(:play(:vote(_, motion)))) = command.parse("yes {name}") else panic("it's a vote")
+  motion
 }
 
 // `places` has the code and the key of each place that has been given out, and `proposed` is the
@@ -169,7 +178,7 @@ fn random_request(places: [(Text, Text)], proposed: Motion?, edit rng: random.Rn
     7..=9 => :rejoin(code, key)
     10..=12 => :at_table(:supply(page_of("abab")))
     13..=15 => :at_table(:start)
-    16 => :at_table(:play(:propose(:resign)))
+    16 => :at_table(:play(:propose(if rng.chance(0.5) { :resign } else { :submit })))
     17..=19 => :at_table(:play(:propose(:tape(rng.below(4), rng.below(4)))))
     else => :at_table(:play(:vote(rng.chance(0.7), proposed)))
   }
@@ -190,7 +199,7 @@ test "however people come and go, each has one place at most, and nothing is lef
       request = random_request(places, proposed, edit rng)
       told = draft.send(clients[at], request) catch Refusal(_) { continue }
       hub = draft
-      if request is :at_table(:play(:propose(motion))) { proposed = motion }
+      if request is :at_table(:play(:propose(_))) { proposed = motion_in(told) }
       if told.cut_text("`rejoin ").1?.trim_suffix("`.\n").words().list() is some([code, key]) {
         expect key.size == 32 and places.all(place => place.1 != key)
         places.push((code, key))

@@ -783,13 +783,24 @@ fn ending_from(verdict: Str) -> Text {
   rest.cut_text("\n* To play again").0
 }
 
-test "a team that gives up is shown its layout, and which pairs are wrong" with scenarios {
+test "a team that gives up or hands in a wrong layout is shown it, and which pairs are wrong"
+    with scenarios {
   with_server(() => {
     trio = start_trio()
     _ = send("bo", "lay {trio.letters("defabc")}")
-    _ = send("ann", "resign")
-    _ = send("bo", "yes resign")
-    expect ending_from("The team gives up") == """
+    is_handed_in = each(true, false)
+    if is_handed_in {
+      _ = send("ann", "submit")
+      expect answer_to("cy", "lay {trio.letters("abcdef")}")
+        == "! The layout can't change while the team votes on handing it in.\n"
+      _ = send("bo", "yes submit 1")
+    } else {
+      _ = send("ann", "resign")
+      _ = send("bo", "yes resign")
+    }
+
+    verdict = if is_handed_in { "The attempt is handed in" } else { "The team gives up" }
+    expect ending_from(verdict) == """
       after 1 turn. Joins made: 0 of 5. Tape left: 3.
            Your attempt   The original
            {trio.letters("defabc").replace(" ", "")}
@@ -818,5 +829,77 @@ test "wrong joins move nothing, and running out of tape never restores the page"
         2 |ghijkl      | |ghijkl      |
       Pairs right: 5 of 5.
       """
+  })
+}
+
+test "handing in the right layout restores the page, in one turn and with no tape" with scenarios {
+  with_server(() => {
+    trio = start_trio()
+    _ = send("bo", "lay {trio.letters("abcdef")}")
+    views = ["hal", "bo", "cy"].map(name => (name, answer_to(name, "layout")))
+    _ = send("ann", "submit")
+    for (name, view) in views {
+      told = receive(name)
+      expect told.starts_with("* ann proposes handing in the layout.\n{view}* ")
+      expect told.ends_with("`yes submit 1` or `no submit 1`.\n")
+    }
+
+    _ = send("cy", "yes submit 1")
+    expect ending_from("The page is restored") == """
+      after 1 turn. Joins made: 0 of 5. Tape left: 3.
+           {trio.letters("abcdef").replace(" ", "")}
+        1 |abcdef|
+        2 |ghijkl|
+      """
+  })
+}
+
+test "a slow yes doesn't hand in a later layout, and each match counts from 1" with scenarios {
+  with_server(() => {
+    _ = start_trio()
+    _ = send("ann", "submit\npass")
+    expect answer_to("cy", "submit") == "! It isn't your turn.\n"
+    _ = send("bo", "lay B A\nsubmit")
+    for slow in ["yes submit 1", "yes submit"] {
+      expect answer_to("cy", slow)
+        == "! A vote has to name the open proposal. Type `yes submit 2` or `no submit 2`.\n"
+    }
+
+    expect send("cy", "yes submit 2").contains("* To play again")
+    _ = send("hal", "page\n{six_strips}\n.\nstart")
+    expect current_layout() == "A B C D E F"
+    expect send("ann", "submit").ends_with("`yes submit 1` or `no submit 1`.\n")
+  })
+}
+
+test "identical strips restore the page in any order, but right pairs alone don't" with scenarios {
+  with_server(() => {
+    trio = start_trio("abaca")
+    [first, b, second, c, third] = trio.letters("abaca").words().list() else panic("five strips")
+    twins = [first, second, third]
+    (i, j, k) = each((0, 1, 2), (0, 2, 1), (1, 0, 2), (1, 2, 0), (2, 0, 1), (2, 1, 0))
+    is_right = each(true, false)
+    (early, late) = if is_right { (b, c) } else { (c, b) }
+    _ = send("ann", "lay {twins[i]} {early} {twins[j]} {late} {twins[k]}\nsubmit")
+    _ = send("bo", "yes submit 1")
+    if is_right {
+      expect ending_from("The page is restored").ends_with("|abaca|")
+    } else {
+      expect ending_from("The attempt is handed in").ends_with("\nPairs right: 4 of 4.")
+    }
+  })
+}
+
+test "if a `lay` and a `submit` cross, what's handed in is what the voters were shown"
+    with scenarios {
+  with_server(() => {
+    trio = start_trio()
+    _ = send("ann", "lay {trio.letters("abcdef")}")
+    lines: List<Text> = ["submit", "lay {trio.letters("fa")}"]
+    _ = simulate(only: [], () => tasks.map_index(2, i => send(team[i], lines[i])))
+    shown = word_after(receive("cy"), "handing in the layout.")
+    ending = send("cy", "yes submit 1")
+    expect ending.lines().any(line => line.trim() == shown)
+    expect ending.contains("restored") == (shown == trio.letters("abcdef").replace(" ", ""))
   })
 }

@@ -19,11 +19,13 @@ pub fn describe(event: Event, current: Game, names: [Text], viewer: Int?) -> Tex
       match motion {
         :tape(left, right) => "{proposal}\n{pieces_with(current, viewer, [left, right])}"
         :resign => proposal
+        :submit(_) =>
+          "{proposal}\n{draw.edge_to_edge(current.puzzle, viewer, current.puzzle.layout)}"
       }
     }
     :voted(seat, is_in_favor) => "* {names[seat]} votes {if is_in_favor { "yes" } else { "no" }}."
     :voted_down => "* The proposal is voted down."
-    :resigned => "* The proposal is carried."
+    :resigned | :handed_in => "* The proposal is carried."
     :judged(left, right, :taped) if current.puzzle.ending() is not none => {
       "* {draw.letters([left, right])} fits!"
     }
@@ -86,6 +88,7 @@ pub fn finale(current: Game) -> Text? {
     :restored => "The page is restored"
     :out_of_tape => "The tape has run out"
     :given_up => "The team gives up"
+    :handed_in => "The attempt is handed in"
   }
 
   joins = current.puzzle.strip_count() - 1
@@ -107,6 +110,7 @@ fn wording(motion: Motion) -> Text {
   match motion {
     :tape(left, right) => "taping {letter(left)} to the left of {letter(right)}"
     :resign => "giving up"
+    :submit(_) => "handing in the layout"
   }
 }
 

@@ -23,7 +23,7 @@ pub type Puzzle {
   pub readonly right_of: List<Int?>,  // by strip, what's taped to its right edge
   pub readonly layout: List<Int>,  // the team's best attempt: the strips from left to right
   pub readonly tape: Int,  // the lengths that are left
-  pub readonly is_given_up: Bool = false,
+  pub readonly chosen_ending: Ending? = none,  // once the team gives up, or hands the layout in
   pub readonly sheet: ProofOnly<Page>,  // the page that was dealt
 }
   claim is_cut_from(@original.value, @sheet, @width) and @row_count == @sheet.rows.size
@@ -47,7 +47,7 @@ pub type Verdict =
   | wrong
   | dead_end  // It reads correctly, but with the joins so far, the page couldn't be finished.
 
-pub type Ending = restored | out_of_tape | given_up
+pub type Ending = restored | out_of_tape | given_up | handed_in
 
 // A row of the page, filled out with spaces to this many columns.
 spec fn padded_row(cells: [Cell], columns: Int) -> [Cell] {
@@ -131,14 +131,21 @@ pub fn Puzzle.is_taped(self, strip: Int) -> Bool {
 
 // Returns none while the match goes on.
 pub fn Puzzle.ending(self) -> Ending? {
-  claim (result == :restored) == (@right_of.count(neighbor => neighbor is none) == 1)
-  claim (result is none) == (result != :restored and @tape != 0 and not @is_given_up)
+  spec is_one_piece = @right_of.count(neighbor => neighbor is none) == 1
+  claim (result == :restored) == (is_one_piece or (@tape != 0 and @chosen_ending == :restored))
+  claim (result is none) == (not is_one_piece and @tape != 0 and @chosen_ending is none)
 
   if @right_of.count(neighbor => neighbor is none) == 1 { return :restored }
-  if @tape == 0 { :out_of_tape } else if @is_given_up { :given_up } else { none }
+  if @tape == 0 { :out_of_tape } else { @chosen_ending }
 }
 
-pub fn Puzzle.give_up(edit self) { @is_given_up = true }
+pub fn Puzzle.give_up(edit self) { @chosen_ending = :given_up }
+
+// Right pairs aren't enough, since with identical strips they can make another page.
+pub fn Puzzle.hand_in(edit self) {
+  is_restored = every place, strip in @layout { @text(strip) == @original.value[place] }
+  @chosen_ending = if is_restored { :restored } else { :handed_in }
+}
 
 // Returns the page as it was before it was cut, or none while the match goes on.
 pub fn Puzzle.original_rows(self) -> List<Text>? {
@@ -202,7 +209,7 @@ pub spec fn Puzzle.looks_like(self, other: Puzzle, viewer: Int?) -> Bool {
     and identical(@read_aloud, other.read_aloud)
     and @right_of == other.right_of
     and @layout == other.layout
-    and (@tape, @is_given_up) == (other.tape, other.is_given_up)
+    and (@tape, @chosen_ending) == (other.tape, other.chosen_ending)
     and every strip in 0..@places.size {
       every row in 0..@row_count {
         is_own = viewer is some(seat) and seat == @dealt_to(strip)

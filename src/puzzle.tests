@@ -166,3 +166,21 @@ test "on the widest pages, twins and near twins are judged fairly until the page
   expect puzzle.ending() == :restored
   expect model[0].map(strip => puzzle.text(strip)[1].join("")).join("") == last_row
 }
+
+test "a layout that's handed in restores the page just when it spells it" (
+  letters: [Letter; 5],
+  seed: Int,
+) {
+  var rng = random.new(seed)
+  text = letters.map(each => each.name).join("")
+  for _ in 0..50 {
+    var puzzle = dealt(text, 3, rng.below(1000))
+    order = rng.sample(puzzle.layout, 5)
+    puzzle.lay(order)
+    puzzle.hand_in()
+    expect puzzle.ending() == if puzzle.spell(order) == text { :restored } else { :handed_in }
+
+    pairs = List.filled_by(4, at => (order[at], order[at + 1]))
+    expect puzzle.wrong_pairs() == pairs.filter(((a, b)) => not text.contains(puzzle.spell([a, b])))
+  }
+}

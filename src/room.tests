@@ -28,7 +28,7 @@ fn random_command(current: Game, edit rng: random.Rng) -> TableCommand {
   strip = rng.below(strip_count + 1)
   other = rng.below(strip_count)
   row = rng.below(3)
-  match rng.below(44) {
+  match rng.below(45) {
     0 => :skip
     1 => :play(:propose(:resign))
     2 => :play(:pass)
@@ -41,6 +41,7 @@ fn random_command(current: Game, edit rng: random.Rng) -> TableCommand {
     25..=30 => :play(:propose(:tape(strip, other)))
     31 => :play(:vote(true, :tape(strip, other)))
     32..=35 => :play(:lay(rng.sample(current.puzzle.layout, rng.between(1, 3)) + [strip]))
+    36 => :play(:propose(:submit))
     else => :play(:vote(rng.chance(0.6), current.ballot?.motion))
   }
 }
@@ -172,10 +173,12 @@ fn lines_from(start: Str, words: [Text]) -> List<Text> {
 
 test "a vote counts just if it names the open proposal, or else is told how to" {
   var room = started(6)
-  (proposal, name) = each(("tape A B", "A B"), ("tape B A", "B A"), ("resign", "resign"))
+  (proposal, name) =
+    each(("tape A B", "A B"), ("tape B A", "B A"), ("resign", "resign"), ("submit", "submit 1"))
   _ = room.enter(ClientId(0), proposal)
   vote = each("yes", "no", "YES")
-  for line in lines_from(vote, ["a", "A", "b", "B", "C", "Z", "1", "tape", "resign", "Resign"]) {
+  words: List<Text> = ["a", "A", "b", "B", "C", "Z", "1", "2", "tape", "resign", "Resign", "submit"]
+  for line in lines_from(vote, words) {
     is_meant = line.equals_no_case_ascii("{vote} {name}")
     var draft = copy room
     mail = draft.enter(ClientId(1), line) catch Refusal(refused) {
@@ -229,7 +232,7 @@ fn Room.standing(self) -> Standing {
 test "a proposal is decided by its voters' votes, and never carried by their coming or going" (
   seed: Int,
 ) {
-  (proposal, name) = each(("tape A B", "A B"), ("resign", "resign"))
+  (proposal, name) = each(("tape A B", "A B"), ("resign", "resign"), ("submit", "submit 1"))
   var rng = random.new(seed), mail = List<Message>()
   for players in 3..=6 {
     var room = started(players), here = Set.of([0])
