@@ -1,6 +1,6 @@
 // What a client can type.
 import unicode
-import ./game { Motion, Move }
+import ./game { Motion, Move, TurnLimit }
 import ./page { Page }
 import ./refusal { refuse }
 
@@ -20,7 +20,7 @@ pub type TableCommand =
   | who
   | say(Text)
   | supply(Page)
-  | start
+  | start(turn_limit: TurnLimit?)
   | look(strips: List<Int>)
   | show_layout
   | skip
@@ -33,6 +33,7 @@ pub const help_text: Str = """
     rejoin CODE KEY    take back your place, after being cut off
     page               (host) send the page, and then a line with just a dot
     start              (host) shred the page and deal the strips
+    start 20           (host) the same, with only 20 turns to read, ask and tape
     skip               (host) end the turn of a player who keeps everyone waiting
   On your turn
     read C 2           read out row 2 of your strip C
@@ -69,7 +70,8 @@ pub fn parse(line: [u8]) -> Command? {
     ["join", code, _] => :join(code, parse_name(text))
     ["rejoin", code, key] => :rejoin(code, key)
     ["page"] => :begin_page
-    ["start"] => :at_table(:start)
+    ["start"] => :at_table(:start(none))
+    ["start", ..] => :at_table(:start(parse_turn_limit(words[1..])))
     ["look", ..] => :at_table(:look(words[1..].map(word => parse_strip(word))))
     ["layout"] => :at_table(:show_layout)
     ["who"] => :at_table(:who)
@@ -103,6 +105,14 @@ fn motion_named(words: [Str]) -> Motion? {
     [left, right] => :tape(try strip_named(left), try strip_named(right))
     else => none
   }
+}
+
+fn parse_turn_limit(words: [Str]) -> TurnLimit {
+  if words is [word] and word.to_u64() is some(number) and TurnLimit.of(number) is some(limit) {
+    return limit
+  }
+
+  fail refuse("A limit on turns is a whole number from 1 to {game.max_turn_limit}.")
 }
 
 fn parse_row(word: Str) -> Int {
@@ -169,6 +179,7 @@ expect parse("read C 0") fails
 expect parse("No") == :at_table(:play(:vote(false, none)))
 expect parse("yes c A") == :at_table(:play(:vote(true, :tape(2, 0))))
 expect parse("look 3") fails
+expect parse("start 1") == :at_table(:start(1)) and parse("start 999") == :at_table(:start(999))
 expect parse("join ABC Ann") == :join("abc", "Ann")
 expect parse(" Say  Try  7! ") == :at_table(:say("Try  7!"))
 expect parse("say hi\r* ann has left.") fails

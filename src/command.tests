@@ -48,3 +48,7 @@ test "only a name's letters and digits count toward its 20" {
 test "a circle or a keycap around a letter isn't an accent" {
   expect not is_name(each("a\u{20dd}", "a\u{20e3}"))
 }
+
+test "a limit on turns is one whole number, in plain digits" {
+  expect parse("start {each("-1", "+1", "1.5", "1e2", "2 3", "٣", "9".repeat(30))}") fails
+}

@@ -6,6 +6,9 @@ import ./puzzle { Puzzle, Verdict }
 import ./refusal { Refusal, refuse }
 
 const not_your_turn: Str = "It isn't your turn."
+pub const max_turn_limit = 999
+
+pub type TurnLimit = Int where 1 <= it <= max_turn_limit
 
 pub type Proposal = tape(left: Int, right: Int) | resign | submit
 
@@ -74,6 +77,7 @@ pub type Game {
   pub readonly puzzle: Puzzle,
   pub readonly turn: Int = 0,  // a seat
   pub readonly turns_taken: Int = 0,
+  pub readonly turn_limit: TurnLimit? = none,
   pub readonly ballot: Ballot? = none,
   pub readonly submits: Int = 0,  // how many have been proposed
   pub readonly wrong_joins: List<(Int, Int)> = [],
@@ -92,12 +96,18 @@ pub type Game {
 pub spec fn Game.looks_like(self, other: Game, viewer: Int?) -> Bool {
   @puzzle.looks_like(other.puzzle, viewer)
     and (@turn, @turns_taken, @submits) == (other.turn, other.turns_taken, other.submits)
+    and @turn_limit == other.turn_limit
     and @ballot == other.ballot
     and @wrong_joins == other.wrong_joins
     and identical(@question, other.question)
 }
 
-pub fn Game.new(take dealt: Puzzle) -> Game { Game { puzzle: dealt } }
+pub fn Game.new(take dealt: Puzzle, turn_limit: TurnLimit? = none) -> Game {
+  Game { puzzle: dealt, turn_limit }
+}
+
+// Returns none if there's no limit. Turns still go round at 0, for the team to end the match.
+pub fn Game.turns_left(self) -> Int? { max((try @turn_limit) - @turns_taken, 0) }
 
 pub fn Game.play(edit self, seat: Int, move: Move) -> Event {
   require @puzzle.ending() is none
@@ -169,16 +179,19 @@ pub fn Game.play(edit self, seat: Int, move: Move) -> Event {
   claim if move is :propose(:tape(left, right))
       and seat == old @turn
       and old @ballot is none
+      and (old self).turns_left() != 0
       and (old @puzzle).can_finish_with(left, right)
       and (old @puzzle).right_of[left] != right {
     succeeds
   }
 
-  // On their turn, a player can always pass, and unless they've made a proposal, read a hidden row.
+  // On their turn, a player can always pass. Unless they've made a proposal or no turns are left,
+  // they can read a hidden row.
   claim if move is :pass and seat == old @turn { succeeds and @ballot is none }
   claim if move is :read_out(strip, row)
       and seat == old @turn
       and old @ballot is none
+      and (old self).turns_left() != 0
       and (old @puzzle).has_strip(strip)
       and 0 <= row < @puzzle.row_count
       and (old @puzzle).holder(strip) == seat
@@ -207,6 +220,7 @@ pub fn Game.play(edit self, seat: Int, move: Move) -> Event {
 
 fn Game.read_out(edit self, seat: Int, strip: Int, row: Int) -> Event {
   @check_turn(seat)
+  @check_has_turns_left()
   @check_has_row(strip, row)
   if @is_public(strip, row) { fail refuse("Everyone already knows that row.") }
   @read_own(seat, strip, row)
@@ -216,6 +230,7 @@ fn Game.read_out(edit self, seat: Int, strip: Int, row: Int) -> Event {
 
 fn Game.ask(edit self, seat: Int, strip: Int, row: Int) -> Event {
   @check_turn(seat)
+  @check_has_turns_left()
   @check_has_row(strip, row)
   if not @is_public(strip, row) { fail refuse("That row hasn't been read out yet.") }
   @check_right_edge_is_free(strip)
@@ -242,6 +257,7 @@ fn Game.propose(edit self, seat: Int, proposal: Proposal) -> Event {
   @check_turn(seat)
   motion: Motion = match proposal {
     :tape(left, right) => {
+      @check_has_turns_left()
       @check_can_touch(left, right)
       :tape(left, right)
     }
@@ -510,6 +526,12 @@ fn Game.check_turn(self, seat: Int) {
   if seat != @turn { fail refuse(not_your_turn) }
   if @ballot is not none {
     fail refuse("Your proposal is being voted on. `pass` withdraws it.")
+  }
+}
+
+fn Game.check_has_turns_left(self) {
+  if @turns_left() == 0 {
+    fail refuse("No turns are left. You can `submit`, `resign` or `pass`.")
   }
 }
 

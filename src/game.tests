@@ -3,10 +3,10 @@ import ./refusal { Refusal }
 import ./samples { page_of }
 
 // Each player holds two strips of one column: seat 0 has strips 0 and 1, and so on.
-fn new_game(players: Int = 3) -> Game {
+fn new_game(players: Int = 3, turn_limit: TurnLimit? = none) -> Game {
   var rng = random.new(1)
   text = "{"abcdefghijkl"[..2 * players]}\n{"ABCDEFGHIJKL"[..2 * players]}"
-  Game(puzzle.deal(page_of(text), players, edit rng))
+  Game(puzzle.deal(page_of(text), players, edit rng), turn_limit)
 }
 
 test "turns go round the table" {
@@ -112,12 +112,13 @@ test "a join that anyone can see is impossible is refused for free" {
 
 test "a dead end keeps the turn and the tape" {
   var rng = random.new(1)
-  var game = Game(puzzle.deal(page_of("abcb"), 4, edit rng))
+  var game = Game(puzzle.deal(page_of("abcb"), 4, edit rng), 2)
   (a, b, c) = (game.strip_with("a"), game.strip_with("b"), game.strip_with("c"))
   twin = 0 + 1 + 2 + 3 - a - b - c
   _ = game.carry(:propose(:tape(a, b)))
   expect game.carry(:propose(:tape(twin, c))) == :judged(twin, c, :dead_end)
   expect game.turn == 1 and game.ballot is none and game.puzzle.tape == 2
+  expect game.turns_left() == 1
 }
 
 test "a player who is away misses their turns, and their vote isn't waited for" {
@@ -158,4 +159,19 @@ test "a question closes when its strip's right edge is taped, and not for any ot
   } else {
     expect game.play(answerer, :offer(answer, 1)) == :offered(answerer, answer, asked, 1)
   }
+}
+
+test "the last turn can be a join, and after it the team can only pass or end the match" {
+  var game = new_game(turn_limit: 2)
+  _ = game.skip_turn()
+  expect game.carry(game.taping("a", "b")) is some(:judged(_, _, :taped))
+  for _ in 0..4 {
+    expect game.turns_left() == 0 and game.advance([true; 3]) is none
+    expect game.play(game.turn, game.taping("b", "c")) fails Refusal { reason }
+      and reason.starts_with("No turns are left.")
+    _ = game.play(game.turn, :pass)
+  }
+
+  _ = game.carry(:propose(each(:resign, :submit)))
+  expect game.puzzle.ending() is not none and game.turns_taken == 7
 }

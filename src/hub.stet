@@ -150,7 +150,7 @@ fn Hub.deliver(edit self, edit tx: Tx, mail: [Message]) {
 pub fn Hub.would_grow(self, client: ClientId, request: Command) -> Bool {
   match request {
     :help | :quit | :begin_page => false
-    :host(_) | :at_table(:supply(_) | :start) => true
+    :host(_) | :at_table(:supply(_) | :start(_)) => true
     :join(code, _) | :rejoin(code, _) => @has_backlog(code)
     :at_table(_) => @clients.at(client).room_code is some(code) and @has_backlog(code)
   }

@@ -40,7 +40,7 @@ fn Hub.start_and_leave(edit self, leavers: Int) -> Command {
   [.., code, key] = told.words().list() else panic("the host is given a key")
   for at in 1..4 { _ = @send(clients[at], :join(code, "p{at}")) }
   _ = @send(clients[0], :at_table(:supply(page_of(letter))))
-  _ = @send(clients[0], :at_table(:start))
+  _ = @send(clients[0], :at_table(:start(none)))
 
   var tx = Tx.for_test()
   for client in clients[..leavers + 1] { @disconnect(edit tx, client) }
@@ -147,7 +147,7 @@ test "whatever page is accepted, those who keep reading see the match through to
   for at in 1..4 { _ = hub.send(clients[at], :join(code, "p{at}")) }
   steps: List<(Int, command.TableCommand)> = [
     (0, :supply(sheet)),
-    (0, :start),
+    (0, :start(none)),
     (1, :play(:propose(:submit))),
     (1, :play(:pass)),
     (2, :play(:propose(:resign))),
@@ -177,7 +177,7 @@ fn random_request(places: [(Text, Text)], proposed: Motion?, edit rng: random.Rn
     1..=6 => :join(code, "p{rng.below(20)}")
     7..=9 => :rejoin(code, key)
     10..=12 => :at_table(:supply(page_of("abab")))
-    13..=15 => :at_table(:start)
+    13..=15 => :at_table(:start(none))
     16 => :at_table(:play(:propose(if rng.chance(0.5) { :resign } else { :submit })))
     17..=19 => :at_table(:play(:propose(:tape(rng.below(4), rng.below(4)))))
     else => :at_table(:play(:vote(rng.chance(0.7), proposed)))

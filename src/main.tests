@@ -712,7 +712,7 @@ test "the layout starts in letter order, and `layout` draws it as `look` would" 
     _ = open_table("hope")
     expect send("hope", "layout") == "! No match is on.\n"
     trio = start_trio()
-    expect current_layout() == "A B C D E F"
+    expect current_layout() == "A B C D E F" and not send("hal", "look").contains("Turns left")
     _ = send("ann", "tape {trio.letters("ab")}")
     _ = send("bo", "yes {trio.letters("ab")}")
     expect current_layout().contains(trio.letters("ab"))
@@ -901,5 +901,41 @@ test "if a `lay` and a `submit` cross, what's handed in is what the voters were 
     ending = send("cy", "yes submit 1")
     expect ending.lines().any(line => line.trim() == shown)
     expect ending.contains("restored") == (shown == trio.letters("abcdef").replace(" ", ""))
+  })
+}
+
+test "when the turns run out, the team can still lay out the strips and hand them in"
+    with scenarios {
+  with_server(() => {
+    code = open_table("hal")
+    for name in team[..3] { _ = send(name, "join {code} {name}") }
+    _ = send("hal", "page\n{six_strips}\n.")
+    for line in ["start 0", "start 1000", "start x"] {
+      expect answer_to("hal", line) == "! A limit on turns is a whole number from 1 to 999.\n"
+    }
+
+    expect send("hal", "start 2").ends_with("Turns left: 2.\n* It's ann's turn. Turns left: 2.\n")
+    close("bo")
+    expect send("ann", "read A 1").ends_with("misses a turn.\n* It's cy's turn. Turns left: 1.\n")
+    expect receive("cy").ends_with("`tape LEFT RIGHT` or `pass`. Turns left: 1.\n")
+    at_zero = "Turns left: 0. A turn can only be `submit`, `resign` or `pass`. "
+      + "Offers and `lay` still work.\n"
+    expect send("cy", "ask A 1").ends_with("* It's ann's turn. {at_zero}")
+    expect receive("ann").ends_with("* Your turn. {at_zero}")
+    for line in ["read A 2", "ask A 1", "tape A B"] {
+      expect send("ann", line) == "! No turns are left. You can `submit`, `resign` or `pass`.\n"
+    }
+
+    expect send("ann", "offer B 1").starts_with("* ann offers B")
+    expect layout_in(send("ann", "lay B A")) == "B A C D E F"
+    expect send("ann", "pass").ends_with("* It's cy's turn. {at_zero}")
+    _ = send("cy", "submit")
+    expect answer_to("hal", "look").contains("Tape left: 3. Turns left: 0.\n")
+    expect send("ann", "yes submit 1").contains(", after 4 turns.")
+
+    // The limit was only for that match.
+    _ = send("bo", "join {code} bo")
+    board = answer_to("hal", "page\n{six_strips}\n.\nstart")
+    expect board.ends_with("Tape left: 3.\n* It's ann's turn.\n")
   })
 }

@@ -58,13 +58,28 @@ pub fn prompt(current: Game, names: [Text], viewer: Int?) -> Text {
     return "* The players are voting on {wording(ballot.motion)}, with {lines}."
   }
 
-  if viewer != current.turn { return "* It's {names[current.turn]}'s turn." }
-  "* Your turn: `read STRIP ROW`, `ask STRIP ROW`, `tape LEFT RIGHT` or `pass`."
+  is_out_of_turns = current.turns_left() == 0
+  whose = if viewer != current.turn {
+    "It's {names[current.turn]}'s turn."
+  } else if is_out_of_turns {
+    "Your turn."
+  } else {
+    "Your turn: `read STRIP ROW`, `ask STRIP ROW`, `tape LEFT RIGHT` or `pass`."
+  }
+
+  line = "* {whose}{turn_count(current)}"
+  if not is_out_of_turns { return line }
+  "{line} A turn can only be `submit`, `resign` or `pass`. Offers and `lay` still work."
+}
+
+// A sentence to add to a line, or nothing if there's no limit.
+fn turn_count(current: Game) -> Text {
+  if current.turns_left() is some(left) { " Turns left: {left}." } else { "" }
 }
 
 pub fn progress(current: Game) -> Text {
   to_go = current.puzzle.pieces().size - 1
-  counts = "Joins to go: {to_go}. Tape left: {current.puzzle.tape}."
+  counts = "Joins to go: {to_go}. Tape left: {current.puzzle.tape}.{turn_count(current)}"
   if current.wrong_joins.is_empty() { return counts }
   "{counts} Didn't fit: {listed(current.wrong_joins)}."
 }

@@ -7,7 +7,7 @@ import sha256
 import unicode
 import ./command { TableCommand }
 import ./draw
-import ./game { Event, Game, Move }
+import ./game { Event, Game, Move, TurnLimit }
 import ./narration
 import ./page { Page }
 import ./puzzle
@@ -238,7 +238,7 @@ pub fn Room.run(edit self, client: ClientId, request: TableCommand, edit mail: L
   claim if request is :supply(supplied) {
     fails or (@page is some(kept) and identical(kept.value, supplied))
   } else {
-    request is :start or identical(@page, old @page)
+    request is :start(_) or identical(@page, old @page)
   }
 
   claim if succeeds and not (old self).is_held_up() { not @is_held_up() }
@@ -249,7 +249,7 @@ pub fn Room.run(edit self, client: ClientId, request: TableCommand, edit mail: L
     :who => member.tell(@roster(), edit mail)
     :say(text) => @announce("<{member.name}> {text}", edit mail)
     :supply(supplied) => @supply(client, supplied, edit mail)
-    :start => @start(client, edit mail)
+    :start(turn_limit) => @start(client, turn_limit, edit mail)
     :look(strips) => member.tell(@look(@seat_of(client), strips), edit mail)
     :show_layout => {
       current = @game else fail refuse(no_match)
@@ -279,7 +279,7 @@ fn Room.supply(edit self, client: ClientId, supplied: Page, edit mail: List<Mess
   @announce("* {@host.name} has supplied a page ({size}).", edit mail)
 }
 
-fn Room.start(edit self, client: ClientId, edit mail: List<Message>) {
+fn Room.start(edit self, client: ClientId, turn_limit: TurnLimit?, edit mail: List<Message>) {
   // What's dealt is the page that was last supplied.
   claim if succeeds {
     old @page is some(supplied)
@@ -301,7 +301,7 @@ fn Room.start(edit self, client: ClientId, edit mail: List<Message>) {
   if sheet.columns < @players.size { fail refuse("The page is too narrow for a strip each.") }
 
   var rng = random.new(Random.bytes(8).load_le64(0))
-  @game = Game(puzzle.deal(sheet.value, @players.size, edit rng))
+  @game = Game(puzzle.deal(sheet.value, @players.size, edit rng), turn_limit)
   @announce("* The page is shredded and dealt. Tape it back together! `help` says how.", edit mail)
   @tell_each(viewer => @board(viewer), edit mail)
 }

@@ -111,7 +111,7 @@ fn Room.current(self) -> Game { @game else panic("a match is on") }
 
 fn Room.deal(edit self, text: Str) {
   _ = @send(host_client, :supply(page_of(text)))
-  _ = @send(host_client, :start)
+  _ = @send(host_client, :start(none))
 }
 
 // Everyone who is here agrees to give up.
@@ -147,7 +147,7 @@ test "a player who is still away when a match ends isn't dealt into the next" {
   expect room.roster() == "Host: hal. Players: p0, p2, p3." and not room.has_key(key)
 
   _ = room.send(host_client, :supply(page_of(secret_page)))
-  dealt = room.send(host_client, :start)
+  dealt = room.send(host_client, :start(none))
   for character in secret_page.replace("\n", "").chars {
     expect dealt.count(message => message.text.contains("{character}")) == 1
   }
@@ -270,10 +270,16 @@ type Step = send(ClientId, TableCommand) | leave(seat: Int) | rejoin(seat: Int)
 // `heard` has each message to the viewer, and everyone's refusals.
 type World { room: Room, viewer: ClientId, heard: List<Text> = [] }
 
-fn World.new(text: Str, shuffle: u64, players: Int, viewer: ClientId) -> World {
+fn World.new(
+  text: Str,
+  shuffle: u64,
+  players: Int,
+  viewer: ClientId,
+  limit: TurnLimit? = none,
+) -> World {
   var world = World { room: gathered(players), viewer }
   world.apply(:send(host_client, :supply(page_of(text))))
-  with Random = FakeRandom { seed: shuffle } { world.apply(:send(host_client, :start)) }
+  with Random = FakeRandom { seed: shuffle } { world.apply(:send(host_client, :start(limit))) }
   world
 }
 
@@ -353,7 +359,8 @@ test "nothing that anyone is told depends on hidden rows, or on the strips' true
   viewer: Int? = if each(true, false) { none } else { rng.below(players) }
   client = if viewer is some(seat) { ClientId(seat) } else { host_client }
 
-  var real = World(secret_page, rng.next(), players, client), steps = List<Step>()
+  limit = TurnLimit.of(rng.between(-20, 20))
+  var real = World(secret_page, rng.next(), players, client, limit), steps = List<Step>()
   for _ in 0..rng.below(200) {
     step = random_step(real.room, edit rng)
     var next = real
@@ -364,7 +371,7 @@ test "nothing that anyone is told depends on hidden rows, or on the strips' true
   }
 
   (text, shuffle) = disguise(real.room.current(), viewer, edit rng)
-  var other = World(text, shuffle, players, client)
+  var other = World(text, shuffle, players, client, limit)
   for step in steps { other.apply(step) }
   expect other.heard == real.heard
 }
