@@ -21,7 +21,7 @@ fn main() {
     else panic("the server didn't start")
   if Exec.stream(server, :output)?.next() is none { panic("the server didn't start") }
 
-  _ = tasks.map_index(tables_at_once, _ => play_match(port))
+  _ = tasks.map_index(tables_at_once, at => play_match(port, is_handed_in: at % 2 == 0))
 
   // On Windows, :term is a kill.
   stopped = exec.stop(server, :term, 10s)
@@ -44,7 +44,8 @@ fn read_after(edit client: Connection, marker: Str) -> Text {
   }
 }
 
-fn play_match(port: net.Port) -> Bool {
+// The page is taped together, or else only its first half is, and the rest is laid out.
+fn play_match(port: net.Port, is_handed_in: Bool) -> Bool {
   var sockets = List<net.Conn>(), clients = List<Connection>()
   for at in 0..=players {
     sockets.push(net.connect("127.0.0.1", port))
@@ -59,7 +60,7 @@ fn play_match(port: net.Port) -> Bool {
     _ = read_after(edit client, "You are at table")
   }
 
-  host.send("page\n{"{page_row()}\n".repeat(rows)}.\nstart\n")
+  host.send("page\n{"{page_row()}\n".repeat(rows)}.\nstart 999\n")
   for edit client in clients { _ = read_after(edit client, "Joins to go") }
 
   // The players pool what they can see.
@@ -73,13 +74,21 @@ fn play_match(port: net.Port) -> Bool {
     }
   }
 
-  for turn in 0..strip_count - 1 {
+  joins = if is_handed_in { strip_count / 2 } else { strip_count - 1 }
+  for turn in 0..joins {
     pair = "{order[turn]} {order[turn + 1]}"
     clients[turn % players].send("tape {pair}\n")
     for edit client in clients { _ = read_after(edit client, "proposes") }
     for next in 1..=players / 2 { clients[(turn + next) % players].send("yes {pair}\n") }
     for edit client in clients { _ = read_after(edit client, "fits!") }
     _ = read_after(edit host, "fits!")
+  }
+
+  if is_handed_in {
+    clients[joins % players].send("lay {order.join(" ")}\nsubmit\n")
+    for edit client in clients { _ = read_after(edit client, "`yes submit 1`") }
+    for next in 1..=players / 2 { clients[(joins + next) % players].send("yes submit 1\n") }
+    for edit client in clients { _ = read_after(edit client, "is carried") }
   }
 
   _ = read_after(edit host, "The page is restored")
