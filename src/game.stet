@@ -145,8 +145,15 @@ pub fn Game.play(edit self, seat: Int, move: Move) -> Event {
     }
   }
 
+  // Only `lay` changes the layout, and it changes nothing else.
+  claim if move is :lay(_) {
+    @puzzle.differs_only_in_layout(old @puzzle)
+      and identical(self, Game { ..old self, puzzle: @puzzle })
+  } else {
+    @puzzle.differs_only_in_reading(old @puzzle)
+  }
+
   // The table is told of each row that becomes known.
-  claim @puzzle.differs_only_in_reading(old @puzzle)
   claim every known in @puzzle.read_aloud {
     (old @puzzle).read_aloud.has(known)
       or (succeeds

@@ -8,6 +8,32 @@ fn outcome_of(edit current: Game, seat: Int, move: Move) -> Outcome {
   :accepted(current.play(seat, move) catch refused { return :refused(refused) })
 }
 
+// A `lay` has the same event or the same refusal in two matches that look alike, and they still do.
+fn lay_tells_nothing(
+  edit one: Game,
+  edit other: Game,
+  viewer: Int?,
+  seat: Int,
+  strips: [Int],
+) -> ProofOnly<Bool> fails nothing {
+  proved require one.looks_like(other, viewer)
+  claim result
+
+  prove if one.check_can_line_up(strips) fails refused {
+    other.check_can_line_up(strips) fails again and again == refused
+  }
+
+  prove if other.check_can_line_up(strips) fails refused {
+    one.check_can_line_up(strips) fails again and again == refused
+  }
+
+  first = outcome_of(edit one, seat, :lay(strips))
+  second = outcome_of(edit other, seat, :lay(strips))
+  prove first == second
+  prove one.puzzle.layout == other.puzzle.layout
+  proof_only(first == second and one.looks_like(other, viewer))
+}
+
 // Anyone's move has the same event or the same refusal in two matches that look alike. They still
 // look alike afterward, unless it read out a row in which they differ.
 pub fn move_tells_nothing(
@@ -19,6 +45,10 @@ pub fn move_tells_nothing(
 ) -> ProofOnly<Bool> fails nothing {
   proved require one.looks_like(other, viewer)
   claim result
+
+  if move is :lay(strips) {
+    return lay_tells_nothing(edit one, edit other, viewer, seat, strips)
+  }
 
   spec one_before = one.puzzle
   spec other_before = other.puzzle

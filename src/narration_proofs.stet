@@ -55,6 +55,8 @@ pub proof fn event_tells_nothing(
     :offered(_, strip, follows, row) =>
       quote_tells_nothing(one, other, viewer, [follows, strip], row)
     :proposed(_, :tape(left, right)) => pieces_tell_nothing(one, other, viewer, [left, right])
+    :proposed(_, :submit(_)) =>
+      draw.strips_tell_nothing(one.puzzle, other.puzzle, viewer, one.puzzle.layout)
     :judged(left, _, _) => pieces_tell_nothing(one, other, viewer, [left])
     else => {}
   }

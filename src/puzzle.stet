@@ -224,6 +224,10 @@ pub spec fn Puzzle.differs_only_in_reading(self, other: Puzzle) -> Bool {
   identical(self, Puzzle { ..other, read_aloud: @read_aloud })
 }
 
+pub spec fn Puzzle.differs_only_in_layout(self, other: Puzzle) -> Bool {
+  identical(self, Puzzle { ..other, layout: @layout })
+}
+
 pub fn Puzzle.read_out(edit self, seat: Int, strip: Int, row: Int) {
   proved require @holder(strip) == seat
   claim identical(self, Puzzle { ..old self, read_aloud: @read_aloud })
