@@ -35,6 +35,9 @@ pub type Puzzle {
   // The page can still be restored without undoing any join.
   claim keeps_joins(@places, @right_of)
 
+  // The layout has every strip exactly once, and never parts or reorders what's taped.
+  claim layout.is_sound(@layout, @right_of)
+
   // Nothing changes the page, or undoes a join.
   claim every method {
     identical(@sheet, old @sheet) and every strip, neighbor in old @right_of {
@@ -368,6 +371,7 @@ pub fn Puzzle.join(edit self, left: Int, right: Int) -> Verdict {
     @places = places
   }
 
+  proof no_piece_is_a_tube(@layout, @right_of, @places, left, right)
   @layout = layout.with_piece_after(@layout, @right_of, left, right)
   @right_of = right_of
   :taped

@@ -123,3 +123,27 @@ pub proof fn reading_keeps_likeness(
 
   claim one.looks_like(other, viewer)
 }
+
+// A strip that comes just after another on the page can't come before it in one piece.
+proof fn no_piece_is_a_tube(order: [Int], right_of: [Int?], places: [Int], left: Int, right: Int) {
+  require layout.is_sound(order, right_of), keeps_joins(places, right_of)
+  require 0 <= left < places.size, 0 <= right < places.size, places[right] == places[left] + 1
+  claim every last in 0..order.size {
+    every first in 0..=last {
+      if layout.is_taped_along(order, right_of, first, last) {
+        order[first] != right or order[last] != left
+      }
+    }
+  } by {
+    places_follow_tape(order, right_of, places, first, last)
+  }
+}
+
+proof fn places_follow_tape(order: [Int], right_of: [Int?], places: [Int], first: Int, last: Int) {
+  require layout.is_sound(order, right_of), keeps_joins(places, right_of)
+  require layout.is_taped_along(order, right_of, first, last)
+  decreases last
+  claim places[order[last]] == places[order[first]] + last - first
+
+  if first < last { places_follow_tape(order, right_of, places, first, last - 1) }
+}
