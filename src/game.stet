@@ -92,6 +92,21 @@ pub type Game {
 
   claim every method { identical(@puzzle.sheet, (old @puzzle).sheet) }
 
+  // A `submit`'s number stands for one layout. No number is used twice, and the layout stays as it
+  // is until that proposal has been decided or withdrawn.
+  claim if @ballot?.motion is some(:submit(number)) { number == @submits }
+  claim every method {
+    if @ballot?.motion is some(:submit(_)) and @ballot?.motion != (old @ballot)?.motion {
+      @submits == old @submits + 1 and @puzzle.layout == (old @puzzle).layout
+    } else {
+      @submits == old @submits
+    }
+  }
+
+  claim every method except [try_join] {
+    if (old @ballot)?.motion is some(:submit(_)) { @puzzle.layout == (old @puzzle).layout }
+  }
+
 // True if the two differ only in what's hidden from this viewer.
 pub spec fn Game.looks_like(self, other: Game, viewer: Int?) -> Bool {
   @puzzle.looks_like(other.puzzle, viewer)
@@ -384,7 +399,7 @@ pub spec fn Game.is_waiting_for(self, seat: Int) -> Bool {
 pub fn Game.advance(edit self, present: [Bool]) -> Event? {
   require present.size == @puzzle.players
 
-  // The strips and the tape are only touched, or the match given up, when more than half agree.
+  // The strips and the tape are only touched, or the match ended, when more than half agree.
   claim identical(@puzzle, old @puzzle) or has_majority(old @ballot, present)
 
   // Whoever is here or away, that never makes a majority out of votes that weren't one.
@@ -414,6 +429,19 @@ pub fn Game.advance(edit self, present: [Bool]) -> Event? {
   // The table is told what really happened, and no row is read out.
   claim accounts_for(result, old @puzzle, @puzzle)
   claim @puzzle.read_aloud == (old @puzzle).read_aloud
+
+  // Only a join that's taped moves the layout.
+  claim result is some(:judged(_, _, :taped)) or @puzzle.layout == (old @puzzle).layout
+
+  // Handing the layout in ends the match, and restores the page just if it reads as the page.
+  claim if result is some(:handed_in) {
+    @puzzle.ending() == if (old @puzzle).layout_reads_as_page() { :restored } else { :handed_in }
+  }
+
+  // Giving up or running out of tape never does.
+  claim if (old @puzzle).ending() is none and @puzzle.ending() == :restored {
+    result is some(:handed_in | :judged(_, _, :taped))
+  }
 
   // We're only told that a join is wrong, and lose tape for it, if it doesn't read correctly.
   claim if result is some(:judged(left, right, verdict)) {

@@ -68,14 +68,14 @@ pub fn move_tells_nothing(
   proof_only(first == second and (read_a_difference or one.looks_like(other, viewer)))
 }
 
-// Votes are counted alike too. Only the verdict on a join that was agreed can differ.
+// Votes are counted alike too. Only the verdict on a join that was agreed can differ, and only that
+// can make the layouts differ.
 pub fn step_tells_only_verdict(edit one: Game, edit other: Game, present: [Bool]) -> Bool
     fails nothing {
   proved require one.looks_like(other, none)
   claim result
 
-  match (one.advance(present), other.advance(present)) {
-    (some(:judged(a, b, _)), some(:judged(c, d, _))) => (a, b) == (c, d)
-    (first, second) => first == second
-  }
+  (first, second) = (one.advance(present), other.advance(present))
+  if first == second { return one.puzzle.layout == other.puzzle.layout }
+  first is some(:judged(a, b, _)) and second is some(:judged(c, d, _)) and (a, b) == (c, d)
 }

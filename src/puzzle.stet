@@ -88,6 +88,7 @@ pub fn deal(sheet: Page, players: Int, edit rng: random.Rng) -> Puzzle {
   require 1 <= players <= sheet.columns
   claim identical(result.sheet, sheet)
   claim result.original.value == shredder.cut(sheet, result.width)
+  claim every at, strip in result.layout { strip == at }
   claim result.read_aloud.is_empty() and every neighbor in result.right_of { neighbor is none }
 
   width = shredder.width_for(sheet.columns, players)
@@ -144,8 +145,16 @@ pub fn Puzzle.ending(self) -> Ending? {
 
 pub fn Puzzle.give_up(edit self) { @chosen_ending = :given_up }
 
+// True if the layout, character by character, shows the page that was dealt.
+pub spec fn Puzzle.layout_reads_as_page(self) -> Bool {
+  is_cut_from(@layout.map(strip => @original.value[@places[strip]]), @sheet, @width)
+}
+
 // Right pairs aren't enough, since with identical strips they can make another page.
 pub fn Puzzle.hand_in(edit self) {
+  claim @chosen_ending == if (old self).layout_reads_as_page() { :restored } else { :handed_in }
+  claim identical(self, Puzzle { ..old self, chosen_ending: @chosen_ending })
+
   is_restored = every place, strip in @layout { @text(strip) == @original.value[place] }
   @chosen_ending = if is_restored { :restored } else { :handed_in }
 }
@@ -174,6 +183,16 @@ pub fn Puzzle.original_rows(self) -> List<Text>? {
 
 // Returns the neighbors in the layout that don't read correctly, or none while the match goes on.
 pub fn Puzzle.wrong_pairs(self) -> List<(Int, Int)>? {
+  claim (result is none) == (@ending() is none)
+  claim if result is some(wrong) {
+    (every at in 1..@layout.size {
+      wrong.has((@layout[at - 1], @layout[at])) == not @is_on_page(@layout[at - 1], @layout[at])
+    })
+      and every pair in wrong {
+        any at in 1..@layout.size { pair == (@layout[at - 1], @layout[at]) }
+      }
+  }
+
   if @ending() is none { return none }
   List
     .filled_by(@layout.size - 1, at => (@layout[at], @layout[at + 1]))
