@@ -92,6 +92,12 @@ pub type Game {
 
   claim every method { identical(@puzzle.sheet, (old @puzzle).sheet) }
 
+  // No turn is given back, and no join is voted on once the turns have run out.
+  claim every method {
+    @turn_limit == old @turn_limit and @turns_taken >= old @turns_taken
+  }
+  claim if @ballot?.motion is some(:tape(_, _)) { not @is_out_of_turns() }
+
   // A `submit`'s number stands for one layout. No number is used twice, and the layout stays as it
   // is until that proposal has been decided or withdrawn.
   claim if @ballot?.motion is some(:submit(number)) { number == @submits }
@@ -120,6 +126,8 @@ pub spec fn Game.looks_like(self, other: Game, viewer: Int?) -> Bool {
 pub fn Game.new(take dealt: Puzzle, turn_limit: TurnLimit? = none) -> Game {
   Game { puzzle: dealt, turn_limit }
 }
+
+spec fn Game.is_out_of_turns(self) -> Bool { @turn_limit is some(limit) and @turns_taken >= limit }
 
 // Returns none if there's no limit. Turns still go round at 0, for the team to end the match.
 pub fn Game.turns_left(self) -> Int? { max((try @turn_limit) - @turns_taken, 0) }
@@ -201,7 +209,7 @@ pub fn Game.play(edit self, seat: Int, move: Move) -> Event {
   claim if move is :propose(:tape(left, right))
       and seat == old @turn
       and old @ballot is none
-      and (old self).turns_left() != 0
+      and not (old self).is_out_of_turns()
       and (old @puzzle).can_finish_with(left, right)
       and (old @puzzle).right_of[left] != right {
     succeeds
@@ -213,7 +221,7 @@ pub fn Game.play(edit self, seat: Int, move: Move) -> Event {
   claim if move is :read_out(strip, row)
       and seat == old @turn
       and old @ballot is none
-      and (old self).turns_left() != 0
+      and not (old self).is_out_of_turns()
       and (old @puzzle).has_strip(strip)
       and 0 <= row < @puzzle.row_count
       and (old @puzzle).holder(strip) == seat
@@ -221,9 +229,22 @@ pub fn Game.play(edit self, seat: Int, move: Move) -> Event {
     @puzzle.read_aloud.has((strip, row))
   }
 
-  // Reading, asking and passing each hand the turn to the next seat.
+  // When no turns are left, nobody reads, asks or proposes a join. The team can always propose to
+  // end the match.
+  claim if (old self).is_out_of_turns()
+      and move is :read_out(_, _) | :ask(_, _) | :propose(:tape(_, _)) {
+    fails
+  }
+
+  claim if move is :propose(:submit | :resign) and seat == old @turn and old @ballot is none {
+    succeeds
+  }
+
+  // Reading, asking and passing each use a turn, and hand it to the next seat. No other move does.
   claim if succeeds and move is :read_out(_, _) | :ask(_, _) | :pass {
-    @turn == (seat + 1) % @puzzle.players
+    @turn == (seat + 1) % @puzzle.players and @turns_taken == old @turns_taken + 1
+  } else {
+    @turns_taken == old @turns_taken
   }
 
   match move {
@@ -429,6 +450,13 @@ pub fn Game.advance(edit self, present: [Bool]) -> Event? {
   // The table is told what really happened, and no row is read out.
   claim accounts_for(result, old @puzzle, @puzzle)
   claim @puzzle.read_aloud == (old @puzzle).read_aloud
+
+  // A proposal that's decided uses one turn. A missed turn or a dead end is free.
+  claim if result is none | some(:was_away(_) | :judged(_, _, :dead_end)) {
+    @turns_taken == old @turns_taken
+  } else {
+    @turns_taken == old @turns_taken + 1
+  }
 
   // Only a join that's taped moves the layout.
   claim result is some(:judged(_, _, :taped)) or @puzzle.layout == (old @puzzle).layout

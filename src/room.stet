@@ -280,11 +280,12 @@ fn Room.supply(edit self, client: ClientId, supplied: Page, edit mail: List<Mess
 }
 
 fn Room.start(edit self, client: ClientId, turn_limit: TurnLimit?, edit mail: List<Message>) {
-  // What's dealt is the page that was last supplied.
+  // What's dealt is the page that was last supplied, with the limit that was asked for.
   claim if succeeds {
     old @page is some(supplied)
       and @game is some(current)
       and identical(current.puzzle.sheet, supplied.value)
+      and (current.turn_limit, current.turns_taken) == (turn_limit, 0)
   }
 
   // Each match is shuffled by 64 random bits that were drawn for it.
