@@ -501,6 +501,7 @@ fn Game.count_votes(edit self, present: [Bool]) -> Event? {
 
   claim identical(@puzzle, old @puzzle) or has_majority(old @ballot, present)
   claim if old @ballot is some(ballot) { follows_votes(result, ballot, present) }
+  claim not @has_enough_yeses()
 
   // Once everyone who is here has voted, the proposal is decided.
   claim if old @ballot is some(ballot)
@@ -547,6 +548,10 @@ fn Game.count_votes(edit self, present: [Bool]) -> Event? {
 }
 
 fn Ballot.add_voters(edit self, present: [Bool]) {
+  claim @votes.size == (old @votes).size and every seat, vote in old @votes {
+    @votes[seat] == if vote is :not_a_voter and present[seat] { :undecided } else { vote }
+  }
+
   for seat, edit vote in @votes {
     if present[seat] and vote is :not_a_voter { vote = :undecided }
   }

@@ -62,7 +62,7 @@ pub fn with_piece_after(order: [Int], right_of: [Int?], left: Int, right: Int) -
   proved require is_sound(order, right_of)
   claim is_sound(result, right_of)
 
-  // If these are the facing edges of two pieces, they can now be taped.
+  // Two free edges can now be taped, unless they're the two ends of one piece.
   claim if right_of.get(left) is some(none) and not right_of.has(right) {
     is_sound(result, right_of.with_item_at(left, right)) or any last in 0..order.size {
       any first in 0..=last {
@@ -89,8 +89,6 @@ pub fn laid(order: [Int], right_of: [Int?], named: [Int]) -> List<Int> {
 
   var moved = copy order
   for at in 1..named.size {
-    invariant is_sound(moved, right_of)
-
     (previous, strip) = (named[at - 1], named[at])
     span = span_of(moved, right_of, strip)
     piece = moved[span.start..span.end]

@@ -62,7 +62,6 @@ proof fn solution_orders_pieces(
   run = pieces[next]
   end = start + run.size
   run_has_consecutive_places(run, right_of, places, run.size)
-  prove every at in 0..run.size { shapes[next][at] == kinds[start + at] }
 
   // No other piece starts under this one.
   prove every index, piece in pieces {

@@ -353,8 +353,6 @@ fn Room.report(edit self, event: Event?, edit mail: List<Message>) {
 
   var next = event else @advance(), needs_prompt = false
   while next is some(latest) {
-    invariant if (old self).needs_votes() { @needs_votes() and @has_same_puzzle(old self) }
-
     @narrate(latest, edit mail)
     needs_prompt = needs_prompt or not narration.is_aside(latest)
     next = @advance()

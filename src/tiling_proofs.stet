@@ -54,7 +54,6 @@ proof fn twins_trade_places(
       prove with_one.with_item_at(twin, true) == with_twin.with_item_at(one, true)
     } else {
       with_next = is_laid.with_item_at(next, true)
-      prove with_one.with_item_at(next, true) == with_next.with_item_at(one, true)
       twins_trade_places(page, pieces, with_next, one, twin)
     }
   }
