@@ -1,7 +1,8 @@
 # Notes
 
 ## Open questions about the spec
-- **Should a `submit` be refused if the layout has only just changed?** Here it isn't. If someone's `lay` arrives just before it, it proposes the new layout, and counts as the proposer's yes. Everyone is shown that layout, and the proposer can vote no or `pass` until it's decided.
+- **What should `undo` do if the earlier order would part or reorder strips that have been taped since?** It can't go back to exactly that order, by rule 7. Here it's accepted, and gives that order with the later joins made in it. After `lay F A` and taping C to E, it gives A B C E D F. It could be refused instead, but then one join would put the earlier order out of reach.
+- **Should `undo` work while a `submit` is open?** The ticket doesn't list that refusal, but by rule 8 the layout can't change under the voters. Here it's refused, as `lay` is, and works again once the proposal is dropped or withdrawn.
 
 ## Rules that must always hold
 1. Every character of the page is on exactly one strip, and every strip is in exactly one hand.
@@ -13,6 +14,8 @@
 7. The layout always has every strip exactly once, and never parts or reorders what's taped.
 8. What's handed in is exactly the layout that most voters agreed to. It restores the page just when it reads as the page, whichever identical strips it uses. Giving up or running out of tape never does.
 9. Until the match ends, the layout gives away nothing about a hidden row or the true order.
+10. A `lay` that moves something, followed at once by `undo`, leaves the layout exactly as it was.
+11. `undo` never uses a turn or any tape.
 
 ## Other rules
 **The page**
@@ -48,6 +51,11 @@
 - `lay` costs nothing, and everyone is told who did it and the new order, even if that's the same as before.
 - `lay` is refused from the host, and while a `submit` is open. It's also refused if it names fewer than two strips, an unknown or repeated strip, or strips of one piece in the wrong order or with another piece's strip between them.
 - When a join is taped, its right piece moves to follow its left piece, and the new order isn't announced. A wrong join or a dead end moves nothing.
+- `undo` takes back the latest `lay` that hasn't been taken back, whoever made it. It costs nothing, and everyone is told who did it and the new order. There's no redo.
+- A match remembers the last 10 `lay`s that haven't been taken back, and forgets older ones for good. One that was refused, or moved nothing, doesn't count. A new match has none.
+- `undo` gives the order from before that `lay`. Each join that's been taped since moves its right piece to follow its left piece there too, in the order of taping, so an `undo` may move nothing.
+- `undo` is refused from the host, when no match is on, while a `submit` is open, if anything follows the word, and if there's no `lay` to take back.
+- `submit` proposes the layout as it stands when the line arrives, even if someone has only just changed it.
 - `submit` is a proposal like any other, and shows everyone the layout as they may see it. These are numbered from 1 in each match, and a vote has to name the number. A refused `submit` takes no number.
 - A `submit` that's carried uses the turn and no tape, and ends the match: "The page is restored" if the whole layout reads as the page, and otherwise "The attempt is handed in".
 - Every ending but a restored page shows the layout beside the original, counts its right pairs and names the wrong ones. Two neighbors are right if they read correctly as a join, so with identical strips, a wrong attempt can have no wrong pair. "Joins made" counts only what was taped.
@@ -56,7 +64,7 @@
 - `start 20` gives that match 20 turns, and a plain `start` has no limit. Anything but a whole number from 1 to 999, in plain digits, is refused.
 - Turns are counted as the ending counts them, so a missed turn or a dead end is free, and one that the host skips isn't.
 - The board, and everyone's prompt for a turn, give the turns left, which never go below 0.
-- At 0, `read`, `ask` and `tape` are refused, and the prompt says what can still be done. Turns still go round for `submit`, `resign` and `pass`, and the ending counts those too. Offers and `lay` still work.
+- At 0, `read`, `ask` and `tape` are refused, and the prompt says what can still be done. Turns still go round for `submit`, `resign` and `pass`, and the ending counts those too. Offers, `lay` and `undo` still work.
 
 **Connections**
 - Nobody joins during a match. A player who leaves one keeps their seat until it ends, and misses their turns. Their strips stay hidden, and can still be taped.
