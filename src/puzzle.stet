@@ -8,8 +8,11 @@ part puzzle_proofs
 import random
 import ./layout
 import ./page { Cell, Page }
+import ./refusal { refuse }
 import ./shredder { Strip }
 import ./tiling
+
+const max_undos = 10
 
 // `places` is one way to finish the page, and not the only one. Identical strips trade places in
 // it whenever that lets a join be made.
@@ -22,6 +25,7 @@ pub type Puzzle {
   pub readonly read_aloud: Set<(Int, Int)> = Set(),  // a strip and a row
   pub readonly right_of: List<Int?>,  // by strip, what's taped to its right edge
   pub readonly layout: List<Int>,  // the team's best attempt: the strips from left to right
+  pub readonly earlier_layouts: List<List<Int>> = [],  // what `undo` goes back to, oldest first
   pub readonly tape: Int,  // the lengths that are left
   pub readonly chosen_ending: Ending? = none,  // once the team gives up, or hands the layout in
   pub readonly sheet: ProofOnly<Page>,  // the page that was dealt
@@ -260,7 +264,17 @@ pub fn Puzzle.read_out(edit self, seat: Int, strip: Int, row: Int) {
   @read_aloud.add((strip, row))
 }
 
-pub fn Puzzle.lay(edit self, named: [Int]) { @layout = layout.laid(@layout, @right_of, named) }
+pub fn Puzzle.lay(edit self, named: [Int]) {
+  moved = layout.laid(@layout, @right_of, named)
+  if moved == @layout { return }
+  if @earlier_layouts.size == max_undos { _ = @earlier_layouts.remove(0) }
+  @earlier_layouts.push(replace(edit @layout, moved))
+}
+
+// Takes back the latest `lay` that's remembered.
+pub fn Puzzle.undo(edit self) {
+  @layout = @earlier_layouts.pop() else fail refuse("There's no `lay` to take back.")
+}
 
 // Returns the runs of strips that are taped together, each from left to right. A loose strip is a
 // piece by itself. Their order comes from the strips' numbers, so it says nothing about the page.
@@ -392,6 +406,12 @@ pub fn Puzzle.join(edit self, left: Int, right: Int) -> Verdict {
 
   proof no_piece_is_a_tube(@layout, @right_of, @places, left, right)
   @layout = layout.with_piece_after(@layout, @right_of, left, right)
+
+  // The join is made in the earlier layouts too, so that going back to one can't part it.
+  for edit earlier in @earlier_layouts {
+    earlier = layout.with_piece_after(earlier, @right_of, left, right)
+  }
+
   @right_of = right_of
   :taped
 }

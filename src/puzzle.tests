@@ -1,3 +1,4 @@
+import ./refusal { Refusal }
 import ./samples { letter, page_of }
 
 fn dealt(text: Str, players: Int, seed: Int) -> Puzzle {
@@ -182,5 +183,66 @@ test "a layout that's handed in restores the page just when it spells it" (
 
     pairs = List.filled_by(4, at => (order[at], order[at + 1]))
     expect puzzle.wrong_pairs() == pairs.filter(((a, b)) => not text.contains(puzzle.spell([a, b])))
+  }
+}
+
+// The strips that spell this, on a page with no twins.
+fn Puzzle.spelling(self, text: Str) -> List<Int> { text.char_list().map(c => @all_of("{c}")[0]) }
+
+test "going back past a join gives the earlier order, with that join made in it" {
+  var puzzle = dealt("abcdef", 3, 1)
+  puzzle.lay(puzzle.spelling("cdafeb"))
+  puzzle.lay(puzzle.spelling("fedcba"))
+  puzzle.lay(puzzle.spelling("abcdef"))
+  (left, right, second, first) = each(
+    ("c", "d", "fecdba", "cdafeb"),
+    ("a", "b", "fedcab", "cdabfe"),
+    ("e", "f", "efdcba", "cdaefb"),
+  )
+  expect puzzle.join(puzzle.all_of(left)[0], puzzle.all_of(right)[0]) == :taped
+  for earlier in [second, first] {
+    puzzle.undo()
+    expect puzzle.spell(puzzle.layout) == earlier
+  }
+}
+
+// For the model below, which keeps each layout as a line of whole pieces.
+fn with_join(line: [List<Int>], left: [Int], right: [Int]) -> List<List<Int>> {
+  line
+    .filter(piece => piece != right)
+    .map(piece => if piece == left { piece + right } else { copy piece })
+}
+
+test "among any lays and joins, undo goes back as by keeping every line of pieces" (
+  letters: [Letter; 8],
+  seed: Int,
+) {
+  var rng = random.new(seed)
+  var puzzle = dealt(letters.map(each => each.name).join(""), 3, seed)
+  var line = List.filled_by(8, strip => List.filled(1, strip))
+  var past = List<List<List<Int>>>(), forgotten = 0
+  for _ in 0..200 {
+    if line.size == 1 { break }
+    if rng.chance(0.1) {
+      [left, right] = rng.sample(line, 2) else panic("there are two pieces")
+      puzzle.tape = 2
+      if puzzle.join(left[left.size - 1], right[0]) is :taped {
+        past = past.map(earlier => with_join(earlier, left, right))
+        line = with_join(copy line, copy left, copy right)
+      }
+    } else if rng.chance(0.55) {
+      next = if rng.chance(0.2) { copy line } else { rng.sample(line, line.size) }
+      puzzle.lay(next.flat_map(piece => piece))
+      if next != line { past.push(line) }
+      forgotten = max(forgotten, past.size - 10)
+      line = next
+    } else if past.size > forgotten {
+      puzzle.undo()
+      line = past.remove(past.size - 1)
+    } else {
+      expect puzzle.undo() fails Refusal { .. }
+    }
+
+    expect puzzle.layout == line.flat_map(piece => piece)
   }
 }
