@@ -51,6 +51,7 @@ pub const help_text: Str = """
     look               see all the strips, as far as you may, and any open question
     look C F A         see how those strips would read in that order
     lay C F A          in the team's layout, move F and A to follow C; it's free
+    undo               take back the latest `lay`, whoever made it, up to 10 back; it's free
     layout             see how the team's layout reads
     say TEXT           talk to the table
     who                list who is here
@@ -94,6 +95,7 @@ fn parse_move(words: [Str]) -> Move {
     ["no", ..] => :vote(false, motion_named(words[1..]))
     ["pass"] => :pass
     ["lay", ..] => :lay(words[1..].map(word => parse_strip(word)))
+    ["undo"] => :undo
     else => fail refuse("That isn't a command. Type `help` for the list.")
   }
 }

@@ -47,6 +47,7 @@ pub type Move =
   | offer(strip: Int, row: Int?)
   | vote(is_in_favor: Bool, motion: Motion?)
   | lay(strips: List<Int>)
+  | undo
 
 // What happened, for the table to be told.
 pub type Event =
@@ -54,6 +55,7 @@ pub type Event =
   | asked(seat: Int, strip: Int, row: Int)
   | offered(seat: Int, strip: Int, follows: Int, row: Int)
   | laid(seat: Int, strips: List<Int>)
+  | undid(seat: Int)
   | proposed(seat: Int, motion: Motion)
   | voted(seat: Int, is_in_favor: Bool)
   | voted_down
@@ -258,6 +260,7 @@ pub fn Game.play(edit self, seat: Int, move: Move) -> Event {
     :offer(strip, row) => @offer(seat, strip, row)
     :vote(is_in_favor, motion) => @vote(seat, is_in_favor, motion)
     :lay(strips) => @lay(seat, strips)
+    :undo => @undo(seat)
   }
 }
 
@@ -329,14 +332,23 @@ fn Game.vote(edit self, seat: Int, is_in_favor: Bool, motion: Motion?) -> Event 
 }
 
 fn Game.lay(edit self, seat: Int, strips: [Int]) -> Event {
-  if @ballot?.motion is some(:submit(_)) {
-    fail refuse("The layout can't change while the team votes on handing it in.")
-  }
-
+  @check_layout_can_change()
   if strips.size < 2 { fail refuse("Name at least two strips, as in `lay C F A`.") }
   @check_can_line_up(strips)
   @puzzle.lay(strips)
   :laid(seat, strips)
+}
+
+fn Game.undo(edit self, seat: Int) -> Event {
+  @check_layout_can_change()
+  @puzzle.undo()
+  :undid(seat)
+}
+
+fn Game.check_layout_can_change(self) {
+  if @ballot?.motion is some(:submit(_)) {
+    fail refuse("The layout can't change while the team votes on handing it in.")
+  }
 }
 
 // These refusals are free, so they mustn't depend on anything that's hidden.

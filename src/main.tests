@@ -939,3 +939,110 @@ test "when the turns run out, the team can still lay out the strips and hand the
     expect board.ends_with("Tape left: 3.\n* It's ann's turn.\n")
   })
 }
+
+const nothing_to_undo: Str = "! There's no `lay` to take back.\n"
+
+// The layout that a player is given for this line.
+fn layout_after(who: Str, line: Str) -> Text { layout_in(answer_to(who, line)) }
+
+test "any player can take back a `lay`, which costs nothing" with scenarios {
+  with_server(() => {
+    _ = start_trio()
+    expect send("bo", "help").contains("\n  undo ")
+    expect layout_after("cy", "lay D A F") == "B C D A F E"
+    for name in ["hal", "ann", "bo"] { _ = receive(name) }
+    told = "* bo takes back a `lay`.\nLayout: A B C D E F\n"
+    expect send("bo", "undo") == told
+    for name in ["hal", "ann", "cy"] { expect receive(name) == told }
+    expect send("hal", "look").ends_with("Tape left: 3.\n* It's ann's turn.\n")
+    expect send("bo", "undo") == nothing_to_undo
+    for name in ["hal", "ann", "cy"] { expect receive(name) == "" }
+  })
+}
+
+test "each `undo` goes one `lay` further back, and there's no redo" with scenarios {
+  with_server(() => {
+    _ = start_trio()
+    expect layout_after("ann", "lay D A F\nlay E B") == "C D A F E B"
+    expect layout_after("bo", "undo") == "B C D A F E"
+    expect layout_after("cy", "lay F C") == "B D A F C E"
+    expect layout_after("ann", "undo") == "B C D A F E"
+    expect layout_after("cy", "UNDO") == "A B C D E F"
+    expect answer_to("bo", "undo") == nothing_to_undo
+  })
+}
+
+test "a `lay` that's refused or moves nothing isn't one to take back" with scenarios {
+  with_server(() => {
+    _ = start_trio()
+    expect send("ann", "lay B A\nlay B A\nlay A Z").ends_with("! There's no such strip.\n")
+    expect layout_after("ann", "undo") == "A B C D E F"
+    expect send("ann", "undo") == nothing_to_undo
+  })
+}
+
+test "only a player's plain `undo` takes back a `lay`, even if its maker has left" with scenarios {
+  with_server(() => {
+    trio = start_trio()
+    _ = send("bo", "lay F A")
+    close("bo")
+    expect answer_to("hal", "undo") == "! The host knows the page, and so only watches.\n"
+    expect answer_to("cy", "undo 2") == "! That isn't a command. Type `help` for the list.\n"
+    expect current_layout() == "B C D E F A"
+    expect layout_after("cy", "undo") == "A B C D E F"
+    expect layout_in(send("bo", trio.rejoins[1])) == "A B C D E F"
+  })
+}
+
+test "a match only remembers the last 10 lays" with scenarios {
+  with_server(() => {
+    _ = start_trio()
+    _ = send("ann", "{"lay B A\nlay A B\n".repeat(5)}lay B A")
+    for _ in 0..5 {
+      expect layout_after("ann", "undo") == "A B C D E F"
+      expect layout_after("ann", "undo") == "B A C D E F"
+    }
+
+    expect send("ann", "undo") == nothing_to_undo
+    expect current_layout() == "B A C D E F"
+  })
+}
+
+test "`undo` works with no turns left, and takes back nothing but the `lay`" with scenarios {
+  with_server(() => {
+    code = open_table("hal")
+    for name in team[..3] { _ = send(name, "join {code} {name}") }
+    _ = send("hal", "page\n{six_strips}\n.\nstart 1")
+    expect layout_after("ann", "lay C A\nread A 1") == "B C A D E F"
+    expect layout_after("cy", "undo") == "A B C D E F"
+    row = rows_seen("ann", "A")[0]
+    for name in ["hal", "bo", "cy"] { expect rows_seen(name, "A") == [copy row, "░"] }
+    expect waiting_for().starts_with("* It's bo's turn. Turns left: 0.")
+  })
+}
+
+test "no `lay` can be taken back once its match is over" with scenarios {
+  with_server(() => {
+    _ = start_trio()
+    _ = send("ann", "lay B A\nresign")
+    _ = send("bo", "yes resign")
+    expect answer_to("cy", "undo") == "! No match is on.\n"
+    _ = send("hal", "page\n{six_strips}\n.\nstart")
+    expect answer_to("cy", "undo") == nothing_to_undo
+  })
+}
+
+test "`undo` waits for the vote on a `submit`, and for no other" with scenarios {
+  with_server(() => {
+    _ = start_trio()
+    _ = send("ann", "lay B A\nlay D C\nsubmit")
+    expect answer_to("cy", "undo")
+      == "! The layout can't change while the team votes on handing it in.\n"
+    expect current_layout() == "B A D C E F"
+    _ = send("ann", "pass")
+    _ = send("bo", each("resign", "tape A B"))
+    waiting = waiting_for()
+    expect layout_after("cy", "undo") == "B A C D E F"
+    expect waiting_for() == waiting and waiting.contains("are voting")
+  })
+}

@@ -14,6 +14,7 @@ pub fn describe(event: Event, current: Game, names: [Text], viewer: Int?) -> Tex
     :laid(seat, strips) => {
       "* {names[seat]} lays out {draw.letters(strips)}.\n{layout_line(current)}"
     }
+    :undid(seat) => "* {names[seat]} takes back a `lay`.\n{layout_line(current)}"
     :proposed(seat, motion) => {
       proposal = "* {names[seat]} proposes {wording(motion)}."
       match motion {
@@ -45,7 +46,9 @@ pub fn describe(event: Event, current: Game, names: [Text], viewer: Int?) -> Tex
 }
 
 // True if the match is waiting for the same thing after this event as before it.
-pub fn is_aside(event: Event) -> Bool { event is :offered(_, _, _, _) | :laid(_, _) | :voted(_, _) }
+pub fn is_aside(event: Event) -> Bool {
+  event is :offered(_, _, _, _) | :laid(_, _) | :undid(_) | :voted(_, _)
+}
 
 // Says what the match is waiting for.
 pub fn prompt(current: Game, names: [Text], viewer: Int?) -> Text {
