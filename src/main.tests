@@ -1046,3 +1046,45 @@ test "`undo` waits for the vote on a `submit`, and for no other" with scenarios 
     expect waiting_for() == waiting and waiting.contains("are voting")
   })
 }
+
+test "`undo` parts nothing that's been taped since, and gives no tape back" with scenarios {
+  with_server(() => {
+    trio = start_trio()
+    _ = send("ann", "lay {trio.letters("fedcba")}\nlay {trio.letters("abcdef")}")
+    for turn, pair in ["ab", "dc"] {
+      _ = send(team[turn], "tape {trio.letters(pair)}")
+      _ = send("cy", "yes {trio.letters(pair)}")
+    }
+
+    expect layout_after("bo", "undo") == trio.letters("fedcab")
+    expect answer_to("hal", "look").contains("Joins to go: 4. Tape left: 2.")
+  })
+}
+
+test "when three players take back two lays at once, each is taken back once" with scenarios {
+  with_server(() => {
+    _ = start_trio()
+    _ = send("ann", "lay B A\nlay D C")
+    for name in ["hal", "ann", "bo", "cy"] { _ = receive(name) }
+    replies = simulate(only: [], () => tasks.map_index(3, i => send(team[i], "undo")))
+    told = receive("hal")
+    expect told.lines().filter_map(line => line.strip_prefix("Layout: ")).join(", ")
+      == "B A C D E F, A B C D E F"
+    heard = List.filled_by(3, seat => replies[seat] + receive(team[seat]))
+    expect heard.sorted() == [copy told, copy told, told + nothing_to_undo]
+  })
+}
+
+test "if an `undo` and a `submit` cross, what's handed in is what the voters were shown"
+    with scenarios {
+  with_server(() => {
+    trio = start_trio()
+    _ = send("ann", "lay {trio.letters("fedcba")}\nlay {trio.letters("abcdef")}")
+    lines: List<Text> = ["submit", "undo"]
+    _ = simulate(only: [], () => tasks.map_index(2, i => send(team[i], lines[i])))
+    shown = word_after(receive("cy"), "handing in the layout.")
+    ending = send("cy", "yes submit 1")
+    expect ending.lines().any(line => line.trim() == shown)
+    expect ending.contains("restored") == (shown == trio.letters("abcdef").replace(" ", ""))
+  })
+}

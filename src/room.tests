@@ -28,7 +28,7 @@ fn random_command(current: Game, edit rng: random.Rng) -> TableCommand {
   strip = rng.below(strip_count + 1)
   other = rng.below(strip_count)
   row = rng.below(3)
-  match rng.below(45) {
+  match rng.below(48) {
     0 => :skip
     1 => :play(:propose(:resign))
     2 => :play(:pass)
@@ -42,6 +42,7 @@ fn random_command(current: Game, edit rng: random.Rng) -> TableCommand {
     31 => :play(:vote(true, :tape(strip, other)))
     32..=35 => :play(:lay(rng.sample(current.puzzle.layout, rng.between(1, 3)) + [strip]))
     36 => :play(:propose(:submit))
+    37..=39 => :play(:undo)
     else => :play(:vote(rng.chance(0.6), current.ballot?.motion))
   }
 }

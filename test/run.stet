@@ -12,6 +12,7 @@ const rows = 100
 const strip_count = 20
 const players = 6
 const tables_at_once = 10
+const max_undos = 10
 
 fn main() {
   program = Env.get("PROGRAM") else panic("PROGRAM isn't set")
@@ -74,6 +75,12 @@ fn play_match(port: net.Port, is_handed_in: Bool) -> Bool {
     }
   }
 
+  // These fill the match's memory of lays, and every join is made in each remembered layout.
+  reversed = order.reversed().join(" ")
+  clients[0].send("lay {order.join(" ")}\nlay {reversed}\n".repeat(max_undos))
+  clients[0].send("say laid\n")
+  _ = read_after(edit clients[0], "> laid")
+
   joins = if is_handed_in { strip_count / 2 } else { strip_count - 1 }
   for turn in 0..joins {
     pair = "{order[turn]} {order[turn + 1]}"
@@ -85,6 +92,15 @@ fn play_match(port: net.Port, is_handed_in: Bool) -> Bool {
   }
 
   if is_handed_in {
+    for undone in 1..=max_undos {
+      clients[undone % players].send("undo\n")
+      clients[undone % players].flush()
+      loose = order[joins + 1..]
+      piece = order[..joins + 1]
+      earlier = if undone % 2 == 1 { piece + loose } else { loose.reversed() + piece }
+      if read_after(edit host, "Layout: ") != earlier.join(" ") { panic("the wrong order is back") }
+    }
+
     clients[joins % players].send("lay {order.join(" ")}\nsubmit\n")
     for edit client in clients { _ = read_after(edit client, "`yes submit 1`") }
     for next in 1..=players / 2 { clients[(joins + next) % players].send("yes submit 1\n") }
