@@ -137,8 +137,8 @@ pub fn Game.turns_left(self) -> Int? { max((try @turn_limit) - @turns_taken, 0) 
 pub fn Game.play(edit self, seat: Int, move: Move) -> Event {
   require @puzzle.ending() is none
 
-  // Nobody moves out of turn, except to answer, to vote or to lay out strips.
-  claim if move is :offer(_, _) | :vote(_, _) | :lay(_) {
+  // Nobody moves out of turn, except to answer, to vote or to rearrange the layout.
+  claim if move is :offer(_, _) | :vote(_, _) | :lay(_) | :undo {
     @turn == old @turn
   } else {
     fails or seat == old @turn
@@ -170,8 +170,8 @@ pub fn Game.play(edit self, seat: Int, move: Move) -> Event {
     }
   }
 
-  // Only `lay` changes the layout, and it changes nothing else.
-  claim if move is :lay(_) {
+  // Only `lay` and `undo` change the layout, and they change nothing else.
+  claim if move is :lay(_) | :undo {
     @puzzle.differs_only_in_layout(old @puzzle)
       and identical(self, Game { ..old self, puzzle: @puzzle })
   } else {

@@ -34,6 +34,17 @@ fn lay_tells_nothing(
   proof_only(first == second and one.looks_like(other, viewer))
 }
 
+// So does an `undo`.
+fn undo_tells_nothing(edit one: Game, edit other: Game, viewer: Int?, seat: Int) -> ProofOnly<Bool>
+    fails nothing {
+  proved require one.looks_like(other, viewer)
+  claim result
+
+  first = outcome_of(edit one, seat, :undo)
+  second = outcome_of(edit other, seat, :undo)
+  proof_only(first == second and one.looks_like(other, viewer))
+}
+
 // Anyone's move has the same event or the same refusal in two matches that look alike. They still
 // look alike afterward, unless it read out a row in which they differ.
 pub fn move_tells_nothing(
@@ -48,6 +59,10 @@ pub fn move_tells_nothing(
 
   if move is :lay(strips) {
     return lay_tells_nothing(edit one, edit other, viewer, seat, strips)
+  }
+
+  if move is :undo {
+    return undo_tells_nothing(edit one, edit other, viewer, seat)
   }
 
   spec one_before = one.puzzle
@@ -76,6 +91,10 @@ pub fn step_tells_only_verdict(edit one: Game, edit other: Game, present: [Bool]
   claim result
 
   (first, second) = (one.advance(present), other.advance(present))
-  if first == second { return one.puzzle.layout == other.puzzle.layout }
+  if first == second {
+    return one.puzzle.layout == other.puzzle.layout
+      and one.puzzle.earlier_layouts == other.puzzle.earlier_layouts
+  }
+
   first is some(:judged(a, b, _)) and second is some(:judged(c, d, _)) and (a, b) == (c, d)
 }

@@ -41,6 +41,7 @@ pub type Puzzle {
 
   // The layout has every strip exactly once, and never parts or reorders what's taped.
   claim layout.is_sound(@layout, @right_of)
+  claim every earlier in @earlier_layouts { layout.is_sound(earlier, @right_of) }
 
   // Nothing changes the page, or undoes a join.
   claim every method {
@@ -235,6 +236,7 @@ pub spec fn Puzzle.looks_like(self, other: Puzzle, viewer: Int?) -> Bool {
     and identical(@read_aloud, other.read_aloud)
     and @right_of == other.right_of
     and @layout == other.layout
+    and @earlier_layouts == other.earlier_layouts
     and (@tape, @chosen_ending) == (other.tape, other.chosen_ending)
     and every strip in 0..@places.size {
       every row in 0..@row_count {
@@ -251,7 +253,7 @@ pub spec fn Puzzle.differs_only_in_reading(self, other: Puzzle) -> Bool {
 }
 
 pub spec fn Puzzle.differs_only_in_layout(self, other: Puzzle) -> Bool {
-  identical(self, Puzzle { ..other, layout: @layout })
+  identical(self, Puzzle { ..other, layout: @layout, earlier_layouts: @earlier_layouts })
 }
 
 pub fn Puzzle.read_out(edit self, seat: Int, strip: Int, row: Int) {
@@ -381,6 +383,7 @@ pub fn Puzzle.join(edit self, left: Int, right: Int) -> Verdict {
     places: @places,
     right_of: @right_of,
     layout: @layout,
+    earlier_layouts: @earlier_layouts,
     tape: @tape,
   })
 
@@ -408,9 +411,10 @@ pub fn Puzzle.join(edit self, left: Int, right: Int) -> Verdict {
   @layout = layout.with_piece_after(@layout, @right_of, left, right)
 
   // The join is made in the earlier layouts too, so that going back to one can't part it.
-  for edit earlier in @earlier_layouts {
-    earlier = layout.with_piece_after(earlier, @right_of, left, right)
-  }
+  @earlier_layouts = @earlier_layouts.map(earlier => {
+    proof no_piece_is_a_tube(earlier, @right_of, @places, left, right)
+    layout.with_piece_after(earlier, @right_of, left, right)
+  })
 
   @right_of = right_of
   :taped
