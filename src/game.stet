@@ -178,6 +178,23 @@ pub fn Game.play(edit self, seat: Int, move: Move) -> Event {
     @puzzle.differs_only_in_reading(old @puzzle)
   }
 
+  // A `lay` that moves something is remembered, in place of the oldest if there are 10 already.
+  claim if move is :lay(_) {
+    before = old @puzzle
+    if @puzzle.layout == before.layout {
+      @puzzle.earlier_layouts == before.earlier_layouts
+    } else {
+      @puzzle.earlier_layouts == before.earlier_layouts.last_items(9) + [before.layout]
+    }
+  }
+
+  // Anyone can go back to the latest layout that's remembered, unless a `submit` is open.
+  claim if move is :undo {
+    remembered = (old @puzzle).earlier_layouts
+    succeeds == (not remembered.is_empty() and (old @ballot)?.motion is not some(:submit(_)))
+      and (fails or @puzzle.earlier_layouts + [@puzzle.layout] == remembered)
+  }
+
   // The table is told of each row that becomes known.
   claim every known in @puzzle.read_aloud {
     (old @puzzle).read_aloud.has(known)
@@ -470,8 +487,10 @@ pub fn Game.advance(edit self, present: [Bool]) -> Event? {
     @turns_taken == old @turns_taken + 1
   }
 
-  // Only a join that's taped moves the layout.
-  claim result is some(:judged(_, _, :taped)) or @puzzle.layout == (old @puzzle).layout
+  // Only a join that's taped moves the layout, or any that `undo` would go back to.
+  claim result is some(:judged(_, _, :taped))
+    or (@puzzle.layout == (old @puzzle).layout
+      and @puzzle.earlier_layouts == (old @puzzle).earlier_layouts)
 
   // Handing the layout in ends the match, and restores the page just if it reads as the page.
   claim if result is some(:handed_in) {

@@ -1,5 +1,5 @@
 // Proves that hidden rows and the strips' true order make no difference to the course of a match,
-// other than by a join's verdict. Nothing calls this code.
+// other than by a join's verdict, and that `undo` takes back a `lay`. Nothing calls this code.
 part of game
 
 type Outcome = accepted(Event) | refused(Refusal)
@@ -97,4 +97,27 @@ pub fn step_tells_only_verdict(edit one: Game, edit other: Game, present: [Bool]
   }
 
   first is some(:judged(a, b, _)) and second is some(:judged(c, d, _)) and (a, b) == (c, d)
+}
+
+// After a `lay` that moves something, anyone's `undo` is accepted, and leaves the match just as it
+// was, but for what it remembers.
+pub fn undo_takes_back_lay(
+  edit current: Game,
+  seat: Int,
+  strips: [Int],
+  undoer: Int,
+) -> ProofOnly<Bool> fails nothing {
+  claim result
+
+  spec before = current
+  _ = outcome_of(edit current, seat, :lay(strips))
+  spec has_moved = current.puzzle.layout != before.puzzle.layout
+  undone = outcome_of(edit current, undoer, :undo)
+  proof_only(
+    not has_moved
+      or (undone == :accepted(:undid(undoer))
+        and current.puzzle.layout == before.puzzle.layout
+        and current.puzzle.differs_only_in_layout(before.puzzle)
+        and identical(current, Game { ..before, puzzle: current.puzzle }))
+  )
 }

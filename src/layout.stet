@@ -26,6 +26,11 @@ pub spec fn is_taped_along(order: [Int], right_of: [Int?], first: Int, last: Int
     and every at in first..last { right_of.get(order[at]) == some(some(order[at + 1])) }
 }
 
+// True if `right` comes just after `left`.
+pub spec fn has_pair(order: [Int], left: Int, right: Int) -> Bool {
+  any at in 1..order.size { order[at - 1] == left and order[at] == right }
+}
+
 // The positions of one piece in a layout.
 type Span { start: Int, end: Int }
 
@@ -61,6 +66,9 @@ fn swapped(order: [Int], start: Int, middle: Int, end: Int) -> List<Int> {
 pub fn with_piece_after(order: [Int], right_of: [Int?], left: Int, right: Int) -> List<Int> {
   proved require is_sound(order, right_of)
   claim is_sound(result, right_of)
+
+  // Nothing moves if the two pieces are already side by side.
+  claim if right_of.get(left) is some(none) and has_pair(order, left, right) { result == order }
 
   // Two free edges can now be taped, unless they're the two ends of one piece.
   claim if right_of.get(left) is some(none) and not right_of.has(right) {

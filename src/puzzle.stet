@@ -43,6 +43,8 @@ pub type Puzzle {
   claim layout.is_sound(@layout, @right_of)
   claim every earlier in @earlier_layouts { layout.is_sound(earlier, @right_of) }
 
+  claim @earlier_layouts.size <= 10
+
   // Nothing changes the page, or undoes a join.
   claim every method {
     identical(@sheet, old @sheet) and every strip, neighbor in old @right_of {
@@ -94,6 +96,7 @@ pub fn deal(sheet: Page, players: Int, edit rng: random.Rng) -> Puzzle {
   claim identical(result.sheet, sheet)
   claim result.original.value == shredder.cut(sheet, result.width)
   claim every at, strip in result.layout { strip == at }
+  claim result.earlier_layouts.is_empty()
   claim result.read_aloud.is_empty() and every neighbor in result.right_of { neighbor is none }
 
   width = shredder.width_for(sheet.columns, players)
@@ -386,6 +389,14 @@ pub fn Puzzle.join(edit self, left: Int, right: Int) -> Verdict {
     earlier_layouts: @earlier_layouts,
     tape: @tape,
   })
+
+  // No `lay` is forgotten, and an earlier layout stays as it was unless it would part this join.
+  claim @earlier_layouts.size == (old @earlier_layouts).size
+  claim every at, earlier in old @earlier_layouts {
+    if result is not :taped or layout.has_pair(earlier, left, right) {
+      @earlier_layouts[at] == earlier
+    }
+  }
 
   // Any strip that would do is taped, so a dead end really is one.
   claim if (old self).can_finish_with(left, right) { result is :taped }
