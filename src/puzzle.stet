@@ -423,6 +423,7 @@ pub fn Puzzle.join(edit self, left: Int, right: Int) -> Verdict {
 
   // The join is made in the earlier layouts too, so that going back to one can't part it.
   @earlier_layouts = @earlier_layouts.map(earlier => {
+    // The two strips aren't the ends of one piece in this layout either.
     proof no_piece_is_a_tube(earlier, @right_of, @places, left, right)
     layout.with_piece_after(earlier, @right_of, left, right)
   })

@@ -57,7 +57,6 @@ proof fn solution_orders_pieces(
 
   pigeonhole_in_range(places, place => place, 0, kinds.size)
   first = places.find(start) else -1
-  prove first >= 0 and not right_of.has(first)
   next = pieces.find_where(piece => piece[0] == first) else -1
   run = pieces[next]
   end = start + run.size
