@@ -35,12 +35,13 @@ Each player types `join CODE NAME`, and then the host types `start`, or `start 2
 | | `yes resign`, `no resign` | vote on giving up |
 | At any time | `look`, `look A F` | see the board and any open question, or how some strips would read together |
 | | `lay D A F` | in the layout, move A and F to follow D |
+| | `undo` | take back the latest `lay`, whoever made it |
 | | `layout` | see how the layout reads |
 | | `say TEXT`, `who`, `help`, `quit` | |
 | As the host | `skip` | end a turn that's keeping everyone waiting |
 | If you're cut off | `rejoin CODE KEY` | take your place again, with the key that you were given |
 
-The layout is the team's best attempt: all the strips in one line, which any player can rearrange for free. Once it reads as the page, handing it in restores the page with no more taping. When a match's turns run out, nobody can `read`, `ask` or `tape`, but the team can still work on the layout and hand it in.
+The layout is the team's best attempt: all the strips in one line, which any player can rearrange for free. `undo` is free too, and goes back through the last 10 `lay`s, keeping whatever has been taped since. Once it reads as the page, handing it in restores the page with no more taping. When a match's turns run out, nobody can `read`, `ask` or `tape`, but the team can still work on the layout and hand it in.
 
 A proposal needs a yes from more than half of its voters, who are the players that have been connected at any time since it was made. A correct join is shown to everyone, and a wrong one uses up a length of tape. The match ends with the restored page, or with your layout beside the original, which takes a window about twice as wide as the page. Aim for few turns. NOTES.md has the finer rules and the limits.
 
@@ -58,15 +59,18 @@ The proofs are about calls that return. They don't rule out a panic, which drops
 - No join is undone, and there's always an order of the strips that reads as the page and keeps every join. When identical strips call for a new order, a search finds it. It's proved not to give up while there is one, but the order that it returns is checked at run time, on every call.
 
 **The layout**
-- It starts in letter order, always has every strip exactly once, and never parts or reorders what's taped. Only `lay` and a join that's taped change it, and `lay` changes nothing else. Where they move each piece, and which `lay`s are refused, is only tested.
+- It starts in letter order, always has every strip exactly once, and never parts or reorders what's taped. Only `lay`, `undo` and a join that's taped change it. `lay` and `undo` change nothing but the layout and the orders that are remembered, so they use no turn and no tape. Where a `lay` or a join moves each piece, and which `lay`s are refused, is only tested.
+- A `lay` that moves something, followed at once by any player's `undo`, leaves the layout exactly as it was.
+- A deal remembers no order. Each `lay` that moves something adds the one before it, and only the latest 10 are kept. A player's `undo` goes back to the latest and forgets it, and the rules refuse it just if there's none or a `submit` is open. Refusing the host's, and telling everyone, are only tested.
+- A join forgets no remembered order, and leaves one as it was if it already has those two strips side by side. Where it moves the pieces in the others is only tested.
 - No two `submit`s in a match have the same number, and the layout can't change while one is open. So what's handed in is the layout as it was when that number was proposed. Showing it to the voters is only tested.
 - Handing it in ends the match and uses no tape. It restores the page just if it shows the page that was dealt, character for character, whichever strips it uses. Giving up or running out of tape never restores the page.
 - The pairs that are found wrong are just the neighbors whose texts are nowhere side by side on the page. Counting them and naming them in the ending are only tested.
 
 **Turns and votes**
-- A move is made from its sender's own seat. A player can only offer, vote or `lay` out of turn, and can't cast another's vote. Only the host can `skip`. A refused move changes nothing.
+- A move is made from its sender's own seat. A player can only offer, vote, `lay` or `undo` out of turn, and can't cast another's vote. Only the host can `skip`. A refused move changes nothing.
 - Any player can vote on an open proposal by naming it, and a vote that names anything else, or nothing, is refused. On their turn they can pass. If no proposal is open, they can propose `submit` or `resign`, or while turns are left, read a hidden row of their own.
-- Reading, asking, passing and a proposal that's decided each use one turn. An offer, a vote, a `lay`, a missed turn and a dead end use none. A match keeps the limit that it was started with, and when that's reached, nobody reads, asks or proposes a join. Reading the number after `start`, and showing the turns left, are only tested.
+- Reading, asking, passing and a proposal that's decided each use one turn. An offer, a vote, a `lay`, an `undo`, a missed turn and a dead end use none. A match keeps the limit that it was started with, and when that's reached, nobody reads, asks or proposes a join. Reading the number after `start`, and showing the turns left, are only tested.
 - Nothing is taped, no tape is used and the match isn't given up or handed in, unless more than half of the proposal's voters said yes, naming exactly that, while it was proposed. When votes are counted, a proposal with that majority is carried out, one that the connected players who have yet to vote couldn't bring to it is dropped, and any other stays open.
 - Everyone who is connected is a voter on the open proposal, and a count makes nobody else one. No count takes away a voter or a vote, whoever has left. Whole votes, with players coming and going, are also tested against a plain tally.
 - Nobody's leaving or coming back tapes anything, uses tape or ends the match.
@@ -76,14 +80,14 @@ The proofs are about calls that return. They don't rule out a panic, which drops
 
 **Secrecy, until the match is over**
 - The puzzle gives a row of an untaped strip to others only if it's been read out, and only its holder's `read` or `offer` that names that row does that.
-- Take two matches that differ only in the strips' true order and in rows that are hidden from you. Your board with its layout and its open question, your prompts, the answer to your `look` or `layout` and the wording of each event are the same in both, byte for byte. Any move has the same event or the same refusal, and votes have the same outcome, except for the verdict on an agreed join. Only that verdict can make the two layouts differ.
+- Take two matches that differ only in the strips' true order and in rows that are hidden from you. Your board with its layout and its open question, your prompts, the answer to your `look` or `layout` and the wording of each event are the same in both, byte for byte. Any move has the same event or the same refusal, and votes have the same outcome, except for the verdict on an agreed join. Only that verdict can make the two layouts differ, or the orders that `undo` goes back to.
 - `look`, `layout` and a rejoin never draw the board as another seat sees it.
 - That stops at the text. Sending each connection its own seat's version, and nothing more, is only tested. Nothing checks how long a reply takes.
 
 ## What's only tested
 - That each connection is sent its own seat's view and no other. Random matches check every message for hidden rows. Others are played twice, with different hidden rows and another shuffle, and one viewer's messages have to be identical.
 - That the search's order passes its check. Joins are compared with slower models, on pages of up to 24 strips that are identical or differ in one character.
-- That `lay` and a taped join move pieces as NOTES.md says. Both are compared with slower models that move whole pieces.
+- That `lay` and a taped join move pieces as NOTES.md says, in the layout and in the orders that `undo` goes back to. They're compared with slower models that move whole pieces.
 - Which connection is which player, noticing that one has closed, and that a key does bring you back. A test has people come and go at random.
 - That a page that's accepted can be drawn within a connection's limits, and that a half-sent line or page neither stalls its connection nor takes much memory.
 - That an abandoned match is kept for an hour, that a full server clears only the oldest, and that a panic while clearing them doesn't end the server.
@@ -92,7 +96,7 @@ The proofs are about calls that return. They don't rule out a panic, which drops
 - Which names are accepted. Every vowel mark, accent and invisible character is tried.
 - Even hands, drawing, commands, the limits, and clients that act at once.
 
-Two scripts run the built server. test/run.stet plays ten matches on the largest page, taping five to the end and handing in the rest. test/memory.stet fills its memory with pages and unread chat, and checks that it refuses new tables, pages and matches, keeps a match going, clears the tables that are left, and recovers.
+Two scripts run the built server. test/run.stet plays ten matches on the largest page, taping five to the end, and in the rest taking back 10 `lay`s and handing in the layout. test/memory.stet fills its memory with pages and unread chat, and checks that it refuses new tables, pages and matches, keeps a match going, clears the tables that are left, and recovers.
 
 ## The code
 In src/, page and shredder make the strips, puzzle and tiling judge joins, layout moves pieces about, and game has the turns and votes. draw and narration word what happens. room is one table, hub is all of them, and talk is one connection. Claims are on the types and functions that they describe. The files named *_proofs.stet have the lemmas, and the proofs of secrecy.
