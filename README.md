@@ -55,34 +55,36 @@ The proofs are about calls that return. They don't rule out a panic, which drops
 
 **Joins**
 - A join costs one length of tape if its two texts are nowhere side by side on the page, and otherwise none. Texts are compared byte for byte, and keeping invisible differences out of them is only tested.
-- If there's any way to finish the page with a new join, it can be proposed while turns are left, and it's taped once it's agreed. So no identical strip that would do is called a dead end.
+- If there's any way to finish the page with a new join, it can be proposed while turns are left, and it's taped once it's agreed, whichever of two identical strips it uses. So a join that reads correctly is only turned down, as a "dead end", if the page couldn't be finished with it.
 - No join is undone, and there's always an order of the strips that reads as the page and keeps every join. When identical strips call for a new order, a search finds it. It's proved not to give up while there is one, but the order that it returns is checked at run time, on every call.
 
 **The layout**
-- It starts in letter order, always has every strip exactly once, and never parts or reorders what's taped. Only `lay`, `undo` and a join that's taped change it. `lay` and `undo` change nothing but the layout and the orders that are remembered, so they use no turn and no tape. Where a `lay` or a join moves each piece, and which `lay`s are refused, is only tested.
+- It starts in letter order, always has every strip exactly once, and never parts or reorders what's taped. Only `lay`, `undo` and a join that's taped change it. `lay` and `undo` change nothing but the layout and the earlier layouts that are remembered for `undo`, so they use no turn and no tape. Where a `lay` or a join moves each piece, and which `lay`s are refused, is only tested.
 - A `lay` that moves something, followed at once by any player's `undo`, leaves the layout exactly as it was.
-- A deal remembers no order. Each `lay` that moves something adds the one before it, and only the latest 10 are kept. A player's `undo` goes back to the latest and forgets it, and the rules refuse it just if there's none or a `submit` is open. Refusing the host's, and telling everyone, are only tested.
-- A join forgets no remembered order, and leaves one as it was if it already has those two strips side by side. Where it moves the pieces in the others is only tested.
+- A new match has nothing to take back. When a `lay` moves something, the layout from before it is remembered, and only the latest 10 are kept. A player's `undo` goes back to the latest and forgets it. It's refused if none is left or a `submit` is open, and otherwise accepted. Refusing the host's `undo`, and telling everyone, are only tested.
+- Taping a join keeps every remembered layout, and doesn't change one that already has those two strips side by side, the right way round. How it rearranges the others is only tested.
 - No two `submit`s in a match have the same number, and the layout can't change while one is open. So what's handed in is the layout as it was when that number was proposed. Showing it to the voters is only tested.
 - Handing it in ends the match and uses no tape. It restores the page just if it shows the page that was dealt, character for character, whichever strips it uses. Giving up or running out of tape never restores the page.
 - The pairs that are found wrong are just the neighbors whose texts are nowhere side by side on the page. Counting them and naming them in the ending are only tested.
 
 **Turns and votes**
-- A move is made from its sender's own seat. A player can only offer, vote, `lay` or `undo` out of turn, and can't cast another's vote. Only the host can `skip`. A refused move changes nothing.
+- A move is made from its sender's own seat. The only moves that can be made out of turn are an offer, a vote, `lay` and `undo`. Nobody can cast another's vote. Only the host can `skip`. A refused move changes nothing.
 - Any player can vote on an open proposal by naming it, and a vote that names anything else, or nothing, is refused. On their turn they can pass. If no proposal is open, they can propose `submit` or `resign`, or while turns are left, read a hidden row of their own.
-- Reading, asking, passing and a proposal that's decided each use one turn. An offer, a vote, a `lay`, an `undo`, a missed turn and a dead end use none. A match keeps the limit that it was started with, and when that's reached, nobody reads, asks or proposes a join. Reading the number after `start`, and showing the turns left, are only tested.
-- Nothing is taped, no tape is used and the match isn't given up or handed in, unless more than half of the proposal's voters said yes, naming exactly that, while it was proposed. When votes are counted, a proposal with that majority is carried out, one that the connected players who have yet to vote couldn't bring to it is dropped, and any other stays open.
-- Everyone who is connected is a voter on the open proposal, and a count makes nobody else one. No count takes away a voter or a vote, whoever has left. Whole votes, with players coming and going, are also tested against a plain tally.
+- Reading, asking, passing and a proposal that's decided each add one to the count of turns. An offer, a vote, a `lay`, an `undo`, a missed turn and a dead end add nothing. A match keeps the limit that it was started with, and when that's reached, nobody reads, asks or proposes a join. Reading the number after `start`, and showing the turns left, are only tested.
+- Reading, asking or passing hands the turn to the next seat. These are only tested: who goes after a vote or a `skip`, that you go again after a dead end, and that you only miss a turn if you're away.
+- Nothing is taped, no tape is used and the match isn't given up or handed in, unless more than half of the proposal's voters said yes, naming exactly that, while it was proposed. Proposing counts as a yes.
+- When votes are counted, a proposal with that majority is carried out. It's dropped if it would fall short even with a yes from every connected player who has yet to vote. Otherwise it stays open.
+- Every connected player is a voter on the open proposal. Counting the votes never adds a voter who is away, and never drops a voter or a vote because someone has left. Whole votes, with players coming and going, are also tested against a plain tally.
 - Nobody's leaving or coming back tapes anything, uses tape or ends the match.
 - No question stays open once its strip's right edge is taped.
 - While any player is connected, the match only waits for the turn or the vote of one who is.
-- A seat keeps its key for the whole match. A rejoin can only take the seat whose key was given, and a player who leaves unseats nobody else who is connected.
+- A player's seat keeps its key for the whole match, and a rejoin can't take it without that key. That the host's place needs the host's key is only tested. A player who leaves unseats nobody else who is connected.
 
 **Secrecy, until the match is over**
-- The puzzle gives a row of an untaped strip to others only if it's been read out, and only its holder's `read` or `offer` that names that row does that.
-- Take two matches that differ only in the strips' true order and in rows that are hidden from you. Your board with its layout and its open question, your prompts, the answer to your `look` or `layout` and the wording of each event are the same in both, byte for byte. Any move has the same event or the same refusal, and votes have the same outcome, except for the verdict on an agreed join. Only that verdict can make the two layouts differ, or the orders that `undo` goes back to.
+- Others can see a row of an untaped strip only once it's been read out. Only the strip's holder can read it out, by naming that row in a `read` or an `offer`.
+- Take two matches that differ only in the strips' true order and in rows that are hidden from you. Your board with its layout and its open question, your prompts, the answer to your `look` or `layout` and the wording of each event are the same in both, byte for byte. Any move has the same event or the same refusal, and votes have the same outcome, except for the verdict on an agreed join. Only that verdict can make the two layouts differ, or the earlier ones that `undo` goes back to.
 - `look`, `layout` and a rejoin never draw the board as another seat sees it.
-- That stops at the text. Sending each connection its own seat's version, and nothing more, is only tested. Nothing checks how long a reply takes.
+- These proofs cover the text that's drawn for each seat. Sending each connection its own seat's version, and nothing more, is only tested. Nothing checks how long a reply takes.
 
 ## What's only tested
 - That each connection is sent its own seat's view and no other. Random matches check every message for hidden rows. Others are played twice, with different hidden rows and another shuffle, and one viewer's messages have to be identical.
