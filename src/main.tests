@@ -670,29 +670,30 @@ test "names with vowel marks can share a table, but not twice" with scenarios {
 // Ann holds A and B of this page, Bo C and D, and Cy E and F.
 const six_strips: Str = "abcdef\nghijkl"
 
-// `strips` has each strip's letter and its first row, and `rejoins` is by seat.
+// `strips` has each strip's letter and its row that tells it apart, and `rejoins` is by seat.
 type Trio { strips: List<(Text, Text)>, rejoins: List<Text> }
 
 // Starts a match for ann, bo and cy, on a page whose strips are one character wide.
-fn start_trio(text: Str = six_strips) -> Trio {
+fn start_trio(text: Str = six_strips, telling_row: Int = 0) -> Trio {
   code = open_table("hal")
   keys = team[..3].map(name => word_after(send(name, "join {code} {name}"), "rejoin {code} "))
   _ = send("hal", "page\n{text}\n.\nstart")
-  count = text.lines()[0].size
+  count = text.lines()[0].char_count()
   strips = List.filled_by(count, strip => {
-    letter = "ABCDEF"[strip..strip + 1]
-    (copy letter, copy rows_seen(team[strip * 3 / count], letter)[0])
+    letter = "ABCDEFGHIJ"[strip..strip + 1]
+    (copy letter, copy rows_seen(team[strip * 3 / count], letter)[telling_row])
   })
 
   Trio { strips, rejoins: keys.map(key => "rejoin {code} {key}") }
 }
 
-// Returns the letters of the strips whose first rows spell this, as in "C A F".
+// Returns the letters of the strips whose telling rows spell this, as in "C A F".
 fn Trio.letters(self, spelling: Str) -> Text {
   var letters = List<Text>()
   for c in spelling.chars {
-    strip = @strips.first_where(((letter, row)) => row == "{c}" and not letters.has(letter))
-      else panic("no strip is left for {c}")
+    strip = @strips.first_where(
+      ((letter, row)) => row.starts_with("{c}") and not letters.has(letter)
+    ) else panic("no strip is left for {c}")
     letters.push(strip.0)
   }
 
@@ -1086,5 +1087,60 @@ test "if an `undo` and a `submit` cross, what's handed in is what the voters wer
     ending = send("cy", "yes submit 1")
     expect ending.lines().any(line => line.trim() == shown)
     expect ending.contains("restored") == (shown == trio.letters("abcdef").replace(" ", ""))
+  })
+}
+
+test "each letter stands over its own wide strip, once the strip can be seen" with scenarios {
+  with_server(() => {
+    _ = start_trio("鍵は青い鉢の下にある")
+    hand = ["A", "B", "C", "D"].map(strip => copy rows_seen("ann", strip)[0]).join("")
+    expect send("ann", "look A B C D") == "     A B C D\n  1 |{hand}|\n"
+    expect send("ann", "layout") == "     A B C D EFGHIJ\n  1 |{hand}░░░░░░|\n"
+    expect answer_to("hal", "layout") == "     ABCDEFGHIJ\n  1 |░░░░░░░░░░|\n"
+
+    _ = send("ann", "pass")
+    _ = send("bo", "read E 1")
+    expect answer_to("ann", "layout").starts_with("     A B C D E FGHIJ\n")
+  })
+}
+
+test "an attempt's narrower rows are filled out, but not the original or a restored page"
+    with scenarios {
+  with_server(() => {
+    trio = start_trio("😀😀😀 love\nabcdefgh", telling_row: 1)
+    _ = send("ann", "lay {trio.letters("abcdefgh")}")
+    if each(true, false) {
+      _ = send("ann", "resign")
+      _ = send("bo", "yes resign")
+      expect ending_from("The team gives up") == """
+        after 1 turn. Joins made: 0 of 7. Tape left: 3.
+             Your attempt   The original
+             {trio.letters("abc")} {trio.letters("defgh").replace(" ", "")}
+          1 |😀😀😀 love|  |😀😀😀 love|
+          2 |a·b·c·defgh|  |abcdefgh   |
+        Pairs right: 7 of 7.
+        """
+    } else {
+      _ = send("ann", "submit")
+      _ = send("bo", "yes submit 1")
+      expect ending_from("The page is restored") == """
+        after 1 turn. Joins made: 0 of 7. Tape left: 3.
+          1 |😀😀😀 love|
+          2 |abcdefgh   |
+        """
+    }
+  })
+}
+
+test "a strip is only as wide as the rows that the viewer can see" with scenarios {
+  with_server(() => {
+    strip = start_trio("a鍵cdef\nghijkl").letters("鍵")
+    seat = ("ABCDEF".find(strip[0]) else panic("it's a strip")) / 2
+    expect rows_seen(team[seat], strip) == ["鍵", "h·"]
+
+    for before in team[..seat] { _ = send(before, "pass") }
+    (row, quoted, seen) = each((2, "h", "░ h"), (1, "鍵", "鍵 ░░"))
+    expect answer_to(team[seat], "read {strip} {row}").contains("row {row}: |{quoted}|\n")
+    for other in ["hal", team[(seat + 1) % 3]] { expect rows_seen(other, strip).join(" ") == seen }
   })
 }
