@@ -1,6 +1,7 @@
 # Notes
 
 ## Open questions about the spec
+- **Should a narrow ending's frames be as wide as their titles?** A page of one-column characters has always had spaces inside them, up to the 12 columns of "Your attempt". But the ticket on wide strips shows `|a·b·c·defgh|` and `|abcdefgh   |`, which are 11 wide. Here both hold: the frames are widened unless the attempt is filled out with `·`.
 - **What should `undo` do if the earlier order would part or reorder strips that have been taped since?** It can't go back to exactly that order, by rule 7. Here it's accepted, and gives that order with the later joins made in it. After `lay F A` and taping C to E, it gives A B C E D F. It could be refused instead, but then one join would put the earlier order out of reach.
 - **Should `undo` work while a `submit` is open?** The ticket doesn't list that refusal, but by rule 8 the layout can't change under the voters. Here it's refused, as `lay` is, and works again once the proposal is dropped or withdrawn.
 
@@ -16,6 +17,7 @@
 9. Until the match ends, the layout gives away nothing about a hidden row or the true order.
 10. A `lay` that moves something, followed at once by `undo`, leaves the layout exactly as it was.
 11. `undo` never uses a turn or any tape.
+12. Every letter stands over its own strip in every row, and no width gives away anything about a hidden row.
 
 ## Other rules
 **The page**
@@ -25,6 +27,11 @@
 - Look-alikes differ, such as Latin a and Cyrillic а, or two emoji or Persian letters that differ only by a joiner. Mixing up such strips can cost tape.
 - The table is told the page's width and its number of rows.
 - Strips are one to four characters wide: the narrowest that makes at most four strips a player, or else four wide. Hands differ by at most one strip.
+
+**Drawing**
+- A strip is as wide as the widest of its rows that the viewer can see, or if they can see none, a column for each character. Its letter stands over its first column, a narrower row is filled on the right with `·`, and a hidden row is all `░`.
+- The original gets no `·`, and nor does a row that's quoted in a `read`, an `ask` or an `offer`. A restored page that would need any is drawn as the original is, without letters.
+- Where two strips' characters would be drawn as one, such as an emoji and a lone skin tone, that row has a zero-width space between its strips.
 
 **A match**
 - The host knows the page, and so only watches. Three to six others play.

@@ -7,6 +7,8 @@ import ./puzzle { Puzzle }
 const screen_width = 80
 const margin = 4  // for the rows' numbers
 const hidden: Str = "░"
+const filler = '·'  // A space would look like a break between words.
+const zero_width_space: Str = "\u{200b}"
 
 // Strips that are drawn edge to edge. All of its lines are equally wide.
 type Block { heading: Text, rows: List<Text> }
@@ -28,31 +30,63 @@ fn row_text(puzzle: Puzzle, viewer: Int?, strip: Int, row: Int) -> Text {
   cells.join("")
 }
 
-// Frames rows of text. Characters can be wider than a column, so the rows are padded to match.
+// One row of some strips, to quote in a sentence, where there's nothing to line it up with.
+pub fn row_across(puzzle: Puzzle, viewer: Int?, strips: [Int], row: Int) -> Text {
+  strips.map(strip => row_text(puzzle, viewer, strip, row)).join("")
+}
+
+// A strip's rows, with none for those that are hidden.
+fn rows_seen(puzzle: Puzzle, viewer: Int?, strip: Int) -> List<Text?> {
+  List.filled_by(puzzle.row_count, row => puzzle.row_seen_by(viewer, strip, row)?.join(""))
+}
+
+// Characters can be wider than a column, so a strip's rows can differ in width.
+fn widths_of(rows: [Text?]) -> List<Int> {
+  rows.filter_map(row => row.map(text => unicode.display_width(text)))
+}
+
+// One strip under its letter, as wide as the widest of the rows that the viewer can see.
+fn strip_block(puzzle: Puzzle, viewer: Int?, strip: Int) -> Block {
+  rows = rows_seen(puzzle, viewer, strip)
+  width = widths_of(rows).max() else puzzle.width
+  Block { heading: letter(strip).pad_end(width), rows: rows.map(row => filled_out(row, width)) }
+}
+
+fn filled_out(row: Text?, width: Int) -> Text {
+  text = row else return hidden.repeat(width)
+  unicode.pad_end(text, width, filler)
+}
+
+fn strips_block(puzzle: Puzzle, viewer: Int?, strips: [Int]) -> Block {
+  joined(strips.map(strip => strip_block(puzzle, viewer, strip)), puzzle.row_count)
+}
+
+fn joined(blocks: [Block], row_count: Int) -> Block {
+  heading = blocks.map(block => block.heading).join("")
+  rows = List.filled_by(row_count, row => {
+    parts = blocks.map(block => block.rows[row])
+    line = parts.join("")
+
+    // An emoji and the next strip's skin tone, say, would be drawn as one narrower picture.
+    if unicode.display_width(line) == heading.size { line } else { parts.join(zero_width_space) }
+  })
+
+  Block { heading, rows }
+}
+
+// Frames rows of text, with spaces to make them equally wide. A longer heading overhangs the frame.
 fn framed(heading: Str, rows: [Text]) -> Block {
   widest = rows.map(row => unicode.display_width(row)).max() else panic("a page has a row")
   width = max(widest, heading.size)
   Block {
     heading: " {unicode.pad_end(heading, width)} ",
-    rows: rows.map(row => "|{unicode.pad_end(row, width)}|"),
+    rows: rows.map(row => "|{unicode.pad_end(row, widest)}|{" ".repeat(width - widest)}"),
   }
 }
 
-// One row of some strips, edge to edge.
-pub fn row_across(puzzle: Puzzle, viewer: Int?, strips: [Int], row: Int) -> Text {
-  strips.map(strip => row_text(puzzle, viewer, strip, row)).join("")
-}
-
-fn rows_across(puzzle: Puzzle, viewer: Int?, strips: [Int]) -> List<Text> {
-  List.filled_by(puzzle.row_count, row => row_across(puzzle, viewer, strips, row))
-}
-
-fn heading_of(strips: [Int], width: Int) -> Text {
-  strips.map(strip => letter(strip).pad_end(width)).join("")
-}
-
 fn block_of(puzzle: Puzzle, viewer: Int?, strips: [Int]) -> Block {
-  framed(heading_of(strips, puzzle.width), rows_across(puzzle, viewer, strips))
+  block = strips_block(puzzle, viewer, strips)
+  framed(block.heading, block.rows)
 }
 
 // Draws blocks next to each other, with numbered rows.
@@ -132,12 +166,33 @@ fn lay_out(pieces: [Piece], viewer: Int?, names: [Text]) -> Text {
 
 // Draws the layout, and unless it restored the page, the page as it was beside it.
 pub fn outcome(puzzle: Puzzle) -> Text {
-  rows = puzzle.original_rows() else panic("the match is over")
-  if puzzle.ending() == :restored { return edge_to_edge(puzzle, none, puzzle.layout) }
+  original = puzzle.original_rows() else panic("the match is over")
+  needs_filler = puzzle.layout.any(strip => {
+    widths = widths_of(rows_seen(puzzle, none, strip))
+    widths.min() != widths.max()
+  })
 
-  attempt = framed("Your attempt", rows_across(puzzle, none, puzzle.layout))
-  both = band([attempt, framed("The original", rows)])
-  (titles, some(body)) = both.cut('\n') else panic("a page has a row")
-  lettering = " ".repeat(margin + 1) + heading_of(puzzle.layout, puzzle.width)
+  if puzzle.ending() == :restored {
+    if not needs_filler { return edge_to_edge(puzzle, none, puzzle.layout) }
+    return cut_heading(band([framed("", original)])).1
+  }
+
+  // A narrow page's frames are widened to their titles, unless that would mix spaces with filler.
+  attempt = strips_block(puzzle, none, puzzle.layout)
+  (titles, body) = cut_heading(band([
+    titled("Your attempt", attempt.rows, is_widened: not needs_filler),
+    titled("The original", original, is_widened: not needs_filler),
+  ]))
+  lettering = " ".repeat(margin + 1) + attempt.heading
   "{titles}\n{lettering.trim_end()}\n{body}"
+}
+
+fn titled(title: Str, rows: [Text], is_widened: Bool) -> Block {
+  framed(title, if is_widened { rows.map(row => unicode.pad_end(row, title.size)) } else { rows })
+}
+
+// Returns a band's first line, and the rest.
+fn cut_heading(drawing: Str) -> (Text, Text) {
+  (heading, some(rows)) = drawing.cut('\n') else panic("a page has a row")
+  (heading, rows)
 }

@@ -60,9 +60,9 @@ test "the ending draws the host's text, and every strip once beside it" (seed: I
   expect lines[1].replace(" ", "") == letters(order).replace(" ", "")
   for row, original in text.lines() {
     attempt = order.map(strip => row_text(strips, none, strip, row))
-    expect lines[row + 2].replace(" ", "")
+    expect lines[row + 2].replace(" ", "").replace("·", "")
       == "{row + 1}|{attempt.join("")}||{original}|".replace(" ", "")
-    expect lines[row + 2].trim_suffix("|").trim_end().ends_with("| |{original}")
+    expect lines[row + 2].trim_suffix("|").trim_end().ends_with(" |{original}")
   }
 }
 

@@ -1,16 +1,15 @@
 // Two puzzles that look alike to a viewer are drawn alike for them, byte for byte.
 part of draw
 
-proof fn row_across_tells_nothing(
-  one: Puzzle,
-  other: Puzzle,
-  viewer: Int?,
-  strips: [Int],
-  row: Int,
-) {
+// That includes a strip's width, which comes only from the rows that the viewer can see.
+proof fn strip_tells_nothing(one: Puzzle, other: Puzzle, viewer: Int?, strip: Int) {
   require one.looks_like(other, viewer)
-  claim if row_across(one, viewer, strips, row) returns a
-      and row_across(other, viewer, strips, row) returns b {
+  claim if strip_block(one, viewer, strip) returns a
+      and strip_block(other, viewer, strip) returns b {
+    a == b
+  }
+
+  prove if rows_seen(one, viewer, strip) returns a and rows_seen(other, viewer, strip) returns b {
     a == b
   }
 }
@@ -21,13 +20,12 @@ proof fn block_tells_nothing(one: Puzzle, other: Puzzle, viewer: Int?, strips: [
     a == b
   }
 
-  prove every row in 0..one.row_count {
-    if row_across(one, viewer, strips, row) returns a
-        and row_across(other, viewer, strips, row) returns b {
+  prove every strip in strips {
+    if strip_block(one, viewer, strip) returns a and strip_block(other, viewer, strip) returns b {
       a == b
     }
   } by {
-    row_across_tells_nothing(one, other, viewer, strips, row)
+    strip_tells_nothing(one, other, viewer, strip)
   }
 }
 
