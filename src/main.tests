@@ -1,4 +1,6 @@
 // These tests run the real main on a simulated network and clock.
+import fake_net { Network }
+import net
 import runtime
 import tasks
 import server/scenarios { checkpoint, close, send_sigterm, wait, write_bytes }
@@ -1142,5 +1144,114 @@ test "a strip is only as wide as the rows that the viewer can see" with scenario
     (row, quoted, seen) = each((2, "h", "░ h"), (1, "鍵", "鍵 ░░"))
     expect answer_to(team[seat], "read {strip} {row}").contains("row {row}: |{quoted}|\n")
     for other in ["hal", team[(seat + 1) % 3]] { expect rows_seen(other, strip).join(" ") == seen }
+  })
+}
+
+// The simulated network says that every write is acknowledged at once. So these tests have a
+// laptop, which only takes what's read by `take_up_to`. If that's never called, its connection is
+// dead.
+shared port Laptop = Receipts { add, taken }
+
+type Receipts { bytes: Int = 0 }
+
+fn Receipts.add(edit self, bytes: Int) { @bytes += bytes }
+
+fn Receipts.taken(self) -> Int { @bytes }
+
+const network_capacity = 64 << 10  // Beyond this, a write has to wait.
+
+data LaptopNet {}
+
+LaptopNet is Net {
+  forward listen,
+    listen_as,
+    accept,
+    connect,
+    connect_public,
+    read,
+    write,
+    write_pieces,
+    write_counted,
+    read_some,
+    peek,
+    write_some,
+    wait_for_any,
+    wait_for_close,
+    bytes_written,
+    peer_key,
+    cancel_on_close,
+    shutdown,
+    cancel_holder,
+    close,
+    reset_on_close,
+    is_open,
+    keep_open,
+    attach_to_task
+
+  fn unacked_bytes(self, socket: net.Conn) -> Int {
+    if Network.across(socket.id()) != "laptop" { return 0 }
+    min(Net.bytes_written(socket) - Laptop.taken(), network_capacity)
+  }
+}
+
+fn main_on_laptop_net() -> u8 {
+  with Net = LaptopNet {} { main() }
+}
+
+fn with_laptop(scenario: fn(net.Conn)) {
+  scenarios.run(main_on_laptop_net, settings: ["--listen", "0.0.0.0:8090"], () => {
+    scenario(scenarios.host("laptop").run_function(() => net.connect("server", 8090)))
+  })
+}
+
+// Takes up to this much of what's on its way to the laptop, and returns how much that was.
+fn take_up_to(laptop: net.Conn, limit: Int) -> Int {
+  var taken = List<u8>()
+  while taken.size < limit {
+    wait(1ms)  // The server may have more, now that there's room.
+    if Net.read_some(laptop, edit taken, limit - taken.size) is not :ok(1..) { break }
+  }
+
+  Laptop.add(taken.size)
+  taken.size
+}
+
+// Starts a match in which bo plays on the laptop, which has taken all that it's been sent.
+fn start_trio_with(laptop: net.Conn) -> Trio {
+  trio = start_trio()
+  laptop.add("{trio.rejoins[1]}\n")
+  expect receive("hal").ends_with("* bo is back.\n")
+  _ = take_up_to(laptop, network_capacity)
+  trio
+}
+
+test "a player whose connection goes dead misses their turn, but one who is thinking doesn't"
+    with scenarios, Laptop = Receipts {} {
+  with_laptop(laptop => {
+    trio = start_trio_with(laptop)
+    wait(1h)
+    expect send("ann", "pass").ends_with("* It's bo's turn.\n")
+    for _ in 0..17 {
+      _ = send("cy", "say hello")
+      wait(5s)
+    }
+
+    expect receive("ann")
+      .contains("* bo has left.\n* bo is away, and misses a turn.\n* It's cy's turn.\n")
+    close("bo")
+    expect send("bo", trio.rejoins[1]).contains("Your strips\n     C   D\n")
+    wait(1h)
+    expect send("bo", "who") == "Host: hal. Players: ann, bo, cy.\n"
+  })
+}
+
+test "a vote doesn't hang on a connection that has gone dead" with scenarios, Laptop = Receipts {} {
+  with_laptop(laptop => {
+    _ = start_trio_with(laptop)
+    _ = send("ann", "tape A B")
+    _ = send("cy", "no A B")
+    wait(89s)
+    expect receive("hal").contains("* bo has left.\n* The proposal is voted down.\n")
+    expect send("hal", "look").contains("Tape left: 3.")
   })
 }
