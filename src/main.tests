@@ -1,6 +1,7 @@
 // These tests run the real main on a simulated network and clock.
 import fake_net { Network }
 import net
+import random
 import runtime
 import tasks
 import server/scenarios { checkpoint, close, send_sigterm, wait, write_bytes }
@@ -1253,5 +1254,58 @@ test "a vote doesn't hang on a connection that has gone dead" with scenarios, La
     wait(89s)
     expect receive("hal").contains("* bo has left.\n* The proposal is voted down.\n")
     expect send("hal", "look").contains("Tape left: 3.")
+  })
+}
+
+test "whatever is said, a place is lost just when its machine has taken nothing for a minute" (
+  seed: Int,
+) with scenarios, Laptop = Receipts {} {
+  var rng = random.new(seed)
+  with_laptop(bo => {
+    code = open_table("hal")
+    bo.add("join {code} bo\n{["", "say hel"][rng.below(2)]}")
+    expect receive("hal") == "* bo joins.\n"
+    _ = take_up_to(bo, 1000)
+
+    // A flood is more than the network holds, so that the server's writes have to wait.
+    talk_chance = [0.02, 0.2, 1.0][rng.below(3)]
+    (flood_at, dies_at) = (rng.below(60), rng.below(40))
+    var waiting = 0, stalled_since = Clock.monotonic()
+    for step in 0..70 {
+      wait(Duration.from_ms(rng.below(8000)))
+      stall = Clock.monotonic() - stalled_since
+      if waiting > 0 and step < dies_at and (stall > 50s or rng.chance(0.1)) {
+        waiting -= take_up_to(bo, if rng.chance(0.5) { waiting } else { waiting.ceil_div(2) })
+        stalled_since = Clock.monotonic()
+      }
+
+      if waiting == 0 { stalled_since = Clock.monotonic() }
+      speech = if step == flood_at {
+        "say {"x".repeat(4000)}\n".repeat(20)
+      } else if rng.chance(talk_chance) {
+        "say {"x".repeat(rng.between(1, 500))}\n"
+      } else {
+        ""
+      }
+
+      told = write_bytes("hal", speech, 10ms).bytes()
+      if told.contains("* bo has left.") {
+        expect waiting > 0 and Clock.monotonic() - stalled_since >= 60s
+        return
+      }
+
+      expect Clock.monotonic() - stalled_since <= 90s
+      waiting += told.size
+    }
+  })
+}
+
+test "someone at no table has their ten minutes, even if their machine takes nothing"
+    with scenarios, Laptop = Receipts {} {
+  with_laptop(visitor => {
+    wait(9m)
+    visitor.add("host hope\n")
+    wait(1s)
+    expect visitor.next() is some(told) and told.contains("You are hosting")
   })
 }
