@@ -18,6 +18,7 @@
 10. A `lay` that moves something, followed at once by `undo`, leaves the layout exactly as it was.
 11. `undo` never uses a turn or any tape.
 12. Every letter stands over its own strip in every row, and no width gives away anything about a hidden row.
+13. Someone who is connected and only thinking never loses their place at a table.
 
 ## Other rules
 **The page**
@@ -76,6 +77,7 @@
 **Connections**
 - Nobody joins during a match. A player who leaves one keeps their seat until it ends, and misses their turns. Their strips stay hidden, and can still be taped.
 - Between matches, a player who leaves loses their seat. The host's place is kept as long as the table is. Rejoining closes the earlier connection.
+- Someone at a table whose machine stops taking what's sent has left, by the limits in README.md, even if it's only a client that has stopped reading.
 - A table goes when everyone has left it, but one with a match on is kept for an hour, even if memory is short. There are at most 1,000 tables, and when all are taken, a new one replaces the match that was abandoned longest ago.
 - There's no quota of tables. One machine can take them all, or fill a small server's memory with abandoned matches (about 120 of the largest in 64 MB), so that nobody can start one for an hour.
 - A name is up to 20 visible letters or digits, and is unique at its table whatever its case. Each letter may be followed by up to four vowel marks or accents, which are counted as they're typed, and not toward the 20. A mark can't begin a name or follow a digit, and one that encloses its letter is refused.

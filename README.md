@@ -10,6 +10,8 @@ Everyone connects with a line-by-line client in a UTF-8 terminal, such as `nc 12
 
 The server is meant for people who trust each other. It has no quota of tables, so anyone who can reach it can take them all.
 
+A connection can die without closing, as when a laptop sleeps. Once something is waiting for a person at a table, and their machine has taken none of it for a minute, they've left, and the others are told within 30 seconds more. That needs a system that reports unacknowledged bytes, as Linux and macOS do. With nothing on its way, a dead connection is noticed in about 194 seconds. Someone who is only thinking can take as long as they like.
+
 ## Playing
 The host types this, and is given the table's code:
 
@@ -91,6 +93,7 @@ The proofs are about calls that return. They don't rule out a panic, which drops
 - That the search's order passes its check. Joins are compared with slower models, on pages of up to 24 strips that are identical or differ in one character.
 - That `lay` and a taped join move pieces as NOTES.md says, in the layout and in the orders that `undo` goes back to. They're compared with slower models that move whole pieces.
 - Which connection is which player, noticing that one has closed, and that a key does bring you back. A test has people come and go at random.
+- When a dead connection is noticed, and that a slow or silent one is kept. Random talk and floods are sent to a machine that takes some of it, and then stops.
 - That a page that's accepted can be drawn within a connection's limits, and that a half-sent line or page neither stalls its connection nor takes much memory.
 - That an abandoned match is kept for an hour, that a full server clears only the oldest, and that a panic while clearing them doesn't end the server.
 - That a typed move reaches the rules at all, with the proposal or the row that it named, and that a fair `ask`, `offer` or `resign` is accepted.
@@ -100,5 +103,7 @@ The proofs are about calls that return. They don't rule out a panic, which drops
 
 Two scripts run the built server. test/run.stet plays ten matches on the largest page, taping five to the end, and in the rest taking back 10 `lay`s and handing in the layout. test/memory.stet fills its memory with pages and unread chat, and checks that it refuses new tables, pages and matches, keeps a match going, clears the tables that are left, and recovers.
 
+slow/dead_connections.py takes four minutes, so the gate doesn't run it. It drops every packet to some of the built server's clients, and times how long that takes to be noticed.
+
 ## The code
-In src/, page and shredder make the strips, puzzle and tiling judge joins, layout moves pieces about, and game has the turns and votes. draw and narration word what happens. room is one table, hub is all of them, and talk is one connection. Claims are on the types and functions that they describe. The files named *_proofs.stet have the lemmas, and the proofs of secrecy.
+In src/, page and shredder make the strips, puzzle and tiling judge joins, layout moves pieces about, and game has the turns and votes. draw and narration word what happens. room is one table, hub is all of them, talk is one connection, and delivery notices when that has died. Claims are on the types and functions that they describe. The files named *_proofs.stet have the lemmas, and the proofs of secrecy.

@@ -6,6 +6,7 @@ import tasks
 import server/config
 import server/listener
 import ./command { Command }
+import ./delivery { Sent }
 import ./hub { Shared }
 import ./page { Draft }
 import ./refusal { Refusal, refuse }
@@ -40,22 +41,34 @@ type Unfinished {
 
 pub fn handle_connection(edit connection: listener.Connection) {
   session = Session { client: shared_state.change(Shared, (state, _) => state.connect()) }
-  connection.send(welcome)
+  (client, socket) = (session.client, connection.socket)
+  with Sent = delivery.Tally() {
+    tasks.cancel_when(
+      () => converse(edit connection, client),
+      () => delivery.watch(socket, () => is_at_table(client)),
+    )
+  }
+}
+
+fn is_at_table(client: ClientId) -> Bool {
+  shared_state.read(Shared, state => state.is_at_table(client))
+}
+
+fn converse(edit connection: listener.Connection, client: ClientId) {
+  delivery.send(edit connection, welcome)
   var unfinished = Unfinished {}, allowance = Bucket.full(pace, Clock.monotonic())
   loop {
-    client = session.client
     output = shared_state.change(Shared, (state, _) => state.take_output(client))
-    connection.send(output.text)
+    delivery.send(edit connection, output.text)
     match output.next {
       :more => continue
       :close => return
       :listen => {}
     }
 
-    // Someone at a table may only listen for a long time. TCP keepalive drops a dead connection.
-    if shared_state.read(Shared, state => state.is_at_table(client)) {
-      connection.idle_timeout = forever
-    }
+    // Someone at a table may only listen for a long time. If their connection dies, TCP keepalive
+    // or `delivery.watch` drops it.
+    if is_at_table(client) { connection.idle_timeout = forever }
 
     connection.mark_idle()
     handle_input(edit connection, client, edit unfinished, edit allowance) catch Refusal(refused) {
@@ -81,7 +94,7 @@ fn handle_input(
   }
 
   request = interpret(line else return, edit unfinished.draft) else return
-  wait_for_allowance(edit connection, edit allowance)
+  wait_for_allowance(edit allowance)
   if not config.has_memory_for_growth()
       and shared_state.read(Shared, state => state.would_grow(client, request)) {
     fail refuse("The server is short of memory. Try later.")
@@ -90,9 +103,8 @@ fn handle_input(
   shared_state.change(Shared, (state, tx) => state.run(edit tx, client, request))
 }
 
-fn wait_for_allowance(edit connection: listener.Connection, edit allowance: Bucket) {
+fn wait_for_allowance(edit allowance: Bucket) {
   while allowance.try_take(pace, Clock.monotonic()) is :wait(delay) {
-    connection.flush()
     if tasks.sleep(delay) is not :woke { fail listener.EndReason.draining }
   }
 }
