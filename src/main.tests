@@ -1309,3 +1309,23 @@ test "someone at no table has their ten minutes, even if their machine takes not
     expect visitor.next() is some(told) and told.contains("You are hosting")
   })
 }
+
+test "a page may begin with a byte order mark, and the host is told where any other invisible is"
+    with scenarios {
+  with_server(() => {
+    _ = open_table("hal")
+    (text, answer) = each(
+      ("\u{feff}Dear Mara", "* hal has supplied a page (1 row, 9 wide)."),
+      (
+        "\nDear Mara,\nthe key\u{200b} is here",
+        "! Line 3 has a control or invisible character (U+200B) at position 8.",
+      ),
+      (
+        "Dear\n\t\u{feff}Mara",
+        "! Line 2 has a control or invisible character (U+FEFF) at position 2.",
+      ),
+    )
+    _ = send("hal", "page")
+    expect send("hal", "{text}\n.") == "{answer}\n"
+  })
+}
