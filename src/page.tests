@@ -1,3 +1,4 @@
+import random
 import tasks
 import ./refusal { Refusal }
 import ./samples { invisible_characters, page_of }
@@ -102,4 +103,50 @@ test "an invisible character that shapes an emoji or a letter is kept" {
     "葛\u{e0100}",
   )
   expect rows_of(text) == [text]
+}
+
+fn refusal_at(line: Int, position: Int, code: Str) -> Refusal {
+  Refusal {
+    reason: "Line {line} has a control or invisible character (U+{code}) at position {position}.",
+  }
+}
+
+test "a refusal leads the host to the first control or invisible character" (seed: Int) {
+  var rng = random.new(seed)
+  characters: List<Text> = ["a", " ", "\t", "\u{a0}", "e\u{301}", "字", "👩‍🔬", "⭐\u{fe0f}"]
+  var text = if rng.chance(0.5) { "\u{feff}" } else { "" }
+  (line, before) = (rng.between(1, 6), rng.between(1, 200))
+  for _ in 1..line { text.add("{"some words ".repeat(rng.below(3) * 10)}\n") }
+  for _ in 1..before { text.add(characters[rng.below(characters.size)]) }
+
+  // A joiner or a selector is part of the letter before it.
+  (bad, code, position) = each(
+    ("\u{0}", "0000", before + 1),
+    ("\u{1b}", "001B", before + 1),
+    ("\u{ad}", "00AD", before + 1),
+    ("\u{200b}", "200B", before + 1),
+    ("\u{2028}", "2028", before + 1),
+    ("\u{202e}", "202E", before + 1),
+    ("\u{3164}", "3164", before + 1),
+    ("\u{feff}", "FEFF", before + 1),
+    ("\u{e0001}", "E0001", before + 1),
+    ("\u{200d}", "200D", before),
+    ("\u{301}\u{fe0f}\u{200d}", "FE0F", before),
+  )
+  expect page_of("{text}x{bad}y\u{2060}\n\u{7}") fails Refusal(refused)
+    and refused == refusal_at(line, position, code)
+}
+
+test "every invisible character is named as it was sent, and only a first byte order mark is dropped" {
+  // An accent with no letter can't be seen either, and U+0340 would be composed to U+0300.
+  for invisible in invisible_characters() + ['\u{301}', '\u{340}'] {
+    code = Int(invisible).hex(4).upper_ascii()
+    expect page_of("\n{invisible}x") fails Refusal(refused) and refused == refusal_at(2, 1, code)
+    expect page_of("\u{feff}{invisible}x") fails Refusal(again) and again == refusal_at(1, 1, code)
+    if invisible == '\u{feff}' {
+      expect page_of("{invisible}x") == page_of("x")
+    } else {
+      expect page_of("{invisible}x") fails Refusal(first) and first == refusal_at(1, 1, code)
+    }
+  }
 }
