@@ -24,6 +24,8 @@
 **The page**
 - It has at most 100 rows and 32 KiB, and needs a column for each player. A line of over 80 characters is folded, at a space if it has one.
 - Tabs and other kinds of space become plain spaces, accents are composed, and trailing spaces and the blank lines above and below are dropped. A control or invisible character gets the page refused, unless it's part of an emoji, or of a letter that isn't Latin, Greek or Cyrillic.
+- A byte order mark that's the page's very first character is dropped, and isn't counted in any position or in the 32 KiB.
+- The refusal names the first control or invisible character by its code, line and position, and never prints it. Lines count from 1 as they were sent, blank ones too. Positions count characters from 1, with a tab as one, and a joiner or a selector has the position of the letter that it follows.
 - A character is what a reader sees as one, such as a letter with its accent, or an emoji. One that's over eight columns wide gets the page refused. To put a lone dot on the page, follow it with a space.
 - Look-alikes differ, such as Latin a and Cyrillic а, or two emoji or Persian letters that differ only by a joiner. Mixing up such strips can cost tape.
 - The table is told the page's width and its number of rows.

@@ -7,6 +7,7 @@ const max_rows = 100
 const max_page_size = 32 << 10
 const tab_width = 8
 const braille_blank = '\u{2800}'
+const byte_order_mark: Str = "\u{feff}"
 const emoji_ranges: List<Int> = unicode.property_ranges("Emoji") else panic("it's a property")
 const emoji_selector: Str = "\u{fe0f}"
 
@@ -32,7 +33,8 @@ pub fn Draft.spoil(edit self, fault: Str) {
 
 pub fn Draft.add(edit self, line: [u8]) {
   if @fault is not none { return }
-  text = line.utf8() else return @spoil("The page isn't UTF-8.")
+  sent = line.utf8() else return @spoil("The page isn't UTF-8.")
+  text = if @text.is_empty() { sent.trim_prefix(byte_order_mark) } else { sent }
   if @text.size + text.size + 1 > max_page_size {
     return @spoil("A page can have at most {max_page_size} bytes.")
   }
@@ -44,8 +46,8 @@ pub fn Draft.add(edit self, line: [u8]) {
 pub fn Draft.finish(self) -> Page {
   if @fault is some(fault) { fail refuse(fault) }
   var rows = List<List<Cell>>(), blank_rows = 0  // Those only count once there's text below them.
-  for line in @text.split('\n') {
-    for row in fold(cells_of(line)) {
+  for at, line in @text.split('\n') {
+    for row in fold(cells_of(line, line_number: at + 1)) {
       if row.is_empty() {
         if not rows.is_empty() { blank_rows += 1 }
         continue
@@ -66,15 +68,19 @@ pub fn Draft.finish(self) -> Page {
 
 // Accents and spaces get one spelling each, so that strips that look identical are identical.
 // Refuses a character that can't be seen, or could take over a player's terminal.
-fn cells_of(line: Str) -> List<Cell> {
+fn cells_of(line: Str, line_number: Int) -> List<Cell> {
   var cells = List<Cell>()
-  for character in unicode.graphemes(unicode.nfc(line)) {
+  for at, sent in unicode.graphemes(line) {
+    character = unicode.nfc(sent)
     if character == "\t" {
       cells.grow_by(tab_width - cells.size % tab_width, " ")
     } else if character.chars.all(c => is_blank(c)) {
       cells.push(" ")
     } else if character.chars.any(c => c.is_unsafe_to_print()) or has_invisible_part(character) {
-      fail refuse("The page has a control or invisible character.")
+      fail refuse(
+        "Line {line_number} has a control or invisible character (U+{code_to_blame(sent)}) "
+          + "at position {at + 1}."
+      )
     } else if unicode.display_width(character) > max_cell_width {
       fail refuse("A character can be at most {max_cell_width} columns wide.")
     } else {
@@ -83,6 +89,16 @@ fn cells_of(line: Str) -> List<Cell> {
   }
 
   cells
+}
+
+// The part of a refused character that the host should look for, which may follow a visible letter.
+fn code_to_blame(character: Str) -> Text {
+  parts = character.char_list()
+  is_all_invisible = unicode.display_width(character) == 0
+  culprit = parts.first_where(
+    c => is_all_invisible or c.is_unsafe_to_print() or unicode.is_default_ignorable(c)
+  ) else panic("that's why it was refused")
+  Int(culprit).hex(4).upper_ascii()
 }
 
 fn is_blank(c: Char) -> Bool {

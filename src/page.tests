@@ -35,8 +35,13 @@ test "laying out a page loses nothing but spaces" (words: List<(u8, u8)>) {
 
 test "a page that can't be played is refused" {
   expect page_of(" \n") fails Refusal { reason: "The page is blank." }
-  for bad in ["a\u{1b}[2J", "a\rb", "a\u{202e}b", "a\u{200b}b"] {
-    expect page_of(bad) fails Refusal { reason: "The page has a control or invisible character." }
+  for (bad, code) in [
+    ("a\u{1b}[2J", "001B"),
+    ("a\rb", "000D"),
+    ("a\u{202e}b", "202E"),
+    ("a\u{200b}b", "200B"),
+  ] {
+    expect page_of(bad) fails Refusal(refused) and refused == refusal_at(1, 2, code)
   }
 
   expect page_of("a\n".repeat(100)).rows.size == 100
@@ -71,15 +76,13 @@ test "an unfinished page takes little memory, whatever its lines are made of" {
 }
 
 test "a letter with an invisible character after it isn't taken for a different letter" {
-  expect page_of("aba\u{200d}c") fails Refusal {
-    reason: "The page has a control or invisible character.",
-  }
+  expect page_of("aba\u{200d}c") fails Refusal(refused) and refused == refusal_at(1, 3, "200D")
 }
 
 test "no invisible character makes ordinary text differ from text that looks the same" {
   for invisible in invisible_characters() {
     for before in ["", " ", "\t", "a", "é", "7", ".", "—", "α", "ж"] {
-      expect page_of("{before}{invisible}x") fails Refusal { .. }
+      expect page_of("x\n{before}{invisible}x") fails Refusal { .. }
     }
   }
 }
@@ -137,7 +140,7 @@ test "a refusal leads the host to the first control or invisible character" (see
     and refused == refusal_at(line, position, code)
 }
 
-test "every invisible character is named as it was sent, and only a first byte order mark is dropped" {
+test "an invisible character is named as it was sent, unless it's a first byte order mark" {
   // An accent with no letter can't be seen either, and U+0340 would be composed to U+0300.
   for invisible in invisible_characters() + ['\u{301}', '\u{340}'] {
     code = Int(invisible).hex(4).upper_ascii()
