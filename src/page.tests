@@ -153,3 +153,11 @@ test "an invisible character is named as it was sent, unless it's a first byte o
     }
   }
 }
+
+test "folding an indented line adds no blank row" {
+  indented = " {"あ".repeat(90)}\n".repeat(34)
+  expect rows_of(indented).join("\n") + "\n" == " {"あ".repeat(79)}\n{"あ".repeat(11)}\n".repeat(34)
+  expect page_of(indented).rows.size == 68 and page_of(indented).columns == 80
+  expect rows_of("See\n  {"x".repeat(90)}") == ["See", "  {"x".repeat(78)}", "x".repeat(12)]
+  expect rows_of("Dear{" ".repeat(200)}Mara") == ["Dear", "{" ".repeat(43)}Mara"]
+}
