@@ -130,8 +130,24 @@ fn without_needless_selector(character: Str) -> Str {
   if bare.char_count() == 1 and unicode.display_width(bare) == 2 { bare } else { character }
 }
 
+spec fn has_text(cells: [Cell]) -> Bool {
+  any cell in cells { cell != " " }
+}
+
+spec fn without_spaces(cells: [Cell]) -> [Cell] { cells.filter(cell => cell != " ") }
+
 // Breaks a long line into rows, at spaces where it has any.
 fn fold(line: [Cell]) -> List<List<Cell>> {
+  // It never adds a blank row: a blank line makes one, and any other line makes none.
+  claim if has_text(line) {
+    every row in result { has_text(row) }
+  } else {
+    result.size == 1 and result[0].is_empty()
+  }
+
+  // It loses nothing but spaces, and keeps the rest in order.
+  claim without_spaces(result.flat_map(row => row)) == without_spaces(line)
+
   var rows = List<List<Cell>>(), rest = without_trailing_spaces(line)
   while rest.size > max_columns {
     space = rest[..max_columns + 1].find_last_where(cell => cell == " ")

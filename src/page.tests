@@ -161,3 +161,35 @@ test "folding an indented line adds no blank row" {
   expect rows_of("See\n  {"x".repeat(90)}") == ["See", "  {"x".repeat(78)}", "x".repeat(12)]
   expect rows_of("Dear{" ".repeat(200)}Mara") == ["Dear", "{" ".repeat(43)}Mara"]
 }
+
+test "a page's only blank rows are the host's, and an indent that leaves room for text is kept" (
+  seed: Int,
+) {
+  var rng = random.new(seed), line = ""
+  lengths: List<Int> = [0, 1, 2, 40, 78, 79, 80, 81, 82, 161]
+  for _ in 0..rng.between(1, 4) {
+    line.add(" ".repeat(lengths[rng.below(lengths.size)]))
+    line.add("x".repeat(lengths[rng.between(1, lengths.size - 1)]))
+  }
+
+  rows = rows_of("<\n{line}\n\n{" ".repeat(200)}\n>")
+  folded = rows[1..rows.size - 3]
+  expect rows[0] == "<" and rows.last_items(3) == ["", "", ">"]
+  expect not folded.any(row => row.is_blank())
+  expect folded.join("").replace(" ", "") == line.replace(" ", "")
+
+  indent = line.size - line.trim_start().size
+  expect folded[0].starts_with("{" ".repeat(indent % 80)}x")
+
+  // A word is only split when it's the first on a row that it fills.
+  var words = line.words().map(word => word.size).reversed()
+  for row in folded {
+    for at, part in row.words() {
+      rest = (words.pop() else panic("no text is added")) - part.size
+      if rest > 0 {
+        expect at == 0 and row.size == 80
+        words.push(rest)
+      }
+    }
+  }
+}
