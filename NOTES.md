@@ -19,10 +19,12 @@
 11. `undo` never uses a turn or any tape.
 12. Every letter stands over its own strip in every row, and no width gives away anything about a hidden row.
 13. Someone who is connected and only thinking never loses their place at a table.
+14. Folding never adds a blank row, and loses nothing but spaces.
 
 ## Other rules
 **The page**
-- It has at most 100 rows and 32 KiB, and needs a column for each player. A line of over 80 characters is folded, at a space if it has one.
+- It has at most 100 rows and 32 KiB, and needs a column for each player.
+- A line of over 80 characters is folded at the last space that follows some of that row's text, and otherwise after 80 characters. A row of nothing but spaces that this makes is left out.
 - Tabs and other kinds of space become plain spaces, accents are composed, and trailing spaces and the blank lines above and below are dropped. A control or invisible character gets the page refused, unless it's part of an emoji, or of a letter that isn't Latin, Greek or Cyrillic.
 - A byte order mark that's the page's very first character is dropped, and isn't counted in any position or in the 32 KiB.
 - The refusal names the first control or invisible character by its code, line and position, and never prints it. Lines count from 1 as they were sent, blank ones too. Positions count characters from 1, with a tab as one, and a joiner or a selector has the position of the letter that it follows.

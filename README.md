@@ -51,8 +51,9 @@ A proposal needs a yes from more than half of its voters, who are the players th
 The proofs are about calls that return. They don't rule out a panic, which drops the command and ends its sender's connection.
 
 **The page**
+- Folding a line that has text makes no blank row, and keeps all its characters but spaces, in order. A blank line makes one blank row. Where a line is folded is only tested.
 - Cutting puts every character of the laid-out page on exactly one strip, and adds only spaces. Each strip has one holder, and a match is only dealt to three to six players who are all connected.
-- What's dealt is the page that the host last supplied. The original that's given at the end is that page, row for row, with only spaces added at the right. Laying out the host's text, and drawing the ending, are only tested.
+- What's dealt is the page that the host last supplied. The original that's given at the end is that page, row for row, with only spaces added at the right. The rest of laying out the host's text, and drawing the ending, are only tested.
 - The shuffler is seeded with 64 new random bits for each match. That the orders then differ is only tested.
 
 **Joins**

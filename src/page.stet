@@ -136,7 +136,7 @@ spec fn has_text(cells: [Cell]) -> Bool {
 
 spec fn without_spaces(cells: [Cell]) -> [Cell] { cells.filter(cell => cell != " ") }
 
-// Breaks a long line into rows, at spaces where it has any.
+// Breaks a long line into rows, between words where it can.
 fn fold(line: [Cell]) -> List<List<Cell>> {
   // It never adds a blank row: a blank line makes one, and any other line makes none.
   claim if has_text(line) {
@@ -150,9 +150,13 @@ fn fold(line: [Cell]) -> List<List<Cell>> {
 
   var rows = List<List<Cell>>(), rest = without_trailing_spaces(line)
   while rest.size > max_columns {
-    space = rest[..max_columns + 1].find_last_where(cell => cell == " ")
-    end = if space is some(at) { at + 1 } else { max_columns }
-    rows.push(copy without_trailing_spaces(rest[..end]))
+    invariant without_spaces(rows.flat_map(row => row)) + without_spaces(rest)
+      == without_spaces(line)
+
+    end = row_end(rest)
+    prove without_spaces(rest) == without_spaces(rest[..end]) + without_spaces(rest[end..])
+    row = without_trailing_spaces(rest[..end])
+    if not row.is_empty() { rows.push(copy row) }
     rest = rest[end..]
   }
 
@@ -160,7 +164,15 @@ fn fold(line: [Cell]) -> List<List<Cell>> {
   rows
 }
 
+// Where the first row of a long line ends. An indent isn't a place to fold.
+fn row_end(line: [Cell]) -> Int {
+  space = line[..max_columns + 1].find_last_where(cell => cell == " ") else return max_columns
+  if line[..space].any(cell => cell != " ") { space + 1 } else { max_columns }
+}
+
 fn without_trailing_spaces(cells: [Cell]) -> [Cell] {
+  claim without_spaces(result) == without_spaces(cells)
+
   last = cells.find_last_where(cell => cell != " ") else return cells[..0]
   cells[..last + 1]
 }
