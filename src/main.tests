@@ -1329,3 +1329,15 @@ test "a page may begin with a byte order mark, and the host is told where any ot
     expect send("hal", "{text}\n.") == "{answer}\n"
   })
 }
+
+test "a player's `page` is refused at once, and the host's is read to its dot" with scenarios {
+  with_server(() => {
+    _ = start_trio()
+    expect answer_to("ann", "page") == "! Only the host can do that.\n"
+    expect send("ann", "pass") == "* ann passes.\n* It's bo's turn.\n"
+
+    expect answer_to("hal", "page") == "Send the page, and then a line with just a dot.\n"
+    expect send("hal", "say hello\n.") == "! That table is in the middle of a match.\n"
+    for name in team[..3] { expect not receive(name).contains("hello") }
+  })
+}
