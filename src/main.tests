@@ -5,6 +5,7 @@ import random
 import runtime
 import tasks
 import server/scenarios { checkpoint, close, send_sigterm, wait, write_bytes }
+import ./command
 
 fn with_server(scenario: fn()) {
   scenarios.run(main, settings: ["--listen", "127.0.0.1:8090"], scenario)
@@ -1339,5 +1340,26 @@ test "a player's `page` is refused at once, and the host's is read to its dot" w
     expect answer_to("hal", "page") == "Send the page, and then a line with just a dot.\n"
     expect send("hal", "say hello\n.") == "! That table is in the middle of a match.\n"
     for name in team[..3] { expect not receive(name).contains("hello") }
+  })
+}
+
+test "whatever anyone types, their next line is heard, unless they're rightly asked for a page"
+    with scenarios {
+  with_server(() => {
+    _ = gather()
+    if each(true, false) { start_match(secret_page) }
+    who = each("hal", "ann", "bob", "stranger")
+
+    // These are the first words of all the lines in the help, and so include every command.
+    words = command.help_text.lines().filter_map(line => line.words().first()?.trim_suffix(","))
+    for word in words + ["PAGE"] {
+      for line in [word, " {word} ", "{word} A B C"] {
+        if line.trim() == "quit" { continue }
+        is_asked = answer_to(who, line).contains("Send the page")
+        expect is_asked == (line.trim().equals_no_case_ascii("page") and who is "hal" | "stranger")
+        expect send(who, "help").contains("Getting together") == not is_asked
+        if is_asked { expect send(who, ".") != "" }
+      }
+    }
   })
 }
