@@ -23,6 +23,7 @@
 
 ## Other rules
 **The page**
+- A player's `page` is refused at once, and their next line is a command. From the host, or someone at no table, the text is read up to its dot, even if it's then refused.
 - It has at most 100 rows and 32 KiB, and needs a column for each player.
 - A line of over 80 characters is folded at the last space that follows some of that row's text, and otherwise after 80 characters. A row of nothing but spaces that this makes is left out.
 - Tabs and other kinds of space become plain spaces, accents are composed, and trailing spaces and the blank lines above and below are dropped. A control or invisible character gets the page refused, unless it's part of an emoji, or of a letter that isn't Latin, Greek or Cyrillic.

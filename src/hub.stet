@@ -166,7 +166,10 @@ pub fn Hub.run(edit self, edit tx: Tx, client: ClientId, request: Command) {
   match request {
     :help => @tell(edit tx, client, command.help_text)
     :quit => @dismiss(edit tx, client, "Goodbye.")
-    :begin_page => @tell(edit tx, client, "Send the page, and then a line with just a dot.")
+    :begin_page => {
+      if @clients.at(client).room_code is some(code) { @rooms.at(code).check_is_host(client) }
+      @tell(edit tx, client, "Send the page, and then a line with just a dot.")
+    }
     :host(name) => @open_room(client, name, edit mail)
     :join(code, name) => {
       @check_not_at_table(client)

@@ -144,7 +144,7 @@ test "only the host supplies the page, and nobody is shown it" with scenarios {
   with_server(() => {
     code = open_table("hal")
     _ = send("ann", "join {code} ann")
-    expect send("ann", "page\nsay hello\n.").ends_with("! Only the host can do that.\n")
+    expect send("ann", "page") == "! Only the host can do that.\n"
     _ = send("hal", "page\nsay the secret\n. \nquit\n.")
     expect receive("ann") == "* hal has supplied a page (3 rows, 14 wide).\n"
   })
@@ -304,10 +304,12 @@ test "a match that's lost or given up ends with the attempt beside the original"
   })
 }
 
-// Starts a match, and returns the line with which ann can come back to it.
-fn start_match_with_key() -> Text {
-  code = open_table("hal")
-  key = word_after(send("ann", "join {code} ann"), "rejoin {code} ")
+// Starts a match, and returns the line with which ann, or else hal, can come back to it.
+fn start_match_with_key(who: Str = "ann") -> Text {
+  hosting = send("hal", "host hal")
+  code = word_after(hosting, "hosting table ")
+  seated = send("ann", "join {code} ann")
+  key = word_after(if who == "ann" { seated } else { hosting }, "rejoin {code} ")
   for name in players[1..] { _ = send(name, "join {code} {name}") }
   start_match(secret_page)
   "rejoin {code} {key}"
@@ -402,17 +404,18 @@ test "a player who is partway through an overlong line is still told what happen
   })
 }
 
-test "whatever a player has half sent, they hear the table, and a rejoin closes that connection"
+test "whatever someone has half sent, they hear the table, and a rejoin closes that connection"
     with scenarios {
   with_server(() => {
-    rejoin = start_match_with_key()
+    who = each("ann", "hal")
+    rejoin = start_match_with_key(who)
     before = each("", "page\n", "page\n{"x".repeat(5000)}\n")
-    _ = write_bytes("ann", before + "x".repeat(each(1, 4096, 4097, 4098, 40_000)), 1s)
+    _ = write_bytes(who, before + "x".repeat(each(1, 4096, 4097, 4098, 40_000)), 1s)
     _ = send("bob", "say hello")
-    expect receive("ann").ends_with("<bob> hello\n")
+    expect receive(who).ends_with("<bob> hello\n")
 
-    _ = send("ann2", rejoin)
-    last = write_bytes("ann", "", 1s)
+    _ = send("{who}2", rejoin)
+    last = write_bytes(who, "", 1s)
     expect last.bytes() == "! You have rejoined from somewhere else.\n" and last.is_closed()
   })
 }

@@ -260,7 +260,7 @@ pub fn Room.run(edit self, client: ClientId, request: TableCommand, edit mail: L
   }
 }
 
-fn Room.check_is_host(self, client: ClientId) {
+pub fn Room.check_is_host(self, client: ClientId) {
   if @host.client != client { fail refuse("Only the host can do that.") }
 }
 

@@ -101,6 +101,7 @@ fn handle_input(
   }
 
   shared_state.change(Shared, (state, tx) => state.run(edit tx, client, request))
+  if request is :begin_page { unfinished.draft = Draft() }  // A refusal doesn't get this far.
 }
 
 fn wait_for_allowance(edit allowance: Bucket) {
@@ -117,9 +118,7 @@ fn interpret(line: [u8], edit draft: Draft?) -> Command? {
     return none
   }
 
-  request = try command.parse(line)
-  if request is :begin_page { draft = Draft() }
-  request
+  command.parse(line)
 }
 
 fn next_line(
