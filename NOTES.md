@@ -2,8 +2,6 @@
 
 ## Open questions about the spec
 - **Should a narrow ending's frames be as wide as their titles?** A page of one-column characters has always had spaces inside them, up to the 12 columns of "Your attempt". But the ticket on wide strips shows `|a·b·c·defgh|` and `|abcdefgh   |`, which are 11 wide. Here both hold: the frames are widened unless the attempt is filled out with `·`.
-- **What should `undo` do if the earlier order would part or reorder strips that have been taped since?** It can't go back to exactly that order, by rule 7. Here it's accepted, and gives that order with the later joins made in it. After `lay F A` and taping C to E, it gives A B C E D F. It could be refused instead, but then one join would put the earlier order out of reach.
-- **Should `undo` work while a `submit` is open?** The ticket doesn't list that refusal, but by rule 8 the layout can't change under the voters. Here it's refused, as `lay` is, and works again once the proposal is dropped or withdrawn.
 
 ## Rules that must always hold
 1. Every character of the page is on exactly one strip, and every strip is in exactly one hand.

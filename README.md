@@ -22,7 +22,7 @@ The host types this, and is given the table's code:
     and burn this once you have read it.
     .
 
-Each player types `join CODE NAME`, and then the host types `start`, or `start 20` to allow only 20 turns. Strips have letters, and rows have numbers.
+Each player types `join CODE NAME`, and then the host types `start`, or `start 20` to allow only 20 turns. Strips have letters, and rows have numbers. Each letter stands over its strip's first column, and `░` is a row that's hidden from you. On a page with wide characters, such as Japanese or emoji, `·` fills out a strip's narrower rows, and isn't part of the text.
 
 | When | Type | To |
 |-|-|-|
@@ -85,7 +85,7 @@ The proofs are about calls that return. They don't rule out a panic, which drops
 
 **Secrecy, until the match is over**
 - Others can see a row of an untaped strip only once it's been read out. Only the strip's holder can read it out, by naming that row in a `read` or an `offer`.
-- Take two matches that differ only in the strips' true order and in rows that are hidden from you. Your board with its layout and its open question, your prompts, the answer to your `look` or `layout` and the wording of each event are the same in both, byte for byte. Any move has the same event or the same refusal, and votes have the same outcome, except for the verdict on an agreed join. Only that verdict can make the two layouts differ, or the earlier ones that `undo` goes back to.
+- Take two matches that differ only in the strips' true order and in rows that are hidden from you. Your board with its layout and its open question, your prompts, the answer to your `look` or `layout` and the wording of each event are the same in both, byte for byte, and so is every strip's width. Any move has the same event or the same refusal, and votes have the same outcome, except for the verdict on an agreed join. Only that verdict can make the two layouts differ, or the earlier ones that `undo` goes back to.
 - `look`, `layout` and a rejoin never draw the board as another seat sees it.
 - These proofs cover the text that's drawn for each seat. Sending each connection its own seat's version, and nothing more, is only tested. Nothing checks how long a reply takes.
 
@@ -94,6 +94,8 @@ The proofs are about calls that return. They don't rule out a panic, which drops
 - That the search's order passes its check. Joins are compared with slower models, on pages of up to 24 strips that are identical or differ in one character.
 - That `lay` and a taped join move pieces as NOTES.md says, in the layout and in the orders that `undo` goes back to. They're compared with slower models that move whole pieces.
 - Which connection is which player, noticing that one has closed, and that a key does bring you back. A test has people come and go at random.
+- That every letter stands over its own strip. Drawings of random pages with wide characters are read column by column, by Unicode's widths, which a terminal may not follow.
+- That a refused page's first invisible character is named and placed, and that only the host, or someone at no table, is asked for a page.
 - When a dead connection is noticed, and that a slow or silent one is kept. Random talk and floods are sent to a machine that takes some of it, and then stops.
 - That a page that's accepted can be drawn within a connection's limits, and that a half-sent line or page neither stalls its connection nor takes much memory.
 - That an abandoned match is kept for an hour, that a full server clears only the oldest, and that a panic while clearing them doesn't end the server.
