@@ -161,6 +161,31 @@ test "whatever page is accepted, those who keep reading see the match through to
   expect not hub.rooms.at(code).is_in_match()
 }
 
+test "the widest strips don't put anyone too far behind, even when one line draws them twice" {
+  var hub = Hub {}, tx = Tx.for_test()
+  clients = List.filled_by(4, _ => hub.connect())
+  [.., code, _] = hub.send(clients[0], :host("hal")).words().list() else panic("there's a code")
+  for at in 1..4 { _ = hub.send(clients[at], :join(code, "p{at}")) }
+
+  // The first row's characters are eight columns wide. The other rows differ from strip to strip,
+  // so that the layout is wrong, and the ending has the original too.
+  row = List.filled_by(20, place => "𝐱𝐱{place.zero_pad(2)}").join("")
+  text = "\u{1100}\u{1100}\u{1100}가".repeat(80) + "\n{row}".repeat(99)
+  _ = hub.send(clients[0], :at_table(:supply(page_of(text))))
+  _ = hub.send(clients[0], :at_table(:start(none)))
+  for turn in 0..20 {
+    hub.run(edit tx, clients[turn % 3 + 1], :at_table(:play(:read_out(turn % 3 * 7 + turn / 3, 0))))
+  }
+
+  // A player who is left alone carries a proposal by making it.
+  for client in clients[1..3] { hub.disconnect(edit tx, client) }
+  _ = hub.take_all(clients[0])
+  hub.run(edit tx, clients[3], :at_table(:play(:propose(:submit))))
+  told = hub.take_all(clients[0])
+  expect told.next is :listen and told.text.contains("░".repeat(640))
+  expect told.text.contains("The original")
+}
+
 // The proposal that a prompt says how to vote on.
 fn motion_in(told: Str) -> Motion? {
   name = (try told.cut_text("`yes ").1).cut('`').0
