@@ -10,24 +10,22 @@ import server/listener
 const max_stall = 1m
 const check_interval = 10s  // A stall's minute may be counted from this long after it began.
 
-// Each connection has one of its own, which `send` and `watch` share.
-pub shared port Sent = Tally { record, bytes }
+// Sends all of the text, or fails once there's been no room for any of it for a minute.
+//
+// `watch` needs `Net.bytes_written` to count just what the system has accepted. A write that waits,
+// as `Connection.send` does, is counted in full at its start, so this only waits between writes.
+pub fn send(socket: net.ConnId, text: Str) {
+  var rest = text.bytes, is_overdue = false
+  while not rest.is_empty() {
+    :sent(count) = Net.write_some(socket, rest) else fail listener.EndReason.aborted
+    if count == 0 and is_overdue { fail listener.EndReason.aborted }
+    rest = rest[count..]
+    is_overdue = count == 0 and not wait_for_room(socket)
+  }
+}
 
-// What the system has accepted from us. `Net.bytes_written` also counts a write that's still
-// waiting for room, which would pass for something that the client's machine had taken.
-pub type Tally { accepted: Int = 0 }
-
-pub fn Tally.new() -> Tally { Tally {} }
-
-fn Tally.record(edit self, accepted: Int) { @accepted = accepted }
-
-fn Tally.bytes(self) -> Int { @accepted }
-
-// Holds nothing back, so that no later read writes something that isn't in the tally.
-pub fn send(edit connection: listener.Connection, text: Str) {
-  connection.send(text)
-  connection.flush()
-  Sent.record(Net.bytes_written(connection.socket))
+fn wait_for_room(socket: net.ConnId) -> Bool {
+  tasks.limit_waits(max_stall, () => Net.wait_for_any([], [socket])) is :ready(_)
 }
 
 // Resets the connection and returns, once its machine has taken nothing for a minute in which
@@ -37,7 +35,7 @@ pub fn watch(socket: net.ConnId, is_watched: fn() -> Bool) {
   while tasks.sleep(check_interval) is :woke {
     now = Clock.monotonic()
     waiting = Net.unacked_bytes(socket)
-    taken = Sent.bytes() - waiting
+    taken = Net.bytes_written(socket) - waiting
     if waiting == 0 or not is_watched() {
       stalled_since = none
     } else if taken <= taken_before and stalled_since is some(since) {

@@ -1304,6 +1304,33 @@ test "whatever is said, a place is lost just when its machine has taken nothing 
   })
 }
 
+test "a flood doesn't hide that a machine has just taken a little"
+    with scenarios, Laptop = Receipts {} {
+  with_laptop(bo => {
+    bo.add("join {open_table("hal")} bo\n")
+    _ = send("hal", "say {"x".repeat(1000)}")
+    wait(55s)
+    _ = take_up_to(bo, 1)
+    _ = send("hal", "say {"x".repeat(4000)}\n".repeat(20))
+    wait(55s)
+    expect send("hal", "who") == "Host: hal. Players: bo.\n"
+    wait(30s)
+    expect receive("hal") == "* bo has left.\n"
+  })
+}
+
+test "someone at no table who never reads is dropped once a write has waited a minute"
+    with scenarios {
+  with_server(() => {
+    visitor = net.connect("127.0.0.1", 8090)
+    visitor.add("help\n".repeat(60))
+    wait(55s)
+    expect Net.write(visitor, "help\n") is :sent
+    wait(10s)
+    expect Net.write(visitor, "help\n") is :closed
+  })
+}
+
 test "someone at no table has their ten minutes, even if their machine takes nothing"
     with scenarios, Laptop = Receipts {} {
   with_laptop(visitor => {

@@ -6,7 +6,7 @@ import tasks
 import server/config
 import server/listener
 import ./command { Command }
-import ./delivery { Sent }
+import ./delivery
 import ./hub { Shared }
 import ./page { Draft }
 import ./refusal { Refusal, refuse }
@@ -42,12 +42,10 @@ type Unfinished {
 pub fn handle_connection(edit connection: listener.Connection) {
   session = Session { client: shared_state.change(Shared, (state, _) => state.connect()) }
   (client, socket) = (session.client, connection.socket)
-  with Sent = delivery.Tally() {
-    tasks.cancel_when(
-      () => converse(edit connection, client),
-      () => delivery.watch(socket, () => is_at_table(client)),
-    )
-  }
+  tasks.cancel_when(
+    () => converse(edit connection, client),
+    () => delivery.watch(socket, () => is_at_table(client)),
+  )
 }
 
 fn is_at_table(client: ClientId) -> Bool {
@@ -55,11 +53,11 @@ fn is_at_table(client: ClientId) -> Bool {
 }
 
 fn converse(edit connection: listener.Connection, client: ClientId) {
-  delivery.send(edit connection, welcome)
+  delivery.send(connection.socket, welcome)
   var unfinished = Unfinished {}, allowance = Bucket.full(pace, Clock.monotonic())
   loop {
     output = shared_state.change(Shared, (state, _) => state.take_output(client))
-    delivery.send(edit connection, output.text)
+    delivery.send(connection.socket, output.text)
     match output.next {
       :more => continue
       :close => return
