@@ -6,6 +6,7 @@ import runtime
 import tasks
 import server/scenarios { checkpoint, close, send_sigterm, wait, write_bytes }
 import ./command
+import ./samples { secret_page }
 
 fn with_server(scenario: fn()) {
   scenarios.run(main, settings: ["--listen", "127.0.0.1:8090"], scenario)
@@ -23,41 +24,128 @@ fn word_after(text: Str, label: Str) -> Text {
   (rest.words().first() else panic("nothing after `{label}`")).trim_chars(ascii_set(".,`"))
 }
 
+// The host is hal, and the players take their seats in this order.
+const players: List<Text> = ["ann", "bo", "cy", "di", "ed", "flo"]
+
+// Each strip of this page is one character wide. Ann holds A and B, bo C and D, and cy E and F.
+const six_strips: Str = "abcdef\nghijkl"
+
+// Ann holds A to D of this page, if there are three players, bo E to H, and cy I to L.
+const twelve_strips: Str = "abcdefghijkl\nmnopqrstuvwx"
+
+// Sends a line, and returns the answer without what had arrived before.
+fn answer_to(who: Str, line: Str) -> Text {
+  _ = receive(who)
+  send(who, line)
+}
+
+// Drops what hal and this many players have been sent so far.
+fn catch_up(player_count: Int = 3) {
+  _ = receive("hal")
+  for name in players[..player_count] { _ = receive(name) }
+}
+
+// A strip as its holder sees it.
+type Strip { letter: Text, rows: List<Text> }
+
+data Table {
+  code: Text,
+  rejoins: Map<Text, Text>,  // by name, the line with which that person can come back
+  strips: List<Strip> = [],  // those that `start_match` dealt
+}
+
 // Returns the table's code.
 fn open_table(host: Str) -> Text { word_after(send(host, "host {host}"), "hosting table ") }
 
-// No character of this page is repeated, or is in any message, so it's plain who has seen what.
-// Three players get two strips each, which are one character wide.
-const secret_page: Str = "αβγδεζ\nηθικλμ"
-const players: List<Text> = ["ann", "bob", "cy"]
+// Seats players at hal's table, and leaves nobody anything to read.
+fn gather(player_count: Int = 3) -> Table {
+  hosting = send("hal", "host hal")
+  code = word_after(hosting, "hosting table ")
+  var rejoins = Map<Text, Text>()
+  rejoins["hal"] = rejoin_line_in(hosting)
+  for name in players[..player_count] {
+    rejoins[name] = rejoin_line_in(send(name, "join {code} {name}"))
+  }
 
+  catch_up(player_count)
+  Table { code, rejoins }
+}
+
+fn rejoin_line_in(told: Str) -> Text {
+  (told.cut_text("come back with `").1 else panic("no key in: {told}")).cut('`').0
+}
+
+// Has hal supply a page and start a match on it, and returns what he's told.
+fn deal(text: Str, turn_limit: Int? = none) -> Text {
+  start = if turn_limit is some(limit) { "start {limit}" } else { "start" }
+  answer_to("hal", "page\n{text}\n.\n{start}")
+}
+
+// Starts a match at a new table, and leaves nobody anything to read.
+fn start_match(text: Str = six_strips, player_count: Int = 3, turn_limit: Int? = none) -> Table {
+  table = gather(player_count)
+  letters = layout_in(deal(text, turn_limit)).words().map(letter => copy letter)
+  strips = List.filled_by(letters.size, at => {
+    holder = players[at * player_count / letters.size]
+    Strip { letter: letters[at], rows: rows_seen(holder, letters[at]) }
+  })
+
+  Table { ..table, strips }
+}
+
+// Returns the letters of the strips that spell this in one row, as in "C A F". Each has to be one
+// character wide.
+fn Table.letters(self, spelling: Str, row: Int = 0) -> Text {
+  var letters = List<Text>()
+  for c in spelling.chars {
+    found = @strips.first_where(
+      strip => strip.rows[row].starts_with("{c}") and not letters.has(strip.letter)
+    ) else panic("no strip is left for {c}")
+    letters.push(found.letter)
+  }
+
+  letters.join(" ")
+}
+
+// Plays the turn with this number, on which one of three players makes a proposal and the next
+// seconds it.
+fn carry(turn: Int, proposal: Str) {
+  _ = send(players[turn % 3], proposal)
+  _ = send(players[(turn + 1) % 3], "yes {proposal.trim_prefix("tape ")}")
+}
+
+// The rows of a strip, as this viewer sees them.
+fn rows_seen(who: Str, strip: Str) -> List<Text> {
+  rows = answer_to(who, "look {strip}").lines()
+  rows[1..].map(row => copy (row.split('|').get(1) else panic("not a row: {row}")))
+}
+
+// The letters on the last `Layout:` line.
+fn layout_in(told: Str) -> Text {
+  told.lines().filter_map(line => line.strip_prefix("Layout: ")).last()
+    else panic("no layout in: {told}")
+}
+
+// The layout that someone is given for this line.
+fn layout_after(who: Str, line: Str) -> Text { layout_in(answer_to(who, line)) }
+
+fn current_layout() -> Text { layout_after("hal", "look") }
+
+// The last line of the host's board, or the refusal if the match is over.
+fn waiting_for() -> Text {
+  answer_to("hal", "look").lines().last() else panic("there's an answer")
+}
+
+// What the host is told from a match's verdict on, without the line about playing again.
+fn ending_from(verdict: Str) -> Text {
+  told = receive("hal")
+  rest = told.cut_text("* {verdict}, ").1 else panic("no `{verdict}` in: {told}")
+  rest.cut_text("\n* To play again").0
+}
+
+// The characters of `secret_page` that are in this text.
 fn secrets_in(text: Str) -> Text {
   text.char_list().filter(c => c is 'α'..='ω').map(c => "{c}").join("")
-}
-
-// Seats the players at hal's table, and returns its code.
-fn gather() -> Text {
-  code = open_table("hal")
-  for name in players { _ = send(name, "join {code} {name}") }
-  code
-}
-
-// Drops what the table has been sent so far.
-fn catch_up() {
-  _ = receive("hal")
-  for name in players { _ = receive(name) }
-}
-
-fn start_match(text: Str) {
-  _ = send("hal", "page\n{text}\n.\nstart")
-  catch_up()
-}
-
-// Returns the letters of secret_page's strips, from left to right, by looking in each hand.
-fn true_order() -> List<Text> {
-  strips: List<Text> = ["A", "B", "C", "D", "E", "F"]
-  texts = List.filled_by(6, at => secrets_in(send(players[at / 2], "look {strips[at]}")))
-  texts.sorted().map(text => strips[texts.find(text) else panic("it's one of them")])
 }
 
 test "each host gets a table of their own, and only one" with scenarios {
@@ -108,10 +196,10 @@ test "players join by the code, and only their own table hears them" with scenar
     expect send("ann", "say hello").ends_with("! Host or join a table first.\n")
     seated = send("ann", "join {code} ann")
     expect seated.lines()[0] == "You are at table {code}. Host: hal. Players: ann."
-    expect send("bob", "join {code} ANN").ends_with("! Someone at that table has that name.\n")
+    expect send("bo", "join {code} ANN").ends_with("! Someone at that table has that name.\n")
     expect send("ann", "say hello") == "<ann> hello\n"
     expect receive("hal") == "* ann joins.\n<ann> hello\n"
-    expect receive("hope") == "" and receive("bob") == ""
+    expect receive("hope") == "" and receive("bo") == ""
 
     close("ann")
     expect receive("hal") == "* ann has left.\n"
@@ -162,8 +250,7 @@ test "the rest of a faulty page isn't taken for commands" with scenarios {
 
 test "a match needs its host, three players and a page with a strip for each" with scenarios {
   with_server(() => {
-    code = gather()
-    catch_up()
+    code = gather().code
     expect send("ann", "start") == "! Only the host can do that.\n"
     expect send("ann", "look") == "! No match is on.\n"
     expect send("hal", "start") == "! Supply a page first, with `page`.\n"
@@ -182,7 +269,7 @@ test "each character is shown to exactly one player, and none to the host" with 
   with_server(() => {
     _ = gather()
     expect secrets_in(send("hal", "page\n{secret_page}\n.\nstart\nlook A B C D E F")) == ""
-    seen = players.map(name => secrets_in(receive(name)))
+    seen = players[..3].map(name => secrets_in(receive(name)))
     expect seen.join("").char_list().sorted() == secrets_in(secret_page).char_list()
     expect secrets_in(send("ann", "look A B C D E F")) == seen[0]
     expect send("ann", "look G") == "! There's no such strip.\n"
@@ -192,30 +279,28 @@ test "each character is shown to exactly one player, and none to the host" with 
 
 test "a row that's read out is heard by all, and stays on their boards" with scenarios {
   with_server(() => {
-    _ = gather()
-    start_match(secret_page)
+    _ = start_match(secret_page)
     row = secrets_in(send("ann", "look A")).char_list()[1]
-    expect send("bob", "read C 1") == "! It isn't your turn.\n"
+    expect send("bo", "read C 1") == "! It isn't your turn.\n"
     expect send("hal", "read A 1") == "! The host knows the page, and so only watches.\n"
-    expect send("ann", "read A 2") == "* ann reads A, row 2: |{row}|\n* It's bob's turn.\n"
-    expect receive("bob").starts_with("* ann reads A, row 2: |{row}|\n* Your turn")
-    expect secrets_in(send("bob", "look A B")) == "{row}"
+    expect send("ann", "read A 2") == "* ann reads A, row 2: |{row}|\n* It's bo's turn.\n"
+    expect receive("bo").starts_with("* ann reads A, row 2: |{row}|\n* Your turn")
+    expect secrets_in(send("bo", "look A B")) == "{row}"
     _ = receive("hal")
     expect secrets_in(send("hal", "look")) == "{row}"
 
     expect send("cy", "skip").ends_with("! Only the host can do that.\n")
-    expect send("hal", "skip").ends_with("* bob passes.\n* It's cy's turn.\n")
+    expect send("hal", "skip").ends_with("* bo passes.\n* It's cy's turn.\n")
   })
 }
 
 test "an answer is read out after the row that it continues" with scenarios {
   with_server(() => {
-    _ = gather()
-    start_match(secret_page)
+    _ = start_match(secret_page)
     answer = secrets_in(send("cy", "look E")).char_list()[0]
     row = secrets_in(send("ann", "read A 1"))
-    expect send("bob", "ask A 1")
-      .contains("* bob asks who can continue A, row 1: |{row}|  (`offer STRIP 1`)\n")
+    expect send("bo", "ask A 1")
+      .contains("* bo asks who can continue A, row 1: |{row}|  (`offer STRIP 1`)\n")
     _ = receive("ann")
     _ = send("cy", "offer E 1")
     expect receive("ann") == "* cy offers E, making A E, row 1: |{row}{answer}|\n"
@@ -225,71 +310,56 @@ test "an answer is read out after the row that it continues" with scenarios {
 test "a proposal shows nothing new, and nor does a wrong join, but a correct one is public"
     with scenarios {
   with_server(() => {
-    _ = gather()
-    start_match(secret_page)
-    order = true_order()
-    wrong = "{order[1]} {order[0]}"
+    table = start_match(secret_page)
+    (right, wrong) = (table.letters("αβ"), table.letters("βα"))
     _ = send("ann", "tape {wrong}")
-    expect receive("bob").ends_with("Type `yes {wrong}` or `no {wrong}`.\n")
-    expect send("bob", "yes {wrong}")
-      .contains("* {order[1]} {order[0]} doesn't fit. Tape left: 2.\n")
-    _ = send("bob", "tape {order[0]} {order[1]}")
+    expect receive("bo").ends_with("Type `yes {wrong}` or `no {wrong}`.\n")
+    expect send("bo", "yes {wrong}").contains("* {wrong} doesn't fit. Tape left: 2.\n")
+    _ = send("bo", "tape {right}")
     expect secrets_in(receive("hal")) == ""
 
-    _ = send("cy", "yes {order[0]} {order[1]}")
-    expect receive("hal").contains("fits!\n     {order[0]}{order[1]}\n  1 |αβ|\n  2 |ηθ|\n")
+    _ = send("cy", "yes {right}")
+    expect receive("hal").contains("fits!\n     {right.replace(" ", "")}\n  1 |αβ|\n  2 |ηθ|\n")
     board = send("hal", "look")
     expect secrets_in(board) == "αβηθ"
-    expect board.contains("Joins to go: 4. Tape left: 2. Didn't fit: {order[1]} {order[0]}.\n")
+    expect board.contains("Joins to go: 4. Tape left: 2. Didn't fit: {wrong}.\n")
   })
 }
 
 test "two votes at once use one length of tape" with scenarios {
   with_server(() => {
-    _ = gather()
-    start_match(secret_page)
-    order = true_order()
-    wrong = "{order[1]} {order[0]}"
+    table = start_match(secret_page)
+    wrong = table.letters("βα")
     _ = send("ann", "tape {wrong}")
     replies = simulate(only: [], () => tasks.map_index(2, i => send(players[i + 1], "yes {wrong}")))
-    expect (replies.join("") + receive("bob") + receive("cy")).count("nothing to vote on") == 1
+    expect (replies.join("") + receive("bo") + receive("cy")).count("nothing to vote on") == 1
     expect receive("hal").count("doesn't fit") == 1
     expect send("hal", "look").contains("Tape left: 2.")
   })
 }
 
-// Plays the turn with this number, on which a proposal is made and seconded.
-fn carry(turn: Int, proposal: Str) {
-  _ = send(players[turn % 3], proposal)
-  _ = send(players[(turn + 1) % 3], "yes {proposal.trim_prefix("tape ")}")
-}
-
 test "the last join restores the page, and the table can play again" with scenarios {
   with_server(() => {
-    _ = gather()
-    start_match(secret_page)
-    order = true_order()
-    for turn in 0..5 { carry(turn, "tape {order[turn]} {order[turn + 1]}") }
+    table = start_match(secret_page)
+    for turn, pair in ["αβ", "βγ", "γδ", "δε", "εζ"] { carry(turn, "tape {table.letters(pair)}") }
     told = receive("cy") + receive("ann")
     expect told.contains("* The page is restored, after 5 turns. Joins made: 5 of 5. Tape left: 3.")
     expect told.contains("  1 |αβγδεζ|\n  2 |ηθικλμ|\n* To play again")
     expect send("ann", "pass") == "! No match is on.\n"
 
-    start_match("Dear Mara")
-    expect send("ann", "look").contains("Joins to go: 8. Tape left: 3.\n* Your turn")
+    _ = deal("Dear Mara")
+    expect answer_to("ann", "look").contains("Joins to go: 8. Tape left: 3.\n* Your turn")
   })
 }
 
 test "a match that's lost or given up ends with the attempt beside the original" with scenarios {
   with_server(() => {
-    _ = gather()
-    start_match(secret_page)
-    order = true_order()
-    carry(0, "tape {order[0]} {order[1]}")
+    table = start_match(secret_page)
+    carry(0, "tape {table.letters("αβ")}")
     shown = current_layout()
     verdict = each("The tape has run out, after 4", "The team gives up, after 2")
     if verdict.contains("tape") {
-      for turn in 1..4 { carry(turn, "tape {order[5]} {order[turn + 1]}") }
+      for at, pair in ["ζγ", "ζδ", "ζε"] { carry(at + 1, "tape {table.letters(pair)}") }
     } else {
       carry(1, "resign")
     }
@@ -304,25 +374,14 @@ test "a match that's lost or given up ends with the attempt beside the original"
   })
 }
 
-// Starts a match, and returns the line with which ann, or else hal, can come back to it.
-fn start_match_with_key(who: Str = "ann") -> Text {
-  hosting = send("hal", "host hal")
-  code = word_after(hosting, "hosting table ")
-  seated = send("ann", "join {code} ann")
-  key = word_after(if who == "ann" { seated } else { hosting }, "rejoin {code} ")
-  for name in players[1..] { _ = send(name, "join {code} {name}") }
-  start_match(secret_page)
-  "rejoin {code} {key}"
-}
-
 test "a player who drops out is skipped, and comes back to the same strips" with scenarios {
   with_server(() => {
-    rejoin = start_match_with_key()
+    rejoin = start_match(secret_page).rejoins["ann"]
     hand = secrets_in(send("ann", "look"))
     close("ann")
     expect receive("cy")
-      == "* ann has left.\n* ann is away, and misses a turn.\n* It's bob's turn.\n"
-    expect send("cy", "who") == "Host: hal. Players: ann (away), bob, cy.\n"
+      == "* ann has left.\n* ann is away, and misses a turn.\n* It's bo's turn.\n"
+    expect send("cy", "who") == "Host: hal. Players: ann (away), bo, cy.\n"
 
     guess = write_bytes("eve", "{rejoin[..rejoin.size - 1]}x\n", 1s)
     expect guess.bytes().ends_with("! No place is being kept for that code and key.\n")
@@ -334,30 +393,28 @@ test "a player who drops out is skipped, and comes back to the same strips" with
 
 test "of several connections with one key, exactly one keeps the seat" with scenarios {
   with_server(() => {
-    rejoin = start_match_with_key()
+    rejoin = start_match(secret_page).rejoins["ann"]
     _ = simulate(only: [], () => tasks.map_index(2, i => send("ann{i}", rejoin)))
     expect receive("ann") == "! You have rejoined from somewhere else.\n"
     expect ["ann0", "ann1"].count(name => send(name, "look").contains("Your strips")) == 1
-    expect send("cy", "who").ends_with("Players: ann, bob, cy.\n")
+    expect send("cy", "who").ends_with("Players: ann, bo, cy.\n")
   })
 }
 
 test "the host can come back too" with scenarios {
   with_server(() => {
-    opened = send("hal", "host hal")
-    code = word_after(opened, "hosting table ")
-    for name in players { _ = send(name, "join {code} {name}") }
+    table = gather()
     close("hal")
-    _ = send("hal", "rejoin {code} {word_after(opened, "rejoin {code} ")}")
-    start_match(secret_page)
+    _ = send("hal", table.rejoins["hal"])
+    _ = deal(secret_page)
     expect send("hal", "look").ends_with("* It's ann's turn.\n")
   })
 }
 
 test "a match that everyone has left is kept for an hour" with scenarios {
   with_server(() => {
-    rejoin = start_match_with_key()
-    for name in players { close(name) }
+    rejoin = start_match(secret_page).rejoins["ann"]
+    for name in players[..3] { close(name) }
     close("hal")
     wait(59m)
     expect send("ann", rejoin).contains("Your strips")
@@ -372,12 +429,11 @@ test "a match that everyone has left is kept for an hour" with scenarios {
 test "a flood is slowed down, and none of it is lost" with scenarios {
   with_server(() => {
     _ = gather()
-    catch_up()
     _ = write_bytes("ann", "say hi\n".repeat(300), 1s)
-    early = receive("bob").count("<ann> hi\n")
+    early = receive("bo").count("<ann> hi\n")
     expect 100 <= early < 150
     wait(20s)
-    expect early + receive("bob").count("<ann> hi\n") == 300
+    expect early + receive("bo").count("<ann> hi\n") == 300
   })
 }
 
@@ -396,11 +452,10 @@ test "a player who stops reading is dropped, and doesn't hold up the rest" with 
 
 test "a player who is partway through an overlong line is still told what happens" with scenarios {
   with_server(() => {
-    _ = gather()
-    start_match(secret_page)
-    _ = write_bytes("bob", "x".repeat(5000), 1s)
+    _ = start_match(secret_page)
+    _ = write_bytes("bo", "x".repeat(5000), 1s)
     _ = send("ann", "pass")
-    expect receive("bob").contains("* Your turn")
+    expect receive("bo").contains("* Your turn")
   })
 }
 
@@ -408,11 +463,11 @@ test "whatever someone has half sent, they hear the table, and a rejoin closes t
     with scenarios {
   with_server(() => {
     who = each("ann", "hal")
-    rejoin = start_match_with_key(who)
+    rejoin = start_match(secret_page).rejoins[who]
     before = each("", "page\n", "page\n{"x".repeat(5000)}\n")
     _ = write_bytes(who, before + "x".repeat(each(1, 4096, 4097, 4098, 40_000)), 1s)
-    _ = send("bob", "say hello")
-    expect receive(who).ends_with("<bob> hello\n")
+    _ = send("bo", "say hello")
+    expect receive(who).ends_with("<bo> hello\n")
 
     _ = send("{who}2", rejoin)
     last = write_bytes(who, "", 1s)
@@ -423,22 +478,18 @@ test "whatever someone has half sent, they hear the table, and a rejoin closes t
 test "no part of an overlong line is taken for a command, however it arrives" with scenarios {
   with_server(() => {
     _ = gather()
-    catch_up()
     _ = write_bytes("ann", " ".repeat(each(4096, 4097, 4098, 40_000)), 1s)
-    _ = send("bob", "say hello")
+    _ = send("bo", "say hello")
     _ = write_bytes("ann", "say the ", 1s)
     expect send("ann", "tail\nsay next").ends_with("at most 4096 bytes.\n<ann> next\n")
-    expect receive("cy") == "<bob> hello\n<ann> next\n"
+    expect receive("cy") == "<bo> hello\n<ann> next\n"
   })
 }
 
 test "while memory is short, nothing that anyone sends adds to a backlog" with scenarios {
   with_server(() => {
-    code = open_table("hal")
-    key = word_after(send("ann", "join {code} ann"), "rejoin {code} ")
-    for name in players[1..] { _ = send(name, "join {code} {name}") }
     is_in_match = each(true, false)
-    if is_in_match { start_match(secret_page) }
+    table = if is_in_match { start_match() } else { gather() }
     for _ in 0..25 {
       _ = send("hal", "say {"x".repeat(4000)}")
       for name in ["ann", "cy"] { _ = receive(name) }
@@ -451,14 +502,14 @@ test "while memory is short, nothing that anyone sends adds to a backlog" with s
       ("ann", "pass"),
       ("ann", "tape A B"),
       ("hal", "skip"),
-      ("di", "join {code} di"),
-      ("ann2", "rejoin {code} {key}"),
+      ("di", "join {table.code} di"),
+      ("ann2", table.rejoins["ann"]),
     )
     _ = send(who, line)
-    expect receive("bob").ends_with("xxx\n")
+    expect receive("bo").ends_with("xxx\n")
 
-    // Once bob has caught up, the table goes on, though memory is still short.
-    expect send("bob", "say hello") == "<bob> hello\n"
+    // Once bo has caught up, the table goes on, though memory is still short.
+    expect send("bo", "say hello") == "<bo> hello\n"
     if is_in_match { expect send("ann", "pass").contains("* ann passes.") }
   })
 }
@@ -469,37 +520,14 @@ test "a page with very wide characters doesn't get its players cut off" with sce
 
     // However many of these Korean consonants are in a row, they count as one character.
     wide = List.filled_by(8, row => " ".repeat(4 * row) + "\u{1100}".repeat(1300))
-    _ = send("hal", "page\n{wide.join("\n")}\n{"x\n".repeat(92)}.\nstart")
-    for name in players { expect not receive(name).contains("too far behind") }
+    _ = deal("{wide.join("\n")}{"\nx".repeat(92)}")
+    for name in players[..3] { expect not receive(name).contains("too far behind") }
   })
-}
-
-const team: List<Text> = ["ann", "bo", "cy", "di", "ed", "flo"]
-
-// Starts a match of twelve strips for this many of the team. Returns the lines with which they can
-// come back, by seat.
-fn start_team(size: Int) -> List<Text> {
-  code = open_table("hal")
-  keys = team[..size].map(name => word_after(send(name, "join {code} {name}"), "rejoin {code} "))
-  _ = send("hal", "page\nabcdefghijkl\nmnopqrstuvwx\n.\nstart")
-  for name in team[..size] { _ = receive(name) }
-  keys.map(key => "rejoin {code} {key}")
-}
-
-// Sends a line, and returns the answer without what had arrived before.
-fn answer_to(who: Str, line: Str) -> Text {
-  _ = receive(who)
-  send(who, line)
-}
-
-// The last line of the host's board, or the refusal if the match is over.
-fn waiting_for() -> Text {
-  answer_to("hal", "look").lines().last() else panic("there's an answer")
 }
 
 test "a yes to a join that's been withdrawn doesn't give up the match" with scenarios {
   with_server(() => {
-    _ = start_team(3)
+    _ = start_match(twelve_strips)
     _ = send("ann", "tape A B\npass")
     _ = send("bo", "resign")
     _ = send("cy", each("yes", "yes A B"))
@@ -509,7 +537,7 @@ test "a yes to a join that's been withdrawn doesn't give up the match" with scen
 
 test "a slow yes is refused, and told how to vote on the next proposal" with scenarios {
   with_server(() => {
-    _ = start_team(3)
+    _ = start_match(twelve_strips)
     _ = send("ann", "tape A B")
     expect send("bo", "yes a b").contains("* bo votes yes.\n* A B ")
     expect send("bo", "resign").ends_with("with `yes resign` or `no resign`.\n")
@@ -525,7 +553,7 @@ test "a slow yes is refused, and told how to vote on the next proposal" with sce
 
 test "nobody else hears of a vote that names something else" with scenarios {
   with_server(() => {
-    _ = start_team(3)
+    _ = start_match(twelve_strips)
     _ = send("ann", "tape A E")
     for name in ["hal", "cy"] { _ = receive(name) }
     for line in ["yes E A", "no resign", "no"] {
@@ -542,17 +570,17 @@ test "nobody else hears of a vote that names something else" with scenarios {
 
 test "a match isn't given up because all but the proposer are cut off" with scenarios {
   with_server(() => {
-    _ = start_team(6)
+    _ = start_match(twelve_strips, player_count: 6)
     _ = send("ann", "resign")
     for name in ["bo", "cy"] { _ = send(name, "no resign") }
-    for name in team[1..] { close(name) }
+    for name in players[1..] { close(name) }
     expect waiting_for() == "* It's ann's turn."
   })
 }
 
 test "a proposal is dropped once too few who could carry it are left" with scenarios {
   with_server(() => {
-    _ = start_team(6)
+    _ = start_match(twelve_strips, player_count: 6)
     _ = send("ann", "resign")
     for name in ["bo", "cy"] {
       _ = send(name, "no resign")
@@ -568,7 +596,7 @@ test "a proposal is dropped once too few who could carry it are left" with scena
 
 test "a yes stays counted after its voter leaves" with scenarios {
   with_server(() => {
-    _ = start_team(5)
+    _ = start_match(twelve_strips, player_count: 5)
     _ = send("ann", "resign")
     _ = send("bo", "yes resign")
     close("bo")
@@ -579,13 +607,13 @@ test "a yes stays counted after its voter leaves" with scenarios {
 
 test "players who are away only become voters by coming back" with scenarios {
   with_server(() => {
-    rejoins = start_team(4)
+    table = start_match(twelve_strips, player_count: 4)
     for name in ["cy", "di"] { close(name) }
     _ = send("ann", "resign")
     are_back = each(true, false)
     if are_back {
-      for seat in 2..4 {
-        expect send(team[seat], rejoins[seat]).contains("Type `yes resign`")
+      for name in ["cy", "di"] {
+        expect send(name, table.rejoins[name]).contains("Type `yes resign`")
       }
     }
 
@@ -598,7 +626,7 @@ test "players who are away only become voters by coming back" with scenarios {
 
 test "a player who is left alone can still play on" with scenarios {
   with_server(() => {
-    _ = start_team(3)
+    _ = start_match(twelve_strips)
     for name in ["bo", "cy"] { close(name) }
     expect send("ann", "resign").contains("* The team gives up")
   })
@@ -606,10 +634,10 @@ test "a player who is left alone can still play on" with scenarios {
 
 test "two yeses of six carry nothing, in whatever order the rest are cut off" with scenarios {
   with_server(() => {
-    _ = start_team(6)
+    _ = start_match(twelve_strips, player_count: 6)
     _ = send("ann", "resign")
     _ = simulate(only: [], () => tasks.map_index(5, i => {
-      if i == 0 { _ = send("bo", "yes resign") } else { close(team[i + 1]) }
+      if i == 0 { _ = send("bo", "yes resign") } else { close(players[i + 1]) }
     }))
 
     expect waiting_for() == "* It's bo's turn."
@@ -619,19 +647,13 @@ test "two yeses of six carry nothing, in whatever order the rest are cut off" wi
 // Row 1 of A is asked about, and then row 2 of E.
 fn ask_twice() {
   for turn, line in ["read A 1", "read E 2", "ask A 1", "ask E 2"] {
-    expect not answer_to(team[turn % 3], line).starts_with("!")
+    expect not answer_to(players[turn % 3], line).starts_with("!")
   }
-}
-
-// The rows of a strip, as this viewer sees them.
-fn rows_seen(who: Str, strip: Str) -> List<Text> {
-  rows = answer_to(who, "look {strip}").lines()
-  rows[1..].map(row => copy (row.split('|').get(1) else panic("not a row: {row}")))
 }
 
 test "a slow offer doesn't read out the next question's row" with scenarios {
   with_server(() => {
-    _ = start_team(3)
+    _ = start_match(twelve_strips)
     ask_twice()
     for slow in ["offer I 1", "offer I"] {
       expect answer_to("cy", slow)
@@ -647,12 +669,12 @@ test "a slow offer doesn't read out the next question's row" with scenarios {
 test "a player who was cut off is told the open question, and so is anyone who looks"
     with scenarios {
   with_server(() => {
-    rejoins = start_team(3)
+    table = start_match(twelve_strips)
     expect not answer_to("hal", "look").contains("continue")
     ask_twice()
     question = "who can continue E, row 2: |{rows_seen("bo", "E")[1]}|  (`offer STRIP 2`)\n"
     close("cy")
-    expect send("cy", rejoins[2]).contains(question)
+    expect send("cy", table.rejoins["cy"]).contains(question)
     expect answer_to("hal", "look").contains(question)
   })
 }
@@ -674,56 +696,15 @@ test "names with vowel marks can share a table, but not twice" with scenarios {
   })
 }
 
-// Ann holds A and B of this page, Bo C and D, and Cy E and F.
-const six_strips: Str = "abcdef\nghijkl"
-
-// `strips` has each strip's letter and its row that tells it apart, and `rejoins` is by seat.
-type Trio { strips: List<(Text, Text)>, rejoins: List<Text> }
-
-// Starts a match for ann, bo and cy, on a page whose strips are one character wide.
-fn start_trio(text: Str = six_strips, telling_row: Int = 0) -> Trio {
-  code = open_table("hal")
-  keys = team[..3].map(name => word_after(send(name, "join {code} {name}"), "rejoin {code} "))
-  _ = send("hal", "page\n{text}\n.\nstart")
-  count = text.lines()[0].char_count()
-  strips = List.filled_by(count, strip => {
-    letter = "ABCDEFGHIJ"[strip..strip + 1]
-    (copy letter, copy rows_seen(team[strip * 3 / count], letter)[telling_row])
-  })
-
-  Trio { strips, rejoins: keys.map(key => "rejoin {code} {key}") }
-}
-
-// Returns the letters of the strips whose telling rows spell this, as in "C A F".
-fn Trio.letters(self, spelling: Str) -> Text {
-  var letters = List<Text>()
-  for c in spelling.chars {
-    strip = @strips.first_where(
-      ((letter, row)) => row.starts_with("{c}") and not letters.has(letter)
-    ) else panic("no strip is left for {c}")
-    letters.push(strip.0)
-  }
-
-  letters.join(" ")
-}
-
-// The letters on the last `Layout:` line.
-fn layout_in(told: Str) -> Text {
-  told.lines().filter_map(line => line.strip_prefix("Layout: ")).last()
-    else panic("no layout in: {told}")
-}
-
-fn current_layout() -> Text { layout_in(answer_to("hal", "look")) }
-
 test "the layout starts in letter order, and `layout` draws it as `look` would" with scenarios {
   with_server(() => {
     _ = open_table("hope")
     expect send("hope", "layout") == "! No match is on.\n"
-    trio = start_trio()
+    table = start_match()
     expect current_layout() == "A B C D E F" and not send("hal", "look").contains("Turns left")
-    _ = send("ann", "tape {trio.letters("ab")}")
-    _ = send("bo", "yes {trio.letters("ab")}")
-    expect current_layout().contains(trio.letters("ab"))
+    _ = send("ann", "tape {table.letters("ab")}")
+    _ = send("bo", "yes {table.letters("ab")}")
+    expect current_layout().contains(table.letters("ab"))
     for name in ["hal", "ann", "bo", "cy"] {
       expect answer_to(name, "layout") == answer_to(name, "look {current_layout()}")
     }
@@ -732,7 +713,7 @@ test "the layout starts in letter order, and `layout` draws it as `look` would" 
 
 test "any player can lay out strips, which costs nothing and shows no row" with scenarios {
   with_server(() => {
-    trio = start_trio()
+    table = start_match()
     for name in ["hal", "ann", "bo"] { _ = receive(name) }
     told = "* cy lays out D A F.\nLayout: B C D A F E\n"
     expect send("cy", "lay d a f") == told
@@ -752,54 +733,47 @@ test "any player can lay out strips, which costs nothing and shows no row" with 
     expect send("hal", "lay A B") == "! The host knows the page, and so only watches.\n"
 
     close("bo")
-    expect layout_in(send("bo", trio.rejoins[1])) == "B C D A F E"
+    expect layout_in(send("bo", table.rejoins["bo"])) == "B C D A F E"
   })
 }
 
 test "a taped piece is laid out as a whole, and can't be parted or reordered" with scenarios {
   with_server(() => {
-    trio = start_trio()
-    _ = send("ann", "lay {trio.letters("fedcba")}\ntape {trio.letters("ab")}")
-    _ = send("bo", "yes {trio.letters("ab")}")
-    expect current_layout() == trio.letters("fedcab")
+    table = start_match()
+    _ = send("ann", "lay {table.letters("fedcba")}\ntape {table.letters("ab")}")
+    _ = send("bo", "yes {table.letters("ab")}")
+    expect current_layout() == table.letters("fedcab")
 
-    expect answer_to("ann", "lay {trio.letters("ba")}")
+    expect answer_to("ann", "lay {table.letters("ba")}")
       == "! Strips that are taped together can't change their order.\n"
-    expect send("ann", "lay {trio.letters("afb")}")
+    expect send("ann", "lay {table.letters("afb")}")
       == "! Nothing can go between strips that are taped together.\n"
-    expect layout_in(send("ann", "lay {trio.letters("fb")}")) == trio.letters("fabedc")
-    expect layout_in(send("ann", "lay {trio.letters("abc")}")) == trio.letters("fabced")
+    expect layout_in(send("ann", "lay {table.letters("fb")}")) == table.letters("fabedc")
+    expect layout_in(send("ann", "lay {table.letters("abc")}")) == table.letters("fabced")
   })
 }
 
 test "when players lay out strips at once, everyone hears the same orders" with scenarios {
   with_server(() => {
-    _ = start_trio()
+    _ = start_match()
     for name in ["hal", "ann", "bo", "cy"] { _ = receive(name) }
     lines: List<Text> = ["lay B A", "lay D C", "lay F E"]
-    replies = simulate(only: [], () => tasks.map_index(3, i => send(team[i], lines[i])))
+    replies = simulate(only: [], () => tasks.map_index(3, i => send(players[i], lines[i])))
     told = receive("hal")
     expect told.count("lays out") == 3 and layout_in(told) == "B A D C F E"
-    for seat, reply in replies { expect reply + receive(team[seat]) == told }
+    for seat, reply in replies { expect reply + receive(players[seat]) == told }
   })
-}
-
-// What the host is told from a match's verdict on, without the line about playing again.
-fn ending_from(verdict: Str) -> Text {
-  told = receive("hal")
-  rest = told.cut_text("* {verdict}, ").1 else panic("no `{verdict}` in: {told}")
-  rest.cut_text("\n* To play again").0
 }
 
 test "a team that gives up or hands in a wrong layout is shown it, and which pairs are wrong"
     with scenarios {
   with_server(() => {
-    trio = start_trio()
-    _ = send("bo", "lay {trio.letters("defabc")}")
+    table = start_match()
+    _ = send("bo", "lay {table.letters("defabc")}")
     is_handed_in = each(true, false)
     if is_handed_in {
       _ = send("ann", "submit")
-      expect answer_to("cy", "lay {trio.letters("abcdef")}")
+      expect answer_to("cy", "lay {table.letters("abcdef")}")
         == "! The layout can't change while the team votes on handing it in.\n"
       _ = send("bo", "yes submit 1")
     } else {
@@ -811,28 +785,28 @@ test "a team that gives up or hands in a wrong layout is shown it, and which pai
     expect ending_from(verdict) == """
       after 1 turn. Joins made: 0 of 5. Tape left: 3.
            Your attempt   The original
-           {trio.letters("defabc").replace(" ", "")}
+           {table.letters("defabc").replace(" ", "")}
         1 |defabc      | |abcdef      |
         2 |jklghi      | |ghijkl      |
-      Pairs right: 4 of 5. Wrong: {trio.letters("fa")}.
+      Pairs right: 4 of 5. Wrong: {table.letters("fa")}.
       """
   })
 }
 
 test "wrong joins move nothing, and running out of tape never restores the page" with scenarios {
   with_server(() => {
-    trio = start_trio()
-    _ = send("ann", "lay {trio.letters("abcdef")}")
+    table = start_match()
+    _ = send("ann", "lay {table.letters("abcdef")}")
     for turn, pair in ["ba", "cb", "dc"] {
-      expect current_layout() == trio.letters("abcdef")
-      _ = send(team[turn], "tape {trio.letters(pair)}")
-      _ = send(team[(turn + 1) % 3], "yes {trio.letters(pair)}")
+      expect current_layout() == table.letters("abcdef")
+      _ = send(players[turn], "tape {table.letters(pair)}")
+      _ = send(players[(turn + 1) % 3], "yes {table.letters(pair)}")
     }
 
     expect ending_from("The tape has run out") == """
       after 3 turns. Joins made: 0 of 5. Tape left: 0.
            Your attempt   The original
-           {trio.letters("abcdef").replace(" ", "")}
+           {table.letters("abcdef").replace(" ", "")}
         1 |abcdef      | |abcdef      |
         2 |ghijkl      | |ghijkl      |
       Pairs right: 5 of 5.
@@ -842,8 +816,8 @@ test "wrong joins move nothing, and running out of tape never restores the page"
 
 test "handing in the right layout restores the page, in one turn and with no tape" with scenarios {
   with_server(() => {
-    trio = start_trio()
-    _ = send("bo", "lay {trio.letters("abcdef")}")
+    table = start_match()
+    _ = send("bo", "lay {table.letters("abcdef")}")
     views = ["hal", "bo", "cy"].map(name => (name, answer_to(name, "layout")))
     _ = send("ann", "submit")
     for (name, view) in views {
@@ -855,7 +829,7 @@ test "handing in the right layout restores the page, in one turn and with no tap
     _ = send("cy", "yes submit 1")
     expect ending_from("The page is restored") == """
       after 1 turn. Joins made: 0 of 5. Tape left: 3.
-           {trio.letters("abcdef").replace(" ", "")}
+           {table.letters("abcdef").replace(" ", "")}
         1 |abcdef|
         2 |ghijkl|
       """
@@ -864,7 +838,7 @@ test "handing in the right layout restores the page, in one turn and with no tap
 
 test "a slow yes doesn't hand in a later layout, and each match counts from 1" with scenarios {
   with_server(() => {
-    _ = start_trio()
+    _ = start_match()
     _ = send("ann", "submit\npass")
     expect answer_to("cy", "submit") == "! It isn't your turn.\n"
     _ = send("bo", "lay B A\nsubmit")
@@ -874,7 +848,7 @@ test "a slow yes doesn't hand in a later layout, and each match counts from 1" w
     }
 
     expect send("cy", "yes submit 2").contains("* To play again")
-    _ = send("hal", "page\n{six_strips}\n.\nstart")
+    _ = deal(six_strips)
     expect current_layout() == "A B C D E F"
     expect send("ann", "submit").ends_with("`yes submit 1` or `no submit 1`.\n")
   })
@@ -882,8 +856,8 @@ test "a slow yes doesn't hand in a later layout, and each match counts from 1" w
 
 test "identical strips restore the page in any order, but right pairs alone don't" with scenarios {
   with_server(() => {
-    trio = start_trio("abaca")
-    [first, b, second, c, third] = trio.letters("abaca").words().list() else panic("five strips")
+    table = start_match("abaca")
+    [first, b, second, c, third] = table.letters("abaca").words().list() else panic("five strips")
     twins = [first, second, third]
     (i, j, k) = each((0, 1, 2), (0, 2, 1), (1, 0, 2), (1, 2, 0), (2, 0, 1), (2, 1, 0))
     is_right = each(true, false)
@@ -901,22 +875,21 @@ test "identical strips restore the page in any order, but right pairs alone don'
 test "if a `lay` and a `submit` cross, what's handed in is what the voters were shown"
     with scenarios {
   with_server(() => {
-    trio = start_trio()
-    _ = send("ann", "lay {trio.letters("abcdef")}")
-    lines: List<Text> = ["submit", "lay {trio.letters("fa")}"]
-    _ = simulate(only: [], () => tasks.map_index(2, i => send(team[i], lines[i])))
+    table = start_match()
+    _ = send("ann", "lay {table.letters("abcdef")}")
+    lines: List<Text> = ["submit", "lay {table.letters("fa")}"]
+    _ = simulate(only: [], () => tasks.map_index(2, i => send(players[i], lines[i])))
     shown = word_after(receive("cy"), "handing in the layout.")
     ending = send("cy", "yes submit 1")
     expect ending.lines().any(line => line.trim() == shown)
-    expect ending.contains("restored") == (shown == trio.letters("abcdef").replace(" ", ""))
+    expect ending.contains("restored") == (shown == table.letters("abcdef").replace(" ", ""))
   })
 }
 
 test "when the turns run out, the team can still lay out the strips and hand them in"
     with scenarios {
   with_server(() => {
-    code = open_table("hal")
-    for name in team[..3] { _ = send(name, "join {code} {name}") }
+    code = gather().code
     _ = send("hal", "page\n{six_strips}\n.")
     for line in ["start 0", "start 1000", "start x"] {
       expect answer_to("hal", line) == "! A limit on turns is a whole number from 1 to 999.\n"
@@ -943,19 +916,15 @@ test "when the turns run out, the team can still lay out the strips and hand the
 
     // The limit was only for that match.
     _ = send("bo", "join {code} bo")
-    board = answer_to("hal", "page\n{six_strips}\n.\nstart")
-    expect board.ends_with("Tape left: 3.\n* It's ann's turn.\n")
+    expect deal(six_strips).ends_with("Tape left: 3.\n* It's ann's turn.\n")
   })
 }
 
 const nothing_to_undo: Str = "! There's no `lay` to take back.\n"
 
-// The layout that a player is given for this line.
-fn layout_after(who: Str, line: Str) -> Text { layout_in(answer_to(who, line)) }
-
 test "any player can take back a `lay`, which costs nothing" with scenarios {
   with_server(() => {
-    _ = start_trio()
+    _ = start_match()
     expect send("bo", "help").contains("\n  undo ")
     expect layout_after("cy", "lay D A F") == "B C D A F E"
     for name in ["hal", "ann", "bo"] { _ = receive(name) }
@@ -970,7 +939,7 @@ test "any player can take back a `lay`, which costs nothing" with scenarios {
 
 test "each `undo` goes one `lay` further back, and there's no redo" with scenarios {
   with_server(() => {
-    _ = start_trio()
+    _ = start_match()
     expect layout_after("ann", "lay D A F\nlay E B") == "C D A F E B"
     expect layout_after("bo", "undo") == "B C D A F E"
     expect layout_after("cy", "lay F C") == "B D A F C E"
@@ -982,7 +951,7 @@ test "each `undo` goes one `lay` further back, and there's no redo" with scenari
 
 test "a `lay` that's refused or moves nothing isn't one to take back" with scenarios {
   with_server(() => {
-    _ = start_trio()
+    _ = start_match()
     expect send("ann", "lay B A\nlay B A\nlay A Z").ends_with("! There's no such strip.\n")
     expect layout_after("ann", "undo") == "A B C D E F"
     expect send("ann", "undo") == nothing_to_undo
@@ -991,20 +960,20 @@ test "a `lay` that's refused or moves nothing isn't one to take back" with scena
 
 test "only a player's plain `undo` takes back a `lay`, even if its maker has left" with scenarios {
   with_server(() => {
-    trio = start_trio()
+    table = start_match()
     _ = send("bo", "lay F A")
     close("bo")
     expect answer_to("hal", "undo") == "! The host knows the page, and so only watches.\n"
     expect answer_to("cy", "undo 2") == "! That isn't a command. Type `help` for the list.\n"
     expect current_layout() == "B C D E F A"
     expect layout_after("cy", "undo") == "A B C D E F"
-    expect layout_in(send("bo", trio.rejoins[1])) == "A B C D E F"
+    expect layout_in(send("bo", table.rejoins["bo"])) == "A B C D E F"
   })
 }
 
 test "a match only remembers the last 10 lays" with scenarios {
   with_server(() => {
-    _ = start_trio()
+    _ = start_match()
     _ = send("ann", "{"lay B A\nlay A B\n".repeat(5)}lay B A")
     for _ in 0..5 {
       expect layout_after("ann", "undo") == "A B C D E F"
@@ -1018,9 +987,7 @@ test "a match only remembers the last 10 lays" with scenarios {
 
 test "`undo` works with no turns left, and takes back nothing but the `lay`" with scenarios {
   with_server(() => {
-    code = open_table("hal")
-    for name in team[..3] { _ = send(name, "join {code} {name}") }
-    _ = send("hal", "page\n{six_strips}\n.\nstart 1")
+    _ = start_match(turn_limit: 1)
     expect layout_after("ann", "lay C A\nread A 1") == "B C A D E F"
     expect layout_after("cy", "undo") == "A B C D E F"
     row = rows_seen("ann", "A")[0]
@@ -1031,18 +998,18 @@ test "`undo` works with no turns left, and takes back nothing but the `lay`" wit
 
 test "no `lay` can be taken back once its match is over" with scenarios {
   with_server(() => {
-    _ = start_trio()
+    _ = start_match()
     _ = send("ann", "lay B A\nresign")
     _ = send("bo", "yes resign")
     expect answer_to("cy", "undo") == "! No match is on.\n"
-    _ = send("hal", "page\n{six_strips}\n.\nstart")
+    _ = deal(six_strips)
     expect answer_to("cy", "undo") == nothing_to_undo
   })
 }
 
 test "`undo` waits for the vote on a `submit`, and for no other" with scenarios {
   with_server(() => {
-    _ = start_trio()
+    _ = start_match()
     _ = send("ann", "lay B A\nlay D C\nsubmit")
     expect answer_to("cy", "undo")
       == "! The layout can't change while the team votes on handing it in.\n"
@@ -1057,28 +1024,28 @@ test "`undo` waits for the vote on a `submit`, and for no other" with scenarios 
 
 test "`undo` parts nothing that's been taped since, and gives no tape back" with scenarios {
   with_server(() => {
-    trio = start_trio()
-    _ = send("ann", "lay {trio.letters("fedcba")}\nlay {trio.letters("abcdef")}")
+    table = start_match()
+    _ = send("ann", "lay {table.letters("fedcba")}\nlay {table.letters("abcdef")}")
     for turn, pair in ["ab", "dc"] {
-      _ = send(team[turn], "tape {trio.letters(pair)}")
-      _ = send("cy", "yes {trio.letters(pair)}")
+      _ = send(players[turn], "tape {table.letters(pair)}")
+      _ = send("cy", "yes {table.letters(pair)}")
     }
 
-    expect layout_after("bo", "undo") == trio.letters("fedcab")
+    expect layout_after("bo", "undo") == table.letters("fedcab")
     expect answer_to("hal", "look").contains("Joins to go: 4. Tape left: 2.")
   })
 }
 
 test "when three players take back two lays at once, each is taken back once" with scenarios {
   with_server(() => {
-    _ = start_trio()
+    _ = start_match()
     _ = send("ann", "lay B A\nlay D C")
     for name in ["hal", "ann", "bo", "cy"] { _ = receive(name) }
-    replies = simulate(only: [], () => tasks.map_index(3, i => send(team[i], "undo")))
+    replies = simulate(only: [], () => tasks.map_index(3, i => send(players[i], "undo")))
     told = receive("hal")
     expect told.lines().filter_map(line => line.strip_prefix("Layout: ")).join(", ")
       == "B A C D E F, A B C D E F"
-    heard = List.filled_by(3, seat => replies[seat] + receive(team[seat]))
+    heard = List.filled_by(3, seat => replies[seat] + receive(players[seat]))
     expect heard.sorted() == [copy told, copy told, told + nothing_to_undo]
   })
 }
@@ -1086,20 +1053,20 @@ test "when three players take back two lays at once, each is taken back once" wi
 test "if an `undo` and a `submit` cross, what's handed in is what the voters were shown"
     with scenarios {
   with_server(() => {
-    trio = start_trio()
-    _ = send("ann", "lay {trio.letters("fedcba")}\nlay {trio.letters("abcdef")}")
+    table = start_match()
+    _ = send("ann", "lay {table.letters("fedcba")}\nlay {table.letters("abcdef")}")
     lines: List<Text> = ["submit", "undo"]
-    _ = simulate(only: [], () => tasks.map_index(2, i => send(team[i], lines[i])))
+    _ = simulate(only: [], () => tasks.map_index(2, i => send(players[i], lines[i])))
     shown = word_after(receive("cy"), "handing in the layout.")
     ending = send("cy", "yes submit 1")
     expect ending.lines().any(line => line.trim() == shown)
-    expect ending.contains("restored") == (shown == trio.letters("abcdef").replace(" ", ""))
+    expect ending.contains("restored") == (shown == table.letters("abcdef").replace(" ", ""))
   })
 }
 
 test "each letter stands over its own wide strip, once the strip can be seen" with scenarios {
   with_server(() => {
-    _ = start_trio("鍵は青い鉢の下にある")
+    _ = start_match("鍵は青い鉢の下にある")
     hand = ["A", "B", "C", "D"].map(strip => copy rows_seen("ann", strip)[0]).join("")
     expect send("ann", "look A B C D") == "     A B C D\n  1 |{hand}|\n"
     expect send("ann", "layout") == "     A B C D EFGHIJ\n  1 |{hand}░░░░░░|\n"
@@ -1114,15 +1081,15 @@ test "each letter stands over its own wide strip, once the strip can be seen" wi
 test "an attempt's narrower rows are filled out, but not the original or a restored page"
     with scenarios {
   with_server(() => {
-    trio = start_trio("😀😀😀 love\nabcdefgh", telling_row: 1)
-    _ = send("ann", "lay {trio.letters("abcdefgh")}")
+    table = start_match("😀😀😀 love\nabcdefgh")
+    _ = send("ann", "lay {table.letters("abcdefgh", row: 1)}")
     if each(true, false) {
       _ = send("ann", "resign")
       _ = send("bo", "yes resign")
       expect ending_from("The team gives up") == """
         after 1 turn. Joins made: 0 of 7. Tape left: 3.
              Your attempt   The original
-             {trio.letters("abc")} {trio.letters("defgh").replace(" ", "")}
+             {table.letters("abc", row: 1)} {table.letters("defgh", row: 1).replace(" ", "")}
           1 |😀😀😀 love|  |😀😀😀 love|
           2 |a·b·c·defgh|  |abcdefgh   |
         Pairs right: 7 of 7.
@@ -1141,14 +1108,16 @@ test "an attempt's narrower rows are filled out, but not the original or a resto
 
 test "a strip is only as wide as the rows that the viewer can see" with scenarios {
   with_server(() => {
-    strip = start_trio("a鍵cdef\nghijkl").letters("鍵")
+    strip = start_match("a鍵cdef\nghijkl").letters("鍵")
     seat = ("ABCDEF".find(strip[0]) else panic("it's a strip")) / 2
-    expect rows_seen(team[seat], strip) == ["鍵", "h·"]
+    expect rows_seen(players[seat], strip) == ["鍵", "h·"]
 
-    for before in team[..seat] { _ = send(before, "pass") }
+    for before in players[..seat] { _ = send(before, "pass") }
     (row, quoted, seen) = each((2, "h", "░ h"), (1, "鍵", "鍵 ░░"))
-    expect answer_to(team[seat], "read {strip} {row}").contains("row {row}: |{quoted}|\n")
-    for other in ["hal", team[(seat + 1) % 3]] { expect rows_seen(other, strip).join(" ") == seen }
+    expect answer_to(players[seat], "read {strip} {row}").contains("row {row}: |{quoted}|\n")
+    for other in ["hal", players[(seat + 1) % 3]] {
+      expect rows_seen(other, strip).join(" ") == seen
+    }
   })
 }
 
@@ -1222,18 +1191,18 @@ fn take_up_to(laptop: net.Conn, limit: Int) -> Int {
 }
 
 // Starts a match in which bo plays on the laptop, which has taken all that it's been sent.
-fn start_trio_with(laptop: net.Conn) -> Trio {
-  trio = start_trio()
-  laptop.add("{trio.rejoins[1]}\n")
+fn start_match_with(laptop: net.Conn) -> Table {
+  table = start_match()
+  laptop.add("{table.rejoins["bo"]}\n")
   expect receive("hal").ends_with("* bo is back.\n")
   _ = take_up_to(laptop, network_capacity)
-  trio
+  table
 }
 
 test "a player whose connection goes dead misses their turn, but one who is thinking doesn't"
     with scenarios, Laptop = Receipts {} {
   with_laptop(laptop => {
-    trio = start_trio_with(laptop)
+    table = start_match_with(laptop)
     wait(1h)
     expect send("ann", "pass").ends_with("* It's bo's turn.\n")
     for _ in 0..17 {
@@ -1244,7 +1213,7 @@ test "a player whose connection goes dead misses their turn, but one who is thin
     expect receive("ann")
       .contains("* bo has left.\n* bo is away, and misses a turn.\n* It's cy's turn.\n")
     close("bo")
-    expect send("bo", trio.rejoins[1]).contains("Your strips\n     C   D\n")
+    expect send("bo", table.rejoins["bo"]).contains("Your strips\n     C   D\n")
     wait(1h)
     expect send("bo", "who") == "Host: hal. Players: ann, bo, cy.\n"
   })
@@ -1252,7 +1221,7 @@ test "a player whose connection goes dead misses their turn, but one who is thin
 
 test "a vote doesn't hang on a connection that has gone dead" with scenarios, Laptop = Receipts {} {
   with_laptop(laptop => {
-    _ = start_trio_with(laptop)
+    _ = start_match_with(laptop)
     _ = send("ann", "tape A B")
     _ = send("cy", "no A B")
     wait(89s)
@@ -1363,22 +1332,21 @@ test "a page may begin with a byte order mark, and the host is told where any ot
 
 test "a player's `page` is refused at once, and the host's is read to its dot" with scenarios {
   with_server(() => {
-    _ = start_trio()
+    _ = start_match()
     expect answer_to("ann", "page") == "! Only the host can do that.\n"
     expect send("ann", "pass") == "* ann passes.\n* It's bo's turn.\n"
 
     expect answer_to("hal", "page") == "Send the page, and then a line with just a dot.\n"
     expect send("hal", "say hello\n.") == "! That table is in the middle of a match.\n"
-    for name in team[..3] { expect not receive(name).contains("hello") }
+    for name in players[..3] { expect not receive(name).contains("hello") }
   })
 }
 
 test "whatever anyone types, their next line is heard, unless they're rightly asked for a page"
     with scenarios {
   with_server(() => {
-    _ = gather()
-    if each(true, false) { start_match(secret_page) }
-    who = each("hal", "ann", "bob", "stranger")
+    _ = if each(true, false) { start_match() } else { gather() }
+    who = each("hal", "ann", "bo", "stranger")
 
     // These are the first words of all the lines in the help, and so include every command.
     words = command.help_text.lines().filter_map(line => line.words().first()?.trim_suffix(","))

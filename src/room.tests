@@ -1,11 +1,8 @@
 import clock { FakeRandom }
 import ./refusal { Refusal }
-import ./samples { page_of }
+import ./samples { page_of, secret_page }
 
-// No character of this page is repeated, or is in any message, so it's plain who has been told
-// what. With up to six players it makes six strips, each one character wide.
-const secret_page: Str = "αβγδεζ\nηθικλμ"
-const strip_count = 6
+const strip_count = 6  // of `secret_page`
 
 // The players are clients 0, 1 and so on, by seat.
 const host_client = ClientId(9)

@@ -9,6 +9,10 @@ pub const letter: Str = """
   and burn this once you have read it.
   """
 
+// No character of this page is repeated, or is in any message, so it's plain who has been told
+// what. With up to six players it makes six strips, each one character wide.
+pub const secret_page: Str = "αβγδεζ\nηθικλμ"
+
 pub fn page_of(text: Str) -> Page {
   var draft = Draft()
   for line in text.split('\n') { draft.add(line) }
