@@ -39,6 +39,12 @@ fn answer_to(who: Str, line: Str) -> Text {
   send(who, line)
 }
 
+// Has each of these people send their line at the same time, and returns what they're told. The
+// test is run again with the lines arriving in other orders.
+fn send_at_once(lines: [(Text, Text)]) -> List<Text> {
+  simulate(only: [], () => tasks.map(lines, ((who, line)) => send(who, line)))
+}
+
 // Drops what hal and this many players have been sent so far.
 fn catch_up(player_count: Int = 3) {
   _ = receive("hal")
@@ -108,10 +114,11 @@ fn Table.letters(self, spelling: Str, row: Int = 0) -> Text {
 }
 
 // Plays the turn with this number, on which one of three players makes a proposal and the next
-// seconds it.
+// seconds it. A `submit` has to be the match's first.
 fn carry(turn: Int, proposal: Str) {
+  name = if proposal == "submit" { "submit 1" } else { proposal.trim_prefix("tape ") }
   _ = send(players[turn % 3], proposal)
-  _ = send(players[(turn + 1) % 3], "yes {proposal.trim_prefix("tape ")}")
+  _ = send(players[(turn + 1) % 3], "yes {name}")
 }
 
 // The rows of a strip, as this viewer sees them.
@@ -222,7 +229,7 @@ test "an empty table is cleared away, and a wrong code closes the connection" wi
 test "of eight who join at once, six get a seat" with scenarios {
   with_server(() => {
     code = open_table("hal")
-    replies = simulate(only: [], () => tasks.map_index(8, i => send("p{i}", "join {code} p{i}")))
+    replies = send_at_once(List.filled_by(8, i => ("p{i}", "join {code} p{i}")))
     expect replies.count(reply => reply.contains("You are at table")) == 6
     expect replies.count(reply => reply.contains("already has 6 players")) == 2
   })
@@ -286,8 +293,7 @@ test "a row that's read out is heard by all, and stays on their boards" with sce
     expect send("ann", "read A 2") == "* ann reads A, row 2: |{row}|\n* It's bo's turn.\n"
     expect receive("bo").starts_with("* ann reads A, row 2: |{row}|\n* Your turn")
     expect secrets_in(send("bo", "look A B")) == "{row}"
-    _ = receive("hal")
-    expect secrets_in(send("hal", "look")) == "{row}"
+    expect secrets_in(answer_to("hal", "look")) == "{row}"
 
     expect send("cy", "skip").ends_with("! Only the host can do that.\n")
     expect send("hal", "skip").ends_with("* bo passes.\n* It's cy's turn.\n")
@@ -301,7 +307,7 @@ test "an answer is read out after the row that it continues" with scenarios {
     row = secrets_in(send("ann", "read A 1"))
     expect send("bo", "ask A 1")
       .contains("* bo asks who can continue A, row 1: |{row}|  (`offer STRIP 1`)\n")
-    _ = receive("ann")
+    catch_up()
     _ = send("cy", "offer E 1")
     expect receive("ann") == "* cy offers E, making A E, row 1: |{row}{answer}|\n"
   })
@@ -331,7 +337,7 @@ test "two votes at once use one length of tape" with scenarios {
     table = start_match(secret_page)
     wrong = table.letters("βα")
     _ = send("ann", "tape {wrong}")
-    replies = simulate(only: [], () => tasks.map_index(2, i => send(players[i + 1], "yes {wrong}")))
+    replies = send_at_once([("bo", "yes {wrong}"), ("cy", "yes {wrong}")])
     expect (replies.join("") + receive("bo") + receive("cy")).count("nothing to vote on") == 1
     expect receive("hal").count("doesn't fit") == 1
     expect send("hal", "look").contains("Tape left: 2.")
@@ -394,7 +400,7 @@ test "a player who drops out is skipped, and comes back to the same strips" with
 test "of several connections with one key, exactly one keeps the seat" with scenarios {
   with_server(() => {
     rejoin = start_match(secret_page).rejoins["ann"]
-    _ = simulate(only: [], () => tasks.map_index(2, i => send("ann{i}", rejoin)))
+    _ = send_at_once([("ann0", rejoin), ("ann1", rejoin)])
     expect receive("ann") == "! You have rejoined from somewhere else.\n"
     expect ["ann0", "ann1"].count(name => send(name, "look").contains("Your strips")) == 1
     expect send("cy", "who").ends_with("Players: ann, bo, cy.\n")
@@ -555,7 +561,7 @@ test "nobody else hears of a vote that names something else" with scenarios {
   with_server(() => {
     _ = start_match(twelve_strips)
     _ = send("ann", "tape A E")
-    for name in ["hal", "cy"] { _ = receive(name) }
+    catch_up()
     for line in ["yes E A", "no resign", "no"] {
       expect answer_to("bo", line)
         == "! A vote has to name the open proposal. Type `yes A E` or `no A E`.\n"
@@ -702,8 +708,7 @@ test "the layout starts in letter order, and `layout` draws it as `look` would" 
     expect send("hope", "layout") == "! No match is on.\n"
     table = start_match()
     expect current_layout() == "A B C D E F" and not send("hal", "look").contains("Turns left")
-    _ = send("ann", "tape {table.letters("ab")}")
-    _ = send("bo", "yes {table.letters("ab")}")
+    carry(0, "tape {table.letters("ab")}")
     expect current_layout().contains(table.letters("ab"))
     for name in ["hal", "ann", "bo", "cy"] {
       expect answer_to(name, "layout") == answer_to(name, "look {current_layout()}")
@@ -714,7 +719,6 @@ test "the layout starts in letter order, and `layout` draws it as `look` would" 
 test "any player can lay out strips, which costs nothing and shows no row" with scenarios {
   with_server(() => {
     table = start_match()
-    for name in ["hal", "ann", "bo"] { _ = receive(name) }
     told = "* cy lays out D A F.\nLayout: B C D A F E\n"
     expect send("cy", "lay d a f") == told
     for name in ["hal", "ann", "bo"] { expect receive(name) == told }
@@ -740,8 +744,8 @@ test "any player can lay out strips, which costs nothing and shows no row" with 
 test "a taped piece is laid out as a whole, and can't be parted or reordered" with scenarios {
   with_server(() => {
     table = start_match()
-    _ = send("ann", "lay {table.letters("fedcba")}\ntape {table.letters("ab")}")
-    _ = send("bo", "yes {table.letters("ab")}")
+    _ = send("ann", "lay {table.letters("fedcba")}")
+    carry(0, "tape {table.letters("ab")}")
     expect current_layout() == table.letters("fedcab")
 
     expect answer_to("ann", "lay {table.letters("ba")}")
@@ -756,9 +760,7 @@ test "a taped piece is laid out as a whole, and can't be parted or reordered" wi
 test "when players lay out strips at once, everyone hears the same orders" with scenarios {
   with_server(() => {
     _ = start_match()
-    for name in ["hal", "ann", "bo", "cy"] { _ = receive(name) }
-    lines: List<Text> = ["lay B A", "lay D C", "lay F E"]
-    replies = simulate(only: [], () => tasks.map_index(3, i => send(players[i], lines[i])))
+    replies = send_at_once([("ann", "lay B A"), ("bo", "lay D C"), ("cy", "lay F E")])
     told = receive("hal")
     expect told.count("lays out") == 3 and layout_in(told) == "B A D C F E"
     for seat, reply in replies { expect reply + receive(players[seat]) == told }
@@ -777,8 +779,7 @@ test "a team that gives up or hands in a wrong layout is shown it, and which pai
         == "! The layout can't change while the team votes on handing it in.\n"
       _ = send("bo", "yes submit 1")
     } else {
-      _ = send("ann", "resign")
-      _ = send("bo", "yes resign")
+      carry(0, "resign")
     }
 
     verdict = if is_handed_in { "The attempt is handed in" } else { "The team gives up" }
@@ -799,8 +800,7 @@ test "wrong joins move nothing, and running out of tape never restores the page"
     _ = send("ann", "lay {table.letters("abcdef")}")
     for turn, pair in ["ba", "cb", "dc"] {
       expect current_layout() == table.letters("abcdef")
-      _ = send(players[turn], "tape {table.letters(pair)}")
-      _ = send(players[(turn + 1) % 3], "yes {table.letters(pair)}")
+      carry(turn, "tape {table.letters(pair)}")
     }
 
     expect ending_from("The tape has run out") == """
@@ -862,8 +862,8 @@ test "identical strips restore the page in any order, but right pairs alone don'
     (i, j, k) = each((0, 1, 2), (0, 2, 1), (1, 0, 2), (1, 2, 0), (2, 0, 1), (2, 1, 0))
     is_right = each(true, false)
     (early, late) = if is_right { (b, c) } else { (c, b) }
-    _ = send("ann", "lay {twins[i]} {early} {twins[j]} {late} {twins[k]}\nsubmit")
-    _ = send("bo", "yes submit 1")
+    _ = send("ann", "lay {twins[i]} {early} {twins[j]} {late} {twins[k]}")
+    carry(0, "submit")
     if is_right {
       expect ending_from("The page is restored").ends_with("|abaca|")
     } else {
@@ -872,13 +872,12 @@ test "identical strips restore the page in any order, but right pairs alone don'
   })
 }
 
-test "if a `lay` and a `submit` cross, what's handed in is what the voters were shown"
+test "if a `lay` or an `undo` crosses a `submit`, what's handed in is what the voters were shown"
     with scenarios {
   with_server(() => {
     table = start_match()
-    _ = send("ann", "lay {table.letters("abcdef")}")
-    lines: List<Text> = ["submit", "lay {table.letters("fa")}"]
-    _ = simulate(only: [], () => tasks.map_index(2, i => send(players[i], lines[i])))
+    _ = send("ann", "lay {table.letters("fedcba")}\nlay {table.letters("abcdef")}")
+    _ = send_at_once([("ann", "submit"), ("bo", each("lay {table.letters("fa")}", "undo"))])
     shown = word_after(receive("cy"), "handing in the layout.")
     ending = send("cy", "yes submit 1")
     expect ending.lines().any(line => line.trim() == shown)
@@ -927,7 +926,7 @@ test "any player can take back a `lay`, which costs nothing" with scenarios {
     _ = start_match()
     expect send("bo", "help").contains("\n  undo ")
     expect layout_after("cy", "lay D A F") == "B C D A F E"
-    for name in ["hal", "ann", "bo"] { _ = receive(name) }
+    catch_up()
     told = "* bo takes back a `lay`.\nLayout: A B C D E F\n"
     expect send("bo", "undo") == told
     for name in ["hal", "ann", "cy"] { expect receive(name) == told }
@@ -999,8 +998,8 @@ test "`undo` works with no turns left, and takes back nothing but the `lay`" wit
 test "no `lay` can be taken back once its match is over" with scenarios {
   with_server(() => {
     _ = start_match()
-    _ = send("ann", "lay B A\nresign")
-    _ = send("bo", "yes resign")
+    _ = send("ann", "lay B A")
+    carry(0, "resign")
     expect answer_to("cy", "undo") == "! No match is on.\n"
     _ = deal(six_strips)
     expect answer_to("cy", "undo") == nothing_to_undo
@@ -1026,11 +1025,7 @@ test "`undo` parts nothing that's been taped since, and gives no tape back" with
   with_server(() => {
     table = start_match()
     _ = send("ann", "lay {table.letters("fedcba")}\nlay {table.letters("abcdef")}")
-    for turn, pair in ["ab", "dc"] {
-      _ = send(players[turn], "tape {table.letters(pair)}")
-      _ = send("cy", "yes {table.letters(pair)}")
-    }
-
+    for turn, pair in ["ab", "dc"] { carry(turn, "tape {table.letters(pair)}") }
     expect layout_after("bo", "undo") == table.letters("fedcab")
     expect answer_to("hal", "look").contains("Joins to go: 4. Tape left: 2.")
   })
@@ -1040,27 +1035,13 @@ test "when three players take back two lays at once, each is taken back once" wi
   with_server(() => {
     _ = start_match()
     _ = send("ann", "lay B A\nlay D C")
-    for name in ["hal", "ann", "bo", "cy"] { _ = receive(name) }
-    replies = simulate(only: [], () => tasks.map_index(3, i => send(players[i], "undo")))
+    catch_up()
+    replies = send_at_once([("ann", "undo"), ("bo", "undo"), ("cy", "undo")])
     told = receive("hal")
     expect told.lines().filter_map(line => line.strip_prefix("Layout: ")).join(", ")
       == "B A C D E F, A B C D E F"
     heard = List.filled_by(3, seat => replies[seat] + receive(players[seat]))
     expect heard.sorted() == [copy told, copy told, told + nothing_to_undo]
-  })
-}
-
-test "if an `undo` and a `submit` cross, what's handed in is what the voters were shown"
-    with scenarios {
-  with_server(() => {
-    table = start_match()
-    _ = send("ann", "lay {table.letters("fedcba")}\nlay {table.letters("abcdef")}")
-    lines: List<Text> = ["submit", "undo"]
-    _ = simulate(only: [], () => tasks.map_index(2, i => send(players[i], lines[i])))
-    shown = word_after(receive("cy"), "handing in the layout.")
-    ending = send("cy", "yes submit 1")
-    expect ending.lines().any(line => line.trim() == shown)
-    expect ending.contains("restored") == (shown == table.letters("abcdef").replace(" ", ""))
   })
 }
 
@@ -1084,8 +1065,7 @@ test "an attempt's narrower rows are filled out, but not the original or a resto
     table = start_match("😀😀😀 love\nabcdefgh")
     _ = send("ann", "lay {table.letters("abcdefgh", row: 1)}")
     if each(true, false) {
-      _ = send("ann", "resign")
-      _ = send("bo", "yes resign")
+      carry(0, "resign")
       expect ending_from("The team gives up") == """
         after 1 turn. Joins made: 0 of 7. Tape left: 3.
              Your attempt   The original
@@ -1095,8 +1075,7 @@ test "an attempt's narrower rows are filled out, but not the original or a resto
         Pairs right: 7 of 7.
         """
     } else {
-      _ = send("ann", "submit")
-      _ = send("bo", "yes submit 1")
+      carry(0, "submit")
       expect ending_from("The page is restored") == """
         after 1 turn. Joins made: 0 of 7. Tape left: 3.
           1 |😀😀😀 love|
