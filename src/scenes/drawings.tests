@@ -63,3 +63,22 @@ test "a strip is only as wide as the rows that the viewer can see" with scenario
     }
   })
 }
+
+test "the widest page's board takes two bands, and its layout one frame" with scenarios {
+  with_server(() => {
+    _ = start_match("x".repeat(80))
+    expect send("hal", "look").starts_with("""
+      Held by ann: A B C D E F G, bo: H I J K L M N, cy: O P Q R S T
+           A      B      C      D      E      F      G      H      I      J      K
+        1{" |░░░░|".repeat(11)}
+           L      M      N      O      P      Q      R      S      T
+        1{" |░░░░|".repeat(9)}
+      Layout:
+      """)
+    expect send("hal", "layout") == """
+           A   B   C   D   E   F   G   H   I   J   K   L   M   N   O   P   Q   R   S   T
+        1 |{"░".repeat(80)}|
+
+      """
+  })
+}

@@ -154,3 +154,35 @@ test "an attempt's narrower rows are filled out, but not the original or a resto
     }
   })
 }
+
+// Lays out a page's strips so that its first row reads correctly, and then ends the match by this
+// proposal. Returns the strips' letters, from left to right.
+fn end_in_true_order(text: Str, proposal: Str) -> Text {
+  letters = start_match(text).letters(text.lines()[0])
+  _ = send("ann", "lay {letters}")
+  carry(0, proposal)
+  letters
+}
+
+test "a narrow ending's frames are widened to their titles, unless the attempt is filled out"
+    with scenarios {
+  with_server(() => {
+    (text, rows) = each(
+      ("鍵は青", "  1 |鍵は青      | |鍵は青      |"),
+      ("a鍵c\ndef", "  1 |a鍵c|         |a鍵c|\n  2 |de·f|         |def |"),
+      ("a·c\ndef", "  1 |a·c         | |a·c         |\n  2 |def         | |def         |"),
+    )
+    _ = end_in_true_order(text, "resign")
+    expect ending_from("The team gives up").ends_with("\n{rows}\nPairs right: 2 of 2.")
+  })
+}
+
+test "a restored page keeps its letters if its strips line up, even if the host wrote a `·`"
+    with scenarios {
+  with_server(() => {
+    (text, gap, rows) =
+      each(("鍵は青", " ", "  1 |鍵は青|"), ("a·c\ndef", "", "  1 |a·c|\n  2 |def|"))
+    letters = end_in_true_order(text, "submit").replace(" ", gap)
+    expect ending_from("The page is restored").ends_with(".\n     {letters}\n{rows}")
+  })
+}

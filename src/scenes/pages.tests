@@ -2,7 +2,9 @@
 import server/scenarios
 import ../command
 import ../main { with_server }
-import ./helpers { answer_to, deal, gather, open_table, players, receive, send, start_match }
+import ./helpers {
+  answer_to, deal, gather, open_table, players, receive, rows_seen, send, start_match,
+}
 
 test "only the host supplies the page, and nobody is shown it" with scenarios {
   with_server(() => {
@@ -53,6 +55,17 @@ test "the rest of a faulty page isn't taken for commands" with scenarios {
     expect send("hal", "{"x".repeat(5000)}\nsay the secret") == ""
     expect send("hal", ".") == "! A line can have at most 4096 bytes.\n"
     expect send("hal", "say hello") == "<hal> hello\n"
+  })
+}
+
+test "a `start` after a refused page deals the page before it" with scenarios {
+  with_server(() => {
+    _ = gather()
+    _ = send("hal", "page\nabcd\n.")
+    expect send("hal", "page\n\n.").ends_with("! The page is blank.\n")
+    expect send("hal", "start").contains("\nHeld by ann: A B, bo: C, cy: D\n")
+    hands = [("ann", "A"), ("ann", "B"), ("bo", "C"), ("cy", "D")]
+    expect hands.flat_map(((name, strip)) => rows_seen(name, strip)).sorted().join("") == "abcd"
   })
 }
 

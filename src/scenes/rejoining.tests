@@ -2,7 +2,10 @@
 import server/scenarios { close, wait, write_bytes }
 import ../main { with_server }
 import ../samples { secret_page }
-import ./helpers { deal, gather, players, receive, secrets_in, send, send_at_once, start_match }
+import ./helpers {
+  answer_to, deal, gather, players, receive, secrets_in, send, send_at_once, six_strips,
+  start_match,
+}
 
 test "a player who drops out is skipped, and comes back to the same strips" with scenarios {
   with_server(() => {
@@ -38,6 +41,37 @@ test "the host can come back too" with scenarios {
     _ = send("hal", table.rejoins["hal"])
     _ = deal(secret_page)
     expect send("hal", "look").ends_with("* It's ann's turn.\n")
+  })
+}
+
+test "a match can end without its host, who can then come back and start another" with scenarios {
+  with_server(() => {
+    table = start_match()
+    _ = send("hal", "quit")
+    close("hal")
+    expect answer_to("ann", "who") == "Host: hal (away). Players: ann, bo, cy.\n"
+    _ = send("ann", "resign")
+    expect send("bo", "no resign\nyes resign").contains("* The team gives up, after 1 turn.")
+
+    expect answer_to("hal", table.rejoins["hal"]) == "* hal is back.\n"
+    expect deal("Dear Mara").ends_with("* It's ann's turn.\n")
+  })
+}
+
+test "a player who leaves before the match loses their seat, and joins again at the end"
+    with scenarios {
+  with_server(() => {
+    table = gather()
+    _ = send("hal", "page\n{six_strips}\n.")
+    _ = send("ann", "quit")
+    close("ann")
+    expect answer_to("ann", table.rejoins["ann"])
+      == "! No place is being kept for that code and key.\n"
+
+    close("ann")
+    _ = send("ann", "join {table.code} ann")
+    expect send("ann", "who") == "Host: hal. Players: bo, cy, ann.\n"
+    expect send("hal", "start").ends_with("* It's bo's turn.\n")
   })
 }
 

@@ -64,6 +64,18 @@ test "a slow yes doesn't hand in a later layout, and each match counts from 1" w
   })
 }
 
+test "a `skip` withdraws a `submit`, and uses up the turn and the number" with scenarios {
+  with_server(() => {
+    _ = start_match(turn_limit: 5)
+    _ = send("ann", "submit")
+    _ = send("bo", "no submit 1")
+    expect answer_to("hal", "skip")
+      == "* hal hurries the table along.\n* ann passes.\n* It's bo's turn. Turns left: 4.\n"
+    expect answer_to("cy", "yes submit 1") == "! There's nothing to vote on.\n"
+    expect send("bo", "submit").ends_with("`yes submit 2` or `no submit 2`.\n")
+  })
+}
+
 test "nobody else hears of a vote that names something else" with scenarios {
   with_server(() => {
     _ = start_match(twelve_strips)
