@@ -5,16 +5,6 @@ import ./game { Motion }
 import ./refusal { Refusal }
 import ./samples { letter, page_of }
 
-test "a full server refuses another table, until one is free" {
-  var hub = Hub {}, tx = Tx.for_test()
-  for _ in 0..1000 { hub.run(edit tx, hub.connect(), :host("hal")) }
-  late = hub.connect()
-  expect hub.run(edit tx, late, :host("hope")) fails Refusal { .. }
-  for _ in 0..2 { hub.disconnect(edit tx, ClientId(1)) }  // Its cleanup may run twice.
-  hub.run(edit tx, late, :host("hope"))
-  expect hub.is_at_table(late)
-}
-
 // Takes all that's waiting for a client.
 fn Hub.take_all(edit self, client: ClientId) -> Output {
   var text = ""
@@ -32,20 +22,48 @@ fn Hub.send(edit self, client: ClientId, request: Command) -> Text {
   @take_all(client).text
 }
 
+// `clients` has the host and then the players, and `key` is the host's.
+type Gathering { code: Text, key: Text, clients: List<ClientId> }
+
+// Seats a host and three players at a new table.
+fn Hub.gather(edit self) -> Gathering {
+  clients = List.filled_by(4, _ => @connect())
+  (code, key) = place_in(@send(clients[0], :host("hal"))) else panic("the host is given a key")
+  for at in 1..4 { _ = @send(clients[at], :join(code, "p{at}")) }
+  Gathering { code, key, clients }
+}
+
+// The code and the key that someone has just been given, if any.
+fn place_in(told: Str) -> (Text, Text)? {
+  [code, key] = (try told.cut_text("`rejoin ").1).cut('`').0.words().list() else return none
+  (code, key)
+}
+
+fn Hub.start_match(edit self, text: Str) -> Gathering {
+  table = @gather()
+  _ = @send(table.clients[0], :at_table(:supply(page_of(text))))
+  _ = @send(table.clients[0], :at_table(:start(none)))
+  table
+}
+
 // Starts a match, which the host and this many of its three players then leave. Returns the command
 // with which the host can come back.
 fn Hub.start_and_leave(edit self, leavers: Int) -> Command {
-  clients = List.filled_by(4, _ => @connect())
-  told = @send(clients[0], :host("hal"))
-  [.., code, key] = told.words().list() else panic("the host is given a key")
-  for at in 1..4 { _ = @send(clients[at], :join(code, "p{at}")) }
-  _ = @send(clients[0], :at_table(:supply(page_of(letter))))
-  _ = @send(clients[0], :at_table(:start(none)))
-
+  table = @start_match(letter)
   var tx = Tx.for_test()
-  for client in clients[..leavers + 1] { @disconnect(edit tx, client) }
+  for client in table.clients[..leavers + 1] { @disconnect(edit tx, client) }
   _ = tasks.sleep(1s)
-  :rejoin(code, key.trim_suffix("`."))
+  :rejoin(table.code, table.key)
+}
+
+test "a full server refuses another table, until one is free" {
+  var hub = Hub {}, tx = Tx.for_test()
+  for _ in 0..1000 { hub.run(edit tx, hub.connect(), :host("hal")) }
+  late = hub.connect()
+  expect hub.run(edit tx, late, :host("hope")) fails Refusal { .. }
+  for _ in 0..2 { hub.disconnect(edit tx, ClientId(1)) }  // Its cleanup may run twice.
+  hub.run(edit tx, late, :host("hope"))
+  expect hub.is_at_table(late)
 }
 
 test "a full server clears only the match that was abandoned longest ago, and none that's in use" {
@@ -142,9 +160,7 @@ test "whatever page is accepted, those who keep reading see the match through to
   }
 
   var hub = Hub {}, tx = Tx.for_test()
-  clients = List.filled_by(4, _ => hub.connect())
-  [.., code, _] = hub.send(clients[0], :host("hal")).words().list() else panic("there's a code")
-  for at in 1..4 { _ = hub.send(clients[at], :join(code, "p{at}")) }
+  Gathering { code, clients, .. } = hub.gather()
   steps: List<(Int, command.TableCommand)> = [
     (0, :supply(sheet)),
     (0, :start(none)),
@@ -162,17 +178,12 @@ test "whatever page is accepted, those who keep reading see the match through to
 }
 
 test "the widest strips don't put anyone too far behind, even when one line draws them twice" {
-  var hub = Hub {}, tx = Tx.for_test()
-  clients = List.filled_by(4, _ => hub.connect())
-  [.., code, _] = hub.send(clients[0], :host("hal")).words().list() else panic("there's a code")
-  for at in 1..4 { _ = hub.send(clients[at], :join(code, "p{at}")) }
-
   // The first row's characters are eight columns wide. The other rows differ from strip to strip,
   // so that the layout is wrong, and the ending has the original too.
   row = List.filled_by(20, place => "𝐱𝐱{place.zero_pad(2)}").join("")
   text = "\u{1100}\u{1100}\u{1100}가".repeat(80) + "\n{row}".repeat(99)
-  _ = hub.send(clients[0], :at_table(:supply(page_of(text))))
-  _ = hub.send(clients[0], :at_table(:start(none)))
+  var hub = Hub {}, tx = Tx.for_test()
+  clients = hub.start_match(text).clients
   for turn in 0..20 {
     hub.run(edit tx, clients[turn % 3 + 1], :at_table(:play(:read_out(turn % 3 * 7 + turn / 3, 0))))
   }
@@ -225,7 +236,7 @@ test "however people come and go, each has one place at most, and nothing is lef
       told = draft.send(clients[at], request) catch Refusal(_) { continue }
       hub = draft
       if request is :at_table(:play(:propose(_))) { proposed = motion_in(told) }
-      if told.cut_text("`rejoin ").1?.trim_suffix("`.\n").words().list() is some([code, key]) {
+      if place_in(told) is some((code, key)) {
         expect key.size == 32 and places.all(place => place.1 != key)
         places.push((code, key))
       }
