@@ -20,6 +20,51 @@ fn started(players: Int) -> Room {
   room
 }
 
+type Step = send(ClientId, TableCommand) | leave(seat: Int) | rejoin(seat: Int)
+
+// Takes a step, and returns the mail that it causes. As in the server, a refusal drops the draft.
+fn Room.apply(edit self, step: Step) -> List<Message> {
+  var draft = copy self, mail = List<Message>()
+  match step {
+    :send(client, request) => draft.run(client, request, edit mail)
+    :leave(seat) => draft.leave(ClientId(seat), edit mail)
+    :rejoin(seat) => _ = draft.rejoin(ClientId(seat), @players[seat].key, edit mail)
+  }
+
+  self = draft
+  mail
+}
+
+// Runs a command, and returns the mail that it causes. There's no draft, so a test can see whether
+// a refusal changed anything.
+fn Room.send(edit self, client: ClientId, request: TableCommand) -> List<Message> {
+  var mail = List<Message>()
+  @run(client, request, edit mail)
+  mail
+}
+
+// Runs a typed line, and returns the mail that it causes.
+fn Room.enter(edit self, client: ClientId, line: Str) -> List<Message> {
+  some(:at_table(request)) = command.parse(line) else panic("not for a table: {line}")
+  @send(client, request)
+}
+
+fn Room.current(self) -> Game { @game else panic("a match is on") }
+
+fn Room.deal(edit self, text: Str) {
+  _ = @send(host_client, :supply(page_of(text)))
+  _ = @send(host_client, :start(none))
+}
+
+// Everyone who is here agrees to give up.
+fn Room.give_up(edit self) {
+  proposer = @players[@current().turn].client else panic("it's never an absent player's turn")
+  _ = @send(proposer, :play(:propose(:resign)))
+  for client in @players.filter_map(player => player.client) {
+    if @is_in_match() { _ = @send(client, :play(:vote(true, :resign))) }
+  }
+}
+
 // Some of these are out of range, most come out of turn, and a few votes are for something else.
 fn random_command(current: Game, edit rng: random.Rng) -> TableCommand {
   strip = rng.below(strip_count + 1)
@@ -54,21 +99,19 @@ test "whatever anyone does, nobody is told a hidden row, and the match never sta
   var room = started(players), spoken = Set<(Int, Int)>()
   dealt = (room.game else panic("it has started")).puzzle
   for _ in 0..300 {
-    var mail = List<Message>()
     seat = rng.below(players)
-    if room.players[seat].client is none {
-      _ = room.rejoin(ClientId(seat), copy room.players[seat].key, edit mail)
+    step: Step = if room.players[seat].client is none {
+      :rejoin(seat)
     } else if rng.chance(0.05) {
-      room.leave(ClientId(seat), edit mail)
+      :leave(seat)
     } else {
       request = random_command(room.current(), edit rng)
-      var draft = room  // As in the server, a refusal drops the draft.
-      client = if request is :skip { host_client } else { ClientId(seat) }
-      draft.run(client, request, edit mail) catch Refusal(_) { continue }
-      room = draft
-      if request is :play(:read_out(strip, row) | :offer(strip, some(row))) {
-        spoken.add((strip, row))
-      }
+      :send(if request is :skip { host_client } else { ClientId(seat) }, request)
+    }
+
+    mail = room.apply(step) catch Refusal(_) { continue }
+    if step is :send(_, :play(:read_out(strip, row) | :offer(strip, some(row)))) {
+      spoken.add((strip, row))
     }
 
     current = room.game else return
@@ -92,35 +135,6 @@ test "whatever anyone does, nobody is told a hidden row, and the match never sta
   }
 }
 
-// Runs a command, and returns the mail that it causes.
-fn Room.send(edit self, client: ClientId, request: TableCommand) -> List<Message> {
-  var mail = List<Message>()
-  @run(client, request, edit mail)
-  mail
-}
-
-// Runs a line as the server would, and returns the mail that it causes.
-fn Room.enter(edit self, client: ClientId, line: Str) -> List<Message> {
-  some(:at_table(request)) = command.parse(line) else panic("not for a table: {line}")
-  @send(client, request)
-}
-
-fn Room.current(self) -> Game { @game else panic("a match is on") }
-
-fn Room.deal(edit self, text: Str) {
-  _ = @send(host_client, :supply(page_of(text)))
-  _ = @send(host_client, :start(none))
-}
-
-// Everyone who is here agrees to give up.
-fn Room.give_up(edit self) {
-  proposer = @players[@current().turn].client else panic("it's never an absent player's turn")
-  _ = @send(proposer, :play(:propose(:resign)))
-  for client in @players.filter_map(player => player.client) {
-    if @is_in_match() { _ = @send(client, :play(:vote(true, :resign))) }
-  }
-}
-
 test "no match gives away the order of another, at its own table or the next" {
   var orders = Set<List<Text>>()
   for _ in 0..4 {
@@ -137,9 +151,9 @@ test "no match gives away the order of another, at its own table or the next" {
 }
 
 test "a player who is still away when a match ends isn't dealt into the next" {
-  var room = started(4), mail = List<Message>()
+  var room = started(4)
   key = copy room.players[1].key
-  room.leave(ClientId(1), edit mail)
+  _ = room.apply(:leave(1))
   expect room.has_key(key)
   room.give_up()
   expect room.roster() == "Host: hal. Players: p0, p2, p3." and not room.has_key(key)
@@ -152,8 +166,8 @@ test "a player who is still away when a match ends isn't dealt into the next" {
 }
 
 test "a player who never came back doesn't count toward the next match's three" {
-  var room = started(3), mail = List<Message>()
-  room.leave(ClientId(0), edit mail)
+  var room = started(3)
+  _ = room.apply(:leave(0))
   room.give_up()
   expect room.deal(secret_page) fails Refusal { reason: "A match needs at least 3 players." }
 }
@@ -231,11 +245,11 @@ test "a proposal is decided by its voters' votes, and never carried by their com
   seed: Int,
 ) {
   (proposal, name) = each(("tape A B", "A B"), ("resign", "resign"), ("submit", "submit 1"))
-  var rng = random.new(seed), mail = List<Message>()
+  var rng = random.new(seed)
   for players in 3..=6 {
     var room = started(players), here = Set.of([0])
     for seat in 1..players {
-      if rng.chance(0.3) { room.leave(ClientId(seat), edit mail) } else { here.add(seat) }
+      if rng.chance(0.3) { _ = room.apply(:leave(seat)) } else { here.add(seat) }
     }
 
     _ = room.enter(ClientId(0), proposal)
@@ -245,12 +259,12 @@ test "a proposal is decided by its voters' votes, and never carried by their com
       if tally.standing() is not :open { break }
       seat = rng.below(players)
       if not tally.here.has(seat) or rng.chance(0.1) {
-        _ = room.rejoin(ClientId(seat), copy room.players[seat].key, edit mail)
+        _ = room.apply(:rejoin(seat))
         tally.here.add(seat)
         tally.voters.add(seat)
         expect room.standing() is not :carried
       } else if rng.chance(0.5) {
-        room.leave(ClientId(seat), edit mail)
+        _ = room.apply(:leave(seat))
         tally.here.swap_remove(seat)
         expect room.standing() is not :carried
       } else {
@@ -262,10 +276,8 @@ test "a proposal is decided by its voters' votes, and never carried by their com
   }
 }
 
-// The rest plays one match in two worlds, which differ only in what's hidden from one viewer.
-type Step = send(ClientId, TableCommand) | leave(seat: Int) | rejoin(seat: Int)
-
-// `heard` has each message to the viewer, and everyone's refusals.
+// One match is played in two worlds, which differ only in what's hidden from the viewer. `heard`
+// has each message to the viewer, and everyone's refusals.
 type World { room: Room, viewer: ClientId, heard: List<Text> = [] }
 
 fn World.new(
@@ -282,16 +294,7 @@ fn World.new(
 }
 
 fn World.apply(edit self, step: Step) {
-  var draft = @room, mail = List<Message>()
-  match step {
-    :send(client, request) => draft.run(client, request, edit mail) catch Refusal(refused) {
-      return @heard.push("! {refused.reason}")
-    }
-    :leave(seat) => draft.leave(ClientId(seat), edit mail)
-    :rejoin(seat) => _ = draft.rejoin(ClientId(seat), @room.players[seat].key, edit mail)
-  }
-
-  @room = draft
+  mail = @room.apply(step) catch Refusal(refused) { return @heard.push("! {refused.reason}") }
   for message in mail {
     if message.to == @viewer { @heard.push(message.text) }
   }
