@@ -9,12 +9,18 @@ const margin = 4  // for the rows' numbers
 const hidden: Str = "░"
 const filler = '·'  // A space would look like a break between words.
 const zero_width_space: Str = "\u{200b}"
+const attempt_title: Str = "Your attempt"
+const original_title: Str = "The original"
 
-// Strips that are drawn edge to edge. All of its lines are equally wide.
-type Block { heading: Text, rows: List<Text> }
+// One or more strips edge to edge, with no frame. `lettering` has each strip's letter over its
+// first column, and is as wide as each of the rows.
+type Bare { lettering: Text, rows: List<Text> }
+
+// Rows between bars, under any number of headings. Each of its lines is `width` columns wide.
+type Frame { width: Int, headings: List<Text>, rows: List<Text> }
 
 // A loose strip or a run of taped ones, as it's drawn. `holder` has its first strip.
-type Piece { strips: List<Int>, holder: Int, block: Block }
+type Piece { strips: List<Int>, holder: Int, frame: Frame }
 
 // Players know strips by letters, so that they aren't mixed up with rows.
 pub fn letter(strip: Int) -> Text {
@@ -25,19 +31,20 @@ pub fn letter(strip: Int) -> Text {
 
 pub fn letters(strips: [Int]) -> Text { strips.map(strip => letter(strip)).join(" ") }
 
-fn row_text(puzzle: Puzzle, viewer: Int?, strip: Int, row: Int) -> Text {
-  cells = puzzle.row_seen_by(viewer, strip, row) else return hidden.repeat(puzzle.width)
-  cells.join("")
+// Returns none if the row is hidden from the viewer.
+fn row_seen(puzzle: Puzzle, viewer: Int?, strip: Int, row: Int) -> Text? {
+  puzzle.row_seen_by(viewer, strip, row)?.join("")
+}
+
+fn rows_seen(puzzle: Puzzle, viewer: Int?, strip: Int) -> List<Text?> {
+  List.filled_by(puzzle.row_count, row => row_seen(puzzle, viewer, strip, row))
 }
 
 // One row of some strips, to quote in a sentence, where there's nothing to line it up with.
 pub fn row_across(puzzle: Puzzle, viewer: Int?, strips: [Int], row: Int) -> Text {
-  strips.map(strip => row_text(puzzle, viewer, strip, row)).join("")
-}
-
-// A strip's rows, with none for those that are hidden.
-fn rows_seen(puzzle: Puzzle, viewer: Int?, strip: Int) -> List<Text?> {
-  List.filled_by(puzzle.row_count, row => puzzle.row_seen_by(viewer, strip, row)?.join(""))
+  strips
+    .map(strip => row_seen(puzzle, viewer, strip, row) else hidden.repeat(puzzle.width))
+    .join("")
 }
 
 // Characters can be wider than a column, so a strip's rows can differ in width.
@@ -46,10 +53,10 @@ fn widths_of(rows: [Text?]) -> List<Int> {
 }
 
 // One strip under its letter, as wide as the widest of the rows that the viewer can see.
-fn strip_block(puzzle: Puzzle, viewer: Int?, strip: Int) -> Block {
+fn bare_strip(puzzle: Puzzle, viewer: Int?, strip: Int) -> Bare {
   rows = rows_seen(puzzle, viewer, strip)
   width = widths_of(rows).max() else puzzle.width
-  Block { heading: letter(strip).pad_end(width), rows: rows.map(row => filled_out(row, width)) }
+  Bare { lettering: letter(strip).pad_end(width), rows: rows.map(row => filled_out(row, width)) }
 }
 
 fn filled_out(row: Text?, width: Int) -> Text {
@@ -57,75 +64,97 @@ fn filled_out(row: Text?, width: Int) -> Text {
   unicode.pad_end(text, width, filler)
 }
 
-fn strips_block(puzzle: Puzzle, viewer: Int?, strips: [Int]) -> Block {
-  joined(strips.map(strip => strip_block(puzzle, viewer, strip)), puzzle.row_count)
+fn bare_strips(puzzle: Puzzle, viewer: Int?, strips: [Int]) -> Bare {
+  joined(strips.map(strip => bare_strip(puzzle, viewer, strip)), puzzle.row_count)
 }
 
-fn joined(blocks: [Block], row_count: Int) -> Block {
-  heading = blocks.map(block => block.heading).join("")
+fn joined(strips: [Bare], row_count: Int) -> Bare {
+  lettering = strips.map(strip => strip.lettering).join("")
   rows = List.filled_by(row_count, row => {
-    parts = blocks.map(block => block.rows[row])
+    parts = strips.map(strip => strip.rows[row])
     line = parts.join("")
 
     // An emoji and the next strip's skin tone, say, would be drawn as one narrower picture.
-    if unicode.display_width(line) == heading.size { line } else { parts.join(zero_width_space) }
+    if unicode.display_width(line) == lettering.size { line } else { parts.join(zero_width_space) }
   })
 
-  Block { heading, rows }
+  Bare { lettering, rows }
 }
 
-// Frames rows of text, with spaces to make them equally wide. A longer heading overhangs the frame.
-fn framed(heading: Str, rows: [Text]) -> Block {
-  widest = rows.map(row => unicode.display_width(row)).max() else panic("a page has a row")
-  width = max(widest, heading.size)
-  Block {
-    heading: " {unicode.pad_end(heading, width)} ",
-    rows: rows.map(row => "|{unicode.pad_end(row, widest)}|{" ".repeat(width - widest)}"),
+// Puts rows between bars, with spaces to make them equally wide, and at least `min_inside` columns.
+// A heading that's wider than that overhangs the right bar.
+fn framed(headings: [Text], rows: [Text], min_inside: Int = 0) -> Frame {
+  inside = max(widest(rows), min_inside)
+  width = max(inside, widest(headings))
+  overhang = " ".repeat(width - inside)
+  Frame {
+    width: width + 2,
+    headings: headings.map(heading => " {unicode.pad_end(heading, width)} "),
+    rows: rows.map(row => "|{unicode.pad_end(row, inside)}|{overhang}"),
   }
 }
 
-fn block_of(puzzle: Puzzle, viewer: Int?, strips: [Int]) -> Block {
-  block = strips_block(puzzle, viewer, strips)
-  framed(block.heading, block.rows)
+fn widest(lines: [Text]) -> Int {
+  var width = 0
+  for line in lines { width = max(width, unicode.display_width(line)) }
+  width
 }
 
-// Draws blocks next to each other, with numbered rows.
-fn band(blocks: [Block]) -> Text {
-  var lines: List<Text> = [" ".repeat(margin) + blocks.map(block => block.heading).join(" ")]
-  for row in 0..blocks[0].rows.size {
-    number = "{row + 1} ".pad_start(margin)
-    lines.push(number + blocks.map(block => block.rows[row]).join(" "))
+fn framed_strips(puzzle: Puzzle, viewer: Int?, strips: [Int]) -> Frame {
+  bare = bare_strips(puzzle, viewer, strips)
+  framed([bare.lettering], bare.rows)
+}
+
+// Draws frames next to each other, with numbered rows. They all have as many headings as the first.
+fn band(frames: [Frame]) -> Text {
+  var drawing = ""
+  for at in 0..frames[0].headings.size {
+    add_line(edit drawing, "", frames, frame => frame.headings[at])
   }
 
-  lines.map(line => copy line.trim_end()).join("\n")
+  for row in 0..frames[0].rows.size {
+    add_line(edit drawing, "{row + 1}", frames, frame => frame.rows[row])
+  }
+
+  drawing
 }
 
-// Draws a title, and under it as many bands as it takes for the blocks to fit the screen.
-fn section(title: Str, blocks: [Block]) -> List<Text> {
-  if blocks.is_empty() { return [] }
+fn add_line(edit drawing: Text, label: Str, frames: [Frame], part_of: fn(Frame) -> Str) {
+  if not drawing.is_empty() { drawing.push('\n') }
+  drawing.add(label.pad_start(margin - 1))
+  for frame in frames {
+    drawing.push(' ')
+    drawing.add(part_of(frame))
+  }
+
+  drawing.truncate(drawing.trim_end().size)
+}
+
+// Draws a title, and under it as many bands as it takes for the frames to fit the screen.
+fn section(title: Str, frames: [Frame]) -> List<Text> {
+  if frames.is_empty() { return [] }
   var parts: List<Text> = [title], first = 0, used = margin
-  for at, block in blocks {
-    width = unicode.display_width(block.heading)
-    if at > first and used + width > screen_width {
-      parts.push(band(blocks[first..at]))
+  for at, frame in frames {
+    if at > first and used + frame.width > screen_width {
+      parts.push(band(frames[first..at]))
       first = at
       used = margin
     }
 
-    used += width + 1
+    used += frame.width + 1
   }
 
-  parts.push(band(blocks[first..]))
+  parts.push(band(frames[first..]))
   parts
 }
 
-// Lays strips edge to edge, to see how they'd read.
+// Draws strips in one frame, to see how they'd read.
 pub fn edge_to_edge(puzzle: Puzzle, viewer: Int?, strips: [Int]) -> Text {
-  band([block_of(puzzle, viewer, strips)])
+  band([framed_strips(puzzle, viewer, strips)])
 }
 
 fn piece_of(puzzle: Puzzle, viewer: Int?, strips: [Int]) -> Piece {
-  Piece { strips, holder: puzzle.holder(strips[0]), block: block_of(puzzle, viewer, strips) }
+  Piece { strips, holder: puzzle.holder(strips[0]), frame: framed_strips(puzzle, viewer, strips) }
 }
 
 // Draws every strip. `names` are the players', by seat.
@@ -135,9 +164,9 @@ pub fn board(puzzle: Puzzle, viewer: Int?, names: [Text]) -> Text {
 
 // This isn't given the puzzle, so no width or order here can depend on what's hidden.
 fn lay_out(pieces: [Piece], viewer: Int?, names: [Text]) -> Text {
-  var taped = List<Block>(), own = List<Block>(), others = List<Block>(), hands = List<Text>()
+  var taped = List<Frame>(), own = List<Frame>(), others = List<Frame>(), hands = List<Text>()
   for piece in pieces {
-    edit blocks = if piece.strips.size > 1 {
+    edit frames = if piece.strips.size > 1 {
       taped
     } else if viewer == piece.holder {
       own
@@ -145,7 +174,7 @@ fn lay_out(pieces: [Piece], viewer: Int?, names: [Text]) -> Text {
       others
     }
 
-    blocks.push(piece.block)
+    frames.push(piece.frame)
   }
 
   for seat, name in names {
@@ -164,35 +193,29 @@ fn lay_out(pieces: [Piece], viewer: Int?, names: [Text]) -> Text {
   parts.join("\n")
 }
 
-// Draws the layout, and unless it restored the page, the page as it was beside it.
+// Draws the page if it's restored, and otherwise the layout with the page as it was beside it.
 pub fn outcome(puzzle: Puzzle) -> Text {
   original = puzzle.original_rows() else panic("the match is over")
-  needs_filler = puzzle.layout.any(strip => {
-    widths = widths_of(rows_seen(puzzle, none, strip))
-    widths.min() != widths.max()
-  })
-
-  if puzzle.ending() == :restored {
-    if not needs_filler { return edge_to_edge(puzzle, none, puzzle.layout) }
-    return cut_heading(band([framed("", original)])).1
+  is_filled_out = puzzle.layout.any(strip => needs_filler(rows_seen(puzzle, none, strip)))
+  if puzzle.ending() != :restored {
+    beside_original(bare_strips(puzzle, none, puzzle.layout), original, is_filled_out)
+  } else if is_filled_out {
+    band([framed([], original)])  // Without filler, no letter could stand over its strip.
+  } else {
+    edge_to_edge(puzzle, none, puzzle.layout)
   }
-
-  // A narrow page's frames are widened to their titles, unless that would mix spaces with filler.
-  attempt = strips_block(puzzle, none, puzzle.layout)
-  (titles, body) = cut_heading(band([
-    titled("Your attempt", attempt.rows, is_widened: not needs_filler),
-    titled("The original", original, is_widened: not needs_filler),
-  ]))
-  lettering = " ".repeat(margin + 1) + attempt.heading
-  "{titles}\n{lettering.trim_end()}\n{body}"
 }
 
-fn titled(title: Str, rows: [Text], is_widened: Bool) -> Block {
-  framed(title, if is_widened { rows.map(row => unicode.pad_end(row, title.size)) } else { rows })
+fn needs_filler(rows: [Text?]) -> Bool {
+  widths = widths_of(rows)
+  widths.min() != widths.max()
 }
 
-// Returns a band's first line, and the rest.
-fn cut_heading(drawing: Str) -> (Text, Text) {
-  (heading, some(rows)) = drawing.cut('\n') else panic("a page has a row")
-  (heading, rows)
+// A narrow page's frames are widened to their titles, unless that would mix spaces with filler.
+fn beside_original(attempt: Bare, original: [Text], is_filled_out: Bool) -> Text {
+  min_inside = if is_filled_out { 0 } else { max(attempt_title.size, original_title.size) }
+  band([
+    framed([attempt_title, attempt.lettering], attempt.rows, min_inside),
+    framed([original_title, ""], original, min_inside),
+  ])
 }

@@ -30,7 +30,7 @@ test "the widest page's strips fit the screen" {
 }
 
 test "wide characters don't bend the frame" {
-  expect band([framed("A", ["字b", "cd"])]) == "     A\n  1 |字b|\n  2 |cd |"
+  expect band([framed(["A"], ["字b", "cd"])]) == "     A\n  1 |字b|\n  2 |cd |"
 }
 
 test "a team that gives up sees its layout beside the original" {
@@ -59,9 +59,9 @@ test "the ending draws the host's text, and every strip once beside it" (seed: I
   expect lines.size == 5
   expect lines[1].replace(" ", "") == letters(order).replace(" ", "")
   for row, original in text.lines() {
-    attempt = order.map(strip => row_text(strips, none, strip, row))
+    attempt = row_across(strips, none, order, row)
     expect lines[row + 2].replace(" ", "").replace("·", "")
-      == "{row + 1}|{attempt.join("")}||{original}|".replace(" ", "")
+      == "{row + 1}|{attempt}||{original}|".replace(" ", "")
     expect lines[row + 2].trim_suffix("|").trim_end().ends_with(" |{original}")
   }
 }

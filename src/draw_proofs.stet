@@ -4,8 +4,7 @@ part of draw
 // That includes a strip's width, which comes only from the rows that the viewer can see.
 proof fn strip_tells_nothing(one: Puzzle, other: Puzzle, viewer: Int?, strip: Int) {
   require one.looks_like(other, viewer)
-  claim if strip_block(one, viewer, strip) returns a
-      and strip_block(other, viewer, strip) returns b {
+  claim if bare_strip(one, viewer, strip) returns a and bare_strip(other, viewer, strip) returns b {
     a == b
   }
 
@@ -14,14 +13,15 @@ proof fn strip_tells_nothing(one: Puzzle, other: Puzzle, viewer: Int?, strip: In
   }
 }
 
-proof fn block_tells_nothing(one: Puzzle, other: Puzzle, viewer: Int?, strips: [Int]) {
+proof fn frame_tells_nothing(one: Puzzle, other: Puzzle, viewer: Int?, strips: [Int]) {
   require one.looks_like(other, viewer)
-  claim if block_of(one, viewer, strips) returns a and block_of(other, viewer, strips) returns b {
+  claim if framed_strips(one, viewer, strips) returns a
+      and framed_strips(other, viewer, strips) returns b {
     a == b
   }
 
   prove every strip in strips {
-    if strip_block(one, viewer, strip) returns a and strip_block(other, viewer, strip) returns b {
+    if bare_strip(one, viewer, strip) returns a and bare_strip(other, viewer, strip) returns b {
       a == b
     }
   } by {
@@ -36,7 +36,7 @@ pub proof fn strips_tell_nothing(one: Puzzle, other: Puzzle, viewer: Int?, strip
     a == b
   }
 
-  block_tells_nothing(one, other, viewer, strips)
+  frame_tells_nothing(one, other, viewer, strips)
 }
 
 pub proof fn board_tells_nothing(one: Puzzle, other: Puzzle, viewer: Int?, names: [Text]) {
@@ -48,6 +48,6 @@ pub proof fn board_tells_nothing(one: Puzzle, other: Puzzle, viewer: Int?, names
       a == b
     }
   } by {
-    block_tells_nothing(one, other, viewer, strips)
+    frame_tells_nothing(one, other, viewer, strips)
   }
 }
