@@ -1,6 +1,7 @@
 // What a client can type.
 import unicode
-import ./game { Motion, Move, TurnLimit }
+import ./ballot { Motion }
+import ./game { Move, TurnLimit }
 import ./page { Page }
 import ./refusal { refuse }
 

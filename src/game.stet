@@ -1,7 +1,8 @@
 // The rules of a match: whose turn it is, and what each move does. Nothing here waits or speaks.
 part game_proofs
 
-import ./draw
+import ./ballot { Ballot, Motion, Proposal, has_majority, is_blocked }
+import ./hints
 import ./puzzle { Puzzle, Verdict }
 import ./refusal { Refusal, refuse }
 
@@ -9,33 +10,6 @@ const not_your_turn: Str = "It isn't your turn."
 pub const max_turn_limit = 999
 
 pub type TurnLimit = Int where 1 <= it <= max_turn_limit
-
-pub type Proposal = tape(left: Int, right: Int) | resign | submit
-
-// A proposal as the table votes on it. Each `submit` may be of another layout, so it has a number.
-pub type Motion = tape(left: Int, right: Int) | resign | submit(number: Int)
-
-spec fn Motion.is_for(self, proposal: Proposal) -> Bool {
-  match proposal {
-    :tape(left, right) => self == :tape(left, right)
-    :resign => self is :resign
-    :submit => self is :submit(_)
-  }
-}
-
-// The lines that vote for it and against it.
-pub fn Motion.vote_lines(self) -> Text {
-  name = match self {
-    :tape(left, right) => draw.letters([left, right])
-    :resign => "resign"
-    :submit(number) => "submit {number}"
-  }
-
-  "`yes {name}` or `no {name}`"
-}
-
-// What to type in answer to a question about this row.
-pub fn offer_form(row: Int) -> Text { "`offer STRIP {row + 1}`" }
 
 // An offer names its row, and a vote its proposal, since another may be open by the time that it
 // arrives. One that names none is still a move, so that its refusal can say what to type.
@@ -64,12 +38,6 @@ pub type Event =
   | judged(left: Int, right: Int, verdict: Verdict)
   | passed(seat: Int)
   | was_away(seat: Int)
-
-// A proposal's voters are the players who have been here at any time since it was made.
-pub type Vote = not_a_voter | undecided | cast(is_in_favor: Bool)
-
-// A proposal by the player whose turn it is. `votes` is by seat.
-pub data Ballot { motion: Motion, votes: List<Vote> }
 
 // Who can continue this row? It stays open until the next is asked, so nobody has to wait for
 // answers. `spoken` has the seats that can't answer it: the asker's, and those that already have.
@@ -305,7 +273,9 @@ fn Game.ask(edit self, seat: Int, strip: Int, row: Int) -> Event {
 fn Game.offer(edit self, seat: Int, strip: Int, row: Int?) -> Event {
   var question = @question else fail refuse("No question is open.")
   if row != question.row {
-    fail refuse("An offer has to name the open question's row. Type {offer_form(question.row)}.")
+    fail refuse(
+      "An offer has to name the open question's row. Type {hints.offer_form(question.row)}."
+    )
   }
 
   @check_has_strip(strip)
@@ -331,17 +301,14 @@ fn Game.propose(edit self, seat: Int, proposal: Proposal) -> Event {
     }
   }
 
-  // `advance` is told who is here, and makes them voters before it counts.
-  var votes = List.filled(@puzzle.players, Vote.not_a_voter)
-  votes[seat] = :cast(true)
-  @ballot = Ballot { motion, votes }
+  @ballot = Ballot(motion, seat, @puzzle.players)
   :proposed(seat, motion)
 }
 
 fn Game.vote(edit self, seat: Int, is_in_favor: Bool, motion: Motion?) -> Event {
   edit ballot = @ballot else fail refuse("There's nothing to vote on.")
   if motion != ballot.motion {
-    fail refuse("A vote has to name the open proposal. Type {ballot.motion.vote_lines()}.")
+    fail refuse("A vote has to name the open proposal. Type {hints.vote_lines(ballot.motion)}.")
   }
 
   ballot.votes[seat] = :cast(is_in_favor)
@@ -382,25 +349,6 @@ fn Game.check_can_touch(self, left: Int, right: Int) {
   }
 
   if @wrong_joins.has((left, right)) { fail refuse("That join has been tried, and was wrong.") }
-}
-
-// Counts those who are here now, and those who have been since the proposal was made.
-spec fn voter_count(votes: [Vote], present: [Bool]) -> Int {
-  range_list(0, votes.size).count(seat => present.get(seat) == true or votes[seat] != :not_a_voter)
-}
-
-spec fn has_majority(ballot: Ballot?, present: [Bool]) -> Bool {
-  ballot is some(open)
-    and 2 * open.votes.count(vote => vote == :cast(true)) > voter_count(open.votes, present)
-}
-
-// True if the yeses, and those who are here and have yet to vote, are half of the voters or fewer.
-spec fn is_blocked(ballot: Ballot, present: [Bool]) -> Bool {
-  votes = ballot.votes
-  yet_to_vote = range_list(0, votes.size)
-    .count(seat => { present.get(seat) == true and votes[seat] is not :cast(_) })
-
-  2 * (votes.count(vote => vote == :cast(true)) + yet_to_vote) <= voter_count(votes, present)
 }
 
 // True if this is the event that the votes so far call for.
@@ -551,40 +499,27 @@ fn Game.count_votes(edit self, present: [Bool]) -> Event? {
   claim @puzzle.read_aloud == (old @puzzle).read_aloud
 
   edit ballot = @ballot else return none
-  ballot.add_voters(present)
-  voters = ballot.votes.count(vote => vote != :not_a_voter)
-  yeses = ballot.votes.count(vote => vote == :cast(true))
-  yet_to_vote = List
-    .filled_by(present.size, seat => seat)
-    .count(seat => present[seat] and ballot.votes[seat] == :undecided)
-  if 2 * yeses > voters {
-    return match ballot.motion {
-      :tape(left, right) => @try_join(left, right)
-      :resign => {
-        @puzzle.give_up()
-        @end_turn()
-        :resigned
-      }
-      :submit(_) => {
-        @puzzle.hand_in()
-        @end_turn()
-        :handed_in
-      }
+  match ballot.count(present) {
+    :open => return none
+    :dropped => {
+      @end_turn()
+      return :voted_down
     }
+    :carried => {}
   }
 
-  if 2 * (yeses + yet_to_vote) > voters { return none }
-  @end_turn()
-  :voted_down
-}
-
-fn Ballot.add_voters(edit self, present: [Bool]) {
-  claim @votes.size == (old @votes).size and every seat, vote in old @votes {
-    @votes[seat] == if vote is :not_a_voter and present[seat] { :undecided } else { vote }
-  }
-
-  for seat, edit vote in @votes {
-    if present[seat] and vote is :not_a_voter { vote = :undecided }
+  match ballot.motion {
+    :tape(left, right) => @try_join(left, right)
+    :resign => {
+      @puzzle.give_up()
+      @end_turn()
+      :resigned
+    }
+    :submit(_) => {
+      @puzzle.hand_in()
+      @end_turn()
+      :handed_in
+    }
   }
 }
 

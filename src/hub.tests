@@ -1,7 +1,7 @@
 import random
 import sim
 import tasks
-import ./game { Motion }
+import ./ballot { Motion }
 import ./refusal { Refusal }
 import ./samples { letter, page_of }
 

@@ -1,8 +1,10 @@
 // Puts a match's events into words. `names` are the players', by seat.
 part narration_proofs
 
+import ./ballot { Motion }
 import ./draw { letter }
-import ./game { Event, Game, Motion }
+import ./game { Event, Game }
+import ./hints
 
 pub fn describe(event: Event, current: Game, names: [Text], viewer: Int?) -> Text {
   match event {
@@ -53,7 +55,7 @@ pub fn is_aside(event: Event) -> Bool {
 // Says what the match is waiting for.
 pub fn prompt(current: Game, names: [Text], viewer: Int?) -> Text {
   if current.ballot is some(ballot) {
-    lines = ballot.motion.vote_lines()
+    lines = hints.vote_lines(ballot.motion)
     if viewer is some(seat) and ballot.votes[seat] is not :cast(_) {
       return "* Do you agree to {wording(ballot.motion)}? Type {lines}."
     }
@@ -133,7 +135,7 @@ fn wording(motion: Motion) -> Text {
 }
 
 fn question_about(current: Game, strip: Int, row: Int) -> Text {
-  "who can continue {quote(current, [strip], row)}  ({game.offer_form(row)})"
+  "who can continue {quote(current, [strip], row)}  ({hints.offer_form(row)})"
 }
 
 // Draws the strips edge to edge, each with whatever it's taped to.
