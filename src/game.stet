@@ -1,12 +1,12 @@
-// The rules of a match: whose turn it is, and what each move does. Nothing here waits or speaks.
-part game_proofs
+// The rules of a match: whose turn it is, and what each move does. game_refusals says when a move
+// is refused, and why. Whatever else happens is returned as an Event, for narration to word.
+part game_refusals, game_proofs
 
 import ./ballot { Ballot, Motion, Proposal, has_majority, is_blocked }
 import ./hints
 import ./puzzle { Puzzle, Verdict }
 import ./refusal { Refusal, refuse }
 
-const not_your_turn: Str = "It isn't your turn."
 pub const max_turn_limit = 999
 
 pub type TurnLimit = Int where 1 <= it <= max_turn_limit
@@ -237,63 +237,41 @@ pub fn Game.play(edit self, seat: Int, move: Move) -> Event {
   match move {
     :read_out(strip, row) => @read_out(seat, strip, row)
     :ask(strip, row) => @ask(seat, strip, row)
-    :propose(proposal) => @propose(seat, proposal)
-    :pass => {
-      if seat != @turn { fail refuse(not_your_turn) }
-      @skip_turn()
-    }
     :offer(strip, row) => @offer(seat, strip, row)
+    :propose(proposal) => @propose(seat, proposal)
     :vote(is_in_favor, motion) => @vote(seat, is_in_favor, motion)
+    :pass => @pass(seat)
     :lay(strips) => @lay(seat, strips)
     :undo => @undo(seat)
   }
 }
 
 fn Game.read_out(edit self, seat: Int, strip: Int, row: Int) -> Event {
-  @check_turn(seat)
-  @check_has_turns_left()
-  @check_has_row(strip, row)
-  if @is_public(strip, row) { fail refuse("Everyone already knows that row.") }
-  @read_own(seat, strip, row)
+  @check_can_read(seat, strip, row)
+  @puzzle.read_out(seat, strip, row)
   @end_turn()
   :was_read(seat, strip, row)
 }
 
 fn Game.ask(edit self, seat: Int, strip: Int, row: Int) -> Event {
-  @check_turn(seat)
-  @check_has_turns_left()
-  @check_has_row(strip, row)
-  if not @is_public(strip, row) { fail refuse("That row hasn't been read out yet.") }
-  @check_right_edge_is_free(strip)
+  @check_can_ask(seat, strip, row)
   @question = Question { strip, row, spoken: Set.of([seat]) }
   @end_turn()
   :asked(seat, strip, row)
 }
 
 fn Game.offer(edit self, seat: Int, strip: Int, row: Int?) -> Event {
-  var question = @question else fail refuse("No question is open.")
-  if row != question.row {
-    fail refuse(
-      "An offer has to name the open question's row. Type {hints.offer_form(question.row)}."
-    )
-  }
-
-  @check_has_strip(strip)
-  if strip == question.strip { fail refuse("A strip can't continue itself.") }
-  if not question.spoken.add(seat) { fail refuse("You've had your say on this question.") }
-  @read_own(seat, strip, question.row)
-  @question = question
+  @check_can_offer(seat, strip, row)
+  edit question = @question else panic("an offer with no question is refused")
+  question.spoken.add(seat)
+  @puzzle.read_out(seat, strip, question.row)
   :offered(seat, strip, question.strip, question.row)
 }
 
 fn Game.propose(edit self, seat: Int, proposal: Proposal) -> Event {
-  @check_turn(seat)
+  @check_can_propose(seat, proposal)
   motion: Motion = match proposal {
-    :tape(left, right) => {
-      @check_has_turns_left()
-      @check_can_touch(left, right)
-      :tape(left, right)
-    }
+    :tape(left, right) => :tape(left, right)
     :resign => :resign
     :submit => {
       @submits += 1
@@ -306,19 +284,19 @@ fn Game.propose(edit self, seat: Int, proposal: Proposal) -> Event {
 }
 
 fn Game.vote(edit self, seat: Int, is_in_favor: Bool, motion: Motion?) -> Event {
-  edit ballot = @ballot else fail refuse("There's nothing to vote on.")
-  if motion != ballot.motion {
-    fail refuse("A vote has to name the open proposal. Type {hints.vote_lines(ballot.motion)}.")
-  }
-
+  @check_can_vote(motion)
+  edit ballot = @ballot else panic("a vote with no proposal is refused")
   ballot.votes[seat] = :cast(is_in_favor)
   :voted(seat, is_in_favor)
 }
 
+fn Game.pass(edit self, seat: Int) -> Event {
+  @check_turn(seat)
+  @skip_turn()
+}
+
 fn Game.lay(edit self, seat: Int, strips: [Int]) -> Event {
-  @check_layout_can_change()
-  if strips.size < 2 { fail refuse("Name at least two strips, as in `lay C F A`.") }
-  @check_can_line_up(strips)
+  @check_can_lay(strips)
   @puzzle.lay(strips)
   :laid(seat, strips)
 }
@@ -327,28 +305,6 @@ fn Game.undo(edit self, seat: Int) -> Event {
   @check_layout_can_change()
   @puzzle.undo()
   :undid(seat)
-}
-
-fn Game.check_layout_can_change(self) {
-  if @ballot?.motion is some(:submit(_)) {
-    fail refuse("The layout can't change while the team votes on handing it in.")
-  }
-}
-
-// These refusals are free, so they mustn't depend on anything that's hidden.
-fn Game.check_can_touch(self, left: Int, right: Int) {
-  claim if @puzzle.can_finish_with(left, right) and @puzzle.right_of[left] != right { succeeds }
-
-  proof puzzle.good_join_is_open(@puzzle, left, right)
-  @check_has_strip(left)
-  @check_has_strip(right)
-  @check_right_edge_is_free(left)
-  if @puzzle.right_of.has(right) { fail refuse("That strip's left edge is already taped.") }
-  if @puzzle.pieces().any(piece => piece.has(left) and piece.has(right)) {
-    fail refuse("That would roll the page into a tube.")
-  }
-
-  if @wrong_joins.has((left, right)) { fail refuse("That join has been tried, and was wrong.") }
 }
 
 // True if this is the event that the votes so far call for.
@@ -554,46 +510,4 @@ fn Game.end_turn(edit self) {
   @ballot = none
   @turn = (@turn + 1) % @puzzle.players
   @turns_taken += 1
-}
-
-fn Game.check_turn(self, seat: Int) {
-  if seat != @turn { fail refuse(not_your_turn) }
-  if @ballot is not none {
-    fail refuse("Your proposal is being voted on. `pass` withdraws it.")
-  }
-}
-
-fn Game.check_has_turns_left(self) {
-  if @turns_left() == 0 {
-    fail refuse("No turns are left. You can `submit`, `resign` or `pass`.")
-  }
-}
-
-fn Game.check_right_edge_is_free(self, strip: Int) {
-  if @puzzle.right_of[strip] is not none {
-    fail refuse("That strip's right edge is already taped.")
-  }
-}
-
-pub fn Game.check_can_line_up(self, strips: [Int]) {
-  for strip in strips { @check_has_strip(strip) }
-  if Set.of(strips).size < strips.size { fail refuse("A strip can't be in two places.") }
-}
-
-fn Game.check_has_strip(self, strip: Int) {
-  if not @puzzle.has_strip(strip) { fail refuse("There's no such strip.") }
-}
-
-fn Game.check_has_row(self, strip: Int, row: Int) {
-  @check_has_strip(strip)
-  if not 0 <= row < @puzzle.row_count { fail refuse("The rows are 1 to {@puzzle.row_count}.") }
-}
-
-fn Game.is_public(self, strip: Int, row: Int) -> Bool {
-  @puzzle.row_seen_by(none, strip, row) is not none
-}
-
-fn Game.read_own(edit self, seat: Int, strip: Int, row: Int) {
-  if @puzzle.holder(strip) != seat { fail refuse("That isn't your strip.") }
-  @puzzle.read_out(seat, strip, row)
 }
