@@ -103,8 +103,30 @@ spec fn Game.is_out_of_turns(self) -> Bool { @turn_limit is some(limit) and @tur
 // Returns none if there's no limit. Turns still go round at 0, for the team to end the match.
 pub fn Game.turns_left(self) -> Int? { max((try @turn_limit) - @turns_taken, 0) }
 
+// Makes one player's move, or refuses it. Call `advance` afterward, to count any votes.
 pub fn Game.play(edit self, seat: Int, move: Move) -> Event {
   require @puzzle.ending() is none
+
+  // Every move
+  // ----------
+
+  // A refused move changes nothing.
+  claim if fails { identical(self, old self) }
+
+  // No move tapes anything or ends the match by itself.
+  claim @puzzle.chosen_ending == (old @puzzle).chosen_ending
+  claim @puzzle.tape == (old @puzzle).tape and @puzzle.right_of == (old @puzzle).right_of
+
+  // Only `lay` and `undo` change the layout, and they change nothing else.
+  claim if move is :lay(_) | :undo {
+    @puzzle.differs_only_in_layout(old @puzzle)
+      and identical(self, Game { ..old self, puzzle: @puzzle })
+  } else {
+    @puzzle.differs_only_in_reading(old @puzzle)
+  }
+
+  // Turns
+  // -----
 
   // Nobody moves out of turn, except to answer, to vote or to rearrange the layout.
   claim if move is :offer(_, _) | :vote(_, _) | :lay(_) | :undo {
@@ -113,19 +135,36 @@ pub fn Game.play(edit self, seat: Int, move: Move) -> Event {
     fails or seat == old @turn
   }
 
-  // No move tapes anything or ends the match by itself, or casts anyone else's vote. A vote
-  // is only ever counted for the proposal that it named.
-  claim @puzzle.chosen_ending == (old @puzzle).chosen_ending
-  claim @puzzle.tape == (old @puzzle).tape and @puzzle.right_of == (old @puzzle).right_of
-  claim if @ballot is some(now) {
-    every voter, vote in now.votes {
-      (vote is :not_a_voter and move is :propose(_))
-        or (voter == seat and vote is :cast(is_in_favor) and move == :vote(is_in_favor, now.motion))
-        or (voter == seat and move is :propose(proposal) and now.motion.is_for(proposal))
-        or (old @ballot is some(before)
-          and before.motion == now.motion
-          and before.votes.get(voter) == some(vote))
-    }
+  // Reading, asking and passing each use a turn, and hand it to the next seat. No other move does.
+  claim if succeeds and move is :read_out(_, _) | :ask(_, _) | :pass {
+    @turn == (seat + 1) % @puzzle.players and @turns_taken == old @turns_taken + 1
+  } else {
+    @turns_taken == old @turns_taken
+  }
+
+  // On their turn, a player can always pass.
+  claim if move is :pass and seat == old @turn { succeeds and @ballot is none }
+
+  // When no turns are left, nobody reads, asks or proposes a join.
+  claim if (old self).is_out_of_turns()
+      and move is :read_out(_, _) | :ask(_, _) | :propose(:tape(_, _)) {
+    fails
+  }
+
+  // Reading out
+  // -----------
+
+  // On their turn, a player can read a hidden row of their own, unless they've made a proposal or
+  // no turns are left.
+  claim if move is :read_out(strip, row)
+      and seat == old @turn
+      and old @ballot is none
+      and not (old self).is_out_of_turns()
+      and (old @puzzle).has_strip(strip)
+      and 0 <= row < @puzzle.row_count
+      and (old @puzzle).holder(strip) == seat
+      and not (old @puzzle).is_taped(strip) {
+    @puzzle.read_aloud.has((strip, row))
   }
 
   // A row only becomes known when its holder names it, to read it or to answer a question about it.
@@ -139,13 +178,66 @@ pub fn Game.play(edit self, seat: Int, move: Move) -> Event {
     }
   }
 
-  // Only `lay` and `undo` change the layout, and they change nothing else.
-  claim if move is :lay(_) | :undo {
-    @puzzle.differs_only_in_layout(old @puzzle)
-      and identical(self, Game { ..old self, puzzle: @puzzle })
-  } else {
-    @puzzle.differs_only_in_reading(old @puzzle)
+  // The table is told of each row that becomes known.
+  claim every known in @puzzle.read_aloud {
+    (old @puzzle).read_aloud.has(known)
+      or (succeeds
+        and result is :was_read(_, strip, row) | :offered(_, strip, _, row)
+        and known == (strip, row))
   }
+
+  // Proposals and votes
+  // -------------------
+
+  // The team can always propose to end the match.
+  claim if move is :propose(:submit | :resign) and seat == old @turn and old @ballot is none {
+    succeeds
+  }
+
+  // Nothing that we've taped or tried stops us from proposing a join that would help to finish.
+  claim if move is :propose(:tape(left, right))
+      and seat == old @turn
+      and old @ballot is none
+      and not (old self).is_out_of_turns()
+      and (old @puzzle).can_finish_with(left, right)
+      and (old @puzzle).right_of[left] != right {
+    succeeds
+  }
+
+  // What's put to the vote is what was proposed.
+  claim if move is :propose(proposal) and succeeds {
+    @ballot is some(now) and now.motion.is_for(proposal) and now.votes[seat] == :cast(true)
+  }
+
+  // Anyone can vote on an open proposal, and that leaves the other votes as they were.
+  claim if move is :vote(is_in_favor, named)
+      and old @ballot is some(before)
+      and named == before.motion {
+    succeeds
+      and @ballot is some(now)
+      and now.votes == before.votes.with_item_at(seat, :cast(is_in_favor))
+  }
+
+  // Any other vote is refused.
+  claim if move is :vote(_, named) and succeeds {
+    old @ballot is some(before) and named == before.motion
+  }
+
+  // No move casts anyone else's vote, and a vote is only ever counted for the proposal that it
+  // named.
+  claim if @ballot is some(now) {
+    every voter, vote in now.votes {
+      (vote is :not_a_voter and move is :propose(_))
+        or (voter == seat and vote is :cast(is_in_favor) and move == :vote(is_in_favor, now.motion))
+        or (voter == seat and move is :propose(proposal) and now.motion.is_for(proposal))
+        or (old @ballot is some(before)
+          and before.motion == now.motion
+          and before.votes.get(voter) == some(vote))
+    }
+  }
+
+  // The layout
+  // ----------
 
   // A `lay` that moves something is remembered, in place of the oldest if there are 10 already.
   claim if move is :lay(_) {
@@ -162,77 +254,6 @@ pub fn Game.play(edit self, seat: Int, move: Move) -> Event {
     remembered = (old @puzzle).earlier_layouts
     succeeds == (not remembered.is_empty() and (old @ballot)?.motion is not some(:submit(_)))
       and (fails or @puzzle.earlier_layouts + [@puzzle.layout] == remembered)
-  }
-
-  // The table is told of each row that becomes known.
-  claim every known in @puzzle.read_aloud {
-    (old @puzzle).read_aloud.has(known)
-      or (succeeds
-        and result is :was_read(_, strip, row) | :offered(_, strip, _, row)
-        and known == (strip, row))
-  }
-
-  claim if fails { identical(self, old self) }
-
-  // Anyone can vote on an open proposal, and that leaves the other votes as they were.
-  claim if move is :vote(is_in_favor, named)
-      and old @ballot is some(before)
-      and named == before.motion {
-    succeeds
-      and @ballot is some(now)
-      and now.votes == before.votes.with_item_at(seat, :cast(is_in_favor))
-  }
-
-  // Any other vote is refused.
-  claim if move is :vote(_, named) and succeeds {
-    old @ballot is some(before) and named == before.motion
-  }
-
-  // What's put to the vote is what was proposed.
-  claim if move is :propose(proposal) and succeeds {
-    @ballot is some(now) and now.motion.is_for(proposal) and now.votes[seat] == :cast(true)
-  }
-
-  // Nothing that we've taped or tried stops us from proposing a join that would help to finish.
-  claim if move is :propose(:tape(left, right))
-      and seat == old @turn
-      and old @ballot is none
-      and not (old self).is_out_of_turns()
-      and (old @puzzle).can_finish_with(left, right)
-      and (old @puzzle).right_of[left] != right {
-    succeeds
-  }
-
-  // On their turn, a player can always pass. Unless they've made a proposal or no turns are left,
-  // they can read a hidden row.
-  claim if move is :pass and seat == old @turn { succeeds and @ballot is none }
-  claim if move is :read_out(strip, row)
-      and seat == old @turn
-      and old @ballot is none
-      and not (old self).is_out_of_turns()
-      and (old @puzzle).has_strip(strip)
-      and 0 <= row < @puzzle.row_count
-      and (old @puzzle).holder(strip) == seat
-      and not (old @puzzle).is_taped(strip) {
-    @puzzle.read_aloud.has((strip, row))
-  }
-
-  // When no turns are left, nobody reads, asks or proposes a join. The team can always propose to
-  // end the match.
-  claim if (old self).is_out_of_turns()
-      and move is :read_out(_, _) | :ask(_, _) | :propose(:tape(_, _)) {
-    fails
-  }
-
-  claim if move is :propose(:submit | :resign) and seat == old @turn and old @ballot is none {
-    succeeds
-  }
-
-  // Reading, asking and passing each use a turn, and hand it to the next seat. No other move does.
-  claim if succeeds and move is :read_out(_, _) | :ask(_, _) | :pass {
-    @turn == (seat + 1) % @puzzle.players and @turns_taken == old @turns_taken + 1
-  } else {
-    @turns_taken == old @turns_taken
   }
 
   match move {
