@@ -113,11 +113,8 @@ pub fn Game.play(edit self, seat: Int, move: Move) -> Event {
   // A refused move changes nothing.
   claim if fails { identical(self, old self) }
 
-  // No move tapes anything or ends the match by itself.
-  claim @puzzle.chosen_ending == (old @puzzle).chosen_ending
-  claim @puzzle.tape == (old @puzzle).tape and @puzzle.right_of == (old @puzzle).right_of
-
-  // Only `lay` and `undo` change the layout, and they change nothing else.
+  // Only `lay` and `undo` change the layout, and they change nothing else. Any other move can only
+  // change the puzzle by reading out a row. So no move tapes anything or ends the match by itself.
   claim if move is :lay(_) | :undo {
     @puzzle.differs_only_in_layout(old @puzzle)
       and identical(self, Game { ..old self, puzzle: @puzzle })

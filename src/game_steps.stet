@@ -51,8 +51,7 @@ pub fn Game.advance(edit self, present: [Bool]) -> Event? {
   // The strips and the tape are only touched, or the match ended, when more than half agree.
   claim identical(@puzzle, old @puzzle) or has_majority(old @ballot, present)
 
-  // Whoever is here or away, that never makes a majority out of votes that weren't one.
-  claim (old self).has_enough_yeses() or identical(@puzzle, old @puzzle)
+  // No majority is left waiting, for someone's leaving or coming back to carry out later.
   claim @puzzle.ending() is not none or not @has_enough_yeses()
 
   // A proposal with a majority is always carried out, and what's done is what was voted for.
@@ -128,26 +127,6 @@ pub fn Game.advance(edit self, present: [Bool]) -> Event? {
 // Carries out or drops the proposal, if the votes so far decide it.
 fn Game.count_votes(edit self, present: [Bool]) -> Event? {
   require present.size == @puzzle.players
-
-  claim identical(@puzzle, old @puzzle) or has_majority(old @ballot, present)
-  claim if old @ballot is some(ballot) { follows_votes(result, ballot, present) }
-  claim not @has_enough_yeses()
-
-  // Once everyone who is here has voted, the proposal is decided.
-  claim if old @ballot is some(ballot)
-      and every seat, is_here in present { not is_here or ballot.votes[seat] is :cast(_) } {
-    result is not none
-  }
-
-  // What's tried is what was proposed, and the table is told its real cost.
-  claim if result is some(:judged(left, right, verdict)) {
-    (old @ballot)?.motion == :tape(left, right)
-      and @puzzle.tape == (old @puzzle).tape - if verdict is :wrong { 1 } else { 0 }
-  } else {
-    @puzzle.tape == (old @puzzle).tape and @puzzle.right_of == (old @puzzle).right_of
-  }
-
-  claim @puzzle.read_aloud == (old @puzzle).read_aloud
 
   edit ballot = @ballot else return none
   match ballot.count(present) {

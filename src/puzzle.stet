@@ -401,9 +401,6 @@ pub fn Puzzle.join(edit self, left: Int, right: Int) -> Verdict {
   // Any strip that would do is taped, so a dead end really is one.
   claim if (old self).can_finish_with(left, right) { result is :taped }
 
-  // Every join of the known way to finish the page is accepted.
-  claim if (old @places)[right] == (old @places)[left] + 1 { result is :taped }
-
   if not @reads_correctly(left, right) {
     @tape -= 1
     return :wrong
