@@ -8,7 +8,7 @@ import server/listener
 import ./command { Command }
 import ./delivery
 import ./hub { Shared }
-import ./page { Draft }
+import ./page { Draft, Page }
 import ./refusal { Refusal, refuse }
 import ./room { ClientId }
 
@@ -33,17 +33,14 @@ fn disconnect(client: ClientId) {
   shared_state.change(Shared, (state, tx) => state.disconnect(edit tx, client))
 }
 
-// What a client is in the middle of sending.
-type Unfinished {
-  draft: Draft? = none,  // Between `page` and its dot, lines are text and not commands.
-  is_line_too_long: Bool = false,
-}
+// The hub has had its last word with a client, and that has been sent.
+type Dismissed {}
 
 pub fn handle_connection(edit connection: listener.Connection) {
   session = Session { client: shared_state.change(Shared, (state, _) => state.connect()) }
   (client, socket) = (session.client, connection.socket)
   tasks.cancel_when(
-    () => converse(edit connection, client),
+    () => converse(edit connection, client) catch Dismissed(_) {},
     () => delivery.watch(socket, () => is_at_table(client)),
   )
 }
@@ -54,44 +51,40 @@ fn is_at_table(client: ClientId) -> Bool {
 
 fn converse(edit connection: listener.Connection, client: ClientId) {
   delivery.send(connection.socket, welcome)
-  var unfinished = Unfinished {}, allowance = Bucket.full(pace, Clock.monotonic())
+  var allowance = Bucket.full(pace, Clock.monotonic())
   loop {
-    output = shared_state.change(Shared, (state, _) => state.take_output(client))
-    delivery.send(connection.socket, output.text)
-    match output.next {
-      :more => continue
-      :close => return
-      :listen => {}
-    }
-
-    // Someone at a table may only listen for a long time. If their connection dies, TCP keepalive
-    // or `delivery.watch` drops it.
-    if is_at_table(client) { connection.idle_timeout = forever }
-
-    connection.mark_idle()
-    handle_input(edit connection, client, edit unfinished, edit allowance) catch Refusal(refused) {
+    handle_command(edit connection, client, edit allowance) catch Refusal(refused) {
       shared_state.change(Shared, (state, tx) => state.tell(edit tx, client, "! {refused.reason}"))
     }
   }
 }
 
-// Carries out the next line, or returns sooner if there's something to send.
-fn handle_input(
-  edit connection: listener.Connection,
-  client: ClientId,
-  edit unfinished: Unfinished,
-  edit allowance: Bucket,
-) {
-  line = next_line(
-    edit connection,
-    client,
-    edit unfinished.is_line_too_long,
-  ) catch Refusal(refused) {
-    edit arriving = unfinished.draft else fail refused
-    return arriving.spoil(refused.reason)
-  }
+// Waits for the next command, and carries it out.
+fn handle_command(edit connection: listener.Connection, client: ClientId, edit allowance: Bucket) {
+  request = command.parse(next_line(edit connection, client)) else return
+  run(client, request, edit allowance)
 
-  request = interpret(line else return, edit unfinished.draft) else return
+  // The hub didn't refuse `page`, so it has asked for the text.
+  if request is :begin_page {
+    run(client, :at_table(:supply(read_page(edit connection, client))), edit allowance)
+  }
+}
+
+// Reads up to a line with just a dot. Until then nothing is refused, or taken for a command.
+fn read_page(edit connection: listener.Connection, client: ClientId) -> Page {
+  var draft = Draft()
+  loop {
+    line = next_line(edit connection, client) catch Refusal(refused) {
+      draft.spoil(refused.reason)
+      continue
+    }
+
+    if line == "." { return draft.finish() }
+    draft.add(line)
+  }
+}
+
+fn run(client: ClientId, request: Command, edit allowance: Bucket) {
   wait_for_allowance(edit allowance)
   if not config.has_memory_for_growth()
       and shared_state.read(Shared, state => state.would_grow(client, request)) {
@@ -99,7 +92,6 @@ fn handle_input(
   }
 
   shared_state.change(Shared, (state, tx) => state.run(edit tx, client, request))
-  if request is :begin_page { unfinished.draft = Draft() }  // A refusal doesn't get this far.
 }
 
 fn wait_for_allowance(edit allowance: Bucket) {
@@ -108,38 +100,47 @@ fn wait_for_allowance(edit allowance: Bucket) {
   }
 }
 
-// Returns the command that this line completes, if any.
-fn interpret(line: [u8], edit draft: Draft?) -> Command? {
-  if line == "." and draft.take() is some(whole) { return :at_table(:supply(whole.finish())) }
-  if edit draft is some(arriving) {
-    arriving.add(line)
-    return none
-  }
+// Waits for a whole line, and meanwhile sends the client whatever the hub has for it.
+fn next_line(edit connection: listener.Connection, client: ClientId) -> List<u8> {
+  var is_too_long = false
+  loop {
+    send_output(connection.socket, client)
 
-  command.parse(line)
+    // Someone at a table may only listen for a long time. If their connection dies, TCP keepalive
+    // or `delivery.watch` drops it.
+    if is_at_table(client) { connection.idle_timeout = forever }
+
+    connection.mark_idle()
+    arrived = connection.read_line_or(
+      max_line_size,
+      hub.output_signal(client),
+      () => shared_state.read(Shared, state => state.has_output(client)),
+    ) catch :too_long {
+      // This isn't `skip_line`, which would send the client nothing until the line ended.
+      connection.skip(max_line_size)
+      is_too_long = true
+      continue
+    }
+
+    line = arrived else continue
+    if is_too_long {
+      fail refuse("A line can have at most {max_line_size} bytes.")
+    }
+
+    return line
+  }
 }
 
-fn next_line(
-  edit connection: listener.Connection,
-  client: ClientId,
-  edit is_too_long: Bool,
-) -> List<u8>? {
-  line = connection.read_line_or(
-    max_line_size,
-    hub.output_signal(client),
-    () => shared_state.read(Shared, state => state.has_output(client)),
-  ) catch :too_long {
-    // This isn't `skip_line`, which would send the client nothing until the line ended.
-    connection.skip(max_line_size)
-    is_too_long = true
-    return none
+fn send_output(socket: net.ConnId, client: ClientId) {
+  loop {
+    output = shared_state.change(Shared, (state, _) => state.take_output(client))
+    delivery.send(socket, output.text)
+    match output.next {
+      :more => {}
+      :listen => return
+      :close => fail Dismissed {}
+    }
   }
-
-  if line is not none and replace(edit is_too_long, false) {
-    fail refuse("A line can have at most {max_line_size} bytes.")
-  }
-
-  line
 }
 
 // The listener calls this whenever a connection ends, unless handle_connection returned normally.
