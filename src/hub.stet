@@ -166,22 +166,9 @@ pub fn Hub.run(edit self, edit tx: Tx, client: ClientId, request: Command) {
   match request {
     :help => @tell(edit tx, client, command.help_text)
     :quit => @dismiss(edit tx, client, "Goodbye.")
-    :begin_page => {
-      if @clients.at(client).room_code is some(code) { @rooms.at(code).check_is_host(client) }
-      @tell(edit tx, client, "Send the page, and then a line with just a dot.")
-    }
+    :begin_page => @ask_for_page(edit tx, client)
     :host(name) => @open_room(client, name, edit mail)
-    :join(code, name) => {
-      @check_not_at_table(client)
-
-      // Closing the connection makes guessing codes slow.
-      if not @rooms.has(code) {
-        return @dismiss(edit tx, client, "! No table has that code.")
-      }
-
-      @rooms.at_to_edit(code).join(client, name, edit mail)
-      @clients.at_to_edit(client).room_code = code
-    }
+    :join(code, name) => @join(edit tx, client, code, name, edit mail)
     :rejoin(code, key) => @rejoin(edit tx, client, code, key, edit mail)
     :at_table(action) => {
       code = @clients.at(client).room_code else fail refuse("Host or join a table first.")
@@ -190,6 +177,14 @@ pub fn Hub.run(edit self, edit tx: Tx, client: ClientId, request: Command) {
   }
 
   @deliver(edit tx, mail)
+}
+
+// Unless this refuses, `talk.read_page` takes the client's next lines as text. Only a player is
+// refused so soon. Any other refusal waits for the dot, so that a pasted page isn't run as
+// commands.
+fn Hub.ask_for_page(edit self, edit tx: Tx, client: ClientId) {
+  if @clients.at(client).room_code is some(code) { @rooms.at(code).check_is_host(client) }
+  @tell(edit tx, client, "Send the page, and then a line with just a dot.")
 }
 
 fn Hub.check_not_at_table(self, client: ClientId) {
@@ -204,6 +199,25 @@ fn Hub.open_room(edit self, client: ClientId, name: Str, edit mail: List<Message
   var code = random_code()
   while @rooms.has(code) { code = random_code() }
   @rooms.put(code, room.open(code, client, name, edit mail))
+  @clients.at_to_edit(client).room_code = code
+}
+
+fn Hub.join(
+  edit self,
+  edit tx: Tx,
+  client: ClientId,
+  code: Str,
+  name: Str,
+  edit mail: List<Message>,
+) {
+  @check_not_at_table(client)
+
+  // Closing the connection makes guessing codes slow.
+  if not @rooms.has(code) {
+    return @dismiss(edit tx, client, "! No table has that code.")
+  }
+
+  @rooms.at_to_edit(code).join(client, name, edit mail)
   @clients.at_to_edit(client).room_code = code
 }
 

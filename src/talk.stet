@@ -64,7 +64,7 @@ fn handle_command(edit connection: listener.Connection, client: ClientId, edit a
   request = command.parse(next_line(edit connection, client)) else return
   run(client, request, edit allowance)
 
-  // The hub didn't refuse `page`, so it has asked for the text.
+  // `Hub.ask_for_page` didn't refuse, so the client has been asked for the text.
   if request is :begin_page {
     run(client, :at_table(:supply(read_page(edit connection, client))), edit allowance)
   }
