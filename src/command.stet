@@ -22,10 +22,12 @@ pub type TableCommand =
   | say(Text)
   | supply(Page)
   | start(turn_limit: TurnLimit?)
-  | look(strips: List<Int>)
-  | show_layout
+  | look(View)
   | skip
   | play(Move)
+
+// What `look` or `layout` asks to see.
+pub type View = board | layout | strips(List<Int>)
 
 pub const help_text: Str = """
   Getting together
@@ -74,8 +76,9 @@ pub fn parse(line: [u8]) -> Command? {
     ["page"] => :begin_page
     ["start"] => :at_table(:start(none))
     ["start", ..] => :at_table(:start(parse_turn_limit(words[1..])))
-    ["look", ..] => :at_table(:look(words[1..].map(word => parse_strip(word))))
-    ["layout"] => :at_table(:show_layout)
+    ["look"] => :at_table(:look(:board))
+    ["look", ..] => :at_table(:look(:strips(words[1..].map(word => parse_strip(word)))))
+    ["layout"] => :at_table(:look(:layout))
     ["who"] => :at_table(:who)
     ["say", _, ..] => :at_table(:say(parse_speech(text)))
     ["skip"] => :at_table(:skip)
@@ -176,7 +179,7 @@ fn parse_speech(text: Str) -> Text {
   speech
 }
 
-expect parse("look c A") == :at_table(:look([2, 0]))
+expect parse("look c A") == :at_table(:look(:strips([2, 0])))
 expect parse("read C 1") == :at_table(:play(:read_out(2, 0)))
 expect parse("read C 0") fails
 expect parse("No") == :at_table(:play(:vote(false, none)))

@@ -5,7 +5,7 @@ import codec
 import random
 import sha256
 import unicode
-import ./command { TableCommand }
+import ./command { TableCommand, View }
 import ./draw
 import ./game { Event, Game, Move, TurnLimit }
 import ./narration
@@ -250,11 +250,7 @@ pub fn Room.run(edit self, client: ClientId, request: TableCommand, edit mail: L
     :say(text) => @announce("<{member.name}> {text}", edit mail)
     :supply(supplied) => @supply(client, supplied, edit mail)
     :start(turn_limit) => @start(client, turn_limit, edit mail)
-    :look(strips) => member.tell(@look(@seat_of(client), strips), edit mail)
-    :show_layout => {
-      current = @game else fail refuse(no_match)
-      member.tell(@look(@seat_of(client), current.puzzle.layout), edit mail)
-    }
+    :look(view) => member.tell(@look(@seat_of(client), view), edit mail)
     :skip => @skip(client, edit mail)
     :play(move) => @play(client, move, edit mail)
   }
@@ -315,12 +311,16 @@ fn Room.board(self, viewer: Int?) -> Text {
   text + narration.prompt(current, @names(), viewer)
 }
 
-// Draws the given strips edge to edge, or if there are none, the whole board.
-fn Room.look(self, viewer: Int?, strips: [Int]) -> Text {
+fn Room.look(self, viewer: Int?, view: View) -> Text {
   current = @game else fail refuse(no_match)
-  if strips.is_empty() { return @board(viewer) }
-  current.check_can_line_up(strips)
-  draw.edge_to_edge(current.puzzle, viewer, strips)
+  match view {
+    :board => @board(viewer)
+    :layout => draw.edge_to_edge(current.puzzle, viewer, current.puzzle.layout)
+    :strips(strips) => {
+      current.check_can_line_up(strips)
+      draw.edge_to_edge(current.puzzle, viewer, strips)
+    }
+  }
 }
 
 fn Room.skip(edit self, client: ClientId, edit mail: List<Message>) {

@@ -74,9 +74,9 @@ fn random_command(current: Game, edit rng: random.Rng) -> TableCommand {
     0 => :skip
     1 => :play(:propose(:resign))
     2 => :play(:pass)
-    3 => :look([])
-    4 => :show_layout
-    5..=6 => :look([strip, other])
+    3 => :look(:board)
+    4 => :look(:layout)
+    5..=6 => :look(:strips([strip, other]))
     7..=14 => :play(:read_out(strip, row))
     15..=20 => :play(:ask(strip, row))
     21..=24 => :play(:offer(strip, row))
