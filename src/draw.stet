@@ -159,11 +159,11 @@ fn piece_of(puzzle: Puzzle, viewer: Int?, strips: [Int]) -> Piece {
 
 // Draws every strip. `names` are the players', by seat.
 pub fn board(puzzle: Puzzle, viewer: Int?, names: [Text]) -> Text {
-  lay_out(puzzle.pieces().map(strips => piece_of(puzzle, viewer, strips)), viewer, names)
+  arrange_board(puzzle.pieces().map(strips => piece_of(puzzle, viewer, strips)), viewer, names)
 }
 
 // This isn't given the puzzle, so no width or order here can depend on what's hidden.
-fn lay_out(pieces: [Piece], viewer: Int?, names: [Text]) -> Text {
+fn arrange_board(pieces: [Piece], viewer: Int?, names: [Text]) -> Text {
   var taped = List<Frame>(), own = List<Frame>(), others = List<Frame>(), hands = List<Text>()
   for piece in pieces {
     edit frames = if piece.strips.size > 1 {

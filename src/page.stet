@@ -1,4 +1,4 @@
-// The host's text, laid out as a grid of characters.
+// The host's text, as a grid of characters.
 import unicode
 import ./refusal { refuse }
 

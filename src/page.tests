@@ -6,7 +6,7 @@ import ./talk
 
 fn rows_of(text: Str) -> List<Text> { page_of(text).rows.map(row => row.join("")) }
 
-test "a page keeps its layout, without the blank space around its end" {
+test "a page keeps its shape, without the blank space around its end" {
   expect rows_of("\n  Dear Mara,  \n\nab\tc\n \n") == ["  Dear Mara,", "", "ab      c"]
   expect page_of("ab\nabcd").columns == 4
 }
@@ -22,7 +22,7 @@ test "a long line is folded" {
   expect rows_of("a".repeat(161)) == ["a".repeat(80), "a".repeat(80), "a"]
 }
 
-test "laying out a page loses nothing but spaces" (words: List<(u8, u8)>) {
+test "making a page's rows loses nothing but spaces" (words: List<(u8, u8)>) {
   var text = "start"
   for (length, gap) in words {
     if text.size < 2000 {

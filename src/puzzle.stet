@@ -64,7 +64,7 @@ spec fn padded_row(cells: [Cell], columns: Int) -> [Cell] {
   range_list(0, columns).map(column => cells.get(column) else " ")
 }
 
-// True if the strips, laid side by side, show the whole page and then only spaces.
+// True if the strips, side by side, show the whole page and then only spaces.
 spec fn is_cut_from(strips: [Strip], sheet: Page, width: Int) -> Bool {
   width >= 1 and strips.size * width >= sheet.columns and every place, strip in strips {
     strip.size == sheet.rows.size and every row, cells in strip {
@@ -442,7 +442,7 @@ fn Puzzle.rearranged(self, right_of: [Int?]) -> List<Int>? {
 
   prove every solution: List<Int> {
     if @is_restored_by(solution, right_of) {
-      tiling.can_finish(kinds, shapes, tiling.none_laid(shapes.size))
+      tiling.can_finish(kinds, shapes, tiling.none_placed(shapes.size))
     }
   } by {
     solution_orders_pieces(kinds, shapes, pieces, right_of, solution, 0)

@@ -111,24 +111,24 @@ test "on pages full of twins, joins are judged as by trying every order" (
   }
 }
 
-// A model for pages that are too wide to try in every order. It lays each taped piece wherever it
+// A model for pages that are too wide to try in every order. It places each taped piece wherever it
 // reads correctly and there's room. The loose strips are what's left, so they fill the gaps.
 fn has_room_for(kinds: [Int], pieces: [List<Int>]) -> Bool {
-  var layouts = Set.of([0])  // Each has a bit for every place that's covered.
+  var placings = Set.of([0])  // Each has a bit for every place that's covered.
   for piece in pieces.filter(piece => piece.size > 1) {
     var longer = Set<Int>()
     for start in 0..=kinds.size - piece.size {
       if kinds[start..start + piece.size] != piece { continue }
       covered = ((1 << piece.size) - 1) << start
-      for layout in layouts {
-        if (layout & covered) == 0 { longer.add(layout | covered) }
+      for placing in placings {
+        if (placing & covered) == 0 { longer.add(placing | covered) }
       }
     }
 
-    layouts = longer
+    placings = longer
   }
 
-  not layouts.is_empty()
+  not placings.is_empty()
 }
 
 test "on the widest pages, twins and near twins are judged fairly until the page is restored" (

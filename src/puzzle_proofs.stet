@@ -18,7 +18,7 @@ proof fn strips_make_row(strips: [Strip], width: Int, row: Int, cells: [Cell]) {
 }
 
 // By piece, whether it starts to the left of this place.
-spec fn laid_before(start: Int, pieces: [List<Int>], places: [Int]) -> [Bool] {
+spec fn placed_before(start: Int, pieces: [List<Int>], places: [Int]) -> [Bool] {
   pieces.map(piece => piece.size > 0 and 0 <= piece[0] < places.size and places[piece[0]] < start)
 }
 
@@ -47,12 +47,12 @@ proof fn solution_orders_pieces(
   }
 
   require 0 <= start <= kinds.size
-  require tiling.laid_width(shapes, laid_before(start, pieces, places)) == start
+  require tiling.placed_width(shapes, placed_before(start, pieces, places)) == start
   require every strip, place in places { place != start or not right_of.has(strip) }
   decreases kinds.size - start
-  claim tiling.can_finish(kinds, shapes, laid_before(start, pieces, places))
+  claim tiling.can_finish(kinds, shapes, placed_before(start, pieces, places))
 
-  is_laid = laid_before(start, pieces, places)
+  is_placed = placed_before(start, pieces, places)
   if start == kinds.size { return }
 
   pigeonhole_in_range(places, place => place, 0, kinds.size)
@@ -70,9 +70,9 @@ proof fn solution_orders_pieces(
     prove places[run[at]] == places[piece[0]]
   }
 
-  prove laid_before(end, pieces, places) == is_laid.with_item_at(next, true)
+  prove placed_before(end, pieces, places) == is_placed.with_item_at(next, true)
 
-  tiling.laying_a_piece(shapes, is_laid, next)
+  tiling.placing_a_piece(shapes, is_placed, next)
   solution_orders_pieces(kinds, shapes, pieces, right_of, places, end)
 }
 
