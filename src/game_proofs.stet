@@ -1,7 +1,13 @@
 // Proves that hidden rows and the strips' true order make no difference to the course of a match,
 // other than by a join's verdict, and that `undo` takes back a `lay`. Nothing calls this code.
+//
+// These rules are about calls that edit a match, which a claim can't make. So each proof is an
+// ordinary function that makes the calls and returns whether the rule held, and `claim result` has
+// the prover show that it always does. If the rule uses a spec function such as `looks_like`, which
+// code can't call, the result has to be a `ProofOnly<Bool>` (`stet doc PROVE-MORE.two`).
 part of game
 
+// A refusal is caught and kept as a value, so that two matches' refusals can be compared.
 type Outcome = accepted(Event) | refused(Refusal)
 
 fn outcome_of(edit current: Game, seat: Int, move: Move) -> Outcome {
@@ -19,6 +25,7 @@ fn lay_tells_nothing(
   proved require one.looks_like(other, viewer)
   claim result
 
+  // Either match refuses the strips that are named just if the other does, in the same words.
   prove if one.check_can_line_up(strips) fails refused {
     other.check_can_line_up(strips) fails again and again == refused
   }
@@ -57,6 +64,8 @@ pub fn move_tells_nothing(
   proved require one.looks_like(other, viewer)
   claim result
 
+  // The steps below rest on a move changing the puzzle only by reading out a row. `lay` and `undo`
+  // change the layout instead, so each has a proof of its own.
   if move is :lay(strips) {
     return lay_tells_nothing(edit one, edit other, viewer, seat, strips)
   }
@@ -84,7 +93,7 @@ pub fn move_tells_nothing(
 }
 
 // Votes are counted alike too. Only the verdict on a join that was agreed can differ, and only that
-// can make the layouts differ.
+// can make the layouts differ. This rule needs no spec function, so it returns a plain Bool.
 pub fn step_tells_only_verdict(edit one: Game, edit other: Game, present: [Bool]) -> Bool
     fails nothing {
   proved require one.looks_like(other, none)
