@@ -1,28 +1,114 @@
 # Strips of a Letter
 
-A cooperative word puzzle for a host and three to six players, served over TCP. The host supplies a page, and the server shreds it into narrow strips and deals them out. The players tape it back together before their tape runs out.
+This is a server for a cooperative word puzzle, which friends play from their terminals. A host supplies a page of text, and the server shreds it into narrow vertical strips and deals them to three to six players. The players can't see each other's strips, so they read rows aloud and work out together which strips touch. They try to restore the page in as few turns as they can, before their tape runs out. The host knows the page, and so only watches.
 
 ## Running it
+Build the server, and start it:
+
     stet build
     tmp/main --listen 127.0.0.1:9000
 
-Everyone connects with a line-by-line client in a UTF-8 terminal, such as `nc 127.0.0.1 9000`. Matches are kept in memory, and nothing is encrypted.
+Everyone then connects with a line-by-line client in a UTF-8 terminal, such as `nc 127.0.0.1 9000`.
 
-The server is meant for people who trust each other. It has no quota of tables, so anyone who can reach it can take them all.
+The server is meant for people who trust each other. Nothing is encrypted, and there's no quota of tables, so anyone who can reach it can take them all. Matches are kept in memory, and are lost when it stops.
 
-A connection can die without closing, as when a laptop sleeps. Once something is waiting for a person at a table, and their machine has taken none of it for a minute, they've left, and the others are told within 30 seconds more. That needs a system that reports unacknowledged bytes, as Linux and macOS do. With nothing on its way, a dead connection is noticed in about 194 seconds. Someone who is only thinking can take as long as they like.
+## A short match
+Hal is the host, and Ann, Bo and Cy play. Below, `Hal> page` means that Hal types `page`. Your table's code, your keys and your shuffle will differ from these.
 
-## Playing
-The host types this, and is given the table's code:
+Hal opens a table, and supplies a page of two rows. This is his screen:
 
-    host hal
-    page
-    Dear Mara, the key is under the blue
-    pot by the shed. Do not tell Victor,
-    and burn this once you have read it.
-    .
+```text
+Strips of a Letter. Type `host NAME`, `join CODE NAME` or `help`.
+Hal> host Hal
+You are hosting table dxdsneyq. Players type `join dxdsneyq NAME`.
+Type `page` to supply the text.
+If you're cut off, come back with `rejoin dxdsneyq edb1aa95ab86b08035563ccf9585319b`.
+Hal> page
+Send the page, and then a line with just a dot.
+Hal> Send
+Hal> help
+Hal> .
+* Hal has supplied a page (2 rows, 4 wide).
+```
 
-Each player types `join CODE NAME`, and then the host types `start`, or `start 20` to allow only 20 turns. Strips have letters, and rows have numbers. Each letter stands over its strip's first column, and `░` is a row that's hidden from you. On a page with wide characters, such as Japanese or emoji, `·` fills out a strip's narrower rows, and isn't part of the text.
+The rest is Ann's screen. The players join with the code that Hal has passed on, and he starts the match. Strips have letters, rows have numbers, and `░` is a row that's hidden from you.
+
+```text
+Strips of a Letter. Type `host NAME`, `join CODE NAME` or `help`.
+Ann> join dxdsneyq Ann
+You are at table dxdsneyq. Host: Hal. Players: Ann.
+If you're cut off, come back with `rejoin dxdsneyq c45f2dfb7b1b8aaf8dfb6d6de35e0a8d`.
+Bo> join dxdsneyq Bo
+* Bo joins.
+Cy> join dxdsneyq Cy
+* Cy joins.
+Hal> start
+* The page is shredded and dealt. Tape it back together! `help` says how.
+Held by Bo: C, Cy: D
+     C   D
+  1 |░| |░|
+  2 |░| |░|
+Your strips
+     A   B
+  1 |n| |S|
+  2 |l| |h|
+Layout: A B C D
+Joins to go: 3. Tape left: 2.
+* Your turn: `read STRIP ROW`, `ask STRIP ROW`, `tape LEFT RIGHT` or `pass`.
+```
+
+Ann reads out a row, and Bo asks who can continue it. Cy offers his strip, and then proposes taping the two together. Ann's yes makes a majority. The join is correct, so it uses no tape, and everyone can now see both strips.
+
+```text
+Ann> read B 1
+* Ann reads B, row 1: |S|
+* It's Bo's turn.
+Bo> ask B 1
+* Bo asks who can continue B, row 1: |S|  (`offer STRIP 1`)
+* It's Cy's turn.
+Cy> offer D 1
+* Cy offers D, making B D, row 1: |Se|
+Cy> tape B D
+* Cy proposes taping B to the left of D.
+     BD
+  1 |Se|
+  2 |h░|
+* Do you agree to taping B to the left of D? Type `yes B D` or `no B D`.
+Ann> yes B D
+* Ann votes yes.
+* B D fits!
+     BD
+  1 |Se|
+  2 |he|
+* Your turn: `read STRIP ROW`, `ask STRIP ROW`, `tape LEFT RIGHT` or `pass`.
+```
+
+They could tape the rest, but Ann can guess it. She moves A and C to follow D in the team's layout, and proposes handing that in.
+
+```text
+Ann> lay D A C
+* Ann lays out D A C.
+Layout: B D A C
+Ann> submit
+* Ann proposes handing in the layout.
+     BDAC
+  1 |Sen░|
+  2 |hel░|
+* The players are voting on handing in the layout, with `yes submit 1` or `no submit 1`.
+Bo> yes submit 1
+* Bo votes yes.
+* The proposal is carried.
+* The page is restored, after 4 turns. Joins made: 1 of 3. Tape left: 2.
+     BDAC
+  1 |Send|
+  2 |help|
+* To play again, the host supplies another page.
+```
+
+Had the layout been wrong, the match would have ended with it beside the original. That takes a window about twice as wide as the page.
+
+## How to play
+The host types `start`, or `start 20` to allow only 20 turns. These are the commands for a match:
 
 | When | Type | To |
 |-|-|-|
@@ -43,9 +129,17 @@ Each player types `join CODE NAME`, and then the host types `start`, or `start 2
 | As the host | `skip` | end a turn that's keeping everyone waiting |
 | If you're cut off | `rejoin CODE KEY` | take your place again, with the key that you were given |
 
-The layout is the team's best attempt: all the strips in one line, which any player can rearrange for free. `undo` is free too, and goes back through the last 10 `lay`s, keeping whatever has been taped since. Once it reads as the page, handing it in restores the page with no more taping. When a match's turns run out, nobody can `read`, `ask` or `tape`, but the team can still work on the layout and hand it in.
+**Votes.** `tape`, `submit` and `resign` are proposals. A proposal needs a yes from more than half of its voters, who are the players that have been connected at any time since it was made. So a player who is left alone can still play on.
 
-A proposal needs a yes from more than half of its voters, who are the players that have been connected at any time since it was made. A correct join is shown to everyone, and a wrong one uses up a length of tape. The match ends with the restored page, or with your layout beside the original, which takes a window about twice as wide as the page. Aim for few turns. NOTES.md has the finer rules and the limits.
+**Tape.** A correct join is free, and a wrong one uses up a length of tape. The match ends when the whole page is taped, the tape runs out, or the team hands in its layout or gives up.
+
+**The layout** is the team's best attempt, with all the strips in one line. Any player can rearrange it for free. `undo` is free too, and goes back through the last 10 `lay`s, keeping whatever has been taped since. When a match's turns run out, nobody can `read`, `ask` or `tape`, but the team can still work on the layout and hand it in.
+
+**Wide characters.** Each letter stands over its strip's first column. On a page with wide characters, such as Japanese or emoji, `·` fills out a strip's narrower rows, and isn't part of the text.
+
+**Being cut off.** A connection can die without closing, as when a laptop sleeps. If your machine takes nothing for a minute while something is waiting for it, you've left the table, and the others are told within 30 seconds more. That needs the server to run on a system that reports unacknowledged bytes, as Linux and macOS do. With nothing on its way, a dead connection is noticed in about 194 seconds. If you're only thinking, you can take as long as you like.
+
+NOTES.md has the finer rules and the limits.
 
 ## What's proved
 The proofs are about calls that return. They don't rule out a panic, which drops the command and ends its sender's connection.
