@@ -33,7 +33,7 @@ SPEC.md and README.md give the rest.
 - Where two strips' characters would be drawn as one, such as an emoji and a lone skin tone, that row has a zero-width space between its strips.
 
 **Turns and questions**
-- Turns go in the order of joining. A turn is used by a `read`, an `ask`, a `pass`, a `skip` or a proposal that's decided, but not by a refused command or a missed turn. There's no limit on time.
+- Turns go in the order of joining. A turn is used by a `read`, an `ask`, a `pass`, a `skip` or a proposal that's decided, but not by a refused command, a missed turn or a dead end. There's no limit on time.
 - A limit on turns is a whole number from 1 to 999, in plain digits, and is for that match alone. The board and every prompt for a turn give the turns left, which never go below 0. At 0, the prompt says what can still be done: turns go round for `submit`, `resign` and `pass`, and the ending counts those too.
 - Players answer questions, and the server never does. Each player but the asker may offer once, until the next question is asked or this one's strip has its right edge taped. A plain `look` and a rejoin repeat the open question, to anyone at the table.
 - An offer has to name the question's row. Otherwise it's refused, and the player may still offer. The question and these refusals give the form to type.
@@ -44,7 +44,7 @@ SPEC.md and README.md give the rest.
 - A join that reads correctly, but would make the page impossible to finish, is a dead end. It isn't made, and costs neither tape nor the turn. On the page A B C B, once A is taped to one B, taping the *other* B to C is one.
 
 **Votes**
-- A vote has to name the open proposal, and a `submit` is named by its number, which counts the match's accepted `submit`s from 1. The prompt, and the refusal of any other vote, give the lines to type.
+- A vote has to name the open proposal, and a `submit` is named by its number, which counts from 1 in each match. A refused `submit` takes none. The prompt, and the refusal of any other vote, give the lines to type.
 - Proposing counts as a yes. A vote can be changed until the proposal is decided, and stays counted after its voter leaves, but doesn't carry over to another proposal.
 - A proposal is dropped once its yeses and the connected players who have yet to vote come to half of its voters or fewer. A `pass` or a `skip` withdraws it.
 

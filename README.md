@@ -141,66 +141,40 @@ The host types `start`, or `start 20` to allow only 20 turns. These are the comm
 
 NOTES.md has the finer rules and the limits.
 
-## What's proved
-The proofs are about calls that return. They don't rule out a panic, which drops the command and ends its sender's connection.
+## What's proved, and what's only tested
+NOTES.md lists twelve rules that must always hold. The table says how far each is proved, which means that the compiler has shown it for every input. The proofs don't rule out a panic, which drops the command and ends its sender's connection.
 
-**The page**
-- Folding a line that has text makes no blank row, and keeps all its characters but spaces, in order. A blank line makes one blank row. Where a line is folded is only tested.
-- Cutting puts every character of the laid-out page on exactly one strip, and adds only spaces. Each strip has one holder, and a match is only dealt to three to six players who are all connected.
-- What's dealt is the page that the host last supplied. The original that's given at the end is that page, row for row, with only spaces added at the right. The rest of laying out the host's text, and drawing the ending, are only tested.
-- The shuffler is seeded with 64 new random bits for each match. That the orders then differ is only tested.
+| Rule | What's proved | What's only tested |
+|-|-|-|
+| 1. Strips | Cutting puts every character of the page on exactly one strip, and adds only spaces. Each strip has one holder. | The host's text is turned into the right rows of characters before it's cut. |
+| 2. Folding | Folding a line adds no blank row, and keeps everything but its spaces, in order. | A line is folded in the right place, and all of its rows reach the page. |
+| 3. Fair joins | A join costs one length of tape if its two texts are nowhere side by side on the page, and is then not taped. Any other join is free. | Texts are compared byte for byte, and invisible differences are kept out of them. |
+| 4. Lasting joins | No join is undone, and there's always a way to finish the page that keeps them all. A new join that the page can be finished with can be proposed while turns are left, and is taped once it's agreed. | When identical strips call for a new order, a search finds one, which is checked on every call. The search's answer passes that check. |
+| 5. Secrecy | Others see a row of an untaped strip only once its holder has named it in a `read` or an `offer`. Until the match ends, what's drawn for your seat doesn't depend on the rows hidden from you or on the true order, and that includes the layout and every width. Nor does the outcome of a move, except for the verdict on an agreed join. | Each connection is sent its own seat's view, and nothing more. (Nothing checks whether the time that a reply takes gives anything away.) |
+| 6. Turns | A move is made from its sender's own seat. Only an offer, a vote, `lay` and `undo` can come out of turn, and only the host can `skip`. | The right player goes next after a vote or a `skip`, and you only miss a turn if you're away. |
+| 7. Votes | Nothing is taped, no tape is used and no match is given up or handed in, unless more than half of the voters said yes to that very proposal. The layout can't change while a `submit` is open. Nobody can cast another's vote, and nobody's leaving or coming back carries a proposal. | A typed vote reaches the rules with the proposal that it named, and the voters are shown the layout that they vote on. |
+| 8. The layout | It always has every strip exactly once, and never parts or reorders what's taped. | A `lay` or a join moves each piece to the right place, and the right `lay`s are refused. |
+| 9. Undo | `undo` uses no turn and no tape. A `lay` that moves something, followed at once by `undo`, leaves the layout exactly as it was. | A join rearranges the earlier layouts as NOTES.md says. |
+| 10. Endings | A layout that's handed in restores the page just if it reads as the page, whichever strips it uses. Giving up or running out of tape never does. | The ending is worded and drawn correctly. |
+| 11. Letters | None of this rule is proved. | Every letter stands over its own strip, by Unicode's widths, which a terminal may not follow. |
+| 12. Keeping a place | While any player is connected, the match only waits for one who is. A player's seat keeps its key for the whole match, and a rejoin can't take it without that key. | A closed or dead connection is noticed, and a silent one is kept. A key does bring you back, and the host's place needs the host's key. |
 
-**Joins**
-- A join costs one length of tape if its two texts are nowhere side by side on the page, and otherwise none. Texts are compared byte for byte, and keeping invisible differences out of them is only tested.
-- If there's any way to finish the page with a new join, it can be proposed while turns are left, and it's taped once it's agreed, whichever of two identical strips it uses. So a join that reads correctly is only turned down, as a "dead end", if the page couldn't be finished with it.
-- No join is undone, and there's always an order of the strips that reads as the page and keeps every join. When identical strips call for a new order, a search finds it. It's proved not to give up while there is one, but the order that it returns is checked at run time, on every call.
+A few smaller things are proved too:
+- What's dealt is the page that the host last supplied, and that's the original that's given at the end.
+- A refused move changes nothing, and a player can always pass on their turn.
+- A `read`, an `ask`, a `pass` and a proposal that's decided each use one turn, unless it's a dead end. When no turns are left, nobody reads, asks or proposes a join.
+- A proposal with a majority is carried out, and one that would fall short even with a yes from every connected player who has yet to vote is dropped.
+- `undo` goes back through the last 10 `lay`s that moved something.
 
-**The layout**
-- It starts in letter order, always has every strip exactly once, and never parts or reorders what's taped. Only `lay`, `undo` and a join that's taped change it. `lay` and `undo` change nothing but the layout and the earlier layouts that are remembered for `undo`, so they use no turn and no tape. Where a `lay` or a join moves each piece, and which `lay`s are refused, is only tested.
-- A `lay` that moves something, followed at once by any player's `undo`, leaves the layout exactly as it was.
-- A new match has nothing to take back. When a `lay` moves something, the layout from before it is remembered, and only the latest 10 are kept. A player's `undo` goes back to the latest and forgets it. It's refused if none is left or a `submit` is open, and otherwise accepted. Refusing the host's `undo`, and telling everyone, are only tested.
-- Taping a join keeps every remembered layout, and doesn't change one that already has those two strips side by side, the right way round. How it rearranges the others is only tested.
-- No two `submit`s in a match have the same number, and the layout can't change while one is open. So what's handed in is the layout as it was when that number was proposed. Showing it to the voters is only tested.
-- Handing it in ends the match and uses no tape. It restores the page just if it shows the page that was dealt, character for character, whichever strips it uses. Giving up or running out of tape never restores the page.
-- The pairs that are found wrong are just the neighbors whose texts are nowhere side by side on the page. Counting them and naming them in the ending are only tested.
+Take everything else as only tested. That includes reading commands and names, telling which connection is which player, the limits, and what happens when memory is short.
 
-**Turns and votes**
-- A move is made from its sender's own seat. The only moves that can be made out of turn are an offer, a vote, `lay` and `undo`. Nobody can cast another's vote. Only the host can `skip`. A refused move changes nothing.
-- Any player can vote on an open proposal by naming it, and a vote that names anything else, or nothing, is refused. On their turn they can pass. If no proposal is open, they can propose `submit` or `resign`, or while turns are left, read a hidden row of their own.
-- Reading, asking, passing and a proposal that's decided each add one to the count of turns. An offer, a vote, a `lay`, an `undo`, a missed turn and a dead end add nothing. A match keeps the limit that it was started with, and when that's reached, nobody reads, asks or proposes a join. Reading the number after `start`, and showing the turns left, are only tested.
-- Reading, asking or passing hands the turn to the next seat. These are only tested: who goes after a vote or a `skip`, that you go again after a dead end, and that you only miss a turn if you're away.
-- Nothing is taped, no tape is used and the match isn't given up or handed in, unless more than half of the proposal's voters said yes, naming exactly that, while it was proposed. Proposing counts as a yes.
-- When votes are counted, a proposal with that majority is carried out. It's dropped if it would fall short even with a yes from every connected player who has yet to vote. Otherwise it stays open.
-- Every connected player is a voter on the open proposal. Counting the votes never adds a voter who is away, and never drops a voter or a vote because someone has left. Whole votes, with players coming and going, are also tested against a plain tally.
-- Nobody's leaving or coming back tapes anything, uses tape or ends the match.
-- No question stays open once its strip's right edge is taped.
-- While any player is connected, the match only waits for the turn or the vote of one who is.
-- A player's seat keeps its key for the whole match, and a rejoin can't take it without that key. That the host's place needs the host's key is only tested. A player who leaves unseats nobody else who is connected.
+## Working on it
+`stet prove --thorough` proves the claims, and `stet test --thorough --scripts` runs the tests. Each module's tests are beside it, and many compare it with a slower model on random input. The tests in src/scenes/ play the real server on a simulated network. The scripts in test/ run the built server, to play the largest page and to fill its memory. slow/dead_connections.py times how long real dead connections take to be noticed. It takes four minutes, so run it by hand.
 
-**Secrecy, until the match is over**
-- Others can see a row of an untaped strip only once it's been read out. Only the strip's holder can read it out, by naming that row in a `read` or an `offer`.
-- Take two matches that differ only in the strips' true order and in rows that are hidden from you. Your board with its layout and its open question, your prompts, the answer to your `look` or `layout` and the wording of each event are the same in both, byte for byte, and so is every strip's width. Any move has the same event or the same refusal, and votes have the same outcome, except for the verdict on an agreed join. Only that verdict can make the two layouts differ, or the earlier ones that `undo` goes back to.
-- `look`, `layout` and a rejoin never draw the board as another seat sees it.
-- These proofs cover the text that's drawn for each seat. Sending each connection its own seat's version, and nothing more, is only tested. Nothing checks how long a reply takes.
+The code is in src/:
+- page and shredder make the strips, puzzle and tiling judge joins, and layout moves pieces about.
+- game has the turns and the moves, and ballot counts the votes.
+- command reads what's typed, and draw, narration and hints word what comes back.
+- room is one table, hub is all of them, talk is one connection, and delivery notices when that has died.
 
-## What's only tested
-- That each connection is sent its own seat's view and no other. Random matches check every message for hidden rows. Others are played twice, with different hidden rows and another shuffle, and one viewer's messages have to be identical.
-- That the search's order passes its check. Joins are compared with slower models, on pages of up to 24 strips that are identical or differ in one character.
-- That `lay` and a taped join move pieces as NOTES.md says, in the layout and in the orders that `undo` goes back to. They're compared with slower models that move whole pieces.
-- Which connection is which player, noticing that one has closed, and that a key does bring you back. A test has people come and go at random.
-- That every letter stands over its own strip. Drawings of random pages with wide characters are read column by column, by Unicode's widths, which a terminal may not follow.
-- That a refused page's first invisible character is named and placed, and that only the host, or someone at no table, is asked for a page.
-- When a dead connection is noticed, and that a slow or silent one is kept. Random talk and floods are sent to a machine that takes some of it, and then stops.
-- That a page that's accepted can be drawn within a connection's limits, and that a half-sent line or page neither stalls its connection nor takes much memory.
-- That an abandoned match is kept for an hour, that a full server clears only the oldest, and that a panic while clearing them doesn't end the server.
-- That a typed move reaches the rules at all, with the proposal or the row that it named, and that a fair `ask`, `offer` or `resign` is accepted.
-- That prompts and refusals give the right lines to type, and that `look` and a rejoin repeat the open question.
-- Which names are accepted. Every vowel mark, accent and invisible character is tried.
-- Even hands, drawing, commands, the limits, and clients that act at once.
-
-Two scripts run the built server. test/run.stet plays ten matches on the largest page, taping five to the end, and in the rest taking back 10 `lay`s and handing in the layout. test/memory.stet fills its memory with pages and unread chat, and checks that it refuses new tables, pages and matches, keeps a match going, clears the tables that are left, and recovers.
-
-slow/dead_connections.py takes four minutes, so the gate doesn't run it. It drops every packet to some of the built server's clients, and times how long that takes to be noticed.
-
-## The code
-In src/, page and shredder make the strips, puzzle and tiling judge joins, layout moves pieces about, and game has the turns and votes. draw and narration word what happens. room is one table, hub is all of them, talk is one connection, and delivery notices when that has died. Claims are on the types and functions that they describe. The files named *_proofs.stet have the lemmas, and the proofs of secrecy.
+Claims are on the types and functions that they describe. The files named `*_proofs.stet` have the lemmas, and the proofs of secrecy.
